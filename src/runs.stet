@@ -1,5 +1,6 @@
 // Finds the runs along each row of a picture, by comparing 64 pixels at a time.
 import masks
+import ./area { Area, nowhere }
 import ./picture { Edge, Opacity, Picture, opacity_of }
 
 const block_size = 64
@@ -22,6 +23,49 @@ pub simd fn Scan.new(take picture: Picture) -> Scan {
 }
 
 pub fn Scan.row(self, y: Int) -> [Run] { @runs[@row_starts[y]..@row_starts[y + 1]] }
+
+pub fn Scan.whole(self) -> Area {
+  Area { left: 0, top: 0, right: @picture.width, bottom: @picture.height }
+}
+
+// Returns the runs of row `y` that end to the right of column `x`.
+pub fn Scan.row_from(self, x: Edge, y: Int) -> [Run] {
+  row = @row(y)
+  row[row.partition_point(run => run.right <= x)..]
+}
+
+// Merges the visible runs inside `area` into the smallest box that has them all.
+pub fn Scan.visible_bounds(self, area: Area) -> Area {
+  var bounds = nowhere
+  if area.is_empty() { return bounds }
+  for y in area.top..area.bottom {
+    for run in @row_from(area.left, y) {
+      if run.left >= area.right { break }
+      if run.opacity != :clear { bounds = bounds.union(run.clipped(area, y)) }
+    }
+  }
+
+  bounds
+}
+
+pub fn Scan.is_solid(self, area: Area) -> Bool {
+  for y in area.top..area.bottom {
+    run = @row_from(area.left, y)[0]
+    if run.opacity != :solid or run.right < area.right { return false }
+  }
+
+  true
+}
+
+// Returns the part of this run, which is in row `y`, that's inside `area`.
+pub fn Run.clipped(self, area: Area, y: Int) -> Area {
+  Area {
+    left: max(Int(@left), area.left),
+    top: y,
+    right: min(Int(@right), area.right),
+    bottom: y + 1,
+  }
+}
 
 // Adds the runs of the first `width` pixels of `alpha`. The later rows are passed too, so that a
 // row's last block can be loaded whole, and narrow sprites get the vector code as well.

@@ -1,4 +1,5 @@
 // Pictures for the tests of every module.
+import ./cover { Rectangle }
 import ./picture { Picture }
 
 // Draws a picture from rows of text, in which '.' is clear, '#' is solid and '+' is translucent.
@@ -21,4 +22,48 @@ pub table Shade | alpha: u8 {
   over_half     | 128
   nearly_solid  | 254
   solid         | 255
+}
+
+type Small = Int where 0 <= it < 12
+
+pub data Stamp { x: Small, y: Small, width: Small, height: Small, shade: Shade }
+
+// A generated picture: overlapping boxes on a plain background.
+pub data Collage { last_column: Small, last_row: Small, background: Shade, stamps: List<Stamp> }
+
+pub fn Collage.picture(self) -> Picture {
+  (width, height) = (@last_column + 1, @last_row + 1)
+  var alpha = List.filled(width * height, @background.alpha)
+  for stamp in @stamps {
+    for y in stamp.y..min(stamp.y + stamp.height + 1, height) {
+      for x in stamp.x..min(stamp.x + stamp.width + 1, width) {
+        alpha[y * width + x] = stamp.shade.alpha
+      }
+    }
+  }
+
+  Picture { width, height, alpha }
+}
+
+// Draws the rectangles a pixel at a time, and checks the spec's rules.
+pub fn expect_valid_cover(picture: Picture, budget: Int, rectangles: [Rectangle]) {
+  expect rectangles.size <= budget
+  var times_drawn = List.filled(picture.alpha.size, 0)
+  for rectangle in rectangles {
+    area = rectangle.area
+    expect area.left < area.right <= picture.width and area.top < area.bottom <= picture.height
+    var is_opaque = true
+    for y in area.top..area.bottom {
+      for x in area.left..area.right {
+        times_drawn[y * picture.width + x] += 1
+        if picture.alpha[y * picture.width + x] != 255 { is_opaque = false }
+      }
+    }
+
+    expect rectangle.is_solid == is_opaque
+  }
+
+  for at, alpha in picture.alpha {
+    expect times_drawn[at] == 1 or (times_drawn[at] == 0 and alpha == 0)
+  }
 }

@@ -1,0 +1,28 @@
+// Upright boxes of pixels.
+import ./picture { Edge, max_side }
+
+// The pixels from `left` and `top` up to, but not including, `right` and `bottom`.
+pub data Area { left: Edge, top: Edge, right: Edge, bottom: Edge }
+
+// This is inside out, so that its union with any other area is that area.
+pub const nowhere = Area { left: max_side, top: max_side, right: 0, bottom: 0 }
+
+pub fn Area.width(self) -> Int { @right - @left }
+
+pub fn Area.height(self) -> Int { @bottom - @top }
+
+pub fn Area.is_empty(self) -> Bool { @right <= @left or @bottom <= @top }
+
+pub fn Area.pixels(self) -> Int {
+  if @is_empty() { 0 } else { @width() * @height() }
+}
+
+// Returns the smallest area that has both of these in it.
+pub fn Area.union(self, other: Area) -> Area {
+  Area {
+    left: min(@left, other.left),
+    top: min(@top, other.top),
+    right: max(@right, other.right),
+    bottom: max(@bottom, other.bottom),
+  }
+}
