@@ -26,3 +26,8 @@ pub fn Area.union(self, other: Area) -> Area {
     bottom: max(@bottom, other.bottom),
   }
 }
+
+// Swaps rows with columns.
+pub fn Area.transposed(self) -> Area {
+  Area { left: @top, top: @left, right: @bottom, bottom: @right }
+}

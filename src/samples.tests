@@ -1,4 +1,5 @@
 // Pictures for the tests of every module.
+import ./area { Area }
 import ./cover { Rectangle }
 import ./picture { Picture }
 
@@ -67,3 +68,24 @@ pub fn expect_valid_cover(picture: Picture, budget: Int, rectangles: [Rectangle]
     expect times_drawn[at] == 1 or (times_drawn[at] == 0 and alpha == 0)
   }
 }
+
+// What it costs to draw the visible pixels of `area` as one rectangle, found a pixel at a time.
+pub fn plain_cost(picture: Picture, area: Area) -> Int {
+  var xs = List<Int>(), ys = List<Int>(), opaque = 0
+  for y in area.top..area.bottom {
+    for x in area.left..area.right {
+      alpha = picture.alpha[y * picture.width + x]
+      if alpha > 0 {
+        xs.push(x)
+        ys.push(y)
+      }
+
+      if alpha == 255 { opaque += 1 }
+    }
+  }
+
+  pixels = span(xs) * span(ys)
+  if opaque == pixels { pixels } else { 2 * pixels }
+}
+
+fn span(positions: [Int]) -> Int { (positions.max() else -1) - (positions.min() else 0) + 1 }

@@ -1,0 +1,32 @@
+// Chooses the rectangles. It starts with all the visible runs merged into one, and then keeps
+// making the split that saves most for each rectangle that it adds.
+import ./cost { Offer }
+import ./cover { Budget, Cover, Rectangle }
+import ./cuts { best_cut }
+import ./runs { Scan }
+
+// The best offer for the rectangle at `index`. Each rectangle has at most one in the queue.
+data Candidate { index: Int, offer: Offer }
+
+// Returns the rectangles in reading order.
+pub fn plan(scan: Scan, budget: Budget) -> List<Rectangle> {
+  var cover = Cover(scan, budget), queue = Heap<Candidate>()
+  if not cover.rectangles.is_empty() { consider(edit queue, scan, cover, 0) }
+  while cover.spare() > 0 and queue.pop(comes_first) is some(candidate) {
+    size_before = cover.rectangles.size
+    _ = cover.split(candidate.index, candidate.offer.split)
+    consider(edit queue, scan, cover, candidate.index)
+    for index in size_before..cover.rectangles.size { consider(edit queue, scan, cover, index) }
+  }
+
+  cover.rectangles.sorted_by(rectangle => (rectangle.area.top, rectangle.area.left))
+}
+
+fn consider(edit queue: Heap<Candidate>, scan: Scan, cover: Cover, index: Int) {
+  rectangle = cover.rectangles[index]
+  if rectangle.is_solid or cover.spare() == 0 { return }
+  offer = best_cut(scan, rectangle.area) else return
+  queue.push(Candidate { index, offer }, comes_first)
+}
+
+fn comes_first(a: Candidate, b: Candidate) -> Bool { a.offer.beats(b.offer) }

@@ -1,0 +1,61 @@
+import ./area { Area }
+import ./cost { cost_of }
+import ./samples { Collage, expect_valid_cover, plain_cost, sketch }
+
+// Draws the plan with a letter for each rectangle, which is a capital if the rectangle is solid.
+fn planned(rows: [Str], budget: Budget) -> List<Text> {
+  picture = sketch(rows)
+  rectangles = plan(Scan(picture), budget)
+  expect_valid_cover(picture, budget, rectangles)
+  var marks = List.filled(picture.height, List.filled(picture.width, u8('.')))
+  for index, rectangle in rectangles {
+    letter = u8(index) + if rectangle.is_solid { 'A' } else { 'a' }
+    for y in rectangle.area.top..rectangle.area.bottom {
+      marks[y][rectangle.area.left..rectangle.area.right].fill(letter)
+    }
+  }
+
+  marks.map(row => row.utf8_lossy())
+}
+
+test "the budget goes first to the split that saves most" {
+  flag = ["#+++++", "#++++.", "#.....", "#....."]
+  expect planned(flag, 1) == ["aaaaaa", "aaaaaa", "aaaaaa", "aaaaaa"]
+  expect planned(flag, 2) == ["Abbbbb", "Abbbbb", "A.....", "A....."]
+  expect planned(flag, 3) == ["Abbbbb", "Acccc.", "A.....", "A....."]
+}
+
+test "rectangles that would save nothing aren't used" {
+  expect planned([".##", ".##"], 9) == [".AA", ".AA"]
+  expect planned(["++", "++"], Int.max_value()) == ["aa", "aa"]
+  expect planned(["."], 9) == ["."]
+}
+
+test "every plan keeps the rules" (collage: Collage, extra: u8) {
+  picture = collage.picture()
+  expect_valid_cover(picture, Int(extra) + 1, plan(Scan(picture), Int(extra) + 1))
+}
+
+test "every picture of 3 by 3 pixels keeps the rules" {
+  for number in 0..3.pow(9) {
+    marks = number.to_radix(3, 9).replace("0", ".").replace("1", "+").replace("2", "#")
+    _ = planned([marks[..3], marks[3..6], marks[6..]], number % 7 + 1)
+  }
+}
+
+test "with a budget of two, no cut is cheaper" (collage: Collage) {
+  picture = collage.picture()
+  all = Area { left: 0, top: 0, right: picture.width, bottom: picture.height }
+  var costs = List<Int>()
+  for x in 0..picture.width {
+    halves = [Area { ..all, right: x }, Area { ..all, left: x }]
+    costs.push(halves.sum(half => plain_cost(picture, half)))
+  }
+
+  for y in 0..picture.height {
+    halves = [Area { ..all, bottom: y }, Area { ..all, top: y }]
+    costs.push(halves.sum(half => plain_cost(picture, half)))
+  }
+
+  expect plan(Scan(picture), 2).sum(cost_of) == costs.min()
+}
