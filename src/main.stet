@@ -1,27 +1,84 @@
-// sprite-trim FILE
+// sprite-trim [--budget N] [--format text|json|runs] FILE...
 import cli
+import cores
 import io
 import system
-import ./pgm
+import ./cover { Budget }
+import ./pgm { PgmError }
+import ./plan { plan }
+import ./report { Tally }
 import ./runs { Scan }
 
-// Lists the clear, translucent and solid runs of a sprite.
-data Options { file: cli.File }
+// How many pictures are shared among the cores before their results are printed.
+const batch_size = 64
 
-Options is cli.Cli { file as "FILE" }
+// Covers each sprite with a few rectangles, and reports the drawing area saved.
+data Options {
+  files: Files,            // binary PGM pictures, or - for standard input
+  budget: Budget = 8,      // the most rectangles for one picture
+  format: Format = :text,  // json prints a line for each picture, and runs lists each row's runs
+}
 
-fn main() -> u8 {
-  options = cli.read<Options>("sprite-trim") catch e { return cli.report(e) }
-  file = io.read(options.file.path()) catch e { return io.report(1, "sprite-trim: {e}") }
-  picture = pgm.decode(file) catch e {
-    return io.report(1, "sprite-trim: {options.file}: {system.unquoted_line(e.message)}")
+Options is cli.Cli {
+  files as "FILE", budget as "-b --budget N", format as "-f --format"
+}
+
+type Files = List<cli.FileOrDash> where it.size > 0
+type Format = text | json | runs
+type Outcome = done(output: Text, tally: Tally) | failed(message: Text)
+
+fn process(file: cli.FileOrDash, options: Options) -> Outcome {
+  name = file.text()
+  picture = pgm.decode(read_file(file)) catch e {
+    return :failed(match e {
+      io.Error(error) => error.unquoted()
+      PgmError(error) => "{name}: {error.message}"
+    })
   }
 
   scan = Scan(picture)
-  for y in 0..scan.picture.height {
-    described = scan.row(y).map(run => "{run.right - run.left} {run.opacity.name}")
-    Console.print("row {y}: {described.join(", ")}")
+  rectangles = if options.format is :runs { [] } else { plan(scan, options.budget) }
+  output = match options.format {
+    :text => report.as_text(name, scan.picture, rectangles)
+    :json => report.as_json(name, scan.picture, rectangles)
+    :runs => report.as_runs(name, scan)
   }
 
-  0
+  :done(output, Tally.of(scan.picture, rectangles))
+}
+
+fn read_file(file: cli.FileOrDash) -> List<u8> {
+  if file.path() is some(path) { io.read(path) } else { io.read_stdin() }
+}
+
+// Returns the exit code, which is 1 if any picture couldn't be read.
+fn run(options: Options) -> u8 {
+  var total = Tally {}, pictures = 0, exit_code: u8 = 0
+  for batch in options.files.chunks(batch_size) {
+    for outcome in cores.map(batch, file => process(file, options)) {
+      match outcome {
+        :done(output, tally) => {
+          io.write_stdout(output)
+          total.add(tally)
+          pictures += 1
+        }
+        :failed(message) => exit_code = io.report(1, "sprite-trim: {system.unquoted_line(message)}")
+      }
+    }
+  }
+
+  if options.format is :text and pictures > 1 {
+    io.write_stdout("{pictures} pictures: {total.summary()}\n")
+  }
+
+  exit_code
+}
+
+fn main() -> u8 {
+  options = cli.read<Options>("sprite-trim") catch e { return cli.report(e) }
+  if options.files.count(file => file.path() is none) > 1 {
+    return cli.report(cli.invalid("sprite-trim", "standard input can only be read once"))
+  }
+
+  run(options) catch e { io.report(3, "sprite-trim: the output is incomplete: {e}") }
 }

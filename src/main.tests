@@ -1,10 +1,111 @@
 // These tests run the real main on a simulated machine.
-import server/scenarios { CommandResult, run_command, write_file }
+import server/scenarios { CommandResult, run_command, start_command, write_file }
+import ./samples { sketch }
+
+fn pgm_of(rows: [Str]) -> List<u8> {
+  picture = sketch(rows)
+  concat(["P5 {picture.width} {picture.height} 255\n", picture.alpha])
+}
+
+fn with_sprites(scene: fn()) {
+  scenarios.run(main, autostart: false, () => {
+    write_file("flag.pgm", pgm_of([".#+++", ".#...", ".#..."]))
+    write_file("blank.pgm", pgm_of(["..."]))
+    write_file("cut.pgm", "P5 2 2 255\nabc")
+    scene()
+  })
+}
+
+const flag_text = """
+  flag.pgm: 5x3
+    solid 1x3 at 1,0
+    blend 3x1 at 2,0
+    saves 9 of 15 pixels (60.0%), draws 3 solid and 3 blended
+
+  """
+
+test "prints the rectangles and the area saved, and a total for several pictures" with scenarios {
+  with_sprites(() => {
+    expect run_command("flag.pgm") == CommandResult { stdout: flag_text }
+    expect run_command("-b 1 flag.pgm blank.pgm").stdout == """
+      flag.pgm: 5x3
+        blend 4x3 at 1,0
+        saves 3 of 15 pixels (20.0%), draws 0 solid and 12 blended
+      blank.pgm: 3x1
+        saves 3 of 3 pixels (100.0%), draws 0 solid and 0 blended
+      2 pictures: saves 6 of 18 pixels (33.3%), draws 0 solid and 12 blended
+
+      """
+  })
+}
+
+test "prints a line of JSON for each picture" with scenarios {
+  with_sprites(() => {
+    expect run_command("--format json flag.pgm blank.pgm").stdout.lines() == [
+      `{"file":"flag.pgm","width":5,"height":3,"rectangles":[`
+        + `{"x":1,"y":0,"width":1,"height":3,"solid":true},`
+        + `{"x":2,"y":0,"width":3,"height":1,"solid":false}],`
+        + `"pixels":{"solid":3,"blended":3,"saved":9}}`,
+      `{"file":"blank.pgm","width":3,"height":1,"rectangles":[],`
+        + `"pixels":{"solid":0,"blended":0,"saved":3}}`,
+    ]
+  })
+}
 
 test "lists the runs of each row" with scenarios {
-  scenarios.run(main, autostart: false, () => {
-    write_file("dot.pgm", concat(["P5 3 2 255\n", [0, 0, 9, 255, 255, 0]]))
-    expect run_command("dot.pgm")
-      == CommandResult { stdout: "row 0: 2 clear, 1 translucent\nrow 1: 2 solid, 1 clear\n" }
+  with_sprites(() => {
+    expect run_command("--format runs flag.pgm").stdout == """
+      flag.pgm: 5x3
+        row 0: 1 clear, 1 solid, 3 translucent
+        row 1: 1 clear, 1 solid, 3 clear
+        row 2: 1 clear, 1 solid, 3 clear
+
+      """
+  })
+}
+
+test "reads standard input" with scenarios {
+  with_sprites(() => {
+    expect run_command("-f runs -", input: "P5 2 1 255 ab")
+      == CommandResult { stdout: "-: 2x1\n  row 0: 2 translucent\n" }
+  })
+}
+
+test "a picture that can't be read doesn't stop the others" with scenarios {
+  with_sprites(() => {
+    expect run_command("cut.pgm flag.pgm gone.pgm") == CommandResult {
+      exit_code: 1,
+      stdout: flag_text,
+      stderr: """
+        sprite-trim: cut.pgm: the PGM ends before its last pixel
+        sprite-trim: gone.pgm: no such file or folder
+
+        """,
+    }
+  })
+}
+
+test "pictures are printed in the order given, over several batches" with scenarios {
+  with_sprites(() => {
+    names = List.filled_by(batch_size + 2, i => "{i}.pgm")
+    for name in names { write_file(name, pgm_of(["#"])) }
+
+    lines = run_command("-f runs {names.join(" ")}").stdout.lines().map(line => "{line}")
+    expect lines == names.flat_map(name => ["{name}: 1x1", "  row 0: 1 solid"])
+  })
+}
+
+test "a wrong command line exits with 2" with scenarios {
+  with_sprites(() => {
+    result = run_command(each("", "-b 0 flag.pgm", "-b x flag.pgm", "-f xml flag.pgm", "- -"))
+    expect result.exit_code == 2 and result.stdout == ""
+  })
+}
+
+test "lost output exits with 3" with scenarios {
+  with_sprites(() => {
+    process = start_command("flag.pgm")
+    process.close_output()
+    expect process.wait_for_exit(1m) == 3
   })
 }
