@@ -1,6 +1,7 @@
 // What rectangles cost to draw, and what a split would save.
 import ./area { Area, nowhere }
 import ./cover { Rectangle, Split }
+import ./runs { Scan }
 
 // Blending reads the screen as well as writing it.
 const solid_pixel_cost = 1
@@ -12,6 +13,30 @@ pub fn cost_of(rectangle: Rectangle) -> Int {
 
 // Visible runs that have been merged, as they would be into one rectangle.
 pub data Group { bounds: Area = nowhere, solid_pixels: Int = 0 }
+
+// Merges the visible runs inside `area`.
+pub fn Group.of(scan: Scan, area: Area) -> Group {
+  var group = Group {}
+  if area.is_empty() { return group }
+  for y in area.top..area.bottom {
+    for run in scan.row_from(area.left, y) {
+      if run.left >= area.right { break }
+      if run.opacity == :clear { continue }
+      part = run.clipped(area, y)
+      group.merge(Group {
+        bounds: part,
+        solid_pixels: if run.opacity == :solid { part.width() } else { 0 },
+      })
+    }
+  }
+
+  group
+}
+
+pub fn Group.merge(edit self, other: Group) {
+  @bounds = @bounds.union(other.bounds)
+  @solid_pixels += other.solid_pixels
+}
 
 pub fn Group.cost(self) -> Int {
   cost_of(Rectangle { area: @bounds, is_solid: @solid_pixels == @bounds.pixels() })

@@ -1,8 +1,10 @@
 // Chooses the rectangles. It starts with all the visible runs merged into one, and then keeps
 // making the split that saves most for each rectangle that it adds.
-import ./cost { Offer }
+import ./carve { best_carve }
+import ./cost { Offer, better }
 import ./cover { Budget, Cover, Rectangle }
 import ./cuts { best_cut }
+import ./picture { Opacity }
 import ./runs { Scan }
 
 // The best offer for the rectangle at `index`. Each rectangle has at most one in the queue.
@@ -14,6 +16,8 @@ pub fn plan(scan: Scan, budget: Budget) -> List<Rectangle> {
   if not cover.rectangles.is_empty() { consider(edit queue, scan, cover, 0) }
   while cover.spare() > 0 and queue.pop(comes_first) is some(candidate) {
     size_before = cover.rectangles.size
+
+    // An offer may no longer fit the budget. Its rectangle then stays, and gets a smaller offer.
     _ = cover.split(candidate.index, candidate.offer.split)
     consider(edit queue, scan, cover, candidate.index)
     for index in size_before..cover.rectangles.size { consider(edit queue, scan, cover, index) }
@@ -25,8 +29,12 @@ pub fn plan(scan: Scan, budget: Budget) -> List<Rectangle> {
 fn consider(edit queue: Heap<Candidate>, scan: Scan, cover: Cover, index: Int) {
   rectangle = cover.rectangles[index]
   if rectangle.is_solid or cover.spare() == 0 { return }
-  offer = best_cut(scan, rectangle.area) else return
-  queue.push(Candidate { index, offer }, comes_first)
+  var best = best_cut(scan, rectangle.area)
+  for opacity in [Opacity.solid, Opacity.clear] {
+    best = better(best, best_carve(scan, rectangle.area, opacity, cover.spare()))
+  }
+
+  if best is some(offer) { queue.push(Candidate { index, offer }, comes_first) }
 }
 
 fn comes_first(a: Candidate, b: Candidate) -> Bool { a.offer.beats(b.offer) }

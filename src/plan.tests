@@ -59,3 +59,21 @@ test "with a budget of two, no cut is cheaper" (collage: Collage) {
 
   expect plan(Scan(picture), 2).sum(cost_of) == costs.min()
 }
+
+test "a solid middle is freed from its soft edge, but only if the budget has room" {
+  panel = ["+++++", "+###+", "+###+", "+++++"]
+  expect planned(panel, 5) == ["aaaaa", "bCCCd", "bCCCd", "eeeee"]
+  expect planned(panel, 4) == ["aaaaa", "aaaaa", "aaaaa", "aaaaa"]
+}
+
+test "a ring's hole isn't drawn" {
+  expect planned(["++++", "+..+", "+..+", "++++"], 4) == ["aaaa", "b..c", "b..c", "dddd"]
+}
+
+test "with budget to spare, nothing clear is drawn and nothing solid is blended" (
+  collage: Collage,
+) {
+  picture = collage.picture()
+  least = picture.alpha.sum(alpha => if alpha == 0 { 0 } else if alpha == 255 { 1 } else { 2 })
+  expect plan(Scan(picture), picture.alpha.size).sum(cost_of) == least
+}

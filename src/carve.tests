@@ -1,0 +1,16 @@
+import ./cost { cost_of }
+import ./cover { Cover }
+import ./samples { Collage }
+
+// The planner would ask again forever if an offer took more of the budget than it said.
+test "an offer saves and adds just what it says" (collage: Collage, is_hole: Bool, extra: u8) {
+  scan = Scan(collage.picture())
+  var cover = Cover(scan, Int(extra) % 5 + 1)
+  before = cover.rectangles.first() else return
+  if before.is_solid { return }
+  opacity: Opacity = if is_hole { :clear } else { :solid }
+  offer = best_carve(scan, before.area, opacity, cover.spare()) else return
+  expect cover.split(0, offer.split)
+  expect offer.added == cover.rectangles.size - 1 and offer.added > 0
+  expect offer.saving == cost_of(before) - cover.rectangles.sum(cost_of) and offer.saving > 0
+}
