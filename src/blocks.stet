@@ -19,11 +19,22 @@ pub fn largest_block(scan: Scan, area: Area, opacity: Opacity) -> Area {
       part = run.clipped(area, y)
       first = towers.size
       stack_run(part, previous, edit next, edit towers)
-      keep_largest(towers[first..], part, edit rising, edit best)
+      if may_end_larger_block(scan, area, part, opacity, best) {
+        keep_largest(towers[first..], part, edit rising, edit best)
+      }
     }
   }
 
   best
+}
+
+// A run can be passed over if it's too narrow to beat `best`, or if the next row continues all of
+// it and so makes each of its blocks taller.
+fn may_end_larger_block(scan: Scan, area: Area, run: Area, opacity: Opacity, best: Area) -> Bool {
+  if run.width() * (run.bottom - area.top) <= best.pixels() { return false }
+  if run.bottom == area.bottom { return true }
+  below = scan.row_from(run.left, run.bottom)[0]
+  below.opacity != opacity or below.right < run.right
 }
 
 // Adds towers that span `run`: the parts of the previous row's that it continues, and new ones in

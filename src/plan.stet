@@ -30,8 +30,12 @@ fn consider(edit queue: Heap<Candidate>, scan: Scan, cover: Cover, index: Int) {
   rectangle = cover.rectangles[index]
   if rectangle.is_solid or cover.spare() == 0 { return }
   var best = best_cut(scan, rectangle.area)
-  for opacity in [Opacity.solid, Opacity.clear] {
-    best = better(best, best_carve(scan, rectangle.area, opacity, cover.spare()))
+
+  // Any two rectangles can be parted by a straight cut, so carving only helps with room for more.
+  if cover.spare() > 1 {
+    for opacity in [Opacity.solid, Opacity.clear] {
+      best = better(best, best_carve(scan, rectangle.area, opacity, cover.spare()))
+    }
   }
 
   if best is some(offer) { queue.push(Candidate { index, offer }, comes_first) }
