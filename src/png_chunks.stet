@@ -1,0 +1,109 @@
+// Reads a PNG file's chunks, and checks those that bear on opacity.
+import crc
+import cursor
+import ./picture { Side }
+
+pub table PngError | message: Str {
+  truncated        | "the PNG is cut short"
+  bad_checksum     | "a PNG chunk doesn't match its checksum"
+  bad_header       | "the PNG header is damaged"
+  unknown_chunk    | "the PNG needs a kind of chunk that isn't known"
+  animated         | "animated PNGs aren't supported"
+  bad_palette      | "the PNG's palette is damaged, or lacks a pixel's color"
+  bad_transparency | "the PNG's tRNS chunk doesn't suit its colors"
+  bad_pixels       | "the PNG's pixel data is damaged"
+}
+
+pub table ColorType | code: u8 | channels: Int | depths: [u8] {
+  gray              | 0        | 1             | [1, 2, 4, 8, 16]
+  rgb               | 2        | 3             | [8, 16]
+  indexed           | 3        | 1             | [1, 2, 4, 8]
+  gray_alpha        | 4        | 2             | [8, 16]
+  rgb_alpha         | 6        | 4             | [8, 16]
+}
+
+// `depth` is the number of bits in a sample, and a pixel has a sample for each channel.
+pub data Header { width: Side, height: Side, depth: u8, color: ColorType, is_interlaced: Bool }
+
+// Where a pixel's opacity comes from.
+pub type AlphaSource =
+  | opaque
+  | last_channel
+  | palette(List<u8>)       // the opacity of each color
+  | clear_color(List<u16>)  // the samples of the one color that's clear
+
+pub data Contents { header: Header, source: AlphaSource, compressed: List<u8> }
+
+data Chunk { name: [u8], body: [u8] }
+
+pub const signature: [u8] = [0x89, 'P', 'N', 'G', '\r', '\n', 0x1a, '\n']
+
+pub fn read_contents(file: [u8]) -> Contents {
+  var input = cursor.new(file.strip_prefix(signature) else fail PngError.bad_header)
+  header = read_header(read_chunk(edit input))
+  var palette: [u8]? = none, transparency: [u8]? = none, compressed = List<u8>()
+  loop {
+    chunk = read_chunk(edit input)
+    match chunk.name {
+      "IEND" => break
+      "IDAT" => compressed.extend(chunk.body)
+      "PLTE" => if palette is none { palette = chunk.body } else { fail PngError.bad_palette }
+      "tRNS" => {
+        if transparency is not none { fail PngError.bad_transparency }
+        transparency = chunk.body
+      }
+      // Rectangles for the first frame would crop the others.
+      "acTL" => fail PngError.animated
+      // A chunk may be skipped if its name starts with a small letter.
+      else => if chunk.name[0] is not 'a'..='z' { fail PngError.unknown_chunk }
+    }
+  }
+
+  Contents { header, source: alpha_source(header, palette, transparency), compressed }
+}
+
+fn read_chunk(edit input: cursor.Cursor) -> Chunk {
+  size = input.be32() catch _ { fail PngError.truncated }
+  covered = input.bytes(4 + Int(size)) catch _ { fail PngError.truncated }
+  checksum = input.be32() catch _ { fail PngError.truncated }
+  if crc.crc32(0, covered) != checksum { fail PngError.bad_checksum }
+  Chunk { name: covered[..4], body: covered[4..] }
+}
+
+fn read_header(chunk: Chunk) -> Header {
+  body = chunk.body
+  if chunk.name != "IHDR" or body.size != 13 { fail PngError.bad_header }
+  width = Side.of(body.load_be32(0)) else fail PngError.bad_header
+  height = Side.of(body.load_be32(4)) else fail PngError.bad_header
+  color = ColorType.all.first_where(each => each.code == body[9]) else fail PngError.bad_header
+  (depth, compression, filtering, interlacing) = (body[8], body[10], body[11], body[12])
+  if not color.depths.has(depth) or compression != 0 or filtering != 0 or interlacing > 1 {
+    fail PngError.bad_header
+  }
+
+  Header { width, height, depth, color, is_interlaced: interlacing == 1 }
+}
+
+fn alpha_source(header: Header, palette: [u8]?, transparency: [u8]?) -> AlphaSource {
+  match header.color {
+    // The standard forbids a tRNS chunk here. Decoders skip one, so a game would too.
+    :gray_alpha | :rgb_alpha => :last_channel
+    :indexed => {
+      colors = palette else fail PngError.bad_palette
+      if colors.size % 3 != 0 { fail PngError.bad_palette }
+      var alphas = List<u8>()
+      if transparency is some(listed) { alphas.extend(listed) }
+      if alphas.size > colors.size / 3 { fail PngError.bad_transparency }
+      alphas.grow_to(colors.size / 3, 255)
+      :palette(alphas)
+    }
+    :gray | :rgb => {
+      key = transparency else return :opaque
+      if key.size != 2 * header.color.channels { fail PngError.bad_transparency }
+
+      // The standard says to ignore the bits that a sample has no room for.
+      used_bits = u16((1 << Int(header.depth)) - 1)
+      :clear_color(List.filled_by(header.color.channels, i => key.load_be16(2 * i) & used_bits))
+    }
+  }
+}
