@@ -5,7 +5,10 @@ import io
 import system
 import ./cover { Budget }
 import ./pgm { PgmError }
+import ./picture { Picture }
 import ./plan { plan }
+import ./png
+import ./png_chunks { PngError }
 import ./report { Tally }
 import ./runs { Scan }
 
@@ -14,7 +17,7 @@ const batch_size = 64
 
 // Covers each sprite with a few rectangles, and reports the drawing area saved.
 data Options {
-  files: Files,            // binary PGM pictures, or - for standard input
+  files: Files,            // PNG or binary PGM pictures, or - for standard input
   budget: Budget = 8,      // the most rectangles for one picture
   format: Format = :text,  // json prints a line for each picture, and runs lists each row's runs
 }
@@ -26,13 +29,16 @@ Options is cli.Cli {
 type Files = List<cli.FileOrDash> where it.size > 0
 type Format = text | json | runs
 type Outcome = done(output: Text, tally: Tally) | failed(message: Text)
+type UnknownFormat {}
 
 fn process(file: cli.FileOrDash, options: Options) -> Outcome {
   name = file.text()
-  picture = pgm.decode(read_file(file)) catch e {
+  picture = decode(read_file(file)) catch e {
     return :failed(match e {
       io.Error(error) => error.unquoted()
       PgmError(error) => "{name}: {error.message}"
+      PngError(error) => "{name}: {error.message}"
+      UnknownFormat(_) => "{name}: not a PNG or a binary PGM"
     })
   }
 
@@ -49,6 +55,12 @@ fn process(file: cli.FileOrDash, options: Options) -> Outcome {
 
 fn read_file(file: cli.FileOrDash) -> List<u8> {
   if file.path() is some(path) { io.read(path) } else { io.read_stdin() }
+}
+
+fn decode(file: [u8]) -> Picture {
+  if png.is_png(file) { return png.decode(file) }
+  if pgm.is_pgm(file) { return pgm.decode(file) }
+  fail UnknownFormat {}
 }
 
 // Returns the exit code, which is 1 if any picture couldn't be read.

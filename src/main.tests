@@ -1,5 +1,7 @@
 // These tests run the real main on a simulated machine.
+import gzip
 import server/scenarios { CommandResult, run_command, start_command, write_file }
+import ./png_samples { chunk, header, png_of }
 import ./samples { sketch }
 
 fn pgm_of(rows: [Str]) -> List<u8> {
@@ -68,6 +70,24 @@ test "reads standard input" with scenarios {
   with_sprites(() => {
     expect run_command("-f runs -", input: "P5 2 1 255 ab")
       == CommandResult { stdout: "-: 2x1\n  row 0: 2 translucent\n" }
+  })
+}
+
+test "a file's format is known by its contents" with scenarios {
+  with_sprites(() => {
+    pixels = chunk("IDAT", gzip.compress([0, 9, 0, 9, 255], format: :zlib))
+    write_file("dot", png_of([header(2, 1, 8, 4), pixels]))
+    write_file("empty.png", png_of([header(2, 1, 8, 4)]))
+    write_file("photo.png", "GIF89a")
+    expect run_command("-f runs dot empty.png photo.png") == CommandResult {
+      exit_code: 1,
+      stdout: "dot: 2x1\n  row 0: 1 clear, 1 solid\n",
+      stderr: """
+        sprite-trim: empty.png: the PNG's pixel data is damaged
+        sprite-trim: photo.png: not a PNG or a binary PGM
+
+        """,
+    }
   })
 }
 

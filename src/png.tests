@@ -1,0 +1,122 @@
+import random
+import ./png_chunks { ColorType }
+import ./png_samples { chunk, header, png_of }
+
+fn pixels(stored: [u8]) -> List<u8> { chunk("IDAT", gzip.compress(stored, format: :zlib)) }
+
+// The rest of this file's helpers are an encoder, written from the PNG standard.
+
+// Which pass has each pixel of an 8 by 8 tile.
+const tile = [
+  "16462646", "77777777", "56565656", "77777777", "36463646", "77777777", "56565656", "77777777",
+]
+
+fn packed(samples: [Int], depth: Int) -> List<u8> {
+  var bytes = List.filled((samples.size * depth + 7) / 8, u8(0))
+  for index, value in samples {
+    for bit in 0..depth {
+      at = index * depth + bit
+      bytes[at / 8] |= u8(((value >> (depth - 1 - bit)) & 1) << (7 - at % 8))
+    }
+  }
+
+  bytes
+}
+
+fn filtered(filter: Int, step: Int, above: [u8], row: [u8]) -> List<u8> {
+  var out = List.filled(1, u8(filter))
+  for i, byte in row {
+    (a, b, c) =
+      (Int(row.get(i - step) else 0), Int(above.get(i) else 0), Int(above.get(i - step) else 0))
+    nearest = [a, b, c].min_by(each => (a + b - c - each).abs()) else panic("there are three")
+    out.push(u8.wrap(Int(byte) - [0, a, b, (a + b) / 2, nearest][filter]))
+  }
+
+  out
+}
+
+// `colors` has each pixel's samples. Each row gets a random filter.
+fn stored_rows(colors: [List<Int>], format: Header, edit rng: random.Rng) -> List<u8> {
+  var out = List<u8>()
+  for pass in (if format.is_interlaced { "1234567" } else { "*" }).bytes {
+    var above = List<u8>()
+    for y in 0..format.height {
+      var samples = List<Int>()
+      for x in 0..format.width {
+        if pass == '*' or tile[y % 8][x % 8] == pass {
+          samples.extend(colors[y * format.width + x])
+        }
+      }
+
+      if samples.is_empty() { continue }
+      row = packed(samples, format.depth)
+      out.extend(
+        filtered(rng.below(5), max(format.color.channels * format.depth / 8, 1), above, row)
+      )
+      above = row
+    }
+  }
+
+  out
+}
+
+test "every color type and depth reads back, with any filter and with interlacing" (
+  color: ColorType,
+  is_interlaced: Bool,
+  has_key: Bool,
+  seed: u32,
+) {
+  var rng = random.new(seed)
+  (width, height) = (1 + rng.below(19), 1 + rng.below(11))
+  depth = color.depths[rng.below(color.depths.size)]
+  most = (1 << Int(depth)) - 1
+  colors = List.filled_by(width * height, _ => {
+    List.filled_by(color.channels, _ => [0, 1, most - 1, most, rng.below(most + 1)][rng.below(5)])
+  })
+
+  var chunks = [header(u32(width), u32(height), depth, color.code, u8(Int(is_interlaced)))].list()
+  if color is :indexed {
+    chunks.push(chunk("PLTE", List.filled(3 * (most + 1), u8(9))))
+    chunks.push(chunk("tRNS", List.filled_by(most, index => u8(index))))
+  } else if has_key and color is :gray | :rgb {
+    chunks.push(chunk("tRNS", packed(colors[0], 16)))
+  }
+
+  chunks.push(
+    pixels(stored_rows(colors, Header { width, height, depth, color, is_interlaced }, edit rng))
+  )
+  expected = colors.map(samples => {
+    last = samples[samples.size - 1]
+    u8(match color {
+      :gray | :rgb => if has_key and samples == colors[0] { 0 } else { 255 }
+      _ if last == most => 255
+      _ if depth == 16 and last > 0 => min(max(last / 256, 1), 254)
+      else => last
+    })
+  })
+
+  expect decode(png_of(chunks)) == Picture { width, height, alpha: expected }
+}
+
+test "pixel data that doesn't fit the header is refused" {
+  two_pixels = header(2, 1, 8, 4)
+  expect decode(png_of([two_pixels, pixels([0, 9, 1, 9, 2])])).alpha == [1, 2]
+  expect decode(png_of([two_pixels])) fails PngError.bad_pixels
+  expect decode(png_of([two_pixels, chunk("IDAT", "not zlib")])) fails PngError.bad_pixels
+  expect decode(png_of([two_pixels, pixels([0, 9, 1, 9])])) fails PngError.bad_pixels
+  expect decode(png_of([two_pixels, pixels([0, 9, 1, 9, 2, 0])])) fails PngError.bad_pixels
+  expect decode(png_of([two_pixels, pixels([5, 9, 1, 9, 2])])) fails PngError.bad_pixels
+  expect decode(png_of([
+    header(1, 1, 8, 3),
+    chunk("PLTE", "rgb"),
+    pixels([0, 1]),
+  ])) fails PngError.bad_palette
+}
+
+test "a tiny file can't ask for a huge picture's memory" {
+  side = u32(each(1 << 20, 0x7fff_ffff))
+  expect decode(png_of([
+    header(side, side, 16, 6, each(0, 1)),
+    pixels([0]),
+  ])) fails PngError.bad_pixels
+}
