@@ -1,0 +1,104 @@
+#!/usr/bin/env python3
+"""Runs the built program, whose scan is real vector code, and checks its output against the pixels."""
+import itertools
+import json
+import math
+import os
+import random
+import struct
+import subprocess
+import zlib
+
+OPACITIES = ["clear"] + ["translucent"] * 254 + ["solid"]
+EDGE_BYTES = [0, 0, 1, 127, 128, 254, 255, 255]
+
+
+def run(*arguments, stdin=b""):
+    command = [os.environ["PROGRAM"], *arguments]
+    return subprocess.run(command, input=stdin, stdout=subprocess.PIPE, check=True).stdout.decode()
+
+
+def pgm(rows):
+    return b"P5 %d %d 255\n" % (len(rows[0]), len(rows)) + b"".join(rows)
+
+
+def png(rows):
+    def chunk(name, body):
+        return struct.pack(">I", len(body)) + name + body + struct.pack(">I", zlib.crc32(name + body))
+
+    stored = bytearray()
+    for row in rows:
+        line = bytearray(1 + 4 * len(row))
+        line[4::4] = row
+        stored += line
+    header = struct.pack(">IIBBBBB", len(rows[0]), len(rows), 8, 6, 0, 0, 0)
+    chunks = [chunk(b"IHDR", header), chunk(b"IDAT", zlib.compress(stored, 1)), chunk(b"IEND", b"")]
+    return b"\x89PNG\r\n\x1a\n" + b"".join(chunks)
+
+
+def disc(side):
+    """A solid disc with a translucent rim."""
+    rows = []
+    for y in range(side):
+        outer, inner = (int(math.sqrt(max(0, (side * r) ** 2 - (y - side / 2) ** 2))) for r in (0.49, 0.47))
+        half = bytes(side // 2 - outer) + b"\x80" * (outer - inner) + b"\xff" * inner
+        rows.append(half + half[::-1])
+    return rows
+
+
+def noise(width, height):
+    return [bytes(random.choices(EDGE_BYTES, k=width)) for _ in range(height)]
+
+
+def check_runs(rows):
+    expected = [f"-: {len(rows[0])}x{len(rows)}"]
+    for y, row in enumerate(rows):
+        groups = itertools.groupby(OPACITIES[alpha] for alpha in row)
+        expected.append(f"  row {y}: " + ", ".join(f"{len(list(run))} {name}" for name, run in groups))
+    assert run("--format", "runs", "-", stdin=pgm(rows)).splitlines() == expected
+
+
+def check_cover(rows, budget, encode):
+    """Returns how many pixels are solid, blended and saved."""
+    answer = json.loads(run("--format", "json", "--budget", str(budget), "-", stdin=encode(rows)))
+    assert len(answer["rectangles"]) <= budget
+    undrawn = [bytearray(row) for row in rows]
+    drawn = [bytearray(len(row)) for row in rows]
+    pixels = {"solid": 0, "blended": 0}
+    for box in answer["rectangles"]:
+        assert box["x"] >= 0 and box["y"] >= 0 and box["width"] > 0 and box["height"] > 0
+        columns, opaque = slice(box["x"], box["x"] + box["width"]), b"\xff" * box["width"]
+        for y in range(box["y"], box["y"] + box["height"]):
+            assert drawn[y][columns] == bytes(box["width"]), "drawn twice, or outside the picture"
+            assert not box["solid"] or rows[y][columns] == opaque, "wrongly marked solid"
+            drawn[y][columns], undrawn[y][columns] = opaque, bytes(box["width"])
+        pixels["solid" if box["solid"] else "blended"] += box["width"] * box["height"]
+    assert all(row.count(0) == len(row) for row in undrawn), "a visible pixel isn't drawn"
+    pixels["saved"] = sum(row.count(0) for row in drawn)
+    assert answer["pixels"] == pixels
+    return pixels
+
+
+random.seed(1)
+for width in [*range(1, 132), 1000]:
+    check_runs(noise(width, 5))
+check_runs(disc(300))
+
+# The largest texture that phones take, and then the worst kinds of picture for runs.
+pixels = check_cover(disc(16384), 16, pgm)
+assert pixels["saved"] > 0.15 * 16384**2 and pixels["solid"] > 0.5 * 16384**2
+check_cover(disc(4096), 8, png)
+check_cover(noise(1024, 1024), 64, png)
+check_cover(noise(1 << 18, 1), 8, pgm)
+check_cover(noise(1, 1 << 18), 8, pgm)
+check_cover([b"\x00\xff" * 256, b"\xff\x00" * 256] * 256, 1 << 62, pgm)
+
+# A whole game's sprites, on all cores.
+names = [f"{index}.png" for index in range(2000)]
+sprites = [png(disc(side)) for side in (32, 64, 128, 256)]
+for index, name in enumerate(names):
+    with open(name, "wb") as file:
+        file.write(sprites[index % 4])
+answers = [json.loads(line) for line in run("--format", "json", *names).splitlines()]
+assert [answer.pop("file") for answer in answers] == names
+assert answers == answers[:4] * 500 and [answer["width"] for answer in answers[:4]] == [32, 64, 128, 256]
