@@ -16,5 +16,14 @@ pub table opacity_of(alpha: u8) -> Opacity {
   else => :translucent
 }
 
+claim every alpha: u8 {
+  (opacity_of(alpha) == :clear) == (alpha == 0) and (opacity_of(alpha) == :solid) == (alpha == 255)
+}
+
 // `alpha` has a byte for each pixel, row by row from the top left.
 pub data Picture { width: Side, height: Side, alpha: List<u8> } where alpha.size == width * height
+
+// Everything outside the picture counts as clear.
+pub spec fn Picture.opacity_at(self, x: Int, y: Int) -> Opacity {
+  if 0 <= x < @width and 0 <= y < @height { opacity_of(@alpha[y * @width + x]) } else { :clear }
+}

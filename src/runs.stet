@@ -11,11 +11,43 @@ pub data Run { left: u32, right: u32, opacity: Opacity }
 // A picture and its runs. All rows share one list, and `row_starts` has the index of each row's
 // first run, followed by the list's size.
 pub type Scan { pub readonly picture: Picture, runs: List<Run>, row_starts: List<Size> }
+  claim @row_starts.size == @picture.height + 1
+  claim every y in 0..@picture.height {
+    is_row(@runs, @row_starts[y], @row_starts[y + 1], @picture, y)
+  }
+
+// Whether `runs[from..to]` are what a pixel-by-pixel scan of row `y` finds. Only one list of runs
+// can be that.
+spec fn is_row(runs: [Run], from: Int, to: Int, picture: Picture, y: Int) -> Bool {
+  from < to and is_start_of_row(runs, from, to, picture, y) and runs[to - 1].right == picture.width
+}
+
+// The runs start at the left edge, and each starts where the last ended and has another opacity.
+spec fn is_start_of_row(runs: [Run], from: Int, to: Int, picture: Picture, y: Int) -> Bool {
+  0 <= from <= to <= runs.size
+    and (from == to or runs[from].left == 0)
+    and (every i in from..to { runs[i].matches(picture, y) })
+    and (every i in from + 1..to {
+      runs[i].left == runs[i - 1].right and runs[i].opacity != runs[i - 1].opacity
+    })
+}
+
+spec fn Run.matches(self, picture: Picture, y: Int) -> Bool {
+  @left < @right <= picture.width
+    and every x in Int(@left)..Int(@right) { picture.opacity_at(x, y) == @opacity }
+}
 
 pub simd fn Scan.new(take picture: Picture) -> Scan {
+  claim result.picture == old picture
+
   var runs = List<Run>(), row_starts: List<Size> = [0]
   for y in 0..picture.height {
-    add_row(edit runs, picture.alpha[y * picture.width..], picture.width)
+    invariant row_starts.size == y + 1 and row_starts[y] == runs.size
+    invariant every done in 0..y {
+      is_row(runs, row_starts[done], row_starts[done + 1], picture, done)
+    }
+
+    add_row(edit runs, picture, y)
     row_starts.push(runs.size)
   }
 
@@ -67,30 +99,95 @@ pub fn Run.clipped(self, area: Area, y: Int) -> Area {
   }
 }
 
-// Adds the runs of the first `width` pixels of `alpha`. The later rows are passed too, so that a
-// row's last block can be loaded whole, and narrow sprites get the vector code as well.
-inline fn add_row(edit runs: List<Run>, alpha: [u8], width: Edge) {
-  require 1 <= width <= alpha.size
+inline fn add_row(edit runs: List<Run>, picture: Picture, y: Edge) {
+  require y < picture.height
+  claim is_row(runs, old runs.size, runs.size, picture, y)
+  claim every i in 0..old runs.size { runs[i] == (old runs)[i] }
+
+  // This has the later rows too, so that a row's last block can be loaded whole, and narrow sprites
+  // get the vector code as well.
+  alpha = picture.alpha[y * picture.width..]
+  width = picture.width
+  spec first = runs.size
+  prove alpha.size >= width
+  prove every x in 0..width { picture.opacity_at(x, y) == opacity_of(alpha[x]) }
 
   var left: Edge = 0, at: Size = 0
   while at < width {
+    invariant left <= at and left < width
+    invariant is_open_at(runs, first, left, picture, y)
+    invariant every i in 0..first { runs[i] == (old runs)[i] }
+    invariant every x in left..min(at + 1, width) {
+      picture.opacity_at(x, y) == picture.opacity_at(left, y)
+    }
+
     var changes = changes_from(alpha, at)
     while changes != 0 {
+      invariant left <= at + block_size and left < width
+      invariant is_open_at(runs, first, left, picture, y)
+      invariant every i in 0..first { runs[i] == (old runs)[i] }
+      invariant every x in left..at + 1 { picture.opacity_at(x, y) == picture.opacity_at(left, y) }
+      invariant every k in 0..block_size {
+        has_bit(changes, k) == (at + k >= left and ends_run(alpha, at + k))
+      }
+
       right = at + masks.first_set_bit(changes) + 1
       if right >= width { break }
-      runs.push(Run { left: u32(left), right: u32(right), opacity: opacity_of(alpha[left]) })
+      prove every x in max(left, at)..right - 1 { not ends_run(alpha, x) } by {
+        prove not has_bit(changes, x - at)
+      }
+
+      proof stays_the_same(alpha, max(left, at), right)
+      run = Run { left: u32(left), right: u32(right), opacity: opacity_of(alpha[left]) }
+      prove run.matches(picture, y)
+      runs.push(run)
       left = right
       changes = masks.clear_first_set_bit(changes)
     }
 
+    spec end = min(at + block_size + 1, width)
+    prove every x in max(left, at)..end - 1 { not ends_run(alpha, x) } by {
+      prove not has_bit(changes, x - at)
+    }
+
+    proof stays_the_same(alpha, max(left, at), end)
     at += block_size
   }
 
   runs.push(Run { left: u32(left), right: u32(width), opacity: opacity_of(alpha[left]) })
 }
 
+// The row's runs so far begin at index `first`, and a new one starts at column `left`.
+spec fn is_open_at(runs: [Run], first: Int, left: Int, picture: Picture, y: Int) -> Bool {
+  is_start_of_row(runs, first, runs.size, picture, y)
+    and if runs.size == first {
+      left == 0
+    } else {
+      runs[runs.size - 1].right == left
+        and runs[runs.size - 1].opacity != picture.opacity_at(left, y)
+    }
+}
+
+spec fn ends_run(alpha: [u8], x: Int) -> Bool {
+  0 <= x and x + 1 < alpha.size and opacity_of(alpha[x]) != opacity_of(alpha[x + 1])
+}
+
+proof fn stays_the_same(alpha: [u8], from: Int, to: Int) {
+  require 0 <= from and to <= alpha.size
+  require every x in from..to - 1 { not ends_run(alpha, x) }
+  claim every x in from..to { opacity_of(alpha[x]) == opacity_of(alpha[from]) }
+  decreases to - from
+
+  if from + 1 < to {
+    stays_the_same(alpha, from, to - 1)
+    prove not ends_run(alpha, to - 2)
+  }
+}
+
 // Returns a mask in which bit k is set if a run ends between pixel `at + k` and the next one.
 inline fn changes_from(alpha: [u8], at: Size) -> u64 {
+  claim every k in 0..block_size { has_bit(result, k) == ends_run(alpha, at + k) }
+
   if at + block_size < alpha.size {
     masks.bitmask_x64(k => differ(alpha[at + k], alpha[at + k + 1]))
   } else {
