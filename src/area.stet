@@ -17,6 +17,12 @@ pub fn Area.pixels(self) -> Int {
   if @is_empty() { 0 } else { @width() * @height() }
 }
 
+pub spec fn Area.has(self, x: Int, y: Int) -> Bool { @left <= x < @right and @top <= y < @bottom }
+
+pub fn Area.is_within(self, outer: Area) -> Bool {
+  outer.left <= @left and @right <= outer.right and outer.top <= @top and @bottom <= outer.bottom
+}
+
 // Returns the smallest area that has both of these in it.
 pub fn Area.union(self, other: Area) -> Area {
   Area {

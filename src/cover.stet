@@ -1,7 +1,8 @@
 // The rectangles that cover a picture. Only this module can make or change them, so the rules hold
 // whichever splits are chosen.
-import ./area { Area }
-import ./runs { Scan }
+import ./area { Area, nowhere }
+import ./picture { Picture }
+import ./runs { Scan, is_opaque, keeps_visible }
 
 pub type Budget = Int where it >= 1
 
@@ -21,13 +22,37 @@ pub data Corners {
 }
 
 pub type Cover {
-  scan: read Scan,
+  pub readonly scan: read Scan,
   pub readonly budget: Budget,
   pub readonly rectangles: List<Rectangle>,
+}
+  claim @rectangles.size <= @budget
+  claim draws_once(@rectangles, @scan.picture)
+  claim every rectangle in @rectangles { rectangle.suits(@scan.picture) }
+
+// Every visible pixel is drawn exactly once, and no clear one is drawn twice.
+pub spec fn draws_once(rectangles: [Rectangle], picture: Picture) -> Bool {
+  every x: Int, y: Int {
+    times_drawn(rectangles, x, y) == 1
+      or (times_drawn(rectangles, x, y) == 0 and picture.opacity_at(x, y) == :clear)
+  }
+}
+
+pub spec fn times_drawn(rectangles: [Rectangle], x: Int, y: Int) -> Int {
+  rectangles.count(rectangle => rectangle.area.has(x, y))
+}
+
+// The rectangle is inside the picture, isn't empty, and is only marked solid if it's fully opaque.
+pub spec fn Rectangle.suits(self, picture: Picture) -> Bool {
+  @area.left < @area.right <= picture.width
+    and @area.top < @area.bottom <= picture.height
+    and (not @is_solid or is_opaque(@area, picture))
 }
 
 // Starts with one rectangle around all that's visible, or with none if nothing is.
 pub fn Cover.new(scan: Scan, budget: Budget) -> Cover {
+  claim result.scan == scan and result.budget == budget
+
   var rectangles = List<Rectangle>()
   if trim(scan, scan.whole()) is some(rectangle) { rectangles.push(rectangle) }
   Cover { scan, budget, rectangles }
@@ -39,16 +64,41 @@ pub fn Cover.spare(self) -> Int { @budget - @rectangles.size }
 // Replaces a rectangle with one for each part that has something visible. The first takes its
 // index, and the others go at the end. Returns false, and changes nothing, if they're over budget.
 pub fn Cover.split(edit self, index: Int, split: Split) -> Bool {
-  pieces = trim_parts(@scan, @rectangles[index].area, split)
+  claim @scan == old @scan and @budget == old @budget
+
+  spec before = @rectangles
+  area = @rectangles[index].area
+  pieces = trim_parts(@scan, area, split)
   if pieces.size - 1 > @spare() { return false }
   @rectangles[index] = pieces[0]
   @rectangles.extend(pieces[1..])
+  prove every x: Int, y: Int {
+    times_drawn(@rectangles, x, y)
+      == times_drawn(before, x, y) - Int(area.has(x, y)) + times_drawn(pieces, x, y)
+  } by {
+    prove pieces == [pieces[0]] + pieces[1..]
+  }
+
   true
 }
 
 fn trim_parts(scan: Scan, area: Area, split: Split) -> List<Rectangle> {
+  claim every piece in result { piece.suits(scan.picture) }
+  claim every x: Int, y: Int {
+    times_drawn(result, x, y) == Int(area.has(x, y))
+      or (times_drawn(result, x, y) == 0 and scan.picture.opacity_at(x, y) == :clear)
+  }
+
   var pieces = List<Rectangle>()
-  for part in split.parts(area) {
+  parts = split.parts(area)
+  for i, part in parts {
+    invariant every piece in pieces { piece.suits(scan.picture) }
+    invariant every x: Int, y: Int {
+      times_drawn(pieces, x, y) <= parts[..i].count(each => each.has(x, y))
+        and (times_drawn(pieces, x, y) == parts[..i].count(each => each.has(x, y))
+          or scan.picture.opacity_at(x, y) == :clear)
+    }
+
     if trim(scan, part) is some(piece) { pieces.push(piece) }
   }
 
@@ -59,6 +109,7 @@ fn trim_parts(scan: Scan, area: Area, split: Split) -> List<Rectangle> {
 fn Split.parts(self, area: Area) -> [Area; 5] {
   require area.left <= @core.left <= @core.right <= area.right
   require area.top <= @core.top <= @core.bottom <= area.bottom
+  claim every x: Int, y: Int { result.count(part => part.has(x, y)) == Int(area.has(x, y)) }
 
   above = Area {
     left: if @corners.top_left { area.left } else { @core.left },
@@ -93,6 +144,13 @@ fn Split.parts(self, area: Area) -> [Area; 5] {
 
 // Returns the smallest rectangle that has every visible pixel of `area`, if there are any.
 fn trim(scan: Scan, area: Area) -> Rectangle? {
+  claim match result {
+    some(rectangle) => rectangle.suits(scan.picture)
+      and rectangle.area.is_within(area)
+      and keeps_visible(rectangle.area, area, scan.picture)
+    none => keeps_visible(nowhere, area, scan.picture)
+  }
+
   bounds = scan.visible_bounds(area)
   if bounds.is_empty() { return none }
   Rectangle { area: bounds, is_solid: scan.is_solid(bounds) }

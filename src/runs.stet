@@ -22,10 +22,13 @@ spec fn is_row(runs: [Run], from: Int, to: Int, picture: Picture, y: Int) -> Boo
   from < to and is_start_of_row(runs, from, to, picture, y) and runs[to - 1].right == picture.width
 }
 
-// The runs start at the left edge, and each starts where the last ended and has another opacity.
 spec fn is_start_of_row(runs: [Run], from: Int, to: Int, picture: Picture, y: Int) -> Bool {
+  are_adjoining(runs, from, to, picture, y) and (from == to or runs[from].left == 0)
+}
+
+// Each run matches its pixels, starts where the last ended, and has another opacity.
+spec fn are_adjoining(runs: [Run], from: Int, to: Int, picture: Picture, y: Int) -> Bool {
   0 <= from <= to <= runs.size
-    and (from == to or runs[from].left == 0)
     and (every i in from..to { runs[i].matches(picture, y) })
     and (every i in from + 1..to {
       runs[i].left == runs[i - 1].right and runs[i].opacity != runs[i - 1].opacity
@@ -54,7 +57,13 @@ pub simd fn Scan.new(take picture: Picture) -> Scan {
   Scan { picture, runs, row_starts }
 }
 
-pub fn Scan.row(self, y: Int) -> [Run] { @runs[@row_starts[y]..@row_starts[y + 1]] }
+pub fn Scan.row(self, y: Int) -> [Run] {
+  require 0 <= y < @picture.height
+  claim is_row(result, 0, result.size, @picture, y)
+
+  prove is_row(@runs, @row_starts[y], @row_starts[y + 1], @picture, y)
+  @runs[@row_starts[y]..@row_starts[y + 1]]
+}
 
 pub fn Scan.whole(self) -> Area {
   Area { left: 0, top: 0, right: @picture.width, bottom: @picture.height }
@@ -62,31 +71,80 @@ pub fn Scan.whole(self) -> Area {
 
 // Returns the runs of row `y` that end to the right of column `x`.
 pub fn Scan.row_from(self, x: Edge, y: Int) -> [Run] {
+  require x < @picture.width, 0 <= y < @picture.height
+  claim result.size > 0 and result[0].left <= x < result[0].right
+  claim are_adjoining(result, 0, result.size, @picture, y)
+  claim result[result.size - 1].right == @picture.width
+
   row = @row(y)
   row[row.partition_point(run => run.right <= x)..]
 }
 
 // Merges the visible runs inside `area` into the smallest box that has them all.
 pub fn Scan.visible_bounds(self, area: Area) -> Area {
+  require area.is_within(@whole())
+  claim result.is_within(area)
+  claim keeps_visible(result, area, @picture)
+
   var bounds = nowhere
   if area.is_empty() { return bounds }
   for y in area.top..area.bottom {
-    for run in @row_from(area.left, y) {
+    invariant bounds.is_within(area)
+    invariant every x: Int, above: Int {
+      if area.has(x, above) and above < y and @picture.opacity_at(x, above) != :clear {
+        bounds.has(x, above)
+      }
+    }
+
+    row = @row_from(area.left, y)
+    spec before = bounds
+    spec var done: Int = area.left
+    for i, run in row {
+      invariant bounds.is_within(area) and before.is_within(bounds)
+      invariant if i == 0 { done == area.left } else { done == row[i - 1].right }
+      invariant area.left <= done
+      invariant every x in area.left..min(done, area.right) {
+        if @picture.opacity_at(x, y) != :clear { bounds.has(x, y) }
+      }
+
+      prove run.matches(@picture, y) and run.left <= done
       if run.left >= area.right { break }
       if run.opacity != :clear { bounds = bounds.union(run.clipped(area, y)) }
+      spec done = run.right
     }
   }
 
   bounds
 }
 
+// Whether `bounds` has every visible pixel of `area`.
+pub spec fn keeps_visible(bounds: Area, area: Area, picture: Picture) -> Bool {
+  every x: Int, y: Int {
+    if area.has(x, y) and picture.opacity_at(x, y) != :clear { bounds.has(x, y) }
+  }
+}
+
 pub fn Scan.is_solid(self, area: Area) -> Bool {
+  require area.is_within(@whole()), not area.is_empty()
+  claim if result { is_opaque(area, @picture) }
+
   for y in area.top..area.bottom {
+    invariant every x: Int, above: Int {
+      if area.has(x, above) and above < y { @picture.opacity_at(x, above) == :solid }
+    }
+
     run = @row_from(area.left, y)[0]
+    prove run.matches(@picture, y)
     if run.opacity != :solid or run.right < area.right { return false }
   }
 
   true
+}
+
+pub spec fn is_opaque(area: Area, picture: Picture) -> Bool {
+  every x: Int, y: Int {
+    if area.has(x, y) { picture.opacity_at(x, y) == :solid }
+  }
 }
 
 // Returns the part of this run, which is in row `y`, that's inside `area`.
