@@ -66,19 +66,11 @@ pub fn Cover.spare(self) -> Int { @budget - @rectangles.size }
 pub fn Cover.split(edit self, index: Int, split: Split) -> Bool {
   claim @scan == old @scan and @budget == old @budget
 
-  spec before = @rectangles
   area = @rectangles[index].area
   pieces = trim_parts(@scan, area, split)
   if pieces.size - 1 > @spare() { return false }
   @rectangles[index] = pieces[0]
   @rectangles.extend(pieces[1..])
-  prove every x: Int, y: Int {
-    times_drawn(@rectangles, x, y)
-      == times_drawn(before, x, y) - Int(area.has(x, y)) + times_drawn(pieces, x, y)
-  } by {
-    prove pieces == [pieces[0]] + pieces[1..]
-  }
-
   true
 }
 
@@ -92,7 +84,6 @@ fn trim_parts(scan: Scan, area: Area, split: Split) -> List<Rectangle> {
   var pieces = List<Rectangle>()
   parts = split.parts(area)
   for i, part in parts {
-    invariant every piece in pieces { piece.suits(scan.picture) }
     invariant every x: Int, y: Int {
       times_drawn(pieces, x, y) <= parts[..i].count(each => each.has(x, y))
         and (times_drawn(pieces, x, y) == parts[..i].count(each => each.has(x, y))

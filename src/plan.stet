@@ -2,7 +2,7 @@
 // making the split that saves most for each rectangle that it adds.
 import ./carve { best_carve }
 import ./cost { Offer, better }
-import ./cover { Budget, Cover, Rectangle, draws_once, times_drawn }
+import ./cover { Budget, Cover, Rectangle, draws_once }
 import ./cuts { best_cut }
 import ./picture { Opacity }
 import ./runs { Scan }
@@ -19,8 +19,6 @@ pub fn plan(scan: Scan, budget: Budget) -> List<Rectangle> {
   var cover = Cover(scan, budget), queue = Heap<Candidate>()
   if not cover.rectangles.is_empty() { consider(edit queue, scan, cover, 0) }
   while cover.spare() > 0 and queue.pop(comes_first) is some(candidate) {
-    invariant cover.scan == scan and cover.budget == budget
-
     size_before = cover.rectangles.size
 
     // An offer may no longer fit the budget. Its rectangle then stays, and gets a smaller offer.

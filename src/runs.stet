@@ -3,6 +3,8 @@ import masks
 import ./area { Area, nowhere }
 import ./picture { Edge, Opacity, Picture, opacity_of }
 
+part proofs/runs
+
 const block_size = 64
 
 // The pixels of one row from `left` up to, but not including, `right`.
@@ -46,9 +48,6 @@ pub simd fn Scan.new(take picture: Picture) -> Scan {
   var runs = List<Run>(), row_starts: List<Size> = [0]
   for y in 0..picture.height {
     invariant row_starts.size == y + 1 and row_starts[y] == runs.size
-    invariant every done in 0..y {
-      is_row(runs, row_starts[done], row_starts[done + 1], picture, done)
-    }
 
     add_row(edit runs, picture, y)
     row_starts.push(runs.size)
@@ -57,11 +56,71 @@ pub simd fn Scan.new(take picture: Picture) -> Scan {
   Scan { picture, runs, row_starts }
 }
 
+inline fn add_row(edit runs: List<Run>, picture: Picture, y: Edge) {
+  require y < picture.height
+  claim is_row(runs, old runs.size, runs.size, picture, y)
+  claim every i in 0..old runs.size { runs[i] == (old runs)[i] }
+
+  // This has the later rows too, so that a row's last block can be loaded whole, and narrow sprites
+  // get the vector code as well.
+  alpha = picture.alpha[y * picture.width..]
+  width = picture.width
+  spec first = runs.size
+  prove alpha.size >= width
+  prove every x in 0..width { picture.opacity_at(x, y) == opacity_of(alpha[x]) }
+
+  var left: Edge = 0, at: Size = 0
+  while at < width {
+    invariant left <= at and left < width
+    invariant is_open_at(runs, first, left, picture, y)
+    invariant every x in left..min(at + 1, width) {
+      picture.opacity_at(x, y) == picture.opacity_at(left, y)
+    }
+
+    var changes = changes_from(alpha, at)
+    while changes != 0 {
+      invariant left <= at + block_size and left < width
+      invariant is_open_at(runs, first, left, picture, y)
+      invariant every k in 0..block_size {
+        has_bit(changes, k) == (at + k >= left and ends_run(alpha, at + k))
+      }
+
+      right = at + masks.first_set_bit(changes) + 1
+      if right >= width { break }
+      proof stays_the_same(alpha, max(left, at), right)
+      run = Run { left: u32(left), right: u32(right), opacity: opacity_of(alpha[left]) }
+      prove run.matches(picture, y)
+      runs.push(run)
+      left = right
+      changes = masks.clear_first_set_bit(changes)
+    }
+
+    spec end = min(at + block_size + 1, width)
+    proof stays_the_same(alpha, max(left, at), end)
+    at += block_size
+  }
+
+  runs.push(Run { left: u32(left), right: u32(width), opacity: opacity_of(alpha[left]) })
+}
+
+// Returns a mask in which bit k is set if a run ends between pixel `at + k` and the next one.
+inline fn changes_from(alpha: [u8], at: Size) -> u64 {
+  claim every k in 0..block_size { has_bit(result, k) == ends_run(alpha, at + k) }
+
+  if at + block_size < alpha.size {
+    masks.bitmask_x64(k => differ(alpha[at + k], alpha[at + k + 1]))
+  } else {
+    masks.bitmask_x64(k => at + k + 1 < alpha.size and differ(alpha[at + k], alpha[at + k + 1]))
+  }
+}
+
+// Whether two pixels belong to different runs, worked out with no branch.
+inline fn differ(a: u8, b: u8) -> Bool { ((a == 0) != (b == 0)) | ((a == 255) != (b == 255)) }
+
 pub fn Scan.row(self, y: Int) -> [Run] {
   require 0 <= y < @picture.height
   claim is_row(result, 0, result.size, @picture, y)
 
-  prove is_row(@runs, @row_starts[y], @row_starts[y + 1], @picture, y)
   @runs[@row_starts[y]..@row_starts[y + 1]]
 }
 
@@ -89,7 +148,6 @@ pub fn Scan.visible_bounds(self, area: Area) -> Area {
   var bounds = nowhere
   if area.is_empty() { return bounds }
   for y in area.top..area.bottom {
-    invariant bounds.is_within(area)
     invariant every x: Int, above: Int {
       if area.has(x, above) and above < y and @picture.opacity_at(x, above) != :clear {
         bounds.has(x, above)
@@ -102,12 +160,10 @@ pub fn Scan.visible_bounds(self, area: Area) -> Area {
     for i, run in row {
       invariant bounds.is_within(area) and before.is_within(bounds)
       invariant if i == 0 { done == area.left } else { done == row[i - 1].right }
-      invariant area.left <= done
       invariant every x in area.left..min(done, area.right) {
         if @picture.opacity_at(x, y) != :clear { bounds.has(x, y) }
       }
 
-      prove run.matches(@picture, y) and run.left <= done
       if run.left >= area.right { break }
       if run.opacity != :clear { bounds = bounds.union(run.clipped(area, y)) }
       spec done = run.right
@@ -129,12 +185,7 @@ pub fn Scan.is_solid(self, area: Area) -> Bool {
   claim if result { is_opaque(area, @picture) }
 
   for y in area.top..area.bottom {
-    invariant every x: Int, above: Int {
-      if area.has(x, above) and above < y { @picture.opacity_at(x, above) == :solid }
-    }
-
     run = @row_from(area.left, y)[0]
-    prove run.matches(@picture, y)
     if run.opacity != :solid or run.right < area.right { return false }
   }
 
@@ -156,102 +207,3 @@ pub fn Run.clipped(self, area: Area, y: Int) -> Area {
     bottom: y + 1,
   }
 }
-
-inline fn add_row(edit runs: List<Run>, picture: Picture, y: Edge) {
-  require y < picture.height
-  claim is_row(runs, old runs.size, runs.size, picture, y)
-  claim every i in 0..old runs.size { runs[i] == (old runs)[i] }
-
-  // This has the later rows too, so that a row's last block can be loaded whole, and narrow sprites
-  // get the vector code as well.
-  alpha = picture.alpha[y * picture.width..]
-  width = picture.width
-  spec first = runs.size
-  prove alpha.size >= width
-  prove every x in 0..width { picture.opacity_at(x, y) == opacity_of(alpha[x]) }
-
-  var left: Edge = 0, at: Size = 0
-  while at < width {
-    invariant left <= at and left < width
-    invariant is_open_at(runs, first, left, picture, y)
-    invariant every i in 0..first { runs[i] == (old runs)[i] }
-    invariant every x in left..min(at + 1, width) {
-      picture.opacity_at(x, y) == picture.opacity_at(left, y)
-    }
-
-    var changes = changes_from(alpha, at)
-    while changes != 0 {
-      invariant left <= at + block_size and left < width
-      invariant is_open_at(runs, first, left, picture, y)
-      invariant every i in 0..first { runs[i] == (old runs)[i] }
-      invariant every x in left..at + 1 { picture.opacity_at(x, y) == picture.opacity_at(left, y) }
-      invariant every k in 0..block_size {
-        has_bit(changes, k) == (at + k >= left and ends_run(alpha, at + k))
-      }
-
-      right = at + masks.first_set_bit(changes) + 1
-      if right >= width { break }
-      prove every x in max(left, at)..right - 1 { not ends_run(alpha, x) } by {
-        prove not has_bit(changes, x - at)
-      }
-
-      proof stays_the_same(alpha, max(left, at), right)
-      run = Run { left: u32(left), right: u32(right), opacity: opacity_of(alpha[left]) }
-      prove run.matches(picture, y)
-      runs.push(run)
-      left = right
-      changes = masks.clear_first_set_bit(changes)
-    }
-
-    spec end = min(at + block_size + 1, width)
-    prove every x in max(left, at)..end - 1 { not ends_run(alpha, x) } by {
-      prove not has_bit(changes, x - at)
-    }
-
-    proof stays_the_same(alpha, max(left, at), end)
-    at += block_size
-  }
-
-  runs.push(Run { left: u32(left), right: u32(width), opacity: opacity_of(alpha[left]) })
-}
-
-// The row's runs so far begin at index `first`, and a new one starts at column `left`.
-spec fn is_open_at(runs: [Run], first: Int, left: Int, picture: Picture, y: Int) -> Bool {
-  is_start_of_row(runs, first, runs.size, picture, y)
-    and if runs.size == first {
-      left == 0
-    } else {
-      runs[runs.size - 1].right == left
-        and runs[runs.size - 1].opacity != picture.opacity_at(left, y)
-    }
-}
-
-spec fn ends_run(alpha: [u8], x: Int) -> Bool {
-  0 <= x and x + 1 < alpha.size and opacity_of(alpha[x]) != opacity_of(alpha[x + 1])
-}
-
-proof fn stays_the_same(alpha: [u8], from: Int, to: Int) {
-  require 0 <= from and to <= alpha.size
-  require every x in from..to - 1 { not ends_run(alpha, x) }
-  claim every x in from..to { opacity_of(alpha[x]) == opacity_of(alpha[from]) }
-  decreases to - from
-
-  if from + 1 < to {
-    stays_the_same(alpha, from, to - 1)
-    prove not ends_run(alpha, to - 2)
-  }
-}
-
-// Returns a mask in which bit k is set if a run ends between pixel `at + k` and the next one.
-inline fn changes_from(alpha: [u8], at: Size) -> u64 {
-  claim every k in 0..block_size { has_bit(result, k) == ends_run(alpha, at + k) }
-
-  if at + block_size < alpha.size {
-    masks.bitmask_x64(k => differ(alpha[at + k], alpha[at + k + 1]))
-  } else {
-    masks.bitmask_x64(k => at + k + 1 < alpha.size and differ(alpha[at + k], alpha[at + k + 1]))
-  }
-}
-
-// Whether two pixels belong to different runs, worked out with no branch.
-inline fn differ(a: u8, b: u8) -> Bool { ((a == 0) != (b == 0)) | ((a == 255) != (b == 255)) }
