@@ -120,3 +120,31 @@ test "a tiny file can't ask for a huge picture's memory" {
     pixels([0]),
   ])) fails PngError.bad_pixels
 }
+
+// The checksums are right, so that the damage reaches the decoder.
+test "any pixel data gives a picture or a named failure" (
+  color: ColorType,
+  is_interlaced: Bool,
+  palette: List<u8>?,
+  transparency: List<u8>?,
+  seed: u32,
+) {
+  var rng = random.new(seed)
+  (width, height) = (1 + rng.below(9), 1 + rng.below(9))
+  depth = color.depths[rng.below(color.depths.size)]
+  blank = List.filled(width * height, List.filled(color.channels, 0))
+  var stored = stored_rows(blank, Header { width, height, depth, color, is_interlaced }, edit rng)
+  for _ in 0..3 { stored[rng.below(stored.size)] = u8(rng.below(256)) }
+
+  var chunks: List<List<u8>> = [
+    header(u32(width), u32(height), depth, color.code, u8(Int(is_interlaced))),
+  ]
+  if palette is some(body) {
+    chunks.push(chunk("PLTE", body.flat_map(gray => [gray, gray, gray])))
+  }
+
+  if transparency is some(body) { chunks.push(chunk("tRNS", body)) }
+  chunks.push(pixels(stored))
+  picture = decode(png_of(chunks)) catch PngError(_) { return }
+  expect picture.width == width and picture.height == height
+}

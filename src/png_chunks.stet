@@ -1,4 +1,6 @@
 // Reads a PNG file's chunks, and checks those that bear on opacity.
+must not panic
+
 import crc
 import cursor
 import ./picture { Side }
@@ -22,8 +24,10 @@ pub table ColorType | code: u8 | channels: Int | depths: [u8] {
   rgb_alpha         | 6        | 4             | [8, 16]
 }
 
-// `depth` is the number of bits in a sample, and a pixel has a sample for each channel.
-pub data Header { width: Side, height: Side, depth: u8, color: ColorType, is_interlaced: Bool }
+// The number of bits in a sample. A pixel has a sample for each channel.
+pub type Depth = u8 where 1 <= it <= 16
+
+pub data Header { width: Side, height: Side, depth: Depth, color: ColorType, is_interlaced: Bool }
 
 // Where a pixel's opacity comes from.
 pub type AlphaSource =
@@ -76,7 +80,8 @@ fn read_header(chunk: Chunk) -> Header {
   width = Side.of(body.load_be32(0)) else fail PngError.bad_header
   height = Side.of(body.load_be32(4)) else fail PngError.bad_header
   color = ColorType.all.first_where(each => each.code == body[9]) else fail PngError.bad_header
-  (depth, compression, filtering, interlacing) = (body[8], body[10], body[11], body[12])
+  depth = Depth.of(body[8]) else fail PngError.bad_header
+  (compression, filtering, interlacing) = (body[10], body[11], body[12])
   if not color.depths.has(depth) or compression != 0 or filtering != 0 or interlacing > 1 {
     fail PngError.bad_header
   }
