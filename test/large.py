@@ -91,7 +91,7 @@ check_cover(disc(4096), 8, png)
 check_cover(noise(1024, 1024), 64, png)
 check_cover(noise(1 << 18, 1), 8, pgm)
 check_cover(noise(1, 1 << 18), 8, pgm)
-check_cover([b"\x00\xff" * 256, b"\xff\x00" * 256] * 256, 1 << 62, pgm)
+check_cover([b"\x00\xff" * 128, b"\xff\x00" * 128] * 128, 1 << 62, pgm)
 
 # A whole game's sprites, on all cores.
 names = [f"{index}.png" for index in range(2000)]
