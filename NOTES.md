@@ -12,3 +12,15 @@
 4. The runs agree with a plain pixel-by-pixel scan.
 5. No rectangle reaches outside its picture, and the area that I'm told is saved really isn't drawn.
 6. A damaged picture is reported. It never gets rectangles, and never stops the other pictures.
+
+## Other rules
+- The budget is a ceiling. A rectangle is added only if it makes the drawing cheaper, though one pixel is enough. A clear picture gets none.
+- A larger budget isn't promised to give a cheaper result, since the choice is greedy.
+- Area saved is measured against drawing the whole picture. Solid pixels count as drawn. The percentage is rounded down.
+- Rectangles are listed by their top edge and then their left, and pictures in the order given. With two or more pictures, the text format ends with their total.
+- A file's format is known by its contents, and not its name.
+- A PNG with no alpha channel and no tRNS chunk is all solid, even if it's gray.
+- An animated PNG is refused, since one frame's rectangles would crop the others.
+- A PNG is refused if any chunk's checksum is wrong, or a pixel's color isn't in its palette.
+- A PGM has to have a maximum value of 255, and nothing after its last pixel.
+- A picture has to fit in memory, with its runs. One that doesn't ends the whole command.
