@@ -1,6 +1,8 @@
 import ./area { Area }
 import ./cost { cost_of }
-import ./samples { Collage, expect_valid_cover, plain_cost, sketch }
+import ./plain/plan { plain_plan }
+import ./png
+import ./samples { Collage, expect_valid_cover, painting, plain_cost, sketch }
 
 // Draws the plan with a letter for each rectangle, which is a capital if the rectangle is solid.
 fn planned(rows: [Str], budget: Budget) -> List<Text> {
@@ -76,4 +78,16 @@ test "with budget to spare, nothing clear is drawn and nothing solid is blended"
   picture = collage.picture()
   least = picture.alpha.sum(alpha => if alpha == 0 { 0 } else if alpha == 255 { 1 } else { 2 })
   expect plan(Scan(picture), picture.alpha.size).sum(cost_of) == least
+}
+
+test "generated pictures get the plain planner's rectangles" (seed: u32, extra: u8) {
+  picture = painting(seed)
+  expect plan(Scan(picture), Int(extra) + 1) == plain_plan(picture, Int(extra) + 1)
+}
+
+const sprites = embed "sprites/"
+
+test "real sprites get the plain planner's rectangles" {
+  (picture, budget) = (png.decode(sprites[each(0..sprites.size)].1), each(8, 32))
+  expect plan(Scan(picture), budget) == plain_plan(picture, budget)
 }

@@ -1,25 +1,9 @@
+import ./plain/runs as plain
 import ./samples { Shade, sketch }
-
-// The plain scan, written from the spec's words. It shares no code with the real one.
-fn plain_runs(row: [u8]) -> List<Run> {
-  var found = List<Run>()
-  for x, alpha in row {
-    opacity: Opacity = if alpha == 0 { :clear } else if alpha < 255 { :translucent } else { :solid }
-    if found.last() is some(last) and last.opacity == opacity {
-      found[found.size - 1].right += 1
-    } else {
-      found.push(Run { left: u32(x), right: u32(x + 1), opacity })
-    }
-  }
-
-  found
-}
 
 fn expect_plain_runs(picture: Picture) {
   scan = Scan(picture)
-  for y in 0..picture.height {
-    expect scan.row(y) == plain_runs(picture.alpha[y * picture.width..(y + 1) * picture.width])
-  }
+  for y, runs in plain.Scan(picture).rows { expect scan.row(y) == runs }
 }
 
 test "a run never continues into the next row" {

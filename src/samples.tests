@@ -1,4 +1,5 @@
 // Pictures for the tests of every module.
+import random
 import ./area { Area }
 import ./cover { Rectangle }
 import ./picture { Picture }
@@ -44,6 +45,51 @@ pub fn Collage.picture(self) -> Picture {
   }
 
   Picture { width, height, alpha }
+}
+
+// A generated picture that's larger than a mask or a vector: boxes, ovals, slanted bands and noise.
+// Half are mirrored, so that many choices tie.
+pub fn painting(seed: u32) -> Picture {
+  var rng = random.new(seed)
+  (width, height) =
+    (1 + rng.below([9, 70, 200][rng.below(3)]), 1 + rng.below([9, 70][rng.below(2)]))
+  var alpha = List.filled(width * height, [u8(0), 0, 128, 255][rng.below(4)])
+  for _ in 0..rng.below(12) {
+    (shape, paint) = (rng.below(7), [u8(0), 1, 254, 255, 255][rng.below(5)])
+    (middle_x, middle_y) = (rng.below(width), rng.below(height))
+    (reach_x, reach_y) = (1 + rng.below(width), 1 + rng.below(height))
+    for y in max(middle_y - reach_y, 0)..min(middle_y + reach_y, height) {
+      for x in max(middle_x - reach_x, 0)..min(middle_x + reach_x, width) {
+        (u, v) = (100 * (x - middle_x) / reach_x, 100 * (y - middle_y) / reach_y)
+        is_painted = match shape {
+          0 | 1 => true
+          2 | 3 => u * u + v * v < 10_000
+          4 => (u - v).abs() < 40
+          5 => (u + v).abs() < 40
+          else => rng.below(8) == 0
+        }
+
+        if is_painted { alpha[y * width + x] = paint }
+      }
+    }
+  }
+
+  if rng.below(2) == 0 {
+    for y in 0..height {
+      for x in 0..width {
+        alpha[y * width + x] = alpha[min(y, height - 1 - y) * width + min(x, width - 1 - x)]
+      }
+    }
+  }
+
+  Picture { width, height, alpha }
+}
+
+// Returns a part of the picture that isn't empty.
+pub fn any_area(picture: Picture, edit rng: random.Rng) -> Area {
+  (left, top) = (rng.below(picture.width), rng.below(picture.height))
+  right = left + 1 + rng.below(picture.width - left)
+  Area { left, top, right, bottom: top + 1 + rng.below(picture.height - top) }
 }
 
 // Draws the rectangles a pixel at a time, and checks the spec's rules.

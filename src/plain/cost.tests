@@ -1,0 +1,54 @@
+// What rectangles cost to draw, and what a split would save.
+import ../area { Area, nowhere }
+import ../cover { Rectangle, Split }
+import ./runs { Scan, clipped }
+
+// Blending reads the screen as well as writing it.
+const solid_pixel_cost = 1
+const blended_pixel_cost = 2
+
+pub fn cost_of(rectangle: Rectangle) -> Int {
+  rectangle.area.pixels() * if rectangle.is_solid { solid_pixel_cost } else { blended_pixel_cost }
+}
+
+// Visible runs that have been merged, as they would be into one rectangle.
+pub data Group { bounds: Area = nowhere, solid_pixels: Int = 0 }
+
+// Merges the visible runs inside `area`.
+pub fn Group.of(scan: Scan, area: Area) -> Group {
+  var group = Group {}
+  if area.is_empty() { return group }
+  for y in area.top..area.bottom {
+    for run in scan.row_from(area.left, y) {
+      if run.left >= area.right { break }
+      if run.opacity == :clear { continue }
+      part = clipped(run, area, y)
+      group.merge(Group {
+        bounds: part,
+        solid_pixels: if run.opacity == :solid { part.width() } else { 0 },
+      })
+    }
+  }
+
+  group
+}
+
+pub fn Group.merge(edit self, other: Group) {
+  @bounds = @bounds.union(other.bounds)
+  @solid_pixels += other.solid_pixels
+}
+
+pub fn Group.cost(self) -> Int {
+  cost_of(Rectangle { area: @bounds, is_solid: @solid_pixels == @bounds.pixels() })
+}
+
+// A split, how much cheaper it would make the drawing, and how many rectangles it would add.
+pub data Offer { split: Split, saving: Int, added: Int }
+
+// Whether this offer saves more than the other for each rectangle that it adds.
+pub fn Offer.beats(self, other: Offer) -> Bool { @saving * other.added > other.saving * @added }
+
+pub fn better(first: Offer?, second: Offer?) -> Offer? {
+  old_offer = first else return second
+  if second is some(offer) and offer.beats(old_offer) { offer } else { old_offer }
+}
