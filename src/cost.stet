@@ -11,26 +11,15 @@ pub fn cost_of(rectangle: Rectangle) -> Int {
   rectangle.area.pixels() * if rectangle.is_solid { solid_pixel_cost } else { blended_pixel_cost }
 }
 
-// Visible runs that have been merged, as they would be into one rectangle.
+// Visible runs that have been merged, as they would be into one rectangle. `solid_pixels` only
+// counts parts that are all solid, since no other can be in a solid rectangle.
 pub data Group { bounds: Area = nowhere, solid_pixels: Int = 0 }
 
 // Merges the visible runs inside `area`.
 pub fn Group.of(scan: Scan, area: Area) -> Group {
-  var group = Group {}
-  if area.is_empty() { return group }
-  for y in area.top..area.bottom {
-    for run in scan.row_from(area.left, y) {
-      if run.left >= area.right { break }
-      if run.opacity == :clear { continue }
-      part = run.clipped(area, y)
-      group.merge(Group {
-        bounds: part,
-        solid_pixels: if run.opacity == :solid { part.width() } else { 0 },
-      })
-    }
-  }
-
-  group
+  bounds = scan.visible_bounds(area)
+  is_solid = not bounds.is_empty() and scan.is_solid(bounds)
+  Group { bounds, solid_pixels: if is_solid { bounds.pixels() } else { 0 } }
 }
 
 pub fn Group.merge(edit self, other: Group) {

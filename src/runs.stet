@@ -1,18 +1,28 @@
 // Finds the runs along each row of a picture, by comparing 64 pixels at a time.
 import masks
 import ./area { Area, nowhere }
-import ./picture { Edge, Opacity, Picture, opacity_of }
+import ./picture { Edge, Opacity, Picture, max_side, opacity_of }
 
 part proofs/runs
 
-const block_size = 64
+// A picture is cut into upright strips, and a mask has a bit for each pixel in one row of a strip.
+pub const strip_width = 64
+
+// How many rows' masks fill a vector.
+pub const band_height = 8
 
 // The pixels of one row from `left` up to, but not including, `right`.
 pub data Run { left: u32, right: u32, opacity: Opacity }
 
 // A picture and its runs. All rows share one list, and `row_starts` has the index of each row's
-// first run, followed by the list's size.
-pub type Scan { pub readonly picture: Picture, runs: List<Run>, row_starts: List<Size> }
+// first run, followed by the list's size. The masks of one strip are together, from the top down.
+pub type Scan {
+  pub readonly picture: Picture,
+  runs: List<Run>,
+  row_starts: List<Size>,
+  pub readonly visible: List<u64>,
+  pub readonly solid: List<u64>,
+}
   claim @row_starts.size == @picture.height + 1
   claim every y in 0..@picture.height {
     is_row(@runs, @row_starts[y], @row_starts[y + 1], @picture, y)
@@ -53,7 +63,24 @@ pub simd fn Scan.new(take picture: Picture) -> Scan {
     row_starts.push(runs.size)
   }
 
-  Scan { picture, runs, row_starts }
+  // The spare masks at the end let the last strip's last band be loaded whole.
+  size = picture.width.ceil_div(strip_width) * picture.height + band_height
+  var visible = List.filled(size, u64(0)), solid = List.filled(size, u64(0))
+  for y in 0..picture.height {
+    alpha = picture.alpha[y * picture.width..]
+    for x in 0..picture.width by strip_width {
+      (at, inside) = (x / strip_width * picture.height + y, columns_mask(0, picture.width - x))
+      if x + strip_width <= alpha.size {
+        visible[at] = masks.bitmask_x64(k => alpha[x + k] != 0) & inside
+        solid[at] = masks.bitmask_x64(k => alpha[x + k] == 255) & inside
+      } else {
+        visible[at] = masks.bitmask_x64(k => x + k < alpha.size and alpha[x + k] != 0) & inside
+        solid[at] = masks.bitmask_x64(k => x + k < alpha.size and alpha[x + k] == 255) & inside
+      }
+    }
+  }
+
+  Scan { picture, runs, row_starts, visible, solid }
 }
 
 inline fn add_row(edit runs: List<Run>, picture: Picture, y: Edge) {
@@ -79,9 +106,9 @@ inline fn add_row(edit runs: List<Run>, picture: Picture, y: Edge) {
 
     var changes = changes_from(alpha, at)
     while changes != 0 {
-      invariant left <= at + block_size and left < width
+      invariant left <= at + strip_width and left < width
       invariant is_open_at(runs, first, left, picture, y)
-      invariant every k in 0..block_size {
+      invariant every k in 0..strip_width {
         has_bit(changes, k) == (at + k >= left and ends_run(alpha, at + k))
       }
 
@@ -95,9 +122,9 @@ inline fn add_row(edit runs: List<Run>, picture: Picture, y: Edge) {
       changes = masks.clear_first_set_bit(changes)
     }
 
-    spec end = min(at + block_size + 1, width)
+    spec end = min(at + strip_width + 1, width)
     proof stays_the_same(alpha, max(left, at), end)
-    at += block_size
+    at += strip_width
   }
 
   runs.push(Run { left: u32(left), right: u32(width), opacity: opacity_of(alpha[left]) })
@@ -105,9 +132,9 @@ inline fn add_row(edit runs: List<Run>, picture: Picture, y: Edge) {
 
 // Returns a mask in which bit k is set if a run ends between pixel `at + k` and the next one.
 inline fn changes_from(alpha: [u8], at: Size) -> u64 {
-  claim every k in 0..block_size { has_bit(result, k) == ends_run(alpha, at + k) }
+  claim every k in 0..strip_width { has_bit(result, k) == ends_run(alpha, at + k) }
 
-  if at + block_size < alpha.size {
+  if at + strip_width < alpha.size {
     masks.bitmask_x64(k => differ(alpha[at + k], alpha[at + k + 1]))
   } else {
     masks.bitmask_x64(k => at + k + 1 < alpha.size and differ(alpha[at + k], alpha[at + k + 1]))
@@ -139,38 +166,55 @@ pub fn Scan.row_from(self, x: Edge, y: Int) -> [Run] {
   row[row.partition_point(run => run.right <= x)..]
 }
 
-// Merges the visible runs inside `area` into the smallest box that has them all.
-pub fn Scan.visible_bounds(self, area: Area) -> Area {
-  require area.is_within(@whole())
-  claim result.is_within(area)
-  claim keeps_visible(result, area, @picture)
+// Returns a mask of a strip's columns from `left` up to `right`, which may be beyond its edges.
+pub inline fn columns_mask(left: Int, right: Int) -> u64 {
+  require left < strip_width, right > 0
 
-  var bounds = nowhere
-  if area.is_empty() { return bounds }
-  for y in area.top..area.bottom {
-    invariant every x: Int, above: Int {
-      if area.has(x, above) and above < y and @picture.opacity_at(x, above) != :clear {
-        bounds.has(x, above)
+  (u64.max_value() <<% max(left, 0)) & (u64.max_value() >> (strip_width - min(right, strip_width)))
+}
+
+// Merges the visible runs inside `area` into the smallest box that has them all.
+pub simd fn Scan.visible_bounds(self, area: Area) -> Area {
+  require area.is_within(@whole())
+  tested claim result.is_within(area)
+  tested claim keeps_visible(result, area, @picture)
+
+  if area.is_empty() { return nowhere }
+  var left: Int = max_side, right = 0
+  var tops = [Int(max_side); band_height], lasts = [-1; band_height]
+  for strip in area.left / strip_width..area.right.ceil_div(strip_width) {
+    x = strip * strip_width
+    inside = columns_mask(area.left - x, area.right - x)
+    start = strip * @picture.height
+    var merged = [u64(0); band_height], ys = [0; band_height]
+    for k in 0..band_height { ys[k] = area.top + k }
+    for y in area.top..area.bottom by band_height {
+      band = @visible[start + y..start + y + band_height]
+      var rows = [u64(0); band_height]
+      for k in 0..band_height {
+        rows[k] = if ys[k] < area.bottom { band[k] & inside } else { 0 }
+      }
+
+      for k in 0..band_height {
+        merged[k] |= rows[k]
+        tops[k] = if rows[k] != 0 { min(tops[k], ys[k]) } else { tops[k] }
+        lasts[k] = if rows[k] != 0 { max(lasts[k], ys[k]) } else { lasts[k] }
+        ys[k] = ys[k] +% band_height
       }
     }
 
-    row = @row_from(area.left, y)
-    spec before = bounds
-    spec var done: Int = area.left
-    for i, run in row {
-      invariant bounds.is_within(area) and before.is_within(bounds)
-      invariant if i == 0 { done == area.left } else { done == row[i - 1].right }
-      invariant every x in area.left..min(done, area.right) {
-        if @picture.opacity_at(x, y) != :clear { bounds.has(x, y) }
-      }
-
-      if run.left >= area.right { break }
-      if run.opacity != :clear { bounds = bounds.union(run.clipped(area, y)) }
-      spec done = run.right
+    var columns: u64 = 0
+    for k in 0..band_height { columns |= merged[k] }
+    if columns != 0 {
+      left = min(left, x + columns.trailing_zeros())
+      right = x + columns.bit_width()
     }
   }
 
-  bounds
+  var top: Int = max_side, last = -1
+  for k in 0..band_height { top = min(top, tops[k]) }
+  for k in 0..band_height { last = max(last, lasts[k]) }
+  Area { left, top, right, bottom: last + 1 }
 }
 
 // Whether `bounds` has every visible pixel of `area`.
@@ -180,13 +224,35 @@ pub spec fn keeps_visible(bounds: Area, area: Area, picture: Picture) -> Bool {
   }
 }
 
-pub fn Scan.is_solid(self, area: Area) -> Bool {
+pub inline fn Scan.is_solid(self, area: Area) -> Bool {
   require area.is_within(@whole()), not area.is_empty()
-  claim if result { is_opaque(area, @picture) }
+  tested claim if result { is_opaque(area, @picture) }
 
-  for y in area.top..area.bottom {
-    run = @row_from(area.left, y)[0]
-    if run.opacity != :solid or run.right < area.right { return false }
+  // Most areas aren't, and one of their corners shows it.
+  (@is_solid_at(area.left, area.top) & @is_solid_at(area.right - 1, area.bottom - 1))
+    and @is_all_solid(area)
+}
+
+inline fn Scan.is_solid_at(self, x: Edge, y: Edge) -> Bool {
+  ((@solid[x / strip_width * @picture.height + y] >> (x % strip_width)) & 1) != 0
+}
+
+simd fn Scan.is_all_solid(self, area: Area) -> Bool {
+  for strip in area.left / strip_width..area.right.ceil_div(strip_width) {
+    x = strip * strip_width
+    inside = columns_mask(area.left - x, area.right - x)
+    start = strip * @picture.height
+    var missing = [u64(0); band_height]
+    for y in area.top..area.bottom by band_height {
+      band = @solid[start + y..start + y + band_height]
+      for k in 0..band_height {
+        missing[k] |= if k < area.bottom - y { ~band[k] } else { 0 }
+      }
+    }
+
+    var columns: u64 = 0
+    for k in 0..band_height { columns |= missing[k] }
+    if (columns & inside) != 0 { return false }
   }
 
   true
