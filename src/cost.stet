@@ -5,10 +5,14 @@ import ./runs { Scan }
 
 // Blending reads the screen as well as writing it.
 const solid_pixel_cost = 1
-const blended_pixel_cost = 2
+pub const blended_pixel_cost = 2
+
+pub fn pixel_cost(is_solid: Bool) -> Int {
+  if is_solid { solid_pixel_cost } else { blended_pixel_cost }
+}
 
 pub fn cost_of(rectangle: Rectangle) -> Int {
-  rectangle.area.pixels() * if rectangle.is_solid { solid_pixel_cost } else { blended_pixel_cost }
+  rectangle.area.pixels() * pixel_cost(rectangle.is_solid)
 }
 
 // Visible runs that have been merged, as they would be into one rectangle. `solid_pixels` only

@@ -1,77 +1,374 @@
-// Finds the straight cut that saves most. It prices every cut of an area in one pass over its runs,
-// and one over its rows and columns.
-import ./area { Area, nowhere }
-import ./cost { Group, Offer, better }
+// Finds the straight cut that saves most. One pass over an area's masks finds how far each row's
+// runs reach, and that's enough to price every cut between rows or between columns.
+import ./area { Area }
+import ./cost { Offer, better, blended_pixel_cost, pixel_cost }
 import ./cover { Corners, Split }
-import ./runs { Scan }
+import ./runs { Scan, band_height, columns_mask, strip_width }
 
-// What a cut needs to know about a row: the box around the visible runs that start in it, the box
-// around those that end in it, and its count of solid pixels. A column is described as a row of the
-// transposed picture, where a run spans several rows.
-data Line { starting: Area = nowhere, ending: Area = nowhere, solid_pixels: Int = 0 }
+// How many numbers of 32 bits fill a vector, and how many of 64.
+const lanes = 16
+const wide_lanes = 8
 
-// `area` has to be trimmed, with a visible pixel at each edge. Returns none if no cut saves
-// anything.
-pub fn best_cut(scan: Scan, area: Area) -> Offer? {
-  (rows, columns) = lines_of(scan, area)
-  var down = best_cut_between(columns, area.transposed())
-  if edit down is some(offer) { offer.split.core = offer.split.core.transposed() }
-  better(best_cut_between(rows, area), down)
+// A line is a row or a column, and is described here as a row. `to_right` is the distance from the
+// area's left edge to the end of the line's last visible run, and `to_left` is the same from the
+// other side. Both are 0 for a clear line, and for the spare ones that fill the last vector.
+data Reaches { to_left: List<u32> = [], to_right: List<u32> = [] }
+
+// The clear lines from `start` up to `end`.
+data Gap { start: Int, end: Int }
+
+// Space that's used again for each area. `before[i]` is the width of the box around lines 0 to i,
+// and `after[i]` that of the box around line i and the rest.
+pub type Cutter {
+  rows: Reaches = Reaches {},
+  starting: Reaches = Reaches {},  // for each column, the rows whose first run starts in it
+  ending: Reaches = Reaches {},    // and those whose last run ends in it
+  before: List<u32> = [],
+  after: List<u32> = [],
+  gaps: List<Gap> = [],
 }
 
-fn lines_of(scan: Scan, area: Area) -> (List<Line>, List<Line>) {
-  var rows = List.filled(area.height(), Line {}), columns = List.filled(area.width(), Line {})
-  for y in area.top..area.bottom {
-    edit row = rows[y - area.top]
-    for run in scan.row_from(area.left, y) {
-      if run.left >= area.right { break }
-      if run.opacity == :clear { continue }
-      part = run.clipped(area, y)
-      (first, last) = (part.left - area.left, part.right - 1 - area.left)
-      row.starting = row.starting.union(part)
-      columns[first].starting = columns[first].starting.union(part.transposed())
-      columns[last].ending = columns[last].ending.union(part.transposed())
-      if run.opacity == :solid {
-        row.solid_pixels += part.width()
+pub fn Cutter.new() -> Cutter { Cutter {} }
 
-        // For now, a column only holds how many more solid pixels it has than the one before it.
-        columns[first].solid_pixels += 1
-        if last + 1 < columns.size { columns[last + 1].solid_pixels -= 1 }
+// `area` has to be trimmed, with a visible pixel at each edge, and mustn't be all solid. Returns
+// none if no cut saves anything.
+pub simd fn Cutter.best_cut(edit self, scan: Scan, area: Area) -> Offer? {
+  (width, height) = (area.width(), area.height())
+  (row_room, column_room) = (height.round_up(lanes), width.round_up(lanes))
+  @before.grow_to(max(row_room, column_room) + lanes, 0)
+  @after.grow_to(max(row_room, column_room) + lanes, 0)
+
+  @gaps.clear()
+  if measure_rows(scan, area, edit @rows) { find_clear_rows(@rows.to_right[..height], edit @gaps) }
+  widths_before(@rows.to_left[..row_room], @rows.to_right[..row_room], width, edit @before)
+  widths_after(@rows.to_left[..row_room], @rows.to_right[..row_room], width, edit @after)
+  across = cheapest_cut(scan, Lines {
+    area,
+    is_transposed: false,
+    first_reach: @rows.to_right[0],
+    last_reach: @rows.to_right[height - 1],
+    before: @before,
+    after: @after,
+    gaps: @gaps,
+  })
+
+  @gaps.clear()
+  find_clear_columns(scan, area, edit @gaps)
+  measure_columns(@rows, area, edit @starting, edit @ending)
+  widths_before(
+    @starting.to_left[..column_room],
+    @starting.to_right[..column_room],
+    height,
+    edit @before,
+  )
+  widths_after(
+    @ending.to_left[1..column_room + 1],
+    @ending.to_right[1..column_room + 1],
+    height,
+    edit @after,
+  )
+  down = cheapest_cut(scan, Lines {
+    area: area.transposed(),
+    is_transposed: true,
+    first_reach: @starting.to_right[0],
+    last_reach: @ending.to_right[width],
+    before: @before,
+    after: @after,
+    gaps: @gaps,
+  })
+
+  better(across, down)
+}
+
+inline fn Reaches.reset(edit self, lines: Int) {
+  size = lines.round_up(lanes) + lanes
+  @to_left.grow_to(size, 0)
+  @to_right.grow_to(size, 0)
+  edit to_left = @to_left[..size]
+  edit to_right = @to_right[..size]
+  for at in 0..size - (lanes - 1) by lanes {
+    for k in 0..lanes { to_left[at + k] = 0 }
+    for k in 0..lanes { to_right[at + k] = 0 }
+  }
+}
+
+// Returns whether any row is clear.
+inline fn measure_rows(scan: Scan, area: Area, edit rows: Reaches) -> Bool {
+  rows.reset(area.height())
+  (first_strip, last_strip) = (area.left / strip_width, (area.right - 1) / strip_width)
+  var least = [1; band_height]
+  for y in area.top..area.bottom by band_height {
+    // Each row's first and last masks that have a visible pixel, and where their strips start.
+    var firsts = [u64(0); band_height], first_xs = [0; band_height]
+    var lasts = [u64(0); band_height], last_xs = [0; band_height]
+    for strip in first_strip..last_strip + 1 {
+      x = strip * strip_width - area.left
+      inside = columns_mask(-x, area.width() - x)
+      band = scan.visible_band(strip, y)
+      for k in 0..band_height {
+        row = band[k] & inside
+        first_xs[k] = if firsts[k] == 0 { x } else { first_xs[k] }
+        firsts[k] = if firsts[k] == 0 { row } else { firsts[k] }
+        last_xs[k] = if row != 0 { x } else { last_xs[k] }
+        lasts[k] = if row != 0 { row } else { lasts[k] }
       }
     }
 
-    row.ending = row.starting
+    var to_left = [0; band_height], to_right = [0; band_height]
+    for k in 0..band_height {
+      is_inside = k < area.bottom - y
+      left = first_xs[k] +% firsts[k].trailing_zeros()
+      right = last_xs[k] +% (strip_width - lasts[k].leading_zeros())
+      to_left[k] = if is_inside & (lasts[k] != 0) { area.width() -% left } else { 0 }
+      to_right[k] = if is_inside & (lasts[k] != 0) { right } else { 0 }
+      least[k] = if is_inside { min(least[k], to_right[k]) } else { least[k] }
+    }
+
+    at = y - area.top
+    edit lefts = rows.to_left[at..at + band_height]
+    edit rights = rows.to_right[at..at + band_height]
+    for k in 0..band_height { lefts[k] = u32.wrap(to_left[k]) }
+    for k in 0..band_height { rights[k] = u32.wrap(to_right[k]) }
   }
 
-  for x in 1..columns.size { columns[x].solid_pixels += columns[x - 1].solid_pixels }
-
-  (rows, columns)
+  var lowest = 1
+  for k in 0..band_height { lowest = min(lowest, least[k]) }
+  lowest == 0
 }
 
-// Of cuts that save the same, this takes the one nearest the middle. Otherwise a regular pattern
-// would be peeled a row at a time, in quadratic time.
-fn best_cut_between(rows: [Line], area: Area) -> Offer? {
-  var costs_below = List.filled(rows.size, 0), below = Group {}
-  for i, row in reverse rows {
-    below.bounds = below.bounds.union(row.ending)
-    below.solid_pixels += row.solid_pixels
-    clipped = Area { ..below.bounds, top: max(below.bounds.top, area.top + i) }
-    costs_below[i] = Group { ..below, bounds: clipped }.cost()
+// The columns before a cut reach as far up and down as the rows that start in them. So a column
+// needs only the first and last of those, and of the rows that end in it. `ending` is numbered from
+// 1, and clear rows go to a spare column in each.
+inline fn measure_columns(rows: Reaches, area: Area, edit starting: Reaches, edit ending: Reaches) {
+  (width, height) = (area.width(), area.height())
+  starting.reset(width)
+  ending.reset(width)
+  note_last_rows(
+    rows.to_left[..height],
+    rows.to_right[..height],
+    edit starting.to_left[..width + 1],
+    edit starting.to_right[..width + 1],
+    edit ending.to_left[..width + 1],
+    edit ending.to_right[..width + 1],
+  )
+}
+
+inline fn note_last_rows(
+  to_left: [u32],
+  to_right: [u32],
+  edit starting_up: [u32],
+  edit starting_down: [u32],
+  edit ending_up: [u32],
+  edit ending_down: [u32],
+) {
+  (width, height) = (starting_up.size - 1, u32(to_left.size))
+  for y in 0..to_left.size {
+    starting_down[width - to_left[y]] = u32(y + 1)
+    ending_down[to_right[y]] = u32(y + 1)
   }
 
-  var above = Group {}, best_saving = 0, best_at = 0
-  for i in 1..rows.size {
-    above.bounds = above.bounds.union(rows[i - 1].starting)
-    above.solid_pixels += rows[i - 1].solid_pixels
-    clipped = Area { ..above.bounds, bottom: min(above.bounds.bottom, area.top + i) }
-    saving = costs_below[0] - Group { ..above, bounds: clipped }.cost() - costs_below[i]
-    is_nearer_middle = (rows.size - 2 * i).abs() < (rows.size - 2 * best_at).abs()
-    if saving > best_saving or (saving == best_saving and is_nearer_middle) {
-      (best_saving, best_at) = (saving, i)
+  for y in reverse 0..to_left.size {
+    starting_up[width - to_left[y]] = height - u32(y)
+    ending_up[to_right[y]] = height - u32(y)
+  }
+}
+
+fn find_clear_rows(to_right: [u32], edit gaps: List<Gap>) {
+  for y, reach in to_right {
+    if reach == 0 { add_gap(edit gaps, y, y + 1) }
+  }
+}
+
+inline fn find_clear_columns(scan: Scan, area: Area, edit gaps: List<Gap>) {
+  for strip in area.left / strip_width..(area.right - 1) / strip_width + 1 {
+    x = strip * strip_width - area.left
+    var clear = ~scan.merged_rows(strip, area.top, area.bottom) & columns_mask(-x, area.width() - x)
+    while clear != 0 {
+      start = clear.trailing_zeros()
+      clear = clear +% (clear & (0 -% clear))  // The carry clears the run, and marks its end.
+      add_gap(edit gaps, x + start, x + clear.trailing_zeros())
+      clear &= clear -% 1
+    }
+  }
+}
+
+fn add_gap(edit gaps: List<Gap>, start: Int, end: Int) {
+  if edit gaps.last() is some(last) and last.end == start {
+    last.end = end
+  } else {
+    gaps.push(Gap { start, end })
+  }
+}
+
+type Lanes = [u32; lanes]
+
+inline fn lanes_at(values: [u32], at: Size) -> Lanes {
+  require at + lanes <= values.size
+
+  var loaded = [u32(0); lanes]
+  for k in 0..lanes { loaded[k] = values[at + k] }
+  loaded
+}
+
+// Each lane gets the greatest of those up to it if `step` is -1, or from it on if `step` is 1.
+inline fn running_max(values: Lanes, step: Int, carried: Lanes) -> Lanes {
+  var a = values, b = values
+  for k in 0..lanes { b[k] = max(a[k], a[(k + step).clamp(0, lanes - 1)]) }
+  for k in 0..lanes { a[k] = max(b[k], b[(k + 2 * step).clamp(0, lanes - 1)]) }
+  for k in 0..lanes { b[k] = max(a[k], a[(k + 4 * step).clamp(0, lanes - 1)]) }
+  for k in 0..lanes { a[k] = max(b[k], b[(k + 8 * step).clamp(0, lanes - 1)]) }
+  for k in 0..lanes {
+    b[k] = max(a[k], carried[if step < 0 { lanes - 1 } else { 0 }])
+  }
+
+  b
+}
+
+inline fn widths_before(to_left: [u32], to_right: [u32], width: Int, edit widths: [u32]) {
+  require to_left.size == to_right.size, to_left.size <= widths.size
+
+  var left = [u32(0); lanes], right = [u32(0); lanes]
+  whole = u32(width)
+  for at in 0..to_left.size - (lanes - 1) by lanes {
+    left = running_max(lanes_at(to_left, at), -1, left)
+    right = running_max(lanes_at(to_right, at), -1, right)
+    for k in 0..lanes { widths[at + k] = left[k] +% right[k] -% whole }
+  }
+}
+
+inline fn widths_after(to_left: [u32], to_right: [u32], width: Int, edit widths: [u32]) {
+  require to_left.size == to_right.size, to_left.size <= widths.size
+
+  var left = [u32(0); lanes], right = [u32(0); lanes]
+  whole = u32(width)
+  for group in reverse 0..to_left.size / lanes {
+    at = group * lanes
+    left = running_max(lanes_at(to_left, at), 1, left)
+    right = running_max(lanes_at(to_right, at), 1, right)
+    for k in 0..lanes { widths[at + k] = left[k] +% right[k] -% whole }
+  }
+}
+
+// An area's rows, or its columns as the rows of the transposed area. The reaches are the `to_right`
+// of its first and last lines.
+data Lines {
+  area: Area,
+  is_transposed: Bool,
+  first_reach: u32,
+  last_reach: u32,
+  before: [u32],
+  after: [u32],
+  gaps: [Gap],
+}
+
+// The cut before line `at`, and what its two parts cost.
+data Cut { at: Int, cost: Int }
+
+// Of cuts that cost the same, the one nearest the middle is best. Otherwise a regular pattern would
+// be peeled a row at a time, in quadratic time.
+inline fn Cut.keep_cheaper(edit self, other: Cut, count: Int) {
+  if (other.cost, rank(other.at, count)) < (@cost, rank(@at, count)) { self = other }
+}
+
+inline fn rank(at: Int, count: Int) -> Int { max(2 * count - 4 * at, 4 * at - 2 * count + 1) }
+
+inline fn cheapest_cut(scan: Scan, lines: Lines) -> Offer? {
+  (area, count) = (lines.area, lines.area.height())
+  if count == 1 { return none }
+  var best = cheapest_blended_cut(lines.before, lines.after, count)
+
+  // That overprices the few cuts that leave a solid part, or that fall in a gap.
+  (solid_end, solid_start) = (lines.solid_lines(scan, true), count - lines.solid_lines(scan, false))
+  for at in 1..solid_end + 1 {
+    best.keep_cheaper(Cut { at, cost: lines.cost(at, at, solid_end, solid_start) }, count)
+  }
+
+  for at in solid_start..count {
+    best.keep_cheaper(Cut { at, cost: lines.cost(at, at, solid_end, solid_start) }, count)
+  }
+
+  for gap in lines.gaps {
+    cost = lines.cost(gap.start, gap.end, solid_end, solid_start)
+    best.keep_cheaper(Cut { at: (count / 2).clamp(gap.start, gap.end), cost }, count)
+  }
+
+  saving = blended_pixel_cost * area.pixels() - best.cost
+  if saving == 0 { return none }
+  core = lines.upright(Area { ..area, bottom: area.top + best.at })
+  Offer { split: Split { core, corners: Corners {} }, saving, added: 1 }
+}
+
+// Prices every cut as if both its parts were blended, and reached right up to it.
+inline fn cheapest_blended_cut(before: [u32], after: [u32], count: Int) -> Cut {
+  var least = [u64.max_value(); wide_lanes]
+  var ranks = [u64(0); wide_lanes]
+  var ats = [u64(0); wide_lanes]
+  for k in 0..wide_lanes { ats[k] = u64(k + 1) }
+  total = u64(count)
+  for first in 1..count by wide_lanes {
+    (befores, afters) =
+      (before[first - 1..first - 1 + wide_lanes], after[first..first + wide_lanes])
+    for k in 0..wide_lanes {
+      at = ats[k]
+      pixels = (u64(u32.wrap(at)) * befores[k]) +% (u64(u32.wrap(total -% at)) * afters[k])
+      nearness =
+        u64.wrap(max(Int.wrap(total -% at -% at) *% 2, Int.wrap(at +% at -% total) *% 2 +% 1))
+      is_better =
+        (at < total) & ((pixels < least[k]) | ((pixels == least[k]) & (nearness < ranks[k])))
+      least[k] = if is_better { pixels } else { least[k] }
+      ranks[k] = if is_better { nearness } else { ranks[k] }
+      ats[k] = at +% wide_lanes
     }
   }
 
-  if best_saving == 0 { return none }
-  split = Split { core: Area { ..area, bottom: area.top + best_at }, corners: Corners {} }
-  Offer { split, saving: best_saving, added: 1 }
+  var pixels = u64.max_value(), nearest = u64.max_value()
+  for k in 0..wide_lanes { pixels = min(pixels, least[k]) }
+  for k in 0..wide_lanes {
+    nearest = min(nearest, if least[k] == pixels { ranks[k] } else { u64.max_value() })
+  }
+
+  offset = Int(nearest / 2)
+  at = (count + if nearest % 2 == 0 { -offset } else { offset }) / 2
+  Cut { at, cost: blended_pixel_cost * Int(pixels) }
+}
+
+// What it costs to draw the lines before `end` as one rectangle, and those from `start` as another.
+inline fn Lines.cost(self, end: Int, start: Int, solid_end: Int, solid_start: Int) -> Int {
+  pixel_cost(end <= solid_end) * end * @before[end - 1]
+    + pixel_cost(start >= solid_start) * (@area.height() - start) * @after[start]
+}
+
+// Returns how many of the first lines, or of the last, make a solid rectangle.
+inline fn Lines.solid_lines(self, scan: Scan, are_first: Bool) -> Int {
+  if not scan.is_solid(@end_box(1, are_first)) { return 0 }
+  @more_solid_lines(scan, are_first)
+}
+
+fn Lines.more_solid_lines(self, scan: Scan, are_first: Bool) -> Int {
+  count = @area.height()
+  var solid = 1, most = 1
+  if are_first {
+    while most + 1 < count and @before[most] == @before[0] { most += 1 }
+  } else {
+    while most + 1 < count and @after[count - 1 - most] == @after[count - 1] { most += 1 }
+  }
+
+  while solid < most {
+    middle = (solid + most + 1) / 2
+    if scan.is_solid(@end_box(middle, are_first)) { solid = middle } else { most = middle - 1 }
+  }
+
+  solid
+}
+
+// The box around the first line or the last, stretched over `count` lines.
+inline fn Lines.end_box(self, count: Int, is_first: Bool) -> Area {
+  right = @area.left + if is_first { @first_reach } else { @last_reach }
+  left = right - if is_first { @before[0] } else { @after[@area.height() - 1] }
+  top = if is_first { @area.top } else { @area.bottom - count }
+  @upright(Area { left, top, right, bottom: top + count })
+}
+
+inline fn Lines.upright(self, area: Area) -> Area {
+  if @is_transposed { area.transposed() } else { area }
 }

@@ -173,6 +173,27 @@ pub inline fn columns_mask(left: Int, right: Int) -> u64 {
   (u64.max_value() <<% max(left, 0)) & (u64.max_value() >> (strip_width - min(right, strip_width)))
 }
 
+// The masks of a strip's rows from `y` on. Those below the picture's last row mean nothing.
+pub inline fn Scan.visible_band(self, strip: Int, y: Int) -> [u64] {
+  at = strip * @picture.height + y
+  @visible[at..at + band_height]
+}
+
+// Returns a mask of the strip's columns that have a visible pixel between `top` and `bottom`.
+pub inline fn Scan.merged_rows(self, strip: Int, top: Edge, bottom: Edge) -> u64 {
+  var merged = [u64(0); band_height]
+  for y in top..bottom by band_height {
+    band = @visible_band(strip, y)
+    for k in 0..band_height {
+      merged[k] |= if k < bottom - y { band[k] } else { 0 }
+    }
+  }
+
+  var columns: u64 = 0
+  for k in 0..band_height { columns |= merged[k] }
+  columns
+}
+
 // Merges the visible runs inside `area` into the smallest box that has them all.
 pub simd fn Scan.visible_bounds(self, area: Area) -> Area {
   require area.is_within(@whole())
