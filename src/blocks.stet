@@ -1,83 +1,146 @@
-// Finds the largest block of one opacity, by stacking each row's runs on those above them.
+// Finds the largest solid or clear block in an area. The picture's blocks are listed once, and an
+// area's largest is then one of those, cut down to the area.
 import ./area { Area, nowhere }
-import ./picture { Edge, Opacity }
 import ./runs { Scan }
+import ./towers { Block, Towers }
 
-// Columns whose pixels all have the wanted opacity, from `top` down to the current row.
-data Tower { left: Edge, right: Edge, top: Edge }
+const lanes = 32
 
-// Returns an empty area if no pixel in `area` has this opacity.
-pub fn largest_block(scan: Scan, area: Area, opacity: Opacity) -> Area {
-  var best = nowhere, towers = List<Tower>(), previous = List<Tower>(), rising = List<Tower>()
-  for y in area.top..area.bottom {
-    swap(edit towers, edit previous)
-    towers.clear()
-    var next = 0
-    for run in scan.row_from(area.left, y) {
-      if run.left >= area.right { break }
-      if run.opacity != opacity { continue }
-      part = run.clipped(area, y)
-      first = towers.size
-      stack_run(part, previous, edit next, edit towers)
-      if may_end_larger_block(scan, area, part, opacity, best) {
-        keep_largest(towers[first..], part, edit rising, edit best)
-      }
+// Blocks in the form that vectors want. The last one is filled up with empty blocks.
+data Bundle { lefts: [i16; lanes], tops: [i16; lanes], rights: [i16; lanes], bottoms: [i16; lanes] }
+
+// A picture isn't listed if a bundle can't hold its positions, or if the list would be much larger
+// than its masks. Each area's runs are then stacked anew.
+pub type Blocks { is_solid: Bool, towers: Towers, bundles: List<Bundle>? }
+
+// `bounds` has to contain every area that's asked about.
+pub fn Blocks.new(scan: Scan, bounds: Area, is_solid: Bool) -> Blocks {
+  var towers = Towers()
+  if max(bounds.right, bounds.bottom) > i16.max_value() {
+    return Blocks { is_solid, towers, bundles: none }
+  }
+
+  var bundles = List<Bundle>(), count = 0
+  most = 16_384 + bounds.pixels() / 8
+  towers.find_blocks(scan, bounds, is_solid, blocks => {
+    if count + blocks.size <= most { add_to_bundles(edit bundles, count, blocks) }
+    count += blocks.size
+  })
+
+  Blocks { is_solid, towers, bundles: if count <= most { bundles } else { none } }
+}
+
+const empty_bundle = Bundle {
+  lefts: [0; lanes],
+  tops: [0; lanes],
+  rights: [0; lanes],
+  bottoms: [0; lanes],
+}
+
+simd fn add_to_bundles(edit bundles: List<Bundle>, count: Int, blocks: [Block]) {
+  var done = 0
+  while done < blocks.size {
+    lane = (count + done) % lanes
+    if lane == 0 { bundles.push(empty_bundle) }
+    edit bundle = bundles[bundles.size - 1]
+    for k, block in blocks[done..min(done + lanes - lane, blocks.size)] {
+      bundle.lefts[lane + k] = i16(block.left)
+      bundle.tops[lane + k] = i16(block.top)
+      bundle.rights[lane + k] = i16(block.right)
+      bundle.bottoms[lane + k] = i16(block.bottom)
+    }
+
+    done += lanes - lane
+  }
+}
+
+// Returns an empty area if there's no block. Of those that tie, this takes the one that ends first:
+// by its bottom, then its right and then its top.
+pub fn Blocks.largest(edit self, scan: Scan, area: Area) -> Area {
+  if @bundles is some(all) {
+    first = all[..max(all.size - 1, 0)].partition_point(each => each.bottoms[lanes - 1] <= area.top)
+
+    // A small area of a busy picture has fewer runs to stack than there are bundles to search.
+    if all.size - first <= 8 * area.height() + area.pixels() / 16 {
+      return largest_listed(all[first..], area)
     }
   }
+
+  var best = nowhere
+  @towers.find_blocks(scan, area, @is_solid, blocks => {
+    for block in blocks {
+      found = Area { left: block.left, top: block.top, right: block.right, bottom: block.bottom }
+      if found.pixels() >= best.pixels() and order(found) < order(best) { best = found }
+    }
+  })
 
   best
 }
 
-// A run can be passed over if it's too narrow to beat `best`, or if the next row continues all of
-// it and so makes each of its blocks taller.
-fn may_end_larger_block(scan: Scan, area: Area, run: Area, opacity: Opacity, best: Area) -> Bool {
-  if run.width() * (run.bottom - area.top) <= best.pixels() { return false }
-  if run.bottom == area.bottom { return true }
-  below = scan.row_from(run.left, run.bottom)[0]
-  below.opacity != opacity or below.right < run.right
+fn order(block: Area) -> (Int, Int, Int, Int) {
+  (-block.pixels(), block.bottom, block.right, block.top)
 }
 
-// Adds towers that span `run`: the parts of the previous row's that it continues, and new ones in
-// the gaps. `next` is the first of the previous row's that this run or a later one may touch.
-fn stack_run(run: Area, previous: [Tower], edit next: Int, edit towers: List<Tower>) {
-  var x = run.left
-  while x < run.right {
-    while next < previous.size and previous[next].right <= x { next += 1 }
+simd fn largest_listed(bundles: [Bundle], area: Area) -> Area {
+  box = Box16 {
+    left: i16(area.left),
+    top: i16(area.top),
+    right: i16(area.right),
+    bottom: i16(area.bottom),
+  }
 
-    tower = match previous.get(next) {
-      some(above) if above.left <= x => Tower {
-        ..above,
-        left: x,
-        right: min(above.right, run.right),
-      }
-      some(above) => Tower { left: x, right: min(above.left, run.right), top: run.top }
-      none => Tower { left: x, right: run.right, top: run.top }
+  var largest = [i32(0); lanes]
+  for bundle in bundles {
+    sizes = bundle.sizes_in(box)
+    for k in 0..lanes { largest[k] = max(largest[k], sizes[k]) }
+  }
+
+  var most = i32(0)
+  for k in 0..lanes { most = max(most, largest[k]) }
+  if most == 0 { return nowhere }
+
+  // A block's bottom, right, top and left, packed so that the least is the one to take.
+  var keys = [u64.max_value(); lanes]
+  for bundle in bundles {
+    sizes = bundle.sizes_in(box)
+    var ties: u32 = 0
+    for k in 0..lanes {
+      ties |= if sizes[k] == most { u32(1) << k } else { 0 }
     }
 
-    towers.push(tower)
-    x = tower.right
-  }
-}
-
-// The largest rectangle under a histogram. `rising` is scratch space for the towers that may still
-// spread to the right, each taller than the one before.
-fn keep_largest(towers: [Tower], run: Area, edit rising: List<Tower>, edit best: Area) {
-  for tower in towers {
-    var left = tower.left
-    while rising.last() is some(last) and last.top <= tower.top {
-      left = last.left
-      keep_larger(edit best, Area { left, top: last.top, right: tower.left, bottom: run.bottom })
-      _ = rising.pop()
+    if ties == 0 { continue }
+    for k in 0..lanes {
+      key = (u64(u16.wrap(min(bundle.bottoms[k], box.bottom))) << 48)
+        | (u64(u16.wrap(min(bundle.rights[k], box.right))) << 32)
+        | (u64(u16.wrap(max(bundle.tops[k], box.top))) << 16)
+        | u64(u16.wrap(max(bundle.lefts[k], box.left)))
+      keys[k] = if sizes[k] == most { min(keys[k], key) } else { keys[k] }
     }
-
-    rising.push(Tower { ..tower, left })
   }
 
-  while rising.pop() is some(last) {
-    keep_larger(edit best, Area { ..run, left: last.left, top: last.top })
+  var key = u64.max_value()
+  for k in 0..lanes { key = min(key, keys[k]) }
+  Area {
+    left: u16.wrap(key),
+    top: u16.wrap(key >> 16),
+    right: u16.wrap(key >> 32),
+    bottom: u16.wrap(key >> 48),
   }
 }
 
-fn keep_larger(edit best: Area, block: Area) {
-  if block.pixels() > best.pixels() { best = block }
+data Box16 { left: i16, top: i16, right: i16, bottom: i16 }
+
+// How many pixels of each block are in the box. It may be negative if there are none.
+inline fn Bundle.sizes_in(self, box: Box16) -> [i32; lanes] {
+  var widths = [i16(0); lanes], heights = [i16(0); lanes], sizes = [i32(0); lanes]
+  for k in 0..lanes {
+    widths[k] = max(min(@rights[k], box.right) -% max(@lefts[k], box.left), 0)
+  }
+
+  for k in 0..lanes {
+    heights[k] = min(@bottoms[k], box.bottom) -% max(@tops[k], box.top)
+  }
+
+  for k in 0..lanes { sizes[k] = i32(widths[k]) * heights[k] }
+  sizes
 }

@@ -1,16 +1,13 @@
 // Prices a split around a block, such as a sprite's solid middle or the hole in a ring. Reaching
 // one can take four straight cuts, of which only the last saves anything.
 import ./area { Area }
-import ./blocks { largest_block }
 import ./cost { Group, Offer, better }
 import ./cover { Corners, Split }
-import ./picture { Opacity }
 import ./runs { Scan }
 
-// Returns the best way to give the largest block of this opacity its own part, that adds no more
+// Returns the best way to give a block its own part, that adds no more
 // than `spare` rectangles. `area` has to be trimmed, and mustn't be all solid.
-pub fn best_carve(scan: Scan, area: Area, opacity: Opacity, spare: Int) -> Offer? {
-  core = largest_block(scan, area, opacity)
+pub fn best_carve(scan: Scan, area: Area, core: Area, spare: Int) -> Offer? {
   if core.is_empty() { return none }
   cells = cells_around(scan, area, core)
   cost_before = cost_of_area(cells)

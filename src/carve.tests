@@ -1,3 +1,4 @@
+import ./blocks { Blocks }
 import ./cost { cost_of }
 import ./cover { Cover }
 import ./samples { Collage }
@@ -8,8 +9,9 @@ test "an offer saves and adds just what it says" (collage: Collage, is_hole: Boo
   var cover = Cover(scan, Int(extra) % 5 + 1)
   before = cover.rectangles.first() else return
   if before.is_solid { return }
-  opacity: Opacity = if is_hole { :clear } else { :solid }
-  offer = best_carve(scan, before.area, opacity, cover.spare()) else return
+  var blocks = Blocks(scan, before.area, not is_hole)
+  core = blocks.largest(scan, before.area)
+  offer = best_carve(scan, before.area, core, cover.spare()) else return
   expect cover.split(0, offer.split)
   expect offer.added == cover.rectangles.size - 1 and offer.added > 0
   expect offer.saving == cost_of(before) - cover.rectangles.sum(cost_of) and offer.saving > 0

@@ -1,0 +1,249 @@
+// Stacks each row's runs on those above them, to find the blocks of one opacity that can't grow.
+//
+// A tower is such a block that's still growing downward. Any two are side by side, or else one is
+// narrower and taller, and stands within the other. So they form trees, with a root for each run of
+// the latest row, and a new row only has to visit the towers that it cuts.
+import masks
+import ./area { Area }
+import ./runs { Scan, band_height, columns_mask, strip_width }
+
+pub data Block { left: u32, top: u32, right: u32, bottom: u32 }
+
+// Towers are named by their index. `next` is the neighbor to the right that has the same parent.
+type Id = u32
+data Tower { left: u32, right: u32, top: u32, child: Id, next: Id }
+
+// The end of a list is a tower beyond the right edge of any picture, which saves testing for it.
+const end: Id = 0
+const past_runs: u32 = 0x8000_0000
+const end_tower = Tower { left: past_runs, right: past_runs + 1, top: 0, child: end, next: end }
+
+// This one's `next` is the first root.
+const ground: Id = 1
+
+const batch_size = 256
+
+// Space that's used again for each area. `edges` has the left and right of each run in row `y`.
+pub type Towers {
+  all: List<Tower> = [end_tower, end_tower],
+  unused: Id = end,
+  y: u32 = 0,
+  edges: List<u32> = [],
+  ended: List<Block> = [],
+}
+
+pub fn Towers.new() -> Towers { Towers {} }
+
+// Passes `visit` some blocks of `area` that are all solid, or else all clear, in order of their
+// bottom edge. Any such block is within one of them.
+pub simd fn Towers.find_blocks(
+  edit self,
+  scan: Scan,
+  area: Area,
+  is_solid: Bool,
+  visit: fn([Block]),
+) {
+  plane = if is_solid { scan.solid } else { scan.visible }
+  flip = if is_solid { 0 } else { u64.max_value() }
+  @add_row(plane, flip, scan.picture.height, area, area.top)
+  for first in area.top + 1..area.bottom by band_height {
+    var changed = changed_rows(plane, scan.picture.height, area, first)
+    while changed != 0 {
+      @add_row(plane, flip, scan.picture.height, area, first + masks.first_set_bit(changed))
+      changed = masks.clear_first_set_bit(changed)
+    }
+
+    if @ended.size >= batch_size {
+      visit(@ended)
+      @ended.clear()
+    }
+  }
+
+  @y = u32(area.bottom)
+  @end_all(replace(edit @all[ground].next, end))
+  visit(@ended)
+  @ended.clear()
+}
+
+// Returns a mask of the rows in the band from `first` that differ from the row above.
+inline fn changed_rows(plane: [u64], height: Int, area: Area, first: Int) -> u64 {
+  var changes = [u64(0); band_height]
+  for strip in area.left / strip_width..(area.right - 1) / strip_width + 1 {
+    inside = columns_mask(area.left - strip * strip_width, area.right - strip * strip_width)
+    band = plane[strip * height + first - 1..strip * height + first + band_height]
+    for k in 0..band_height { changes[k] |= (band[k] ^ band[k + 1]) & inside }
+  }
+
+  var changed: u8 = 0
+  for k in 0..band_height {
+    changed |= if changes[k] != 0 { u8(1) << k } else { 0 }
+  }
+
+  u64(changed) & columns_mask(0, area.bottom - first)
+}
+
+inline fn Towers.add_row(edit self, plane: [u64], flip: u64, height: Int, area: Area, y: Int) {
+  @y = u32(y)
+  @edges.clear()
+  var carry: u64 = 0
+  for strip in area.left / strip_width..(area.right - 1) / strip_width + 1 {
+    x = strip * strip_width
+    row = (plane[strip * height + y] ^ flip) & columns_mask(area.left - x, area.right - x)
+    var edges = row ^ ((row <<% 1) | carry)
+    carry = row >> (strip_width - 1)
+    while edges != 0 {
+      @edges.push(u32(x + masks.first_set_bit(edges)))
+      edges = masks.clear_first_set_bit(edges)
+    }
+  }
+
+  if carry != 0 { @edges.push(u32(area.right)) }
+  @edges.push(past_runs)
+  @stack_runs()
+}
+
+fn Towers.stack_runs(edit self) {
+  var rest = @all[ground].next, last = ground
+  for run in 0..@edges.size / 2 {
+    (left, right, next_left) = (@edges[2 * run], @edges[2 * run + 1], @edges[2 * run + 2])
+    while @all[rest].right <= left { rest = @end_tree(rest) }
+
+    var root = rest
+    above = @all[rest]
+    if above.left == left and above.right == right {
+      rest = above.next
+    } else if above.left >= right {
+      root = @add(Tower { left, right, top: @y, child: end, next: end })
+    } else {
+      if above.right <= next_left and @all[above.next].left >= next_left {
+        @all[root].next = end
+        rest = above.next
+      } else {
+        (root, rest) = @divide(rest, next_left)
+      }
+
+      root = @add(Tower { left, right, top: @y, child: root, next: end })
+      @fit_children(root)
+    }
+
+    @all[last].next = root
+    last = root
+  }
+
+  @all[last].next = end
+  @end_all(rest)
+}
+
+// Returns the towers of a list that are left of `x`, and those that are right of it. One that
+// crosses it ends, and goes on in two parts.
+fn Towers.divide(edit self, first: Id, x: u32) -> (Id, Id) {
+  var last = end, at = first
+  while @all[at].right <= x { (last, at) = (at, @all[at].next) }
+
+  tower = @all[at]
+  if tower.left >= x {
+    if last == end { return (end, at) }
+    @all[last].next = end
+    return (first, at)
+  }
+
+  @note_end(tower)
+  (lefts, rights) = @divide(tower.child, x)
+  @all[at] = Tower { ..tower, right: x, child: lefts, next: end }
+  (first, @add(Tower { ..tower, left: x, child: rights }))
+}
+
+// Cuts a tower's descendants down to its own width. Most towers have one child at most.
+inline fn Towers.fit_children(edit self, root: Id) {
+  var parent = root, left = @all[root].left, right = @all[root].right, at = @all[root].child
+  while at != end {
+    tower = @all[at]
+    if tower.next != end { return @fit_several(parent) }
+    is_cut = (tower.left < left) | (tower.right > right)
+    if not is_cut { return }
+    (new_left, new_right) = (max(tower.left, left), min(tower.right, right))
+    if new_left >= new_right {
+      @all[parent].child = @end_tree(at)
+      return
+    }
+
+    @note_end(tower)
+    if (new_left == left) & (new_right == right) {
+      @absorb(parent, at)
+    } else {
+      (left, right, parent) = (new_left, new_right, at)
+      (@all[at].left, @all[at].right) = (left, right)
+    }
+
+    at = tower.child
+  }
+}
+
+fn Towers.fit_several(edit self, parent: Id) {
+  (left, right) = (@all[parent].left, @all[parent].right)
+  var at = @all[parent].child
+  while @all[at].right <= left { at = @end_tree(at) }
+
+  @all[parent].child = if @all[at].left < right { at } else { end }
+  while @all[at].left < right {
+    tower = @all[at]
+    if @all[tower.next].left >= right { @all[at].next = end }
+    if tower.left < left or tower.right > right {
+      @note_end(tower)
+      (@all[at].left, @all[at].right) = (max(tower.left, left), min(tower.right, right))
+      @fit_children(at)
+      if tower.left <= left and tower.right >= right { @absorb(parent, at) }
+    }
+
+    at = tower.next
+  }
+
+  @end_all(at)
+}
+
+// A child that's as wide as its parent takes its place.
+inline fn Towers.absorb(edit self, parent: Id, child: Id) {
+  (@all[parent].top, @all[parent].child) = (@all[child].top, @all[child].child)
+  @remove(child)
+}
+
+inline fn Towers.end_all(edit self, first: Id) {
+  var at = first
+  while at != end { at = @end_tree(at) }
+}
+
+// Ends a tower and its descendants, and returns its neighbor.
+fn Towers.end_tree(edit self, root: Id) -> Id {
+  neighbor = @all[root].next
+  var at = root
+  while at != end {
+    tower = @all[at]
+    @note_end(tower)
+    @remove(at)
+    at = tower.child
+    while @all[at].next != end { at = @end_tree(at) }
+  }
+
+  neighbor
+}
+
+inline fn Towers.note_end(edit self, tower: Tower) {
+  @ended.push(Block { left: tower.left, top: tower.top, right: tower.right, bottom: @y })
+}
+
+inline fn Towers.add(edit self, tower: Tower) -> Id {
+  id = @unused
+  if id == end {
+    @all.push(tower)
+    return u32(@all.size - 1)
+  }
+
+  @unused = @all[id].next
+  @all[id] = tower
+  id
+}
+
+inline fn Towers.remove(edit self, id: Id) {
+  @all[id].next = @unused
+  @unused = id
+}
