@@ -52,15 +52,15 @@ test "no block is larger than the one found" (collage: Collage, is_solid: Bool, 
   area = Area {
     left: margin,
     top: margin,
-    right: scan.picture.width - margin,
-    bottom: scan.picture.height - margin,
+    right: scan.width - margin,
+    bottom: scan.height - margin,
   }
 
   if area.is_empty() { return }
   opacity: Opacity = if is_solid { :solid } else { :clear }
   block = largest_block(scan, area, is_solid)
-  expect block.pixels() == plain_largest_pixels(scan.picture, area, opacity)
-  expect is_all(scan.picture, block, opacity) and area.union(block) == area
+  expect block.pixels() == plain_largest_pixels(collage.picture(), area, opacity)
+  expect is_all(collage.picture(), block, opacity) and area.union(block) == area
 }
 
 test "any area gets the plain search's block, even where several tie" (seed: u32, is_solid: Bool) {

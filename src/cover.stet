@@ -1,7 +1,6 @@
 // The rectangles that cover a picture. Only this module can make or change them, so the rules hold
 // whichever splits are chosen.
 import ./area { Area, nowhere }
-import ./picture { Picture }
 import ./runs { Scan, is_opaque, keeps_visible }
 
 pub type Budget = Int where it >= 1
@@ -27,14 +26,14 @@ pub type Cover {
   pub readonly rectangles: List<Rectangle>,
 }
   claim @rectangles.size <= @budget
-  claim draws_once(@rectangles, @scan.picture)
-  claim every rectangle in @rectangles { rectangle.suits(@scan.picture) }
+  claim draws_once(@rectangles, @scan)
+  claim every rectangle in @rectangles { rectangle.suits(@scan) }
 
 // Every visible pixel is drawn exactly once, and no clear one is drawn twice.
-pub spec fn draws_once(rectangles: [Rectangle], picture: Picture) -> Bool {
+pub spec fn draws_once(rectangles: [Rectangle], scan: Scan) -> Bool {
   every x: Int, y: Int {
     times_drawn(rectangles, x, y) == 1
-      or (times_drawn(rectangles, x, y) == 0 and picture.opacity_at(x, y) == :clear)
+      or (times_drawn(rectangles, x, y) == 0 and scan.opacity_at(x, y) == :clear)
   }
 }
 
@@ -43,10 +42,10 @@ pub spec fn times_drawn(rectangles: [Rectangle], x: Int, y: Int) -> Int {
 }
 
 // The rectangle is inside the picture, isn't empty, and is only marked solid if it's fully opaque.
-pub spec fn Rectangle.suits(self, picture: Picture) -> Bool {
-  @area.left < @area.right <= picture.width
-    and @area.top < @area.bottom <= picture.height
-    and (not @is_solid or is_opaque(@area, picture))
+pub spec fn Rectangle.suits(self, scan: Scan) -> Bool {
+  @area.left < @area.right <= scan.width
+    and @area.top < @area.bottom <= scan.height
+    and (not @is_solid or is_opaque(@area, scan))
 }
 
 // Starts with one rectangle around all that's visible, or with none if nothing is.
@@ -75,10 +74,10 @@ pub fn Cover.split(edit self, index: Int, split: Split) -> Bool {
 }
 
 fn trim_parts(scan: Scan, area: Area, split: Split) -> List<Rectangle> {
-  claim every piece in result { piece.suits(scan.picture) }
+  claim every piece in result { piece.suits(scan) }
   claim every x: Int, y: Int {
     times_drawn(result, x, y) == Int(area.has(x, y))
-      or (times_drawn(result, x, y) == 0 and scan.picture.opacity_at(x, y) == :clear)
+      or (times_drawn(result, x, y) == 0 and scan.opacity_at(x, y) == :clear)
   }
 
   var pieces = List<Rectangle>()
@@ -87,7 +86,7 @@ fn trim_parts(scan: Scan, area: Area, split: Split) -> List<Rectangle> {
     invariant every x: Int, y: Int {
       times_drawn(pieces, x, y) <= parts[..i].count(each => each.has(x, y))
         and (times_drawn(pieces, x, y) == parts[..i].count(each => each.has(x, y))
-          or scan.picture.opacity_at(x, y) == :clear)
+          or scan.opacity_at(x, y) == :clear)
     }
 
     if trim(scan, part) is some(piece) { pieces.push(piece) }
@@ -136,10 +135,10 @@ fn Split.parts(self, area: Area) -> [Area; 5] {
 // Returns the smallest rectangle that has every visible pixel of `area`, if there are any.
 fn trim(scan: Scan, area: Area) -> Rectangle? {
   claim match result {
-    some(rectangle) => rectangle.suits(scan.picture)
+    some(rectangle) => rectangle.suits(scan)
       and rectangle.area.is_within(area)
-      and keeps_visible(rectangle.area, area, scan.picture)
-    none => keeps_visible(nowhere, area, scan.picture)
+      and keeps_visible(rectangle.area, area, scan)
+    none => keeps_visible(nowhere, area, scan)
   }
 
   bounds = scan.visible_bounds(area)

@@ -31,7 +31,7 @@ fn edges_between(low: Int, high: Int, choices: (u8, u8)) -> (Int, Int) {
 test "no series of splits breaks a rule" (collage: Collage, extra: u8, splits: List<AnySplit>) {
   scan = Scan(collage.picture())
   var cover = Cover(scan, Int(extra) + 1)
-  expect_valid_cover(scan.picture, Int(extra) + 1, cover.rectangles)
+  expect_valid_cover(collage.picture(), Int(extra) + 1, cover.rectangles)
   if cover.rectangles.is_empty() { return }
 
   for split in splits {
@@ -44,6 +44,6 @@ test "no series of splits breaks a rule" (collage: Collage, extra: u8, splits: L
       corners: split.corners,
     })
 
-    expect_valid_cover(scan.picture, Int(extra) + 1, cover.rectangles)
+    expect_valid_cover(collage.picture(), Int(extra) + 1, cover.rectangles)
   }
 }

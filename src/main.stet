@@ -45,12 +45,12 @@ fn process(file: cli.FileOrDash, options: Options) -> Outcome {
   scan = Scan(picture)
   rectangles = if options.format is :runs { [] } else { plan(scan, options.budget) }
   output = match options.format {
-    :text => report.as_text(name, scan.picture, rectangles)
-    :json => report.as_json(name, scan.picture, rectangles)
+    :text => report.as_text(name, scan, rectangles)
+    :json => report.as_json(name, scan, rectangles)
     :runs => report.as_runs(name, scan)
   }
 
-  :done(output, Tally.of(scan.picture, rectangles))
+  :done(output, Tally.of(scan, rectangles))
 }
 
 fn read_file(file: cli.FileOrDash) -> List<u8> {

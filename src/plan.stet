@@ -16,8 +16,8 @@ type Planner { queue: Heap<Candidate> = Heap(), cutter: Cutter, blocks: List<Blo
 // Returns the rectangles in reading order.
 pub fn plan(scan: Scan, budget: Budget) -> List<Rectangle> {
   claim result.size <= budget
-  claim draws_once(result, scan.picture)
-  claim every rectangle in result { rectangle.suits(scan.picture) }
+  claim draws_once(result, scan)
+  claim every rectangle in result { rectangle.suits(scan) }
 
   var cover = Cover(scan, budget), planner = Planner { cutter: Cutter() }
   if not cover.rectangles.is_empty() { planner.consider(cover, 0) }

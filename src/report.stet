@@ -2,14 +2,13 @@
 import json { Json }
 import printf
 import ./cover { Rectangle }
-import ./picture { Picture }
 import ./runs { Scan }
 
 // How many pixels are drawn in each way, and how many aren't drawn at all.
 pub data Tally { solid: Int = 0, blended: Int = 0, saved: Int = 0 }
 
-pub fn Tally.of(picture: Picture, rectangles: [Rectangle]) -> Tally {
-  var tally = Tally { saved: picture.width * picture.height }
+pub fn Tally.of(scan: Scan, rectangles: [Rectangle]) -> Tally {
+  var tally = Tally { saved: scan.width * scan.height }
   for rectangle in rectangles {
     pixels = rectangle.area.pixels()
     if rectangle.is_solid { tally.solid += pixels } else { tally.blended += pixels }
@@ -33,15 +32,15 @@ pub fn Tally.summary(self) -> Text {
   "saves {@saved} of {all} pixels ({percent}), draws {@solid} solid and {@blended} blended"
 }
 
-pub fn as_text(name: Str, picture: Picture, rectangles: [Rectangle]) -> Text {
-  var out = heading(name, picture)
+pub fn as_text(name: Str, scan: Scan, rectangles: [Rectangle]) -> Text {
+  var out = heading(name, scan)
   for rectangle in rectangles {
     area = rectangle.area
     mode = if rectangle.is_solid { "solid" } else { "blend" }
     out.add("  {mode} {area.width()}x{area.height()} at {area.left},{area.top}\n")
   }
 
-  out.add("  {Tally.of(picture, rectangles).summary()}\n")
+  out.add("  {Tally.of(scan, rectangles).summary()}\n")
   out
 }
 
@@ -55,11 +54,11 @@ data JsonPicture is Json {
 
 data JsonRectangle { x: Int, y: Int, width: Int, height: Int, solid: Bool }
 
-pub fn as_json(name: Str, picture: Picture, rectangles: [Rectangle]) -> Text {
+pub fn as_json(name: Str, scan: Scan, rectangles: [Rectangle]) -> Text {
   described = JsonPicture {
     file: name,
-    width: picture.width,
-    height: picture.height,
+    width: scan.width,
+    height: scan.height,
     rectangles: rectangles.map(rectangle => JsonRectangle {
       x: rectangle.area.left,
       y: rectangle.area.top,
@@ -67,15 +66,15 @@ pub fn as_json(name: Str, picture: Picture, rectangles: [Rectangle]) -> Text {
       height: rectangle.area.height(),
       solid: rectangle.is_solid,
     }),
-    pixels: Tally.of(picture, rectangles),
+    pixels: Tally.of(scan, rectangles),
   }
 
   "{json.encode(described)}\n"
 }
 
 pub fn as_runs(name: Str, scan: Scan) -> Text {
-  var out = heading(name, scan.picture)
-  for y in 0..scan.picture.height {
+  var out = heading(name, scan)
+  for y in 0..scan.height {
     out.add("  row {y}:")
     for run in scan.row(y) {
       out.add("{if run.left == 0 { " " } else { ", " }}{run.right - run.left} {run.opacity.name}")
@@ -87,6 +86,6 @@ pub fn as_runs(name: Str, scan: Scan) -> Text {
   out
 }
 
-fn heading(name: Str, picture: Picture) -> Text {
-  "{printf.replace_control_chars(name)}: {picture.width}x{picture.height}\n"
+fn heading(name: Str, scan: Scan) -> Text {
+  "{printf.replace_control_chars(name)}: {scan.width}x{scan.height}\n"
 }

@@ -19,7 +19,7 @@ test "the tally agrees with a count of what happens to each pixel" (collage: Col
     }
   }
 
-  expect Tally.of(picture, rectangles) == counted
+  expect Tally.of(Scan(picture), rectangles) == counted
 }
 
 test "a picture with something to draw never saves 100%" {
@@ -28,6 +28,6 @@ test "a picture with something to draw never saves 100%" {
 
 test "a file's name can't forge a line of output" {
   name = "a\n  solid 9x9 at 0,0"
-  expect as_text(name, sketch(["."]), []).lines().size == 2
-  expect as_json(name, sketch(["."]), []).lines().size == 1
+  expect as_text(name, Scan(sketch(["."])), []).lines().size == 2
+  expect as_json(name, Scan(sketch(["."])), []).lines().size == 1
 }

@@ -45,11 +45,11 @@ pub simd fn Towers.find_blocks(
 ) {
   plane = if is_solid { scan.solid } else { scan.visible }
   flip = if is_solid { 0 } else { u64.max_value() }
-  @add_row(plane, flip, scan.picture.height, area, area.top)
+  @add_row(plane, flip, scan.height, area, area.top)
   for first in area.top + 1..area.bottom by band_height {
-    var changed = changed_rows(plane, scan.picture.height, area, first)
+    var changed = changed_rows(plane, scan.height, area, first)
     while changed != 0 {
-      @add_row(plane, flip, scan.picture.height, area, first + masks.first_set_bit(changed))
+      @add_row(plane, flip, scan.height, area, first + masks.first_set_bit(changed))
       changed = masks.clear_first_set_bit(changed)
     }
 
