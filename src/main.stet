@@ -4,16 +4,18 @@ import cores
 import io
 import system
 import ./cover { Budget }
+import ./load { Loader, UnknownFormat }
 import ./pgm { PgmError }
-import ./picture { Picture }
 import ./plan { plan }
-import ./png
 import ./png_chunks { PngError }
 import ./report { Tally }
 import ./runs { Scan }
 
-// How many pictures are shared among the cores before their results are printed.
-const batch_size = 64
+// The most pictures that a core takes at once. They share its buffers, and are printed together.
+const largest_batch = 64
+
+// Output is gathered until there's this much, or until its batch ends.
+const write_size = 64 * 1024
 
 // Covers each sprite with a few rectangles, and reports the drawing area saved.
 data Options {
@@ -29,11 +31,10 @@ Options is cli.Cli {
 type Files = List<cli.FileOrDash> where it.size > 0
 type Format = text | json | runs
 type Outcome = done(output: Text, tally: Tally) | failed(message: Text)
-type UnknownFormat {}
 
-fn process(file: cli.FileOrDash, options: Options) -> Outcome {
+fn process(edit loader: Loader, file: cli.FileOrDash, options: Options) -> Outcome {
   name = file.text()
-  picture = decode(read_file(file)) catch e {
+  scan = load(edit loader, file) catch e {
     return :failed(match e {
       io.Error(error) => error.unquoted()
       PgmError(error) => "{name}: {error.message}"
@@ -42,7 +43,6 @@ fn process(file: cli.FileOrDash, options: Options) -> Outcome {
     })
   }
 
-  scan = Scan(picture)
   rectangles = if options.format is :runs { [] } else { plan(scan, options.budget) }
   output = match options.format {
     :text => report.as_text(name, scan, rectangles)
@@ -53,37 +53,67 @@ fn process(file: cli.FileOrDash, options: Options) -> Outcome {
   :done(output, Tally.of(scan, rectangles))
 }
 
-fn read_file(file: cli.FileOrDash) -> List<u8> {
-  if file.path() is some(path) { io.read(path) } else { io.read_stdin() }
+fn load(edit loader: Loader, file: cli.FileOrDash) -> Scan {
+  if file.path() is some(path) {
+    loader.load_file(path)
+  } else {
+    loader.load_bytes(io.read_stdin())
+  }
 }
 
-fn decode(file: [u8]) -> Picture {
-  if png.is_png(file) { return png.decode(file) }
-  if pgm.is_pgm(file) { return pgm.decode(file) }
-  fail UnknownFormat {}
-}
+// What has been printed so far. The exit code is 1 if any picture couldn't be read.
+type Progress { total: Tally = Tally {}, pictures: Int = 0, exit_code: u8 = 0 }
 
-// Returns the exit code, which is 1 if any picture couldn't be read.
-fn run(options: Options) -> u8 {
-  var total = Tally {}, pictures = 0, exit_code: u8 = 0
-  for batch in options.files.chunks(batch_size) {
-    for outcome in cores.map(batch, file => process(file, options)) {
-      match outcome {
-        :done(output, tally) => {
-          io.write_stdout(output)
-          total.add(tally)
-          pictures += 1
-        }
-        :failed(message) => exit_code = io.report(1, "sprite-trim: {system.unquoted_line(message)}")
+fn Progress.print(edit self, outcomes: [Outcome]) {
+  var unwritten = ""
+  for outcome in outcomes {
+    match outcome {
+      :done(output, tally) => {
+        unwritten.add(output)
+        @total.add(tally)
+        @pictures += 1
+      }
+      :failed(message) => {
+        write(edit unwritten)
+        @exit_code = io.report(1, "sprite-trim: {system.unquoted_line(message)}")
       }
     }
+
+    if unwritten.size >= write_size { write(edit unwritten) }
   }
 
-  if options.format is :text and pictures > 1 {
-    io.write_stdout("{pictures} pictures: {total.summary()}\n")
+  write(edit unwritten)
+}
+
+fn write(edit text: Text) {
+  if not text.is_empty() { io.write_stdout(text) }
+  text.clear()
+}
+
+fn process_batch(files: [cli.FileOrDash], options: Options) -> List<Outcome> {
+  var loader = Loader(), outcomes = List<Outcome>()
+  for file in files { outcomes.push(process(edit loader, file, options)) }
+
+  outcomes
+}
+
+// Returns the exit code.
+fn run(options: Options) -> u8 {
+  // A short list is dealt out a picture at a time, so that every core gets some.
+  batch_size = (options.files.size / 64).clamp(1, largest_batch)
+  progress = cores.fold(
+    options.files.chunks(batch_size).list(),
+    :in_order,
+    Progress {},
+    batch => process_batch(batch, options),
+    (edit so_far, take outcomes) => so_far.print(outcomes),
+  )
+
+  if options.format is :text and progress.pictures > 1 {
+    io.write_stdout("{progress.pictures} pictures: {progress.total.summary()}\n")
   }
 
-  exit_code
+  progress.exit_code
 }
 
 fn main() -> u8 {

@@ -107,7 +107,7 @@ test "a picture that can't be read doesn't stop the others" with scenarios {
 
 test "pictures are printed in the order given, over several batches" with scenarios {
   with_sprites(() => {
-    names = List.filled_by(batch_size + 2, i => "{i}.pgm")
+    names = List.filled_by(131, i => "{i}.pgm")
     for name in names { write_file(name, pgm_of(["#"])) }
 
     lines = run_command("-f runs {names.join(" ")}").stdout.lines().map(line => "{line}")

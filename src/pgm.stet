@@ -17,7 +17,20 @@ const line_ends = ascii_set("\r\n")
 
 pub fn is_pgm(file: [u8]) -> Bool { file.starts_with(signature) }
 
+// `size` is the number of bytes before the first pixel.
+pub data Header { width: Side, height: Side, size: Size }
+
 pub fn decode(file: [u8]) -> Picture {
+  Header { width, height, size } = read_header(file)
+  alpha = file[size..]
+  if alpha.size < width * height { fail PgmError.too_few_pixels }
+  if alpha.size > width * height { fail PgmError.too_many_pixels }
+  Picture { width, height, alpha }
+}
+
+pub fn read_header(file: [u8]) -> Header {
+  claim if succeeds { result.size <= file.size }
+
   if not is_pgm(file) { fail PgmError.bad_header }
   var at: Size = signature.size
   width = Side.of(read_number(file, edit at)) else fail PgmError.bad_size
@@ -26,10 +39,7 @@ pub fn decode(file: [u8]) -> Picture {
 
   // Exactly one blank ends the header, since the first pixel may look like one too.
   if at == file.size or not file[at].is_space() { fail PgmError.bad_header }
-  alpha = file[at + 1..]
-  if alpha.size < width * height { fail PgmError.too_few_pixels }
-  if alpha.size > width * height { fail PgmError.too_many_pixels }
-  Picture { width, height, alpha }
+  Header { width, height, size: at + 1 }
 }
 
 // Reads the header's next number, and the blanks and comments that have to come before it.

@@ -1,0 +1,53 @@
+// Reads a picture and scans it. The usual kinds are scanned as they're read. Any other, and any
+// that's damaged, is read whole by the plain decoders.
+import io
+import ./pgm
+import ./pgm_stream
+import ./picture { Picture }
+import ./png
+import ./runs { Scan }
+
+// Large enough to make system calls cheap, and small enough to stay in a core's cache.
+const piece_size = 128 * 1024
+
+pub type UnknownFormat {}
+
+// Space that's used again for each picture.
+pub type Loader { buffer: List<u8> = [] }
+
+pub fn Loader.new() -> Loader { Loader {} }
+
+pub fn Loader.load_file(edit self, path: Path) -> Scan {
+  file = io.open(path)
+  before = file.stat()
+  if before.kind is :file {
+    streamed = @stream(before.size, (at, edit into) => file.read_at(at, edit into) == into.size)
+
+    // A file that changed meanwhile is read again.
+    if take streamed is some(scan) and file.stat() == before { return scan }
+  }
+
+  Scan(decode(file.read_all()))
+}
+
+pub fn Loader.load_bytes(edit self, file: [u8]) -> Scan {
+  streamed = @stream(file.size, (at, edit into) => {
+    into.copy_from(file[at..at + into.size])
+    true
+  })
+
+  streamed else Scan(decode(file))
+}
+
+fn Loader.stream<E>(edit self, size: Size, read: fn(Int, edit [u8]) -> Bool fails E) -> Scan? {
+  loaded = min(size, piece_size)
+  @buffer.grow_to(loaded + 64, 0)
+  if not read(0, edit @buffer[..loaded]) { return none }
+  pgm_stream.scan(size, edit @buffer, loaded, read)
+}
+
+fn decode(file: [u8]) -> Picture {
+  if png.is_png(file) { return png.decode(file) }
+  if pgm.is_pgm(file) { return pgm.decode(file) }
+  fail UnknownFormat {}
+}

@@ -1,0 +1,30 @@
+import ./samples { painting }
+
+fn streamed(file: [u8], buffer_size: Int) -> Scan? {
+  loaded = min(file.size, buffer_size)
+  var buffer = List.filled(buffer_size, u8(7))
+  buffer[..loaded].copy_from(file[..loaded])
+  scan(file.size, edit buffer, loaded, (at, edit into) => {
+    into.copy_from(file[at..at + into.size])
+    true
+  })
+}
+
+test "pieces of any size give the same scan as the whole file" (seed: u32, extra: u16) {
+  picture = painting(seed)
+  file = concat(["P5 {picture.width} {picture.height} 255\n", picture.alpha])
+  scan = streamed(file, 16 + Int(extra) % 1000) else panic("the header fits")
+  expected = Scan(picture)
+  expect scan.width == picture.width and scan.height == picture.height
+  expect scan.visible == expected.visible and scan.solid == expected.solid
+}
+
+test "a damaged file, or a header longer than a piece, is left to the plain reader" {
+  file = each("P5 2 1 255 a", "P5 2 1 255 abc", "P5 2 1 25 ab", "P5 #remark\n2 1 255 ab", "")
+  expect streamed(file, 16) is none
+}
+
+test "a file that ends early is left to the plain reader" {
+  var buffer = copy "P5 2 2 255 ab".bytes
+  expect scan(15, edit buffer, 13, (_, edit _) => false) is none
+}
