@@ -5,6 +5,7 @@ import ./pgm
 import ./pgm_stream
 import ./picture { Picture }
 import ./png
+import ./png_stream { PngStream }
 import ./runs { Scan }
 
 // Large enough to make system calls cheap, and small enough to stay in a core's cache.
@@ -13,7 +14,7 @@ const piece_size = 128 * 1024
 pub type UnknownFormat {}
 
 // Space that's used again for each picture.
-pub type Loader { buffer: List<u8> = [] }
+pub type Loader { buffer: List<u8> = [], pngs: PngStream = PngStream() }
 
 pub fn Loader.new() -> Loader { Loader {} }
 
@@ -21,7 +22,10 @@ pub fn Loader.load_file(edit self, path: Path) -> Scan {
   file = io.open(path)
   before = file.stat()
   if before.kind is :file {
-    streamed = @stream(before.size, (at, edit into) => file.read_at(at, edit into) == into.size)
+    // A read that fails is tried again below, and reported from there.
+    streamed = @stream(before.size, (at, edit into) => {
+      (file.read_at(at, edit into) catch _ { return false }) == into.size
+    })
 
     // A file that changed meanwhile is read again.
     if take streamed is some(scan) and file.stat() == before { return scan }
@@ -39,10 +43,11 @@ pub fn Loader.load_bytes(edit self, file: [u8]) -> Scan {
   streamed else Scan(decode(file))
 }
 
-fn Loader.stream<E>(edit self, size: Size, read: fn(Int, edit [u8]) -> Bool fails E) -> Scan? {
+fn Loader.stream(edit self, size: Size, read: fn(Int, edit [u8]) -> Bool) -> Scan? {
   loaded = min(size, piece_size)
   @buffer.grow_to(loaded + 64, 0)
   if not read(0, edit @buffer[..loaded]) { return none }
+  if png.is_png(@buffer[..loaded]) { return @pngs.scan(size, edit @buffer, loaded, read) }
   pgm_stream.scan(size, edit @buffer, loaded, read)
 }
 

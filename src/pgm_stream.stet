@@ -5,11 +5,11 @@ import ./runs { Scan, strip_width }
 // `read` fills a slice from an offset in the file, which has `size` bytes, and says whether it
 // could. `buffer` starts with the first `loaded` of them. Returns none for anything unusual, and
 // then `pgm.decode` has to be asked, which can say what's wrong.
-pub fn scan<E>(
+pub fn scan(
   size: Size,
   edit buffer: List<u8>,
   loaded: Size,
-  read: fn(Int, edit [u8]) -> Bool fails E,
+  read: fn(Int, edit [u8]) -> Bool,
 ) -> Scan? {
   header = pgm.read_header(buffer[..loaded]) catch _ { return none }
   (width, height) = (header.width, header.height)

@@ -1,6 +1,6 @@
 import random
 import ./png_chunks { ColorType }
-import ./png_samples { chunk, header, png_of }
+import ./png_samples { chunk, filtered, header, png_of }
 
 fn pixels(stored: [u8]) -> List<u8> { chunk("IDAT", gzip.compress(stored, format: :zlib)) }
 
@@ -21,18 +21,6 @@ fn packed(samples: [Int], depth: Int) -> List<u8> {
   }
 
   bytes
-}
-
-fn filtered(filter: Int, step: Int, above: [u8], row: [u8]) -> List<u8> {
-  var out = List.filled(1, u8(filter))
-  for i, byte in row {
-    (a, b, c) =
-      (Int(row.get(i - step) else 0), Int(above.get(i) else 0), Int(above.get(i - step) else 0))
-    nearest = [a, b, c].min_by(each => (a + b - c - each).abs()) else panic("there are three")
-    out.push(u8.wrap(Int(byte) - [0, a, b, (a + b) / 2, nearest][filter]))
-  }
-
-  out
 }
 
 // `colors` has each pixel's samples. Each row gets a random filter.

@@ -66,6 +66,12 @@ pub fn read_contents(file: [u8]) -> Contents {
   Contents { header, source: alpha_source(header, palette, transparency), compressed }
 }
 
+// Reads no further than the header.
+pub fn read_first_chunk(file: [u8]) -> Header {
+  var input = cursor.new(file.strip_prefix(signature) else fail PngError.bad_header)
+  read_header(read_chunk(edit input))
+}
+
 fn read_chunk(edit input: cursor.Cursor) -> Chunk {
   size = input.be32() catch _ { fail PngError.truncated }
   covered = input.bytes(4 + Int(size)) catch _ { fail PngError.truncated }

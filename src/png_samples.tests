@@ -13,3 +13,16 @@ pub fn header(width: u32, height: u32, depth: u8, color: u8, interlacing: u8 = 0
 pub fn png_of(chunks: [List<u8>]) -> List<u8> {
   concat([[137, 80, 78, 71, 13, 10, 26, 10], chunks.join([]), chunk("IEND", [])])
 }
+
+// Returns a row as it's stored. A pixel has `step` bytes.
+pub fn filtered(filter: Int, step: Int, above: [u8], row: [u8]) -> List<u8> {
+  var out = List.filled(1, u8(filter))
+  for i, byte in row {
+    (a, b, c) =
+      (Int(row.get(i - step) else 0), Int(above.get(i) else 0), Int(above.get(i - step) else 0))
+    nearest = [a, b, c].min_by(each => (a + b - c - each).abs()) else panic("there are three")
+    out.push(u8.wrap(Int(byte) - [0, a, b, (a + b) / 2, nearest][filter]))
+  }
+
+  out
+}

@@ -1,0 +1,116 @@
+import random
+import ./png
+import ./png_samples { chunk, filtered, header, png_of }
+
+// Decompresses in one call if `is_whole`, and otherwise in pieces.
+fn streamed(file: [u8], buffer_size: Int, is_whole: Bool) -> Scan? {
+  loaded = min(file.size, buffer_size)
+  var buffer = List.filled(buffer_size, u8(7))
+  var stream = PngStream(if is_whole { 1 << 40 } else { 0 })
+  buffer[..loaded].copy_from(file[..loaded])
+  stream.scan(file.size, edit buffer, loaded, (at, edit into) => {
+    into.copy_from(file[at..at + into.size])
+    true
+  })
+}
+
+fn expect_plain_scan(file: [u8], scan: Scan) {
+  expected = Scan(png.decode(file))
+  expect scan.width == expected.width and scan.height == expected.height
+  expect scan.visible == expected.visible and scan.solid == expected.solid
+}
+
+const sprites = embed "sprites/"
+
+test "real sprites are streamed, and give the plain decoder's scan" {
+  file = sprites[each(0..sprites.size)].1
+  scan = streamed(file, each(100, 1 << 16), each(true, false)) else panic("it's the usual kind")
+  expect_plain_scan(file, scan)
+}
+
+type Change =
+  | nothing
+  | remark
+  | bytes_after_end
+  | other_chunk(OtherChunk)
+  | stored_byte(u8)
+  | shorter_rows
+  | longer_rows
+  | compressed_bit
+  | shorter_stream
+  | longer_stream
+  | second_stream
+  | file_bit
+  | shorter_file
+
+table OtherChunk | title: Str {
+  palette        | "PLTE"
+  transparency   | "tRNS"
+  animation      | "acTL"
+  second_header  | "IHDR"
+  unknown        | "NEWS"
+}
+
+fn flip_bit(edit bytes: [u8], edit rng: random.Rng) {
+  bytes[rng.below(bytes.size)] ^= u8(1) << rng.below(8)
+}
+
+// Up to `file_bit`, the checksums are made after the change, so that it reaches the decoder.
+fn changed_png(change: Change, edit rng: random.Rng) -> List<u8> {
+  (width, height) = (1 + rng.below(70), 1 + rng.below(5))
+  var stored = List<u8>(), above = List<u8>()
+  for _ in 0..height {
+    pixels = List.filled_by(4 * width, _ => [u8(0), 0, 1, 255, 255][rng.below(5)])
+    stored.extend(filtered(rng.below(5), 4, above, pixels))
+    above = pixels
+  }
+
+  if change is :stored_byte(byte) { stored[rng.below(height) * stored_size(width)] = byte }
+  if change is :shorter_rows { stored.pop() }
+  if change is :longer_rows { stored.push(0) }
+
+  var compressed = gzip.compress(stored, format: :zlib)
+  if change is :compressed_bit { flip_bit(edit compressed, edit rng) }
+  if change is :shorter_stream { compressed.truncate(compressed.size - 1 - rng.below(6)) }
+  if change is :longer_stream { compressed.push(0) }
+  if change is :second_stream { compressed.extend(gzip.compress([], format: :zlib)) }
+
+  var chunks = compressed.chunks(1 + rng.below(200)).map(piece => chunk("IDAT", piece))
+  chunks.insert(rng.below(chunks.size + 1), match change {
+    :remark => chunk("tEXt", "remark".repeat(rng.below(40)))
+    :other_chunk(other) => chunk(other.title, "rgb")
+    else => chunk("IDAT", [])
+  })
+
+  chunks.insert(0, header(u32(width), u32(height), 8, 6))
+  var file = png_of(chunks)
+  if change is :bytes_after_end { file.extend("more") }
+  if change is :file_bit { flip_bit(edit file, edit rng) }
+  if change is :shorter_file { file.truncate(file.size - 1 - rng.below(min(file.size, 40))) }
+  file
+}
+
+test "an ordinary file is streamed, and no file gets a scan that the plain decoder wouldn't give" (
+  change: Change,
+  is_whole: Bool,
+  seed: u32,
+) {
+  var rng = random.new(seed)
+  file = changed_png(change, edit rng)
+  match streamed(file, header_size + rng.below(300), is_whole) {
+    some(scan) => expect_plain_scan(file, scan)
+    none => expect change is not :nothing | :remark | :bytes_after_end
+  }
+}
+
+test "a tiny file can't ask for a huge picture's masks" {
+  side = u32(each(1 << 20, 0x7fff_ffff))
+  file = png_of([header(side, side, 8, 6), chunk("IDAT", gzip.compress([0], format: :zlib))])
+  expect streamed(file, 100, each(true, false)) is none
+}
+
+test "other kinds of PNG are left to the plain decoder" {
+  kind = each(header(1, 1, 8, 6, 1), header(1, 1, 16, 4), header(4, 1, 8, 0))
+  file = png_of([kind, chunk("IDAT", gzip.compress([0, 1, 2, 3, 4], format: :zlib))])
+  expect png.decode(file).height == 1 and streamed(file, 100, true) is none
+}
