@@ -11,7 +11,7 @@ data Bundle { lefts: [i16; lanes], tops: [i16; lanes], rights: [i16; lanes], bot
 
 // A picture isn't listed if a bundle can't hold its positions, or if the list would be much larger
 // than its masks. Each area's runs are then stacked anew.
-pub type Blocks { is_solid: Bool, towers: Towers, bundles: List<Bundle>? }
+pub type Blocks { pub readonly is_solid: Bool, towers: Towers, bundles: List<Bundle>? }
 
 // `bounds` has to contain every area that's asked about.
 pub fn Blocks.new(scan: Scan, bounds: Area, is_solid: Bool) -> Blocks {

@@ -1,66 +1,165 @@
 // Prices a split around a block, such as a sprite's solid middle or the hole in a ring. Reaching
 // one can take four straight cuts, of which only the last saves anything.
 import ./area { Area }
-import ./cost { Group, Offer, better }
+import ./cost { Offer, blended_pixel_cost, pixel_cost }
 import ./cover { Corners, Split }
+import ./picture { max_side }
 import ./runs { Scan }
 
-// Returns the best way to give a block its own part, that adds no more
-// than `spare` rectangles. `area` has to be trimmed, and mustn't be all solid.
-pub fn best_carve(scan: Scan, area: Area, core: Area, spare: Int) -> Offer? {
-  if core.is_empty() { return none }
-  cells = cells_around(scan, area, core)
-  cost_before = cost_of_area(cells)
-  var best: Offer? = none
-  for choice in 0..16 {
-    corners = Corners {
-      top_left: (choice & 1) == 0,
-      top_right: (choice & 2) == 0,
-      bottom_left: (choice & 4) == 0,
-      bottom_right: (choice & 8) == 0,
-    }
+// The core's edges cut the area into nine cells, which are numbered in reading order. Each has the
+// box around its visible pixels, and that box's size if it's all solid. The others stay clear.
+const lanes = 16
+const core_cell = 4
+const no_cell = 9
 
-    parts = parts_from(cells, corners)
-    added = parts.count(part => not part.bounds.is_empty()) - 1
-    if added > spare { continue }
-    saving = cost_before - parts.sum(part => part.cost())
-    best = better(best, Offer { split: Split { core, corners }, saving, added })
-  }
-
-  best
+data Cells {
+  lefts: [i32; lanes] = [max_side; lanes],
+  tops: [i32; lanes] = [max_side; lanes],
+  rights: [i32; lanes] = [0; lanes],
+  bottoms: [i32; lanes] = [0; lanes],
+  solid_pixels: [Int; lanes] = [0; lanes],
 }
 
-// Three rows of three, with the core in the middle.
-type Cells = [[Group; 3]; 3]
+// The sides above, below, left and right of the core can each be made in four ways: from the
+// middle cell, with or without the first corner, and with or without the second.
+const middles = [1, 1, 1, 1, 7, 7, 7, 7, 3, 3, 3, 3, 5, 5, 5, 5]
 
-fn cells_around(scan: Scan, area: Area, core: Area) -> Cells {
+const first_corners = [
+  0,
+  no_cell,
+  0,
+  no_cell,
+  6,
+  no_cell,
+  6,
+  no_cell,
+  no_cell,
+  0,
+  no_cell,
+  0,
+  no_cell,
+  2,
+  no_cell,
+  2,
+]
+
+const second_corners = [
+  2,
+  2,
+  no_cell,
+  no_cell,
+  8,
+  8,
+  no_cell,
+  no_cell,
+  no_cell,
+  no_cell,
+  6,
+  6,
+  no_cell,
+  no_cell,
+  8,
+  8,
+]
+
+// Each bit of a choice gives one corner to the side that's left or right of the core.
+fn corners_of(choice: Int) -> Corners {
+  Corners {
+    top_left: (choice & 1) == 0,
+    top_right: (choice & 2) == 0,
+    bottom_left: (choice & 4) == 0,
+    bottom_right: (choice & 8) == 0,
+  }
+}
+
+// Adds up a value for each of the four sides that each choice makes.
+inline fn sum_of_sides(sides: [Int; lanes]) -> [Int; lanes] {
+  var sums = sides
+  for choice in 0..lanes {
+    sums[choice] = sides[choice % 4]
+      +% sides[4 + choice / 4]
+      +% sides[8 + choice % 2 + choice / 4 % 2 * 2]
+      +% sides[12 + choice / 2 % 2 + choice / 8 * 2]
+  }
+
+  sums
+}
+
+// Returns the best way to give a block its own part, that adds no more than `spare` rectangles.
+// `area` has to be trimmed, and mustn't be all solid.
+pub simd fn best_carve(scan: Scan, area: Area, core: Area, is_solid: Bool, spare: Int) -> Offer? {
+  if core.is_empty() { return none }
+  cells = cells_around(scan, area, core)
+
+  var costs = [0; lanes], counts = [0; lanes]
+  for side in 0..lanes {
+    (a, b, c) = (middles[side], first_corners[side], second_corners[side])
+    width = max(cells.rights[a], max(cells.rights[b], cells.rights[c]))
+      -% min(cells.lefts[a], min(cells.lefts[b], cells.lefts[c]))
+    height = max(cells.bottoms[a], max(cells.bottoms[b], cells.bottoms[c]))
+      -% min(cells.tops[a], min(cells.tops[b], cells.tops[c]))
+    pixels = Int(max(width, 0)) * max(height, 0)
+    solid_pixels = cells.solid_pixels[a] +% cells.solid_pixels[b] +% cells.solid_pixels[c]
+    costs[side] = if solid_pixels == pixels {
+      pixels * pixel_cost(true)
+    } else {
+      pixels * blended_pixel_cost
+    }
+
+    counts[side] = Int(pixels > 0)
+  }
+
+  (side_costs, side_counts) = (sum_of_sides(costs), sum_of_sides(counts))
+  core_cost = if is_solid { core.pixels() * pixel_cost(true) } else { 0 }
+  most_saved = blended_pixel_cost * area.pixels() - core_cost
+
+  // Twelve times the saving for each rectangle is a whole number. The first of the best is taken.
+  var ranks = [0; lanes]
+  for choice in 0..lanes {
+    (saving, added) = (most_saved -% side_costs[choice], side_counts[choice] -% Int(not is_solid))
+    times = if added == 1 { 12 } else if added == 2 { 6 } else if added == 3 { 4 } else { 3 }
+    ranks[choice] = if added <= spare { saving *% times } else { -1 }
+  }
+
+  var best = -1, winners: u16 = 0
+  for choice in 0..lanes { best = max(best, ranks[choice]) }
+  if best < 0 { return none }
+  for choice in 0..lanes {
+    winners |= if ranks[choice] == best { u16(1) << choice } else { 0 }
+  }
+
+  choice = winners.trailing_zeros()
+  Offer {
+    split: Split { core, corners: corners_of(choice) },
+    saving: most_saved - side_costs[choice],
+    added: side_counts[choice] - Int(not is_solid),
+  }
+}
+
+inline fn cells_around(scan: Scan, area: Area, core: Area) -> Cells {
   xs = [area.left, core.left, core.right, area.right]
   ys = [area.top, core.top, core.bottom, area.bottom]
-  var cells = [[Group {}; 3]; 3]
-  for row in 0..3 {
-    for column in 0..3 {
-      cell = Area { left: xs[column], top: ys[row], right: xs[column + 1], bottom: ys[row + 1] }
-      cells[row][column] = Group.of(scan, cell)
-    }
+
+  // The core often touches the area's edges, and then there are few cells to look at.
+  columns = 2 + Int(area.left < core.left) + 4 * Int(core.right < area.right)
+  rows = 8 + Int(area.top < core.top) + 64 * Int(core.bottom < area.bottom)
+  var cells = Cells {}, wanted = u64(columns * rows - (1 << core_cell))
+  while wanted != 0 {
+    cell = wanted.trailing_zeros()
+    wanted &= wanted - 1
+    (row, column) = (cell / 3, cell % 3)
+    bounds = scan.visible_bounds(Area {
+      left: xs[column],
+      top: ys[row],
+      right: xs[column + 1],
+      bottom: ys[row + 1],
+    })
+
+    if bounds.is_empty() { continue }
+    (cells.lefts[cell], cells.rights[cell]) = (i32(bounds.left), i32(bounds.right))
+    (cells.tops[cell], cells.bottoms[cell]) = (i32(bounds.top), i32(bounds.bottom))
+    if scan.is_solid(bounds) { cells.solid_pixels[cell] = bounds.pixels() }
   }
 
   cells
-}
-
-fn cost_of_area(cells: Cells) -> Int {
-  var whole = Group {}
-  for row in cells {
-    for cell in row { whole.merge(cell) }
-  }
-
-  whole.cost()
-}
-
-fn parts_from(cells: Cells, corners: Corners) -> [Group; 5] {
-  var above = cells[0][1], below = cells[2][1], left = cells[1][0], right = cells[1][2]
-  if corners.top_left { above.merge(cells[0][0]) } else { left.merge(cells[0][0]) }
-  if corners.top_right { above.merge(cells[0][2]) } else { right.merge(cells[0][2]) }
-  if corners.bottom_left { below.merge(cells[2][0]) } else { left.merge(cells[2][0]) }
-  if corners.bottom_right { below.merge(cells[2][2]) } else { right.merge(cells[2][2]) }
-  [cells[1][1], above, below, left, right]
 }

@@ -11,7 +11,7 @@ test "an offer saves and adds just what it says" (collage: Collage, is_hole: Boo
   if before.is_solid { return }
   var blocks = Blocks(scan, before.area, not is_hole)
   core = blocks.largest(scan, before.area)
-  offer = best_carve(scan, before.area, core, cover.spare()) else return
+  offer = best_carve(scan, before.area, core, not is_hole, cover.spare()) else return
   expect cover.split(0, offer.split)
   expect offer.added == cover.rectangles.size - 1 and offer.added > 0
   expect offer.saving == cost_of(before) - cover.rectangles.sum(cost_of) and offer.saving > 0

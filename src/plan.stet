@@ -46,7 +46,8 @@ fn Planner.consider(edit self, cover: Cover, index: Int) {
     }
 
     for edit blocks in @blocks {
-      best = better(best, best_carve(scan, area, blocks.largest(scan, area), cover.spare()))
+      core = blocks.largest(scan, area)
+      best = better(best, best_carve(scan, area, core, blocks.is_solid, cover.spare()))
     }
   }
 
