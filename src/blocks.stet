@@ -1,69 +1,88 @@
 // Finds the largest solid or clear block in an area. The picture's blocks are listed once, and an
 // area's largest is then one of those, cut down to the area.
+import masks
 import ./area { Area, nowhere }
 import ./runs { Scan }
 import ./towers { Block, Towers }
 
 const lanes = 32
 
-// Blocks in the form that vectors want. The last one is filled up with empty blocks.
-data Bundle { lefts: [i16; lanes], tops: [i16; lanes], rights: [i16; lanes], bottoms: [i16; lanes] }
+// Boxes in the form that vectors want. Lanes that aren't used hold empty boxes.
+data Bundle {
+  lefts: [i16; lanes] = [0; lanes],
+  tops: [i16; lanes] = [0; lanes],
+  rights: [i16; lanes] = [0; lanes],
+  bottoms: [i16; lanes] = [0; lanes],
+}
+
+// Each lane sums up a bundle, with the box around its blocks and the size of the largest. That
+// lets a search pass over most bundles.
+data Summary { hulls: Bundle = Bundle {}, largest: [i32; lanes] = [0; lanes] }
+
+data Listing { bundles: List<Bundle> = [], summaries: List<Summary> = [], count: Size = 0 }
 
 // A picture isn't listed if a bundle can't hold its positions, or if the list would be much larger
 // than its masks. Each area's runs are then stacked anew.
-pub type Blocks { pub readonly is_solid: Bool, towers: Towers, bundles: List<Bundle>? }
+pub type Blocks { pub readonly is_solid: Bool, towers: Towers, listing: Listing? }
 
 // `bounds` has to contain every area that's asked about.
 pub fn Blocks.new(scan: Scan, bounds: Area, is_solid: Bool) -> Blocks {
-  var towers = Towers()
-  if max(bounds.right, bounds.bottom) > i16.max_value() {
-    return Blocks { is_solid, towers, bundles: none }
+  var towers = Towers(), listing: Listing? = none
+  if max(bounds.right, bounds.bottom) <= i16.max_value() {
+    listing = Listing {}
+    most = 16_384 + bounds.pixels() / 8
+    towers.find_blocks(scan, bounds, is_solid, blocks => {
+      if edit listing is some(so_far) and so_far.count + blocks.size <= most {
+        so_far.add(blocks)
+      } else {
+        listing = none
+      }
+    })
   }
 
-  var bundles = List<Bundle>(), count = 0
-  most = 16_384 + bounds.pixels() / 8
-  towers.find_blocks(scan, bounds, is_solid, blocks => {
-    if count + blocks.size <= most { add_to_bundles(edit bundles, count, blocks) }
-    count += blocks.size
-  })
-
-  Blocks { is_solid, towers, bundles: if count <= most { bundles } else { none } }
+  Blocks { is_solid, towers, listing }
 }
 
-const empty_bundle = Bundle {
-  lefts: [0; lanes],
-  tops: [0; lanes],
-  rights: [0; lanes],
-  bottoms: [0; lanes],
-}
-
-simd fn add_to_bundles(edit bundles: List<Bundle>, count: Int, blocks: [Block]) {
-  var done = 0
-  while done < blocks.size {
-    lane = (count + done) % lanes
-    if lane == 0 { bundles.push(empty_bundle) }
-    edit bundle = bundles[bundles.size - 1]
-    for k, block in blocks[done..min(done + lanes - lane, blocks.size)] {
-      bundle.lefts[lane + k] = i16(block.left)
-      bundle.tops[lane + k] = i16(block.top)
-      bundle.rights[lane + k] = i16(block.right)
-      bundle.bottoms[lane + k] = i16(block.bottom)
+// Each call starts a new bundle.
+simd fn Listing.add(edit self, blocks: [Block]) {
+  @count += blocks.size
+  for group in blocks.chunks(lanes) {
+    var bundle = Bundle {}
+    if group.size == lanes {
+      for k in 0..lanes { bundle.set(k, group[k]) }
+    } else {
+      for k in 0..lanes { bundle.set(k, group[min(k, group.size - 1)]) }
     }
 
-    done += lanes - lane
+    lane = @bundles.size % lanes
+    @bundles.push(bundle)
+    if lane == 0 { @summaries.push(Summary {}) }
+    edit summary = @summaries[@summaries.size - 1]
+    var left = i16.max_value(), top = i16.max_value(), right = i16(0), bottom = i16(0)
+    for k in 0..lanes { left = min(left, bundle.lefts[k]) }
+    for k in 0..lanes { top = min(top, bundle.tops[k]) }
+    for k in 0..lanes { right = max(right, bundle.rights[k]) }
+    bottom = bundle.bottoms[lanes - 1]
+    (summary.hulls.lefts[lane], summary.hulls.tops[lane]) = (left, top)
+    (summary.hulls.rights[lane], summary.hulls.bottoms[lane]) = (right, bottom)
+    summary.largest[lane] = greatest(bundle.sizes_in(Box16 { left, top, right, bottom }))
   }
+}
+
+inline fn Bundle.set(edit self, lane: Int, block: Block) {
+  @lefts[lane] = i16.wrap(block.left)
+  @tops[lane] = i16.wrap(block.top)
+  @rights[lane] = i16.wrap(block.right)
+  @bottoms[lane] = i16.wrap(block.bottom)
 }
 
 // Returns an empty area if there's no block. Of those that tie, this takes the one that ends first:
 // by its bottom, then its right and then its top.
 pub fn Blocks.largest(edit self, scan: Scan, area: Area) -> Area {
-  if @bundles is some(all) {
-    first = all[..max(all.size - 1, 0)].partition_point(each => each.bottoms[lanes - 1] <= area.top)
-
-    // A small area of a busy picture has fewer runs to stack than there are bundles to search.
-    if all.size - first <= 8 * area.height() + area.pixels() / 16 {
-      return largest_listed(all[first..], area)
-    }
+  // A small area of a busy picture has fewer runs to stack than there are summaries to search.
+  if @listing is some(listing)
+      and listing.summaries.size <= 8 * area.height() + area.pixels() / 64 {
+    return listing.largest(area)
   }
 
   var best = nowhere
@@ -81,7 +100,9 @@ fn order(block: Area) -> (Int, Int, Int, Int) {
   (-block.pixels(), block.bottom, block.right, block.top)
 }
 
-simd fn largest_listed(bundles: [Bundle], area: Area) -> Area {
+data Box16 { left: i16, top: i16, right: i16, bottom: i16 }
+
+simd fn Listing.largest(self, area: Area) -> Area {
   box = Box16 {
     left: i16(area.left),
     top: i16(area.top),
@@ -89,49 +110,56 @@ simd fn largest_listed(bundles: [Bundle], area: Area) -> Area {
     bottom: i16(area.bottom),
   }
 
-  var largest = [i32(0); lanes]
-  for bundle in bundles {
-    sizes = bundle.sizes_in(box)
-    for k in 0..lanes { largest[k] = max(largest[k], sizes[k]) }
-  }
-
-  var most = i32(0)
-  for k in 0..lanes { most = max(most, largest[k]) }
-  if most == 0 { return nowhere }
-
-  // A block's bottom, right, top and left, packed so that the least is the one to take.
-  var keys = [u64.max_value(); lanes]
-  for bundle in bundles {
-    sizes = bundle.sizes_in(box)
-    var ties: u32 = 0
-    for k in 0..lanes {
-      ties |= if sizes[k] == most { u32(1) << k } else { 0 }
-    }
-
-    if ties == 0 { continue }
-    for k in 0..lanes {
-      key = (u64(u16.wrap(min(bundle.bottoms[k], box.bottom))) << 48)
-        | (u64(u16.wrap(min(bundle.rights[k], box.right))) << 32)
-        | (u64(u16.wrap(max(bundle.tops[k], box.top))) << 16)
-        | u64(u16.wrap(max(bundle.lefts[k], box.left)))
-      keys[k] = if sizes[k] == most { min(keys[k], key) } else { keys[k] }
+  // The most promising bundle sets a mark that few others can reach.
+  var promise = i32(0), likeliest = 0
+  for index, summary in @summaries {
+    limits = summary.limits_in(box)
+    limit = greatest(limits)
+    if limit > promise {
+      (promise, likeliest) = (limit, index * lanes + at_least(limits, limit).trailing_zeros())
     }
   }
 
-  var key = u64.max_value()
-  for k in 0..lanes { key = min(key, keys[k]) }
+  if promise == 0 { return nowhere }
+  var most = max(greatest(@bundles[likeliest].sizes_in(box)), 1), best = u64.max_value()
+  for index, summary in @summaries {
+    var hopeful = at_least(summary.limits_in(box), most)
+    while hopeful != 0 {
+      bundle = @bundles[index * lanes + hopeful.trailing_zeros()]
+      hopeful &= hopeful - 1
+      sizes = bundle.sizes_in(box)
+      if at_least(sizes, most) == 0 { continue }
+      size = greatest(sizes)
+      if size > most { (most, best) = (size, u64.max_value()) }
+      var ties = at_least(sizes, most)
+      while ties != 0 {
+        best = min(best, bundle.packed(ties.trailing_zeros(), box))
+        ties &= ties - 1
+      }
+    }
+  }
+
+  if best == u64.max_value() { return nowhere }
   Area {
-    left: u16.wrap(key),
-    top: u16.wrap(key >> 16),
-    right: u16.wrap(key >> 32),
-    bottom: u16.wrap(key >> 48),
+    left: u16.wrap(best),
+    top: u16.wrap(best >> 16),
+    right: u16.wrap(best >> 32),
+    bottom: u16.wrap(best >> 48),
   }
 }
 
-data Box16 { left: i16, top: i16, right: i16, bottom: i16 }
+// The part of a block that's in the box, packed so that the least number is the one to take.
+inline fn Bundle.packed(self, lane: Int, box: Box16) -> u64 {
+  (u64(min(@bottoms[lane], box.bottom)) << 48)
+    | (u64(min(@rights[lane], box.right)) << 32)
+    | (u64(max(@tops[lane], box.top)) << 16)
+    | u64(max(@lefts[lane], box.left))
+}
+
+type Sizes = [i32; lanes]
 
 // How many pixels of each block are in the box. It may be negative if there are none.
-inline fn Bundle.sizes_in(self, box: Box16) -> [i32; lanes] {
+inline fn Bundle.sizes_in(self, box: Box16) -> Sizes {
   var widths = [i16(0); lanes], heights = [i16(0); lanes], sizes = [i32(0); lanes]
   for k in 0..lanes {
     widths[k] = max(min(@rights[k], box.right) -% max(@lefts[k], box.left), 0)
@@ -144,3 +172,18 @@ inline fn Bundle.sizes_in(self, box: Box16) -> [i32; lanes] {
   for k in 0..lanes { sizes[k] = i32(widths[k]) * heights[k] }
   sizes
 }
+
+// The most pixels that one block of each bundle can have in the box.
+inline fn Summary.limits_in(self, box: Box16) -> Sizes {
+  var limits = @hulls.sizes_in(box)
+  for k in 0..lanes { limits[k] = min(limits[k], @largest[k]) }
+  limits
+}
+
+inline fn greatest(sizes: Sizes) -> i32 {
+  var most = i32(0)
+  for k in 0..lanes { most = max(most, sizes[k]) }
+  most
+}
+
+inline fn at_least(sizes: Sizes, least: i32) -> u32 { masks.bitmask_x32(k => sizes[k] >= least) }

@@ -7,7 +7,7 @@ import ./samples { Collage, any_area, painting, sketch }
 // Finds it both ways: in the picture's list, and by stacking just the area's runs.
 fn largest_block(scan: Scan, area: Area, is_solid: Bool) -> Area {
   var listed = Blocks(scan, scan.whole(), is_solid)
-  var unlisted = Blocks { ..listed, bundles: none }
+  var unlisted = Blocks { ..listed, listing: none }
   block = listed.largest(scan, area)
   expect unlisted.largest(scan, area) == block
   block
@@ -80,7 +80,7 @@ test "a picture is searched without a list if it's too wide, or has too many blo
   alpha[alpha.size - 3..].fill(255)
   scan = Scan(Picture { width, height, alpha })
   var blocks = Blocks(scan, scan.whole(), true)
-  expect blocks.bundles is none
+  expect blocks.listing is none
   expect blocks.largest(scan, scan.whole())
     == Area { left: width - 3, top: height - 1, right: width, bottom: height }
 }
