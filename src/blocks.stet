@@ -15,11 +15,11 @@ data Bundle {
   bottoms: [i16; lanes] = [0; lanes],
 }
 
-// Each lane sums up a bundle, with the box around its blocks and the size of the largest. That
-// lets a search pass over most bundles.
-data Summary { hulls: Bundle = Bundle {}, largest: [i32; lanes] = [0; lanes] }
+// Up to `lanes` bundles. A lane of `hulls` and `largest` sums up each, with the box around its
+// blocks and the size of the largest, which lets a search pass over most of them.
+data Page { bundles: List<Bundle> = [], hulls: Bundle = Bundle {}, largest: Sizes = [0; lanes] }
 
-data Listing { bundles: List<Bundle> = [], summaries: List<Summary> = [], count: Size = 0 }
+data Listing { pages: List<Page> = [], count: Size = 0 }
 
 // A picture isn't listed if a bundle can't hold its positions, or if the list would be much larger
 // than its masks. Each area's runs are then stacked anew.
@@ -54,18 +54,19 @@ simd fn Listing.add(edit self, blocks: [Block]) {
       for k in 0..lanes { bundle.set(k, group[min(k, group.size - 1)]) }
     }
 
-    lane = @bundles.size % lanes
-    @bundles.push(bundle)
-    if lane == 0 { @summaries.push(Summary {}) }
-    edit summary = @summaries[@summaries.size - 1]
+    if @pages.is_empty() or @pages[@pages.size - 1].bundles.size == lanes { @pages.push(Page {}) }
+    edit page = @pages[@pages.size - 1]
+    lane = page.bundles.size
+    if lane == 0 { page.bundles.reserve_exact(lanes) }
+    page.bundles.push(bundle)
     var left = i16.max_value(), top = i16.max_value(), right = i16(0), bottom = i16(0)
     for k in 0..lanes { left = min(left, bundle.lefts[k]) }
     for k in 0..lanes { top = min(top, bundle.tops[k]) }
     for k in 0..lanes { right = max(right, bundle.rights[k]) }
     bottom = bundle.bottoms[lanes - 1]
-    (summary.hulls.lefts[lane], summary.hulls.tops[lane]) = (left, top)
-    (summary.hulls.rights[lane], summary.hulls.bottoms[lane]) = (right, bottom)
-    summary.largest[lane] = greatest(bundle.sizes_in(Box16 { left, top, right, bottom }))
+    (page.hulls.lefts[lane], page.hulls.tops[lane]) = (left, top)
+    (page.hulls.rights[lane], page.hulls.bottoms[lane]) = (right, bottom)
+    page.largest[lane] = greatest(bundle.sizes_in(Box16 { left, top, right, bottom }))
   }
 }
 
@@ -79,9 +80,8 @@ inline fn Bundle.set(edit self, lane: Int, block: Block) {
 // Returns an empty area if there's no block. Of those that tie, this takes the one that ends first:
 // by its bottom, then its right and then its top.
 pub fn Blocks.largest(edit self, scan: Scan, area: Area) -> Area {
-  // A small area of a busy picture has fewer runs to stack than there are summaries to search.
-  if @listing is some(listing)
-      and listing.summaries.size <= 8 * area.height() + area.pixels() / 64 {
+  // A small area of a busy picture has fewer runs to stack than there are pages to search.
+  if @listing is some(listing) and listing.pages.size <= 8 * area.height() + area.pixels() / 64 {
     return listing.largest(area)
   }
 
@@ -111,21 +111,22 @@ simd fn Listing.largest(self, area: Area) -> Area {
   }
 
   // The most promising bundle sets a mark that few others can reach.
-  var promise = i32(0), likeliest = 0
-  for index, summary in @summaries {
-    limits = summary.limits_in(box)
+  var promise = i32(0), likeliest = (0, 0)
+  for index, page in @pages {
+    limits = page.limits_in(box)
     limit = greatest(limits)
     if limit > promise {
-      (promise, likeliest) = (limit, index * lanes + at_least(limits, limit).trailing_zeros())
+      (promise, likeliest) = (limit, (index, at_least(limits, limit).trailing_zeros()))
     }
   }
 
   if promise == 0 { return nowhere }
-  var most = max(greatest(@bundles[likeliest].sizes_in(box)), 1), best = u64.max_value()
-  for index, summary in @summaries {
-    var hopeful = at_least(summary.limits_in(box), most)
+  var most = max(greatest(@pages[likeliest.0].bundles[likeliest.1].sizes_in(box)), 1)
+  var best = u64.max_value()
+  for page in @pages {
+    var hopeful = at_least(page.limits_in(box), most)
     while hopeful != 0 {
-      bundle = @bundles[index * lanes + hopeful.trailing_zeros()]
+      bundle = page.bundles[hopeful.trailing_zeros()]
       hopeful &= hopeful - 1
       sizes = bundle.sizes_in(box)
       if at_least(sizes, most) == 0 { continue }
@@ -174,7 +175,7 @@ inline fn Bundle.sizes_in(self, box: Box16) -> Sizes {
 }
 
 // The most pixels that one block of each bundle can have in the box.
-inline fn Summary.limits_in(self, box: Box16) -> Sizes {
+inline fn Page.limits_in(self, box: Box16) -> Sizes {
   var limits = @hulls.sizes_in(box)
   for k in 0..lanes { limits[k] = min(limits[k], @largest[k]) }
   limits

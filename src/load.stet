@@ -45,6 +45,7 @@ pub fn Loader.load_bytes(edit self, file: [u8]) -> Scan {
 
 fn Loader.stream(edit self, size: Size, read: fn(Int, edit [u8]) -> Bool) -> Scan? {
   loaded = min(size, piece_size)
+  if @buffer.is_empty() { @buffer.reserve_exact(piece_size + 64) }
   @buffer.grow_to(loaded + 64, 0)
   if not read(0, edit @buffer[..loaded]) { return none }
   if png.is_png(@buffer[..loaded]) { return @pngs.scan(size, edit @buffer, loaded, read) }

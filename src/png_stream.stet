@@ -49,6 +49,14 @@ pub fn PngStream.scan(
   take rows.scan
 }
 
+// Lists that grew in steps would leave memory of every size behind them. What isn't written to
+// takes none.
+fn PngStream.reserve(edit self) {
+  if not @stored.is_empty() { return }
+  @compressed.reserve_exact(largest_whole)
+  @stored.reserve_exact(largest_whole + slack)
+}
+
 fn PngStream.add_whole(
   edit self,
   edit rows: AlphaRows,
@@ -56,6 +64,7 @@ fn PngStream.add_whole(
   edit buffer: [u8],
   read: fn(Int, edit [u8]) -> Bool,
 ) {
+  @reserve()
   @compressed.clear()
   file.each_data_piece(edit buffer, read, piece => @compressed.extend(piece))
 
@@ -77,6 +86,7 @@ fn PngStream.add_pieces(
 ) {
   (row_size, height) = (stored_size(rows.scan.width), rows.scan.height)
   var inflater = gzip.Decompressor.new(:zlib, row_size * height)
+  @reserve()
   @stored.clear()
   file.each_data_piece(edit buffer, read, piece => {
     inflater.push(piece)
