@@ -3,6 +3,7 @@
 import ./area { Area }
 import ./cost { Offer, better, blended_pixel_cost, pixel_cost }
 import ./cover { Corners, Split }
+import ./picture { Edge }
 import ./runs { Scan, band_height, columns_mask, strip_width }
 
 // How many numbers of 32 bits fill a vector, and how many of 64.
@@ -299,37 +300,34 @@ inline fn cheapest_cut(scan: Scan, lines: Lines) -> Offer? {
 }
 
 // Prices every cut as if both its parts were blended, and reached right up to it.
-inline fn cheapest_blended_cut(before: [u32], after: [u32], count: Int) -> Cut {
-  var least = [u64.max_value(); wide_lanes]
-  var ranks = [u64(0); wide_lanes]
-  var ats = [u64(0); wide_lanes]
-  for k in 0..wide_lanes { ats[k] = u64(k + 1) }
-  total = u64(count)
+inline fn cheapest_blended_cut(before: [u32], after: [u32], count: Edge) -> Cut {
+  var least = [Int.max_value(); wide_lanes], ranks = [0; wide_lanes]
+  var ats = [0; wide_lanes], rests = [0; wide_lanes], falling = [0; wide_lanes]
+  for k in 0..wide_lanes { (ats[k], rests[k]) = (k + 1, count - k - 1) }
+  for k in 0..wide_lanes { falling[k] = 2 * count - 4 * (k + 1) }
   for first in 1..count by wide_lanes {
     (befores, afters) =
       (before[first - 1..first - 1 + wide_lanes], after[first..first + wide_lanes])
     for k in 0..wide_lanes {
-      at = ats[k]
-      pixels = (u64(u32.wrap(at)) * befores[k]) +% (u64(u32.wrap(total -% at)) * afters[k])
-      nearness =
-        u64.wrap(max(Int.wrap(total -% at -% at) *% 2, Int.wrap(at +% at -% total) *% 2 +% 1))
-      is_better =
-        (at < total) & ((pixels < least[k]) | ((pixels == least[k]) & (nearness < ranks[k])))
-      least[k] = if is_better { pixels } else { least[k] }
-      ranks[k] = if is_better { nearness } else { ranks[k] }
-      ats[k] = at +% wide_lanes
+      sum = (u64(u32.wrap(ats[k])) * befores[k]) +% (u64(u32.wrap(rests[k])) * afters[k])
+      pixels = if rests[k] > 0 { Int.wrap(sum) } else { Int.max_value() }
+      nearness = max(falling[k], 1 -% falling[k])
+      tied = if pixels == least[k] { min(ranks[k], nearness) } else { ranks[k] }
+      ranks[k] = if pixels < least[k] { nearness } else { tied }
+      least[k] = min(least[k], pixels)
+      (ats[k], rests[k]) = (ats[k] +% wide_lanes, rests[k] -% wide_lanes)
+      falling[k] = falling[k] -% 4 * wide_lanes
     }
   }
 
-  var pixels = u64.max_value(), nearest = u64.max_value()
+  var pixels = Int.max_value(), nearest = Int.max_value()
   for k in 0..wide_lanes { pixels = min(pixels, least[k]) }
   for k in 0..wide_lanes {
-    nearest = min(nearest, if least[k] == pixels { ranks[k] } else { u64.max_value() })
+    nearest = min(nearest, if least[k] == pixels { ranks[k] } else { Int.max_value() })
   }
 
-  offset = Int(nearest / 2)
-  at = (count + if nearest % 2 == 0 { -offset } else { offset }) / 2
-  Cut { at, cost: blended_pixel_cost * Int(pixels) }
+  at = (count + if nearest % 2 == 0 { -nearest / 2 } else { nearest / 2 }) / 2
+  Cut { at, cost: blended_pixel_cost * pixels }
 }
 
 // What it costs to draw the lines before `end` as one rectangle, and those from `start` as another.

@@ -5,6 +5,7 @@
 // the latest row, and a new row only has to visit the towers that it cuts.
 import masks
 import ./area { Area }
+import ./picture { Edge }
 import ./runs { Scan, band_height, columns_mask, strip_width }
 
 pub data Block { left: u32, top: u32, right: u32, bottom: u32 }
@@ -28,6 +29,7 @@ pub type Towers {
   all: List<Tower> = [end_tower, end_tower],
   unused: Id = end,
   y: u32 = 0,
+  columns: List<u64> = [],  // the area's mask for each strip
   edges: List<u32> = [],
   ended: List<Block> = [],
 }
@@ -45,9 +47,18 @@ pub simd fn Towers.find_blocks(
 ) {
   plane = if is_solid { scan.solid } else { scan.visible }
   flip = if is_solid { 0 } else { u64.max_value() }
+  first_strip = area.left / strip_width
+  @columns.clear()
+  for x in first_strip * strip_width..area.right by strip_width {
+    @columns.push(columns_mask(area.left - x, area.right - x))
+  }
+
+  @edges.grow_to(area.width() + 4, 0)
   @add_row(plane, flip, scan.height, area, area.top)
   for first in area.top + 1..area.bottom by band_height {
-    var changed = changed_rows(plane, scan.height, area, first)
+    var changed =
+      changed_rows(plane[first_strip * scan.height + first - 1..], scan.height, @columns)
+    changed &= columns_mask(0, area.bottom - first)
     while changed != 0 {
       @add_row(plane, flip, scan.height, area, first + masks.first_set_bit(changed))
       changed = masks.clear_first_set_bit(changed)
@@ -65,12 +76,11 @@ pub simd fn Towers.find_blocks(
   @ended.clear()
 }
 
-// Returns a mask of the rows in the band from `first` that differ from the row above.
-inline fn changed_rows(plane: [u64], height: Int, area: Area, first: Int) -> u64 {
+// Returns a mask of the rows in a band that differ from the row above, which starts `plane`.
+inline fn changed_rows(plane: [u64], height: Edge, columns: [u64]) -> u64 {
   var changes = [u64(0); band_height]
-  for strip in area.left / strip_width..(area.right - 1) / strip_width + 1 {
-    inside = columns_mask(area.left - strip * strip_width, area.right - strip * strip_width)
-    band = plane[strip * height + first - 1..strip * height + first + band_height]
+  for strip, inside in columns {
+    band = plane[strip * height..strip * height + band_height + 1]
     for k in 0..band_height { changes[k] |= (band[k] ^ band[k + 1]) & inside }
   }
 
@@ -79,32 +89,53 @@ inline fn changed_rows(plane: [u64], height: Int, area: Area, first: Int) -> u64
     changed |= if changes[k] != 0 { u8(1) << k } else { 0 }
   }
 
-  u64(changed) & columns_mask(0, area.bottom - first)
+  changed
 }
 
-inline fn Towers.add_row(edit self, plane: [u64], flip: u64, height: Int, area: Area, y: Int) {
+inline fn Towers.add_row(edit self, plane: [u64], flip: u64, height: Edge, area: Area, y: Int) {
   @y = u32(y)
-  @edges.clear()
-  var carry: u64 = 0
-  for strip in area.left / strip_width..(area.right - 1) / strip_width + 1 {
-    x = strip * strip_width
-    row = (plane[strip * height + y] ^ flip) & columns_mask(area.left - x, area.right - x)
-    var edges = row ^ ((row <<% 1) | carry)
-    carry = row >> (strip_width - 1)
-    while edges != 0 {
-      @edges.push(u32(x + masks.first_set_bit(edges)))
-      edges = masks.clear_first_set_bit(edges)
+  row = plane[area.left / strip_width * height + y..]
+  @stack_runs(find_edges(row, flip, height, @columns, area, edit @edges))
+}
+
+// Writes the left and right of each run and then `past_runs`, and returns the number of runs.
+inline fn find_edges(
+  row: [u64],
+  flip: u64,
+  height: Edge,
+  columns: [u64],
+  area: Area,
+  edit edges: [u32],
+) -> Int {
+  var count: Size = 0, carry: u64 = 0, x = u32(area.left / strip_width * strip_width)
+  for strip, inside in columns {
+    mask = (row[strip * height] ^ flip) & inside
+    var rest = mask ^ ((mask <<% 1) | carry), at = count
+    count += rest.count_ones()
+    carry = mask >> (strip_width - 1)
+
+    // Most strips have two edges at most. Writing two in any case saves a mispredicted branch.
+    loop {
+      edges[at] = x +% u32(masks.first_set_bit(rest))
+      rest = masks.clear_first_set_bit(rest)
+      edges[at + 1] = x +% u32(masks.first_set_bit(rest))
+      rest = masks.clear_first_set_bit(rest)
+      if rest == 0 { break }
+      at += 2
     }
+
+    x = x +% strip_width
   }
 
-  if carry != 0 { @edges.push(u32(area.right)) }
-  @edges.push(past_runs)
-  @stack_runs()
+  edges[count] = u32(area.right)
+  count += Int(carry)
+  edges[count] = past_runs
+  count / 2
 }
 
-fn Towers.stack_runs(edit self) {
+fn Towers.stack_runs(edit self, count: Int) {
   var rest = @all[ground].next, last = ground
-  for run in 0..@edges.size / 2 {
+  for run in 0..count {
     (left, right, next_left) = (@edges[2 * run], @edges[2 * run + 1], @edges[2 * run + 2])
     while @all[rest].right <= left { rest = @end_tree(rest) }
 
