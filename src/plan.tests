@@ -1,4 +1,3 @@
-import ./area { Area }
 import ./cost { cost_of }
 import ./plain/plan { plain_plan }
 import ./png
