@@ -22,11 +22,14 @@ const end_tower = Tower { left: past_runs, right: past_runs + 1, top: 0, child: 
 // This one's `next` is the first root.
 const ground: Id = 1
 
+// And this one's `child` is a list that has no parent yet.
+const holder: Id = 2
+
 const batch_size = 256
 
 // Space that's used again for each area. `edges` has the left and right of each run in row `y`.
 pub type Towers {
-  all: List<Tower> = [end_tower, end_tower],
+  all: List<Tower> = [end_tower, end_tower, end_tower],
   unused: Id = end,
   y: u32 = 0,
   columns: List<u64> = [],  // the area's mask for each strip
@@ -146,14 +149,14 @@ fn Towers.stack_runs(edit self, count: Int) {
     } else if above.left >= right {
       root = @add(Tower { left, right, top: @y, child: end, next: end })
     } else {
+      root = @add(Tower { left, right, top: @y, child: rest, next: end })
       if above.right <= next_left and @all[above.next].left >= next_left {
-        @all[root].next = end
+        @all[rest].next = end
         rest = above.next
       } else {
-        (root, rest) = @divide(rest, next_left)
+        rest = @divide(root, next_left)
       }
 
-      root = @add(Tower { left, right, top: @y, child: root, next: end })
       @fit_children(root)
     }
 
@@ -165,23 +168,58 @@ fn Towers.stack_runs(edit self, count: Int) {
   @end_all(rest)
 }
 
-// Returns the towers of a list that are left of `x`, and those that are right of it. One that
-// crosses it ends, and goes on in two parts.
-fn Towers.divide(edit self, first: Id, x: u32) -> (Id, Id) {
-  var last = end, at = first
-  while @all[at].right <= x { (last, at) = (at, @all[at].next) }
+// Ends the root's descendants that reach into the gap between it and `stop`. What goes on to the
+// left of the gap stays with the root, and this returns a list of what goes on to the right.
+fn Towers.divide(edit self, root: Id, stop: u32) -> Id {
+  var left_parent = root, right_parent = holder, first = @all[root].child, last = end, at = first
+  start = @all[root].right
+  loop {
+    while @all[at].right <= start { (last, at) = (at, @all[at].next) }
 
-  tower = @all[at]
-  if tower.left >= x {
-    if last == end { return (end, at) }
-    @all[last].next = end
-    return (first, at)
+    tower = @all[at]
+    if (tower.left >= start) | (tower.right <= stop) { break }
+
+    // This one goes on in two parts. A part that's as wide as its parent takes its place.
+    @note_end(tower)
+    if tower.left == @all[left_parent].left {
+      @all[left_parent].top = tower.top
+      @remove(at)
+    } else {
+      (@all[at].right, @all[at].next) = (start, end)
+      @all[left_parent].child = first
+      left_parent = at
+    }
+
+    if tower.right == @all[right_parent].right {
+      @all[right_parent].top = tower.top
+    } else {
+      part = @add(Tower { ..tower, left: stop })
+      @all[right_parent].child = part
+      right_parent = part
+    }
+
+    (first, last, at) = (tower.child, end, tower.child)
   }
 
-  @note_end(tower)
-  (lefts, rights) = @divide(tower.child, x)
-  @all[at] = Tower { ..tower, right: x, child: lefts, next: end }
-  (first, @add(Tower { ..tower, left: x, child: rights }))
+  if @all[at].left < start {
+    @narrow(at, @all[at].left, start)
+    (last, at) = (at, @all[at].next)
+  }
+
+  while @all[at].right <= stop { at = @end_tree(at) }
+
+  if @all[at].left < stop { @narrow(at, stop, @all[at].right) }
+  @all[last].next = end
+  @all[left_parent].child = if last == end { end } else { first }
+  @all[right_parent].child = at
+  @all[holder].child
+}
+
+// Ends a tower, and has it go on between these edges.
+inline fn Towers.narrow(edit self, id: Id, left: u32, right: u32) {
+  @note_end(@all[id])
+  (@all[id].left, @all[id].right) = (left, right)
+  @fit_children(id)
 }
 
 // Cuts a tower's descendants down to its own width. Most towers have one child at most.
@@ -220,9 +258,7 @@ fn Towers.fit_several(edit self, parent: Id) {
     tower = @all[at]
     if @all[tower.next].left >= right { @all[at].next = end }
     if tower.left < left or tower.right > right {
-      @note_end(tower)
-      (@all[at].left, @all[at].right) = (max(tower.left, left), min(tower.right, right))
-      @fit_children(at)
+      @narrow(at, max(tower.left, left), min(tower.right, right))
       if tower.left <= left and tower.right >= right { @absorb(parent, at) }
     }
 
