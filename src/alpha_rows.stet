@@ -138,24 +138,26 @@ inline fn unfilter_edges(is_average: Bool, pixels: [u8], width: Int, above: [u8]
       upper = above[at + x - 1..at + x + group_size]
       edit out = row[at + x..at + x + group_size]
       for k in 0..group_size {
-        guess = if is_average {
-          average(left, upper[k + 1])
+        left = if is_average {
+          add_average(group[4 * k + 3], left, upper[k + 1])
         } else {
-          paeth(left, upper[k + 1], upper[k])
+          group[4 * k + 3] +% paeth(left, upper[k + 1], upper[k])
         }
 
-        left = group[4 * k + 3] +% guess
         out[k] = left
       }
 
-      edges &= ~(u64(255) <<% x)
+      edges &= ~(u64((1 << group_size) - 1) <<% x)
       x += group_size
       if x >= end { break }
     }
   }
 }
 
-inline fn average(left: u8, above: u8) -> u8 { u8((Int(left) + above) / 2) }
+// `left` comes in last, since it's what each pixel waits for.
+inline fn add_average(added: u8, left: u8, above: u8) -> u8 {
+  u8.wrap((2 * Int(added) + above + left) >> 1)
+}
 
 // The same as the standard's predictor, in fewer steps.
 inline fn paeth(left: u8, above: u8, corner: u8) -> u8 {
