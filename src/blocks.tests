@@ -84,3 +84,14 @@ test "a picture is searched without a list if it's too wide, or has too many blo
   expect blocks.largest(scan, scan.whole())
     == Area { left: width - 3, top: height - 1, right: width, bottom: height }
 }
+
+test "a pyramid on a comb isn't listed again for every tooth" {
+  (width, height) = (128, 65)
+  alpha = List.filled_by(width * height, i => {
+    (x, y) = (i % width, i / width)
+    u8(255 * Int(if y < 64 { (x - 64).abs() <= y } else { x % 2 == 0 }))
+  })
+
+  scan = Scan(Picture { width, height, alpha })
+  expect Blocks(scan, scan.whole(), true).listing is some(listing) and listing.count < 4 * width
+}

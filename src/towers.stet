@@ -11,8 +11,9 @@ import ./runs { Scan, band_height, columns_mask, strip_width }
 pub data Block { left: u32, top: u32, right: u32, bottom: u32 }
 
 // Towers are named by their index. `next` is the neighbor to the right that has the same parent.
+// `divided_at` is the row in which it was last split off from another tower.
 type Id = u32
-data Tower { left: u32, right: u32, top: u32, child: Id, next: Id }
+data Tower { left: u32, right: u32, top: u32, child: Id, next: Id, divided_at: u32 = 0 }
 
 // The end of a list is a tower beyond the right edge of any picture, which saves testing for it.
 const end: Id = 0
@@ -180,7 +181,8 @@ fn Towers.divide(edit self, root: Id, stop: u32) -> Id {
     if (tower.left >= start) | (tower.right <= stop) { break }
 
     // This one goes on in two parts. A part that's as wide as its parent takes its place.
-    @note_end(tower)
+    // If it's a part from an earlier gap in this row, then its block has been noted already.
+    if tower.divided_at != @y { @note_end(tower) }
     if tower.left == @all[left_parent].left {
       @all[left_parent].top = tower.top
       @remove(at)
@@ -193,7 +195,7 @@ fn Towers.divide(edit self, root: Id, stop: u32) -> Id {
     if tower.right == @all[right_parent].right {
       @all[right_parent].top = tower.top
     } else {
-      part = @add(Tower { ..tower, left: stop })
+      part = @add(Tower { ..tower, left: stop, divided_at: @y })
       @all[right_parent].child = part
       right_parent = part
     }
