@@ -3,7 +3,9 @@
 // combining masks, and nothing needs the opacity bytes again.
 import masks
 import ./area { Area, nowhere }
-import ./picture { Edge, Opacity, Picture, Side, max_side }
+import ./picture { Edge, Opacity, Picture, Side, max_side, opacity_of }
+
+part proofs/runs
 
 // A picture is cut into upright strips, and a mask has a bit for each pixel in one row of a strip.
 pub const strip_width = 64
@@ -29,15 +31,23 @@ fn mask_count(width: Side, height: Side) -> Int {
 
 // Everything outside the picture counts as clear.
 pub spec fn Scan.opacity_at(self, x: Int, y: Int) -> Opacity {
-  if not (0 <= x < @width and 0 <= y < @height) { return :clear }
-  at = x / strip_width * @height + y
-  if has_bit(@solid[at], x % strip_width) { return :solid }
-  if has_bit(@visible[at], x % strip_width) { :translucent } else { :clear }
+  if not @is_visible(x, y) { return :clear }
+  if has_bit(@solid[x / strip_width * @height + y], x % strip_width) {
+    :solid
+  } else {
+    :translucent
+  }
+}
+
+spec fn Scan.is_visible(self, x: Int, y: Int) -> Bool {
+  0 <= x < @width
+    and 0 <= y < @height
+    and has_bit(@visible[x / strip_width * @height + y], x % strip_width)
 }
 
 pub fn Scan.new(picture: Picture) -> Scan {
   claim result.width == picture.width and result.height == picture.height
-  tested claim every x in 0..picture.width {
+  claim every x in 0..picture.width {
     every y in 0..picture.height { result.opacity_at(x, y) == picture.opacity_at(x, y) }
   }
 
@@ -56,73 +66,168 @@ pub fn Scan.blank(width: Side, height: Side) -> Scan {
 // quicker with `strip_width` bytes to spare after the last, since a strip can then be loaded whole.
 pub simd fn Scan.set_rows(edit self, top: Edge, bottom: Edge, alpha: [u8], stride: Size) {
   require top <= bottom <= @height
+  claim @width == old @width and @height == old @height
+  claim every x in 0..@width {
+    every y in 0..@height {
+      @opacity_at(x, y)
+        == if top <= y < bottom {
+          opacity_of(alpha[(y - top) * stride + x])
+        } else {
+          (old self).opacity_at(x, y)
+        }
+    }
+  }
 
   for strip in 0..(@width + strip_width - 1) / strip_width {
-    (x, start) = (strip * strip_width, strip * @height)
-    inside = columns_mask(0, @width - x)
-    edit visible = @visible[start + top..start + bottom]
-    edit solid = @solid[start + top..start + bottom]
-    var at: Size = x
-    for y in 0..visible.size {
-      if at + strip_width <= alpha.size {
-        visible[y] = masks.bitmask_x64(k => alpha[at + k] != 0) & inside
-        solid[y] = masks.bitmask_x64(k => alpha[at + k] == 255) & inside
-      } else {
-        (visible[y], solid[y]) = masks_of(alpha[at..at + min(@width - x, strip_width)])
+    invariant @width == old @width and @height == old @height
+    invariant every x in 0..@width {
+      every y in 0..@height {
+        @opacity_at(x, y)
+          == if x < strip * strip_width and top <= y < bottom {
+            opacity_of(alpha[(y - top) * stride + x])
+          } else {
+            (old self).opacity_at(x, y)
+          }
       }
-
-      at += stride
     }
+
+    (left, start) = (strip * strip_width, strip * @height)
+    scan_strip(
+      alpha,
+      left,
+      min(@width - left, strip_width),
+      stride,
+      edit @visible[start + top..start + bottom],
+      edit @solid[start + top..start + bottom],
+    )
   }
 }
 
-fn masks_of(alpha: [u8]) -> (u64, u64) {
-  var visible: u64 = 0, solid: u64 = 0
-  for k, byte in alpha {
-    visible |= u64(Int(byte != 0)) << k
-    solid |= u64(Int(byte == 255)) << k
+// Fills in one strip's masks, for `width` pixels from column `left` of each row.
+inline fn scan_strip(
+  alpha: [u8],
+  left: Size,
+  width: Int,
+  stride: Size,
+  edit visible: [u64],
+  edit solid: [u64],
+) {
+  require 0 < width <= strip_width, solid.size == visible.size
+  claim every y in 0..visible.size {
+    are_masks(visible[y], solid[y], alpha, y * stride + left, width)
   }
 
-  (visible, solid)
+  inside = columns_mask(0, width)
+  var at: Size = left
+  for y in 0..visible.size {
+    invariant at == y * stride + left
+    invariant every row in 0..y {
+      are_masks(visible[row], solid[row], alpha, row * stride + left, width)
+    }
+
+    if at + strip_width <= alpha.size {
+      visible[y] = masks.bitmask_x64(k => alpha[at + k] != 0) & inside
+      solid[y] = masks.bitmask_x64(k => alpha[at + k] == 255) & inside
+    } else {
+      (visible[y], solid[y]) = last_masks(alpha, at, width)
+    }
+
+    at += stride
+  }
+}
+
+// For a strip that is too near the end of `alpha` to be loaded whole.
+fn last_masks(alpha: [u8], at: Size, width: Int) -> (u64, u64) {
+  require at + width <= alpha.size
+  claim are_masks(result.0, result.1, alpha, at, min(width, strip_width))
+
+  (
+    masks.bitmask_x64(k => k < width and alpha[at + k] != 0),
+    masks.bitmask_x64(k => k < width and alpha[at + k] == 255),
+  )
 }
 
 pub fn Scan.whole(self) -> Area { Area { left: 0, top: 0, right: @width, bottom: @height } }
 
 pub fn Scan.row(self, y: Int) -> List<Run> {
   require 0 <= y < @height
-  tested claim is_row(result, self, y)
+  claim is_row(result, self, y)
 
-  var runs = List<Run>(), left: u32 = 0, opacity = @opacity_in(y, 0)
-  for x in 0..@width by strip_width {
-    at = x / strip_width * @height + y
-    (visible, solid) = (@visible[at], @solid[at])
-    visible_before = (visible <<% 1) | u64(Int(opacity != :clear))
-    solid_before = (solid <<% 1) | u64(Int(opacity == :solid))
-    var starts = ((visible ^ visible_before) | (solid ^ solid_before)) & columns_mask(0, @width - x)
+  var runs = List<Run>(), left: Edge = 0, opacity = @opacity_in(0, y)
+  for strip in 0..(@width + strip_width - 1) / strip_width {
+    invariant left < @width and left < max(strip * strip_width, 1)
+    invariant opacity == @opacity_at(left, y) and is_open_at(runs, left, self, y)
+    invariant every i in left..min(strip * strip_width, @width) { @opacity_at(i, y) == opacity }
+
+    x = strip * strip_width
+    var starts = @run_starts(strip, y, opacity)
     while starts != 0 {
-      column = masks.first_set_bit(starts)
-      runs.push(Run { left, right: u32(x + column), opacity })
-      (left, opacity) = (u32(x + column), @opacity_in(at, column))
+      invariant left < @width and left < x + strip_width
+      invariant opacity == @opacity_at(left, y) and is_open_at(runs, left, self, y)
+      invariant every i in left..x { @opacity_at(i, y) == opacity }
+      invariant every k in 0..strip_width {
+        has_bit(starts, k)
+          == (left < x + k < @width and @opacity_at(x + k, y) != @opacity_at(x + k - 1, y))
+      }
+
+      right = x + masks.first_set_bit(starts)
+      proof stays_the_same(self, y, max(left, x - 1), right)
+      runs.push(Run { left: u32(left), right: u32(right), opacity })
+      (left, opacity) = (right, @opacity_in(right, y))
       starts = masks.clear_first_set_bit(starts)
     }
+
+    proof stays_the_same(self, y, max(left, x - 1), min(x + strip_width, @width))
   }
 
-  runs.push(Run { left, right: u32(@width), opacity })
+  runs.push(Run { left: u32(left), right: u32(@width), opacity })
   runs
 }
 
-fn Scan.opacity_in(self, mask: Int, column: Int) -> Opacity {
-  if ((@solid[mask] >> column) & 1) != 0 { return :solid }
-  if ((@visible[mask] >> column) & 1) != 0 { :translucent } else { :clear }
+// Returns a mask of the strip's pixels in row `y` that differ from the one to their left, where
+// `before` is the opacity left of the first.
+fn Scan.run_starts(self, strip: Int, y: Int, before: Opacity) -> u64 {
+  require 0 <= strip, strip * strip_width < @width, 0 <= y < @height
+  claim every k in 0..strip_width {
+    has_bit(result, k)
+      == (strip * strip_width + k < @width
+        and @opacity_at(strip * strip_width + k, y)
+          != if k == 0 { before } else { @opacity_at(strip * strip_width + k - 1, y) })
+  }
+
+  visible = @visible[strip * @height + y]
+  solid = @solid[strip * @height + y] & visible
+  (changes(visible, before != :clear) | changes(solid, before == :solid))
+    & columns_mask(0, @width - strip * strip_width)
+}
+
+// Returns the bits that differ from the one below them, where `before` is below the lowest.
+fn changes(mask: u64, before: Bool) -> u64 {
+  claim every k in 0..strip_width {
+    has_bit(result, k) == (has_bit(mask, k) != if k == 0 { before } else { has_bit(mask, k - 1) })
+  }
+
+  mask ^ ((mask <<% 1) | u64(Int(before)))
+}
+
+fn Scan.opacity_in(self, x: Edge, y: Int) -> Opacity {
+  require x < @width, 0 <= y < @height
+  claim result == @opacity_at(x, y)
+
+  (at, column) = (x / strip_width * @height + y, x % strip_width)
+  if ((@visible[at] >> column) & 1) == 0 { return :clear }
+  if ((@solid[at] >> column) & 1) != 0 { :solid } else { :translucent }
 }
 
 // Whether `runs` are what a pixel-by-pixel scan of row `y` finds: each matches its pixels, starts
 // where the last ended, and has another opacity. Only one list of runs can be that.
 spec fn is_row(runs: [Run], scan: Scan, y: Int) -> Bool {
-  runs.size > 0
-    and runs[0].left == 0
-    and runs[runs.size - 1].right == scan.width
-    and (every run in runs { run.matches(scan, y) })
+  runs.size > 0 and is_start_of_row(runs, scan, y) and runs[runs.size - 1].right == scan.width
+}
+
+spec fn is_start_of_row(runs: [Run], scan: Scan, y: Int) -> Bool {
+  (runs.size == 0 or runs[0].left == 0)
+    and (every i in 0..runs.size { runs[i].matches(scan, y) })
     and (every i in 1..runs.size {
       runs[i].left == runs[i - 1].right and runs[i].opacity != runs[i - 1].opacity
     })
@@ -135,6 +240,7 @@ spec fn Run.matches(self, scan: Scan, y: Int) -> Bool {
 // Returns a mask of a strip's columns from `left` up to `right`, which may be beyond its edges.
 pub inline fn columns_mask(left: Int, right: Int) -> u64 {
   require left < strip_width, right > 0
+  claim every j in 0..strip_width { has_bit(result, j) == (left <= j < right) }
 
   (u64.max_value() <<% max(left, 0)) & (u64.max_value() >> (strip_width - min(right, strip_width)))
 }
@@ -145,55 +251,65 @@ pub inline fn Scan.visible_band(self, strip: Int, y: Int) -> [u64] {
   @visible[at..at + band_height]
 }
 
-// Returns a mask of the strip's columns that have a visible pixel between `top` and `bottom`.
-pub inline fn Scan.merged_rows(self, strip: Int, top: Edge, bottom: Edge) -> u64 {
-  var merged = [u64(0); band_height]
-  for y in top..bottom by band_height {
-    band = @visible_band(strip, y)
-    for k in 0..band_height {
-      merged[k] |= if k < bottom - y { band[k] } else { 0 }
+type Band = [u64; band_height]
+type Rows = [Int; band_height]
+
+inline fn merged(band: Band) -> u64 {
+  claim every k in 0..band_height {
+    every j in 0..strip_width {
+      if has_bit(band[k], j) { has_bit(result, j) }
+    }
+  }
+
+  claim every j in 0..strip_width {
+    if has_bit(result, j) {
+      any k in 0..band_height { has_bit(band[k], j) }
     }
   }
 
   var columns: u64 = 0
-  for k in 0..band_height { columns |= merged[k] }
+  for k in 0..band_height { columns |= band[k] }
   columns
+}
+
+// Returns a mask of the strip's columns that have a visible pixel between `top` and `bottom`.
+pub inline fn Scan.merged_rows(self, strip: Int, top: Edge, bottom: Edge) -> u64 {
+  var seen = [u64(0); band_height]
+  for y in top..bottom by band_height {
+    band = @visible_band(strip, y)
+    for k in 0..band_height {
+      seen[k] |= if k < bottom - y { band[k] } else { 0 }
+    }
+  }
+
+  merged(seen)
 }
 
 // Merges the visible runs inside `area` into the smallest box that has them all.
 pub simd fn Scan.visible_bounds(self, area: Area) -> Area {
   require area.is_within(@whole())
-  tested claim result.is_within(area)
-  tested claim keeps_visible(result, area, self)
+  claim result.is_within(area)
+  claim keeps_visible(result, area, self)
 
   if area.is_empty() { return nowhere }
-  var left: Int = max_side, right = 0
+  var left: Edge = max_side, right: Edge = 0
   var tops = [Int(max_side); band_height], lasts = [-1; band_height]
-  for strip in area.left / strip_width..area.right.ceil_div(strip_width) {
-    x = strip * strip_width
-    inside = columns_mask(area.left - x, area.right - x)
-    start = strip * @height
-    var merged = [u64(0); band_height], ys = [0; band_height]
-    for k in 0..band_height { ys[k] = area.top + k }
-    for y in area.top..area.bottom by band_height {
-      band = @visible[start + y..start + y + band_height]
-      var rows = [u64(0); band_height]
-      for k in 0..band_height {
-        rows[k] = if ys[k] < area.bottom { band[k] & inside } else { 0 }
-      }
-
-      for k in 0..band_height {
-        merged[k] |= rows[k]
-        tops[k] = if rows[k] != 0 { min(tops[k], ys[k]) } else { tops[k] }
-        lasts[k] = if rows[k] != 0 { max(lasts[k], ys[k]) } else { lasts[k] }
-        ys[k] = ys[k] +% band_height
+  for strip in area.left / strip_width..(area.right - 1) / strip_width + 1 {
+    invariant area.left <= left and right <= min(area.right, strip * strip_width)
+    invariant every k in 0..band_height { area.top <= tops[k] and lasts[k] < area.bottom }
+    invariant every x: Int, y: Int {
+      if area.has(x, y) and x < strip * strip_width and @is_visible(x, y) {
+        left <= x < right and is_between(y, tops, lasts)
       }
     }
 
-    var columns: u64 = 0
-    for k in 0..band_height { columns |= merged[k] }
+    x = strip * strip_width
+    inside = columns_mask(area.left - x, area.right - x)
+    columns =
+      merge_strip(@visible, strip * @height, inside, area.top, area.bottom, edit tops, edit lasts)
     if columns != 0 {
-      left = min(left, x + columns.trailing_zeros())
+      proof outer_bits(columns)
+      left = min(left, x + masks.first_set_bit(columns))
       right = x + columns.bit_width()
     }
   }
@@ -202,6 +318,86 @@ pub simd fn Scan.visible_bounds(self, area: Area) -> Area {
   for k in 0..band_height { top = min(top, tops[k]) }
   for k in 0..band_height { last = max(last, lasts[k]) }
   Area { left, top, right, bottom: last + 1 }
+}
+
+// Returns which of the `inside` columns are set in any mask from `plane[start + top]` up to
+// `plane[start + bottom]`. Each lane of `tops` and `lasts` is stretched over its rows that have
+// one.
+inline fn merge_strip(
+  plane: [u64],
+  start: Int,
+  inside: u64,
+  top: Edge,
+  bottom: Edge,
+  edit tops: Rows,
+  edit lasts: Rows,
+) -> u64 {
+  require 0 <= start, start + bottom + band_height <= plane.size
+  claim every j in 0..strip_width {
+    if has_bit(result, j) { has_bit(inside, j) }
+  }
+
+  claim every k in 0..band_height {
+    min((old tops)[k], top) <= tops[k] <= (old tops)[k]
+      and (old lasts)[k] <= lasts[k] <= max((old lasts)[k], bottom - 1)
+  }
+
+  claim every y in top..bottom {
+    every j in 0..strip_width {
+      if has_bit(plane[start + y], j) and has_bit(inside, j) {
+        has_bit(result, j) and is_between(y, tops, lasts)
+      }
+    }
+  }
+
+  var seen = [u64(0); band_height], ys = [0; band_height], y: Size = top
+  for k in 0..band_height { ys[k] = top + k }
+  while y < bottom {
+    invariant y >= top and (y - top) % band_height == 0
+    invariant every k in 0..band_height {
+      ys[k] == y + k
+        and (seen[k] & ~inside) == 0
+        and min((old tops)[k], top) <= tops[k] <= (old tops)[k]
+        and (old lasts)[k] <= lasts[k] <= max((old lasts)[k], bottom - 1)
+    }
+
+    invariant every row in top..min(y, bottom) {
+      every j in 0..strip_width {
+        if has_bit(plane[start + row], j) and has_bit(inside, j) {
+          has_bit(seen[(row - top) % band_height], j)
+            and tops[(row - top) % band_height] <= row <= lasts[(row - top) % band_height]
+        }
+      }
+    }
+
+    spec before = seen
+    var rows = [u64(0); band_height]
+    for k in 0..band_height {
+      mask = plane[start + y + k] & inside
+      rows[k] = if ys[k] < bottom { mask } else { 0 }
+    }
+
+    for k in 0..band_height { seen[k] |= rows[k] }
+    prove every k in 0..band_height {
+      every j in 0..strip_width {
+        has_bit(seen[k], j) == (has_bit(before[k], j) or has_bit(rows[k], j))
+      }
+    }
+
+    prove every row in y..min(y + band_height, bottom) {
+      (row - top) % band_height == row - y and rows[row - y] == (plane[start + row] & inside)
+    }
+
+    for k in 0..band_height {
+      tops[k] = if rows[k] != 0 { min(tops[k], ys[k]) } else { tops[k] }
+      lasts[k] = if rows[k] != 0 { max(lasts[k], ys[k]) } else { lasts[k] }
+      ys[k] = ys[k] +% band_height
+    }
+
+    y += band_height
+  }
+
+  merged(seen)
 }
 
 // Whether `bounds` has every visible pixel of `area`.
@@ -213,7 +409,7 @@ pub spec fn keeps_visible(bounds: Area, area: Area, scan: Scan) -> Bool {
 
 pub inline fn Scan.is_solid(self, area: Area) -> Bool {
   require area.is_within(@whole()), not area.is_empty()
-  tested claim if result { is_opaque(area, self) }
+  claim if result { is_opaque(area, self) }
 
   // Most areas aren't, and one of their corners shows it.
   (@is_solid_at(area.left, area.top) & @is_solid_at(area.right - 1, area.bottom - 1))
@@ -225,24 +421,57 @@ inline fn Scan.is_solid_at(self, x: Edge, y: Edge) -> Bool {
 }
 
 simd fn Scan.is_all_solid(self, area: Area) -> Bool {
-  for strip in area.left / strip_width..area.right.ceil_div(strip_width) {
-    x = strip * strip_width
-    inside = columns_mask(area.left - x, area.right - x)
-    start = strip * @height
-    var missing = [u64(0); band_height]
-    for y in area.top..area.bottom by band_height {
-      band = @solid[start + y..start + y + band_height]
-      for k in 0..band_height {
-        missing[k] |= if k < area.bottom - y { ~band[k] } else { 0 }
-      }
+  require area.is_within(@whole()), not area.is_empty()
+  claim if result { is_opaque(area, self) }
+
+  for strip in area.left / strip_width..(area.right - 1) / strip_width + 1 {
+    invariant every x: Int, y: Int {
+      if area.has(x, y) and x < strip * strip_width { @opacity_at(x, y) == :solid }
     }
 
-    var columns: u64 = 0
-    for k in 0..band_height { columns |= missing[k] }
-    if (columns & inside) != 0 { return false }
+    inside = columns_mask(area.left - strip * strip_width, area.right - strip * strip_width)
+    if (unsolid_columns(@solid, @visible, strip * @height, area.top, area.bottom) & inside) != 0 {
+      return false
+    }
   }
 
   true
+}
+
+// Returns the columns that aren't solid in every row of a strip from `top` up to `bottom`.
+inline fn unsolid_columns(
+  solid: [u64],
+  visible: [u64],
+  start: Int,
+  top: Edge,
+  bottom: Edge,
+) -> u64 {
+  require 0 <= start, start + bottom + band_height <= solid.size, visible.size == solid.size
+  claim every y in top..bottom {
+    every j in 0..strip_width {
+      has_bit(result, j) or (has_bit(solid[start + y], j) and has_bit(visible[start + y], j))
+    }
+  }
+
+  var missing = [u64(0); band_height], y: Size = top
+  while y < bottom {
+    invariant y >= top and (y - top) % band_height == 0
+    invariant every row in top..min(y, bottom) {
+      every j in 0..strip_width {
+        has_bit(missing[(row - top) % band_height], j)
+          or (has_bit(solid[start + row], j) and has_bit(visible[start + row], j))
+      }
+    }
+
+    for k in 0..band_height {
+      unset = ~(solid[start + y + k] & visible[start + y + k])
+      missing[k] |= if k < bottom - y { unset } else { 0 }
+    }
+
+    y += band_height
+  }
+
+  merged(missing)
 }
 
 pub spec fn is_opaque(area: Area, scan: Scan) -> Bool {

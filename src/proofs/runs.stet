@@ -1,0 +1,40 @@
+// The terms and lemmas that the proofs about masks need.
+part of runs
+
+// Whether these are the masks of `width` pixels from `alpha[at]`.
+spec fn are_masks(visible: u64, solid: u64, alpha: [u8], at: Int, width: Int) -> Bool {
+  0 <= at and at + width <= alpha.size and every k in 0..width {
+    has_bit(visible, k) == (alpha[at + k] != 0) and has_bit(solid, k) == (alpha[at + k] == 255)
+  }
+}
+
+// The row's runs so far are right, and a new one starts at column `left`.
+spec fn is_open_at(runs: [Run], left: Int, scan: Scan, y: Int) -> Bool {
+  is_start_of_row(runs, scan, y)
+    and if runs.size == 0 {
+      left == 0
+    } else {
+      runs[runs.size - 1].right == left and runs[runs.size - 1].opacity != scan.opacity_at(left, y)
+    }
+}
+
+proof fn stays_the_same(scan: Scan, y: Int, from: Int, to: Int) {
+  require every x in from + 1..to { scan.opacity_at(x, y) == scan.opacity_at(x - 1, y) }
+  claim every x in from..to { scan.opacity_at(x, y) == scan.opacity_at(from, y) }
+  decreases to - from
+
+  if from + 1 < to { stays_the_same(scan, y, from, to - 1) }
+}
+
+proof fn outer_bits(mask: u64) {
+  require mask != 0
+  claim has_bit(mask, mask.bit_width() - 1)
+  claim every j in 0..64 {
+    if has_bit(mask, j) { j < mask.bit_width() }
+  }
+}
+
+// Whether some lane's rows take in row `y`.
+spec fn is_between(y: Int, tops: Rows, lasts: Rows) -> Bool {
+  any k in 0..band_height { tops[k] <= y <= lasts[k] }
+}
