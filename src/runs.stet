@@ -79,7 +79,6 @@ pub simd fn Scan.set_rows(edit self, top: Edge, bottom: Edge, alpha: [u8], strid
   }
 
   for strip in 0..(@width + strip_width - 1) / strip_width {
-    invariant @width == old @width and @height == old @height
     invariant every x in 0..@width {
       every y in 0..@height {
         @opacity_at(x, y)
@@ -121,9 +120,6 @@ inline fn scan_strip(
   var at: Size = left
   for y in 0..visible.size {
     invariant at == y * stride + left
-    invariant every row in 0..y {
-      are_masks(visible[row], solid[row], alpha, row * stride + left, width)
-    }
 
     if at + strip_width <= alpha.size {
       visible[y] = masks.bitmask_x64(k => alpha[at + k] != 0) & inside
@@ -162,9 +158,7 @@ pub fn Scan.row(self, y: Int) -> List<Run> {
     x = strip * strip_width
     var starts = @run_starts(strip, y, opacity)
     while starts != 0 {
-      invariant left < @width and left < x + strip_width
       invariant opacity == @opacity_at(left, y) and is_open_at(runs, left, self, y)
-      invariant every i in left..x { @opacity_at(i, y) == opacity }
       invariant every k in 0..strip_width {
         has_bit(starts, k)
           == (left < x + k < @width and @opacity_at(x + k, y) != @opacity_at(x + k - 1, y))
@@ -295,8 +289,6 @@ pub simd fn Scan.visible_bounds(self, area: Area) -> Area {
   var left: Edge = max_side, right: Edge = 0
   var tops = [Int(max_side); band_height], lasts = [-1; band_height]
   for strip in area.left / strip_width..(area.right - 1) / strip_width + 1 {
-    invariant area.left <= left and right <= min(area.right, strip * strip_width)
-    invariant every k in 0..band_height { area.top <= tops[k] and lasts[k] < area.bottom }
     invariant every x: Int, y: Int {
       if area.has(x, y) and x < strip * strip_width and @is_visible(x, y) {
         left <= x < right and is_between(y, tops, lasts)
