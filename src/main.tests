@@ -115,6 +115,48 @@ test "pictures are printed in the order given, over several batches" with scenar
   })
 }
 
+test "failures among many pictures are reported in order, and the rest are counted" with scenarios {
+  with_sprites(() => {
+    names = List.filled_by(130, i => if i % 7 == 3 { "gone{i}" } else { "flag.pgm" })
+    result = run_command(names.join(" "))
+    missing = names.filter(name => name != "flag.pgm")
+    expect result.exit_code == 1
+    expect result.stderr
+      == missing.map(name => "sprite-trim: {name}: no such file or folder\n").join("")
+    expect result.stdout
+      == flag_text.repeat(111)
+        + "111 pictures: saves 999 of 1665 pixels (60.0%), draws 333 solid and 333 blended\n"
+  })
+}
+
+test "a file of several pieces is read to its end, and so is standard input" with scenarios {
+  with_sprites(() => {
+    file = "P5 500 300 255\n" + "\0".repeat(500 * 300 - 1) + "a"
+    write_file("large.pgm", file)
+    result = run_command(each("large.pgm", "-"), input: file)
+    expect result.stdout.lines()[1] == "  blend 1x1 at 499,299"
+  })
+}
+
+test "an RGBA file that's streamed is still refused in the plain decoder's words" with scenarios {
+  with_sprites(() => {
+    pixels = chunk("IDAT", gzip.compress([0, 9, 9, 9, 255], format: :zlib))
+    file = png_of([header(1, 1, 8, 6), pixels])
+    write_file("good", file)
+    write_file("short", file[..file.size - 1])
+    write_file("moving", png_of([header(1, 1, 8, 6), pixels, chunk("acTL", [])]))
+    expect run_command("-f runs short good moving") == CommandResult {
+      exit_code: 1,
+      stdout: "good: 1x1\n  row 0: 1 solid\n",
+      stderr: """
+        sprite-trim: short: the PNG is cut short
+        sprite-trim: moving: animated PNGs aren't supported
+
+        """,
+    }
+  })
+}
+
 test "a wrong command line exits with 2" with scenarios {
   with_sprites(() => {
     result = run_command(each("", "-b 0 flag.pgm", "-b x flag.pgm", "-f xml flag.pgm", "- -"))

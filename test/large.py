@@ -4,6 +4,7 @@ import itertools
 import json
 import math
 import os
+import pathlib
 import random
 import struct
 import subprocess
@@ -22,14 +23,21 @@ def pgm(rows):
     return b"P5 %d %d 255\n" % (len(rows[0]), len(rows)) + b"".join(rows)
 
 
-def png(rows):
+def predict(kind, left, above, corner):
+    nearest = min(left, above, corner, key=lambda each: abs(left + above - corner - each))
+    return [0, left, above, (left + above) // 2, nearest][kind]
+
+
+def png(rows, filtered=False):
     def chunk(name, body):
         return struct.pack(">I", len(body)) + name + body + struct.pack(">I", zlib.crc32(name + body))
 
     stored = bytearray()
-    for row in rows:
+    for above, row in zip([bytes(len(rows[0])), *rows], rows):
         line = bytearray(1 + 4 * len(row))
-        line[4::4] = row
+        line[0] = kind = random.randrange(5) if filtered else 0
+        neighbors = zip(b"\0" + row, above, b"\0" + above)
+        line[4::4] = [(a - predict(kind, *near)) % 256 for a, near in zip(row, neighbors)] if kind else row
         stored += line
     header = struct.pack(">IIBBBBB", len(rows[0]), len(rows), 8, 6, 0, 0, 0)
     chunks = [chunk(b"IHDR", header), chunk(b"IDAT", zlib.compress(stored, 1)), chunk(b"IEND", b"")]
@@ -50,12 +58,12 @@ def noise(width, height):
     return [bytes(random.choices(EDGE_BYTES, k=width)) for _ in range(height)]
 
 
-def check_runs(rows):
+def check_runs(rows, encode=pgm):
     expected = [f"-: {len(rows[0])}x{len(rows)}"]
     for y, row in enumerate(rows):
         groups = itertools.groupby(OPACITIES[alpha] for alpha in row)
         expected.append(f"  row {y}: " + ", ".join(f"{len(list(run))} {name}" for name, run in groups))
-    assert run("--format", "runs", "-", stdin=pgm(rows)).splitlines() == expected
+    assert run("--format", "runs", "-", stdin=encode(rows)).splitlines() == expected
 
 
 def check_cover(rows, budget, encode):
@@ -83,6 +91,17 @@ random.seed(1)
 for width in [*range(1, 132), 1000]:
     check_runs(noise(width, 5))
 check_runs(disc(300))
+
+# Every row filter, in a picture that's decompressed at once and in one that's decompressed in pieces.
+for rows in [*(noise(width, 12) for width in (1, 7, 8, 9, 63, 64, 65, 129)), disc(300), disc(600)]:
+    check_runs(rows, lambda rows: png(rows, filtered=True))
+
+# The rectangles that the program chose before it was tuned.
+project = pathlib.Path(__file__).resolve().parent.parent
+for line in (project / "test/sprites.expected").read_text().splitlines():
+    name, budget, expected = line.split(" ")
+    sprite = (project / "src/sprites" / name).read_bytes()
+    assert run("--format", "json", "--budget", budget, "-", stdin=sprite) == expected + "\n", name
 
 # The largest texture that phones take, and then the worst kinds of picture for runs.
 pixels = check_cover(disc(16384), 16, pgm)
