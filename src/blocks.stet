@@ -7,12 +7,14 @@ import ./towers { Block, Towers }
 
 const lanes = 32
 
+type Position = i16 where it >= 0
+
 // Boxes in the form that vectors want. Lanes that aren't used hold empty boxes.
 data Bundle {
-  lefts: [i16; lanes] = [0; lanes],
-  tops: [i16; lanes] = [0; lanes],
-  rights: [i16; lanes] = [0; lanes],
-  bottoms: [i16; lanes] = [0; lanes],
+  lefts: [Position; lanes] = [0; lanes],
+  tops: [Position; lanes] = [0; lanes],
+  rights: [Position; lanes] = [0; lanes],
+  bottoms: [Position; lanes] = [0; lanes],
 }
 
 // Up to `lanes` bundles. A lane of `hulls` and `largest` sums up each, with the box around its
@@ -71,10 +73,10 @@ simd fn Listing.add(edit self, blocks: [Block]) {
 }
 
 inline fn Bundle.set(edit self, lane: Int, block: Block) {
-  @lefts[lane] = i16.wrap(block.left)
-  @tops[lane] = i16.wrap(block.top)
-  @rights[lane] = i16.wrap(block.right)
-  @bottoms[lane] = i16.wrap(block.bottom)
+  @lefts[lane] = Position(block.left)
+  @tops[lane] = Position(block.top)
+  @rights[lane] = Position(block.right)
+  @bottoms[lane] = Position(block.bottom)
 }
 
 // Returns an empty area if there's no block. Of those that tie, this takes the one that ends first:
@@ -100,7 +102,7 @@ fn order(block: Area) -> (Int, Int, Int, Int) {
   (-block.pixels(), block.bottom, block.right, block.top)
 }
 
-data Box16 { left: i16, top: i16, right: i16, bottom: i16 }
+data Box16 { left: Position, top: Position, right: Position, bottom: Position }
 
 simd fn Listing.largest(self, area: Area) -> Area {
   box = Box16 {
@@ -163,11 +165,11 @@ type Sizes = [i32; lanes]
 inline fn Bundle.sizes_in(self, box: Box16) -> Sizes {
   var widths = [i16(0); lanes], heights = [i16(0); lanes], sizes = [i32(0); lanes]
   for k in 0..lanes {
-    widths[k] = max(min(@rights[k], box.right) -% max(@lefts[k], box.left), 0)
+    widths[k] = max(min(@rights[k], box.right) - max(@lefts[k], box.left), 0)
   }
 
   for k in 0..lanes {
-    heights[k] = min(@bottoms[k], box.bottom) -% max(@tops[k], box.top)
+    heights[k] = min(@bottoms[k], box.bottom) - max(@tops[k], box.top)
   }
 
   for k in 0..lanes { sizes[k] = i32(widths[k]) * heights[k] }

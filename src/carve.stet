@@ -10,57 +10,23 @@ import ./runs { Scan }
 // box around its visible pixels, and that box's size if it's all solid. The others stay clear.
 const lanes = 16
 const core_cell = 4
-const no_cell = 9
+
+type Position = i32 where it >= 0
 
 data Cells {
-  lefts: [i32; lanes] = [max_side; lanes],
-  tops: [i32; lanes] = [max_side; lanes],
-  rights: [i32; lanes] = [0; lanes],
-  bottoms: [i32; lanes] = [0; lanes],
-  solid_pixels: [Int; lanes] = [0; lanes],
+  lefts: [Position; lanes] = [max_side; lanes],
+  tops: [Position; lanes] = [max_side; lanes],
+  rights: [Position; lanes] = [0; lanes],
+  bottoms: [Position; lanes] = [0; lanes],
+  solid_pixels: [Size; lanes] = [0; lanes],
 }
 
 // The sides above, below, left and right of the core can each be made in four ways: from the
-// middle cell, with or without the first corner, and with or without the second.
+// middle cell, with or without the first corner, and with or without the second. Cell 9 stands for
+// a corner that's left out.
 const middles = [1, 1, 1, 1, 7, 7, 7, 7, 3, 3, 3, 3, 5, 5, 5, 5]
-
-const first_corners = [
-  0,
-  no_cell,
-  0,
-  no_cell,
-  6,
-  no_cell,
-  6,
-  no_cell,
-  no_cell,
-  0,
-  no_cell,
-  0,
-  no_cell,
-  2,
-  no_cell,
-  2,
-]
-
-const second_corners = [
-  2,
-  2,
-  no_cell,
-  no_cell,
-  8,
-  8,
-  no_cell,
-  no_cell,
-  no_cell,
-  no_cell,
-  6,
-  6,
-  no_cell,
-  no_cell,
-  8,
-  8,
-]
+const first_corners = [0, 9, 0, 9, 6, 9, 6, 9, 9, 0, 9, 0, 9, 2, 9, 2]
+const second_corners = [2, 2, 9, 9, 8, 8, 9, 9, 9, 9, 6, 6, 9, 9, 8, 8]
 
 // Each bit of a choice gives one corner to the side that's left or right of the core.
 fn corners_of(choice: Int) -> Corners {
@@ -77,9 +43,9 @@ inline fn sum_of_sides(sides: [Int; lanes]) -> [Int; lanes] {
   var sums = sides
   for choice in 0..lanes {
     sums[choice] = sides[choice % 4]
-      +% sides[4 + choice / 4]
-      +% sides[8 + choice % 2 + choice / 4 % 2 * 2]
-      +% sides[12 + choice / 2 % 2 + choice / 8 * 2]
+      + sides[4 + choice / 4]
+      + sides[8 + choice % 2 + choice / 4 % 2 * 2]
+      + sides[12 + choice / 2 % 2 + choice / 8 * 2]
   }
 
   sums
@@ -95,11 +61,11 @@ pub simd fn best_carve(scan: Scan, area: Area, core: Area, is_solid: Bool, spare
   for side in 0..lanes {
     (a, b, c) = (middles[side], first_corners[side], second_corners[side])
     width = max(cells.rights[a], max(cells.rights[b], cells.rights[c]))
-      -% min(cells.lefts[a], min(cells.lefts[b], cells.lefts[c]))
+      - min(cells.lefts[a], min(cells.lefts[b], cells.lefts[c]))
     height = max(cells.bottoms[a], max(cells.bottoms[b], cells.bottoms[c]))
-      -% min(cells.tops[a], min(cells.tops[b], cells.tops[c]))
+      - min(cells.tops[a], min(cells.tops[b], cells.tops[c]))
     pixels = Int(max(width, 0)) * max(height, 0)
-    solid_pixels = cells.solid_pixels[a] +% cells.solid_pixels[b] +% cells.solid_pixels[c]
+    solid_pixels = cells.solid_pixels[a] + cells.solid_pixels[b] + cells.solid_pixels[c]
     costs[side] = if solid_pixels == pixels {
       pixels * pixel_cost(true)
     } else {
@@ -116,9 +82,9 @@ pub simd fn best_carve(scan: Scan, area: Area, core: Area, is_solid: Bool, spare
   // Twelve times the saving for each rectangle is a whole number. The first of the best is taken.
   var ranks = [0; lanes]
   for choice in 0..lanes {
-    (saving, added) = (most_saved -% side_costs[choice], side_counts[choice] -% Int(not is_solid))
+    (saving, added) = (most_saved - side_costs[choice], side_counts[choice] - Int(not is_solid))
     times = if added == 1 { 12 } else if added == 2 { 6 } else if added == 3 { 4 } else { 3 }
-    ranks[choice] = if added <= spare { saving *% times } else { -1 }
+    ranks[choice] = if added <= spare { saving * times } else { -1 }
   }
 
   var best = -1, winners: u16 = 0
@@ -156,8 +122,8 @@ inline fn cells_around(scan: Scan, area: Area, core: Area) -> Cells {
     })
 
     if bounds.is_empty() { continue }
-    (cells.lefts[cell], cells.rights[cell]) = (i32(bounds.left), i32(bounds.right))
-    (cells.tops[cell], cells.bottoms[cell]) = (i32(bounds.top), i32(bounds.bottom))
+    (cells.lefts[cell], cells.rights[cell]) = (Position(bounds.left), Position(bounds.right))
+    (cells.tops[cell], cells.bottoms[cell]) = (Position(bounds.top), Position(bounds.bottom))
     if scan.is_solid(bounds) { cells.solid_pixels[cell] = bounds.pixels() }
   }
 

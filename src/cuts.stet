@@ -1,19 +1,22 @@
 // Finds the straight cut that saves most. One pass over an area's masks finds how far each row's
 // runs reach, and that's enough to price every cut between rows or between columns.
+import masks
 import ./area { Area }
 import ./cost { Offer, better, blended_pixel_cost, pixel_cost }
 import ./cover { Corners, Split }
-import ./picture { Edge }
+import ./picture { Edge, max_side }
 import ./runs { Scan, band_height, columns_mask, strip_width }
 
 // How many numbers of 32 bits fill a vector, and how many of 64.
 const lanes = 16
 const wide_lanes = 8
 
+type Reach = i32 where it >= 0
+
 // A line is a row or a column, and is described here as a row. `to_right` is the distance from the
 // area's left edge to the end of the line's last visible run, and `to_left` is the same from the
 // other side. Both are 0 for a clear line, and for the spare ones that fill the last vector.
-data Reaches { to_left: List<u32> = [], to_right: List<u32> = [] }
+data Reaches { to_left: List<Reach> = [], to_right: List<Reach> = [] }
 
 // The clear lines from `start` up to `end`.
 data Gap { start: Int, end: Int }
@@ -24,8 +27,9 @@ pub type Cutter {
   rows: Reaches = Reaches {},
   starting: Reaches = Reaches {},  // for each column, the rows whose first run starts in it
   ending: Reaches = Reaches {},    // and those whose last run ends in it
-  before: List<u32> = [],
-  after: List<u32> = [],
+  before: List<i32> = [],
+  after: List<i32> = [],
+  drawn: List<Int> = [],  // how many pixels each cut leaves to be drawn
   gaps: List<Gap> = [],
 }
 
@@ -38,20 +42,25 @@ pub simd fn Cutter.best_cut(edit self, scan: Scan, area: Area) -> Offer? {
   (row_room, column_room) = (height.round_up(lanes), width.round_up(lanes))
   @before.grow_to(max(row_room, column_room) + lanes, 0)
   @after.grow_to(max(row_room, column_room) + lanes, 0)
+  @drawn.grow_to(max(row_room, column_room) + lanes, 0)
 
   @gaps.clear()
   if measure_rows(scan, area, edit @rows) { find_clear_rows(@rows.to_right[..height], edit @gaps) }
   widths_before(@rows.to_left[..row_room], @rows.to_right[..row_room], width, edit @before)
   widths_after(@rows.to_left[..row_room], @rows.to_right[..row_room], width, edit @after)
-  across = cheapest_cut(scan, Lines {
-    area,
-    is_transposed: false,
-    first_reach: @rows.to_right[0],
-    last_reach: @rows.to_right[height - 1],
-    before: @before,
-    after: @after,
-    gaps: @gaps,
-  })
+  across = cheapest_cut(
+    scan,
+    Lines {
+      area,
+      is_transposed: false,
+      first_reach: @rows.to_right[0],
+      last_reach: @rows.to_right[height - 1],
+      before: @before,
+      after: @after,
+      gaps: @gaps,
+    },
+    edit @drawn,
+  )
 
   @gaps.clear()
   find_clear_columns(scan, area, edit @gaps)
@@ -68,15 +77,19 @@ pub simd fn Cutter.best_cut(edit self, scan: Scan, area: Area) -> Offer? {
     height,
     edit @after,
   )
-  down = cheapest_cut(scan, Lines {
-    area: area.transposed(),
-    is_transposed: true,
-    first_reach: @starting.to_right[0],
-    last_reach: @ending.to_right[width],
-    before: @before,
-    after: @after,
-    gaps: @gaps,
-  })
+  down = cheapest_cut(
+    scan,
+    Lines {
+      area: area.transposed(),
+      is_transposed: true,
+      first_reach: @starting.to_right[0],
+      last_reach: @ending.to_right[width],
+      before: @before,
+      after: @after,
+      gaps: @gaps,
+    },
+    edit @drawn,
+  )
 
   better(across, down)
 }
@@ -93,15 +106,18 @@ inline fn Reaches.reset(edit self, lines: Int) {
   }
 }
 
+// Where a strip starts, from the area's left edge.
+type Offset = Int where -strip_width < it <= max_side
+
 // Returns whether any row is clear.
 inline fn measure_rows(scan: Scan, area: Area, edit rows: Reaches) -> Bool {
   rows.reset(area.height())
   (first_strip, last_strip) = (area.left / strip_width, (area.right - 1) / strip_width)
-  var least = [1; band_height]
+  var least = [1; band_height], all_bits = [0; band_height]
   for y in area.top..area.bottom by band_height {
     // Each row's first and last masks that have a visible pixel, and where their strips start.
-    var firsts = [u64(0); band_height], first_xs = [0; band_height]
-    var lasts = [u64(0); band_height], last_xs = [0; band_height]
+    var firsts = [u64(0); band_height], first_xs: [Offset; band_height] = [0; band_height]
+    var lasts = [u64(0); band_height], last_xs: [Offset; band_height] = [0; band_height]
     for strip in first_strip..last_strip + 1 {
       x = strip * strip_width - area.left
       inside = columns_mask(-x, area.width() - x)
@@ -118,21 +134,25 @@ inline fn measure_rows(scan: Scan, area: Area, edit rows: Reaches) -> Bool {
     var to_left = [0; band_height], to_right = [0; band_height]
     for k in 0..band_height {
       is_inside = k < area.bottom - y
-      left = first_xs[k] +% firsts[k].trailing_zeros()
-      right = last_xs[k] +% (strip_width - lasts[k].leading_zeros())
-      to_left[k] = if is_inside & (lasts[k] != 0) { area.width() -% left } else { 0 }
+      left = first_xs[k] + firsts[k].trailing_zeros()
+      right = last_xs[k] + (strip_width - lasts[k].leading_zeros())
+      to_left[k] = if is_inside & (lasts[k] != 0) { area.width() - left } else { 0 }
       to_right[k] = if is_inside & (lasts[k] != 0) { right } else { 0 }
       least[k] = if is_inside { min(least[k], to_right[k]) } else { least[k] }
     }
 
+    for k in 0..band_height { all_bits[k] |= to_left[k] | to_right[k] }
     at = y - area.top
     edit lefts = rows.to_left[at..at + band_height]
     edit rights = rows.to_right[at..at + band_height]
-    for k in 0..band_height { lefts[k] = u32.wrap(to_left[k]) }
-    for k in 0..band_height { rights[k] = u32.wrap(to_right[k]) }
+    for k in 0..band_height { lefts[k] = Reach(to_left[k] & max_side) }
+    for k in 0..band_height { rights[k] = Reach(to_right[k] & max_side) }
   }
 
-  var lowest = 1
+  // One test that no bit was masked off is much quicker than a guard on each band.
+  var bits = 0, lowest = 1
+  for k in 0..band_height { bits |= all_bits[k] }
+  if (bits & max_side) != bits { panic("a row's runs are inside its area") }
   for k in 0..band_height { lowest = min(lowest, least[k]) }
   lowest == 0
 }
@@ -144,7 +164,7 @@ inline fn measure_columns(rows: Reaches, area: Area, edit starting: Reaches, edi
   (width, height) = (area.width(), area.height())
   starting.reset(width)
   ending.reset(width)
-  note_last_rows(
+  note_outer_rows(
     rows.to_left[..height],
     rows.to_right[..height],
     edit starting.to_left[..width + 1],
@@ -154,27 +174,27 @@ inline fn measure_columns(rows: Reaches, area: Area, edit starting: Reaches, edi
   )
 }
 
-inline fn note_last_rows(
-  to_left: [u32],
-  to_right: [u32],
-  edit starting_up: [u32],
-  edit starting_down: [u32],
-  edit ending_up: [u32],
-  edit ending_down: [u32],
+inline fn note_outer_rows(
+  to_left: [Reach],
+  to_right: [Reach],
+  edit starting_up: [Reach],
+  edit starting_down: [Reach],
+  edit ending_up: [Reach],
+  edit ending_down: [Reach],
 ) {
-  (width, height) = (starting_up.size - 1, u32(to_left.size))
+  (width, height) = (starting_up.size - 1, Reach(to_left.size))
   for y in 0..to_left.size {
-    starting_down[width - to_left[y]] = u32(y + 1)
-    ending_down[to_right[y]] = u32(y + 1)
+    starting_down[width - to_left[y]] = Reach(y + 1)
+    ending_down[to_right[y]] = Reach(y + 1)
   }
 
   for y in reverse 0..to_left.size {
-    starting_up[width - to_left[y]] = height - u32(y)
-    ending_up[to_right[y]] = height - u32(y)
+    starting_up[width - to_left[y]] = height - Reach(y)
+    ending_up[to_right[y]] = height - Reach(y)
   }
 }
 
-fn find_clear_rows(to_right: [u32], edit gaps: List<Gap>) {
+fn find_clear_rows(to_right: [Reach], edit gaps: List<Gap>) {
   for y, reach in to_right {
     if reach == 0 { add_gap(edit gaps, y, y + 1) }
   }
@@ -188,7 +208,7 @@ inline fn find_clear_columns(scan: Scan, area: Area, edit gaps: List<Gap>) {
       start = clear.trailing_zeros()
       clear = clear +% (clear & (0 -% clear))  // The carry clears the run, and marks its end.
       add_gap(edit gaps, x + start, x + clear.trailing_zeros())
-      clear &= clear -% 1
+      clear = masks.clear_first_set_bit(clear)
     }
   }
 }
@@ -201,12 +221,12 @@ fn add_gap(edit gaps: List<Gap>, start: Int, end: Int) {
   }
 }
 
-type Lanes = [u32; lanes]
+type Lanes = [Reach; lanes]
 
-inline fn lanes_at(values: [u32], at: Size) -> Lanes {
+inline fn lanes_at(values: [Reach], at: Size) -> Lanes {
   require at + lanes <= values.size
 
-  var loaded = [u32(0); lanes]
+  var loaded = [Reach(0); lanes]
   for k in 0..lanes { loaded[k] = values[at + k] }
   loaded
 }
@@ -225,28 +245,28 @@ inline fn running_max(values: Lanes, step: Int, carried: Lanes) -> Lanes {
   b
 }
 
-inline fn widths_before(to_left: [u32], to_right: [u32], width: Int, edit widths: [u32]) {
+inline fn widths_before(to_left: [Reach], to_right: [Reach], width: Int, edit widths: [i32]) {
   require to_left.size == to_right.size, to_left.size <= widths.size
 
-  var left = [u32(0); lanes], right = [u32(0); lanes]
-  whole = u32(width)
+  var left = [Reach(0); lanes], right = [Reach(0); lanes]
+  whole = Reach(width)
   for at in 0..to_left.size - (lanes - 1) by lanes {
     left = running_max(lanes_at(to_left, at), -1, left)
     right = running_max(lanes_at(to_right, at), -1, right)
-    for k in 0..lanes { widths[at + k] = left[k] +% right[k] -% whole }
+    for k in 0..lanes { widths[at + k] = left[k] - whole + right[k] }
   }
 }
 
-inline fn widths_after(to_left: [u32], to_right: [u32], width: Int, edit widths: [u32]) {
+inline fn widths_after(to_left: [Reach], to_right: [Reach], width: Int, edit widths: [i32]) {
   require to_left.size == to_right.size, to_left.size <= widths.size
 
-  var left = [u32(0); lanes], right = [u32(0); lanes]
-  whole = u32(width)
+  var left = [Reach(0); lanes], right = [Reach(0); lanes]
+  whole = Reach(width)
   for group in reverse 0..to_left.size / lanes {
     at = group * lanes
     left = running_max(lanes_at(to_left, at), 1, left)
     right = running_max(lanes_at(to_right, at), 1, right)
-    for k in 0..lanes { widths[at + k] = left[k] +% right[k] -% whole }
+    for k in 0..lanes { widths[at + k] = left[k] - whole + right[k] }
   }
 }
 
@@ -255,10 +275,10 @@ inline fn widths_after(to_left: [u32], to_right: [u32], width: Int, edit widths:
 data Lines {
   area: Area,
   is_transposed: Bool,
-  first_reach: u32,
-  last_reach: u32,
-  before: [u32],
-  after: [u32],
+  first_reach: Reach,
+  last_reach: Reach,
+  before: [i32],
+  after: [i32],
   gaps: [Gap],
 }
 
@@ -271,12 +291,13 @@ inline fn Cut.keep_cheaper(edit self, other: Cut, count: Int) {
   if (other.cost, rank(other.at, count)) < (@cost, rank(@at, count)) { self = other }
 }
 
+// Grows with the distance from the middle. Of two at the same distance, the first is less.
 inline fn rank(at: Int, count: Int) -> Int { max(2 * count - 4 * at, 4 * at - 2 * count + 1) }
 
-inline fn cheapest_cut(scan: Scan, lines: Lines) -> Offer? {
+inline fn cheapest_cut(scan: Scan, lines: Lines, edit drawn: [Int]) -> Offer? {
   (area, count) = (lines.area, lines.area.height())
   if count == 1 { return none }
-  var best = cheapest_blended_cut(lines.before, lines.after, count)
+  var best = cheapest_blended_cut(lines.before, lines.after, count, edit drawn)
 
   // That overprices the few cuts that leave a solid part, or that fall in a gap.
   (solid_end, solid_start) = (lines.solid_lines(scan, true), count - lines.solid_lines(scan, false))
@@ -300,34 +321,35 @@ inline fn cheapest_cut(scan: Scan, lines: Lines) -> Offer? {
 }
 
 // Prices every cut as if both its parts were blended, and reached right up to it.
-inline fn cheapest_blended_cut(before: [u32], after: [u32], count: Edge) -> Cut {
-  var least = [Int.max_value(); wide_lanes], ranks = [0; wide_lanes]
-  var ats = [0; wide_lanes], rests = [0; wide_lanes], falling = [0; wide_lanes]
-  for k in 0..wide_lanes { (ats[k], rests[k]) = (k + 1, count - k - 1) }
-  for k in 0..wide_lanes { falling[k] = 2 * count - 4 * (k + 1) }
-  for first in 1..count by wide_lanes {
-    (befores, afters) =
-      (before[first - 1..first - 1 + wide_lanes], after[first..first + wide_lanes])
-    for k in 0..wide_lanes {
-      sum = (u64(u32.wrap(ats[k])) * befores[k]) +% (u64(u32.wrap(rests[k])) * afters[k])
-      pixels = if rests[k] > 0 { Int.wrap(sum) } else { Int.max_value() }
-      nearness = max(falling[k], 1 -% falling[k])
-      tied = if pixels == least[k] { min(ranks[k], nearness) } else { ranks[k] }
-      ranks[k] = if pixels < least[k] { nearness } else { tied }
-      least[k] = min(least[k], pixels)
-      (ats[k], rests[k]) = (ats[k] +% wide_lanes, rests[k] -% wide_lanes)
-      falling[k] = falling[k] -% 4 * wide_lanes
+simd fn cheapest_blended_cut(before: [i32], after: [i32], count: Edge, edit drawn: [Int]) -> Cut {
+  require before.size >= count + lanes, after.size >= count + lanes, drawn.size >= count + lanes
+
+  var least = [Int.max_value(); wide_lanes]
+  for first in 1..count by lanes {
+    for half in 0..2 {
+      start = first + half * wide_lanes
+      for k in 0..wide_lanes {
+        // Lanes beyond the last cut stay at `count`, and never win.
+        at = min(start + k, count)
+        sum = Int(i32(at)) * before[start + k - 1] + Int(i32(count - at)) * after[start + k]
+        drawn[start + k] = if at < count { sum } else { Int.max_value() }
+        least[k] = min(least[k], if at < count { sum } else { Int.max_value() })
+      }
     }
   }
 
-  var pixels = Int.max_value(), nearest = Int.max_value()
+  var pixels = Int.max_value(), best = 0
   for k in 0..wide_lanes { pixels = min(pixels, least[k]) }
-  for k in 0..wide_lanes {
-    nearest = min(nearest, if least[k] == pixels { ranks[k] } else { Int.max_value() })
+  for first in 1..count by lanes {
+    var ties = masks.bitmask_x16(k => drawn[first + k] == pixels)
+    while ties != 0 {
+      at = first + ties.trailing_zeros()
+      ties &= ties - 1
+      if rank(at, count) < rank(best, count) { best = at }
+    }
   }
 
-  at = (count + if nearest % 2 == 0 { -nearest / 2 } else { nearest / 2 }) / 2
-  Cut { at, cost: blended_pixel_cost * pixels }
+  Cut { at: best, cost: blended_pixel_cost * pixels }
 }
 
 // What it costs to draw the lines before `end` as one rectangle, and those from `start` as another.

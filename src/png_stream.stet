@@ -3,13 +3,16 @@ import crc
 import gzip
 import ./alpha_rows { AlphaRows, slack, stored_size }
 import ./png_chunks { Header, read_first_chunk }
-import ./runs { Scan }
+import ./runs { Scan, strip_width }
 
 // The signature and the first chunk.
 const header_size = 33
 
 // Deflate can't make data smaller than this part of it.
 const best_compression = 1032
+
+// The largest texture that phones take, whose masks are 64 MB.
+const most_pixels = 16_384 * 16_384
 
 // Decompressing in one call is a quarter quicker, while the result fits in a core's cache.
 const largest_whole = 1200 * 1024
@@ -35,9 +38,11 @@ pub fn PngStream.scan(
   header = read_first_chunk(buffer[..loaded]) catch _ { return none }
   if header.color is not :rgb_alpha or header.depth != 8 or header.is_interlaced { return none }
 
-  // The masks get their memory only if the file is long enough to hold the pixels.
+  // The masks get their memory before the file has shown that it really holds the pixels. So a
+  // header is only believed here if the file is long enough, and it doesn't ask for much.
   row_size = stored_size(header.width)
   if i128(row_size) * header.height > i128(size) * best_compression { return none }
+  if header.width.round_up(strip_width) > most_pixels / max(header.height, 8) { return none }
   var rows = AlphaRows(Scan.blank(header.width, header.height))
   var file = Window { size, start: 0, end: loaded, at: header_size }
   if row_size * header.height <= @whole_limit {

@@ -114,3 +114,11 @@ test "other kinds of PNG are left to the plain decoder" {
   file = png_of([kind, chunk("IDAT", gzip.compress([0, 1, 2, 3, 4], format: :zlib))])
   expect png.decode(file).height == 1 and streamed(file, 100, true) is none
 }
+
+test "a large file that claims a huge picture is left for the plain decoder to judge" {
+  (width, height) =
+    each((u32(1 << 20), u32(1 << 20)), (u32(1), u32(1 << 30)), (u32(1 << 30), u32(1)))
+  var buffer = png_of([header(width, height, 8, 6)]), stream = PngStream()
+  expect stream.scan(1 << 40, edit buffer, header_size, (_, edit _) => panic("it was believed"))
+    is none
+}

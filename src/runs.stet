@@ -342,13 +342,11 @@ inline fn merge_strip(
     }
   }
 
-  var seen = [u64(0); band_height], ys = [0; band_height], y: Size = top
-  for k in 0..band_height { ys[k] = top + k }
+  var seen = [u64(0); band_height], y: Size = top
   while y < bottom {
     invariant y >= top and (y - top) % band_height == 0
     invariant every k in 0..band_height {
-      ys[k] == y + k
-        and (seen[k] & ~inside) == 0
+      (seen[k] & ~inside) == 0
         and min((old tops)[k], top) <= tops[k] <= (old tops)[k]
         and (old lasts)[k] <= lasts[k] <= max((old lasts)[k], bottom - 1)
     }
@@ -366,7 +364,7 @@ inline fn merge_strip(
     var rows = [u64(0); band_height]
     for k in 0..band_height {
       mask = plane[start + y + k] & inside
-      rows[k] = if ys[k] < bottom { mask } else { 0 }
+      rows[k] = if y + k < bottom { mask } else { 0 }
     }
 
     for k in 0..band_height { seen[k] |= rows[k] }
@@ -381,9 +379,8 @@ inline fn merge_strip(
     }
 
     for k in 0..band_height {
-      tops[k] = if rows[k] != 0 { min(tops[k], ys[k]) } else { tops[k] }
-      lasts[k] = if rows[k] != 0 { max(lasts[k], ys[k]) } else { lasts[k] }
-      ys[k] = ys[k] +% band_height
+      tops[k] = if rows[k] != 0 { min(tops[k], y + k) } else { tops[k] }
+      lasts[k] = if rows[k] != 0 { max(lasts[k], y + k) } else { lasts[k] }
     }
 
     y += band_height

@@ -111,8 +111,9 @@ inline fn find_edges(
   area: Area,
   edit edges: [u32],
 ) -> Int {
-  var count: Size = 0, carry: u64 = 0, x = u32(area.left / strip_width * strip_width)
+  var count: Size = 0, carry: u64 = 0
   for strip, inside in columns {
+    x = Edge((area.left / strip_width + strip) * strip_width)
     mask = (row[strip * height] ^ flip) & inside
     var rest = mask ^ ((mask <<% 1) | carry), at = count
     count += rest.count_ones()
@@ -120,15 +121,13 @@ inline fn find_edges(
 
     // Most strips have two edges at most. Writing two in any case saves a mispredicted branch.
     loop {
-      edges[at] = x +% u32(masks.first_set_bit(rest))
+      edges[at] = u32(x + masks.first_set_bit(rest))
       rest = masks.clear_first_set_bit(rest)
-      edges[at + 1] = x +% u32(masks.first_set_bit(rest))
+      edges[at + 1] = u32(x + masks.first_set_bit(rest))
       rest = masks.clear_first_set_bit(rest)
       if rest == 0 { break }
       at += 2
     }
-
-    x = x +% strip_width
   }
 
   edges[count] = u32(area.right)
