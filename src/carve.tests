@@ -1,5 +1,5 @@
 import ./blocks { Blocks }
-import ./cost { cost_of }
+import ./plain/cost as plain_costs { cost_of }
 import ./cover { Cover }
 import ./samples { Collage }
 

@@ -1,5 +1,5 @@
 // What rectangles cost to draw, and what a split would save.
-import ./cover { Rectangle, Split }
+import ./cover { Split }
 
 // Blending reads the screen as well as writing it.
 const solid_pixel_cost = 1
@@ -7,10 +7,6 @@ pub const blended_pixel_cost = 2
 
 pub fn pixel_cost(is_solid: Bool) -> Int {
   if is_solid { solid_pixel_cost } else { blended_pixel_cost }
-}
-
-pub fn cost_of(rectangle: Rectangle) -> Int {
-  rectangle.area.pixels() * pixel_cost(rectangle.is_solid)
 }
 
 // A split, how much cheaper it would make the drawing, and how many rectangles it would add.

@@ -1,4 +1,4 @@
-import ./cost { cost_of }
+import ./plain/cost as plain_costs { cost_of }
 import ./plain/plan { plain_plan }
 import ./png
 import ./samples { Collage, expect_valid_cover, painting, plain_cost, sketch }
