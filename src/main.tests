@@ -1,5 +1,6 @@
 // These tests run the real main on a simulated machine.
 import gzip
+import sim
 import server/scenarios { CommandResult, run_command, start_command, write_file }
 import ./png_samples { chunk, header, png_of }
 import ./samples { sketch }
@@ -154,6 +155,55 @@ test "an RGBA file that's streamed is still refused in the plain decoder's words
 
         """,
     }
+  })
+}
+
+// A file of three pieces, whose pixels all have one opacity. A long remark spreads out a PNG's.
+fn even_file(is_png: Bool, alpha: u8) -> List<u8> {
+  if not is_png {
+    return concat(["P5 500 600 255\n", List.filled(500 * 600, alpha)])
+  }
+
+  pixels = chunk("IDAT", gzip.compress([0, 9, 9, 9, alpha], format: :zlib))
+  png_of([header(1, 1, 8, 6), chunk("tEXt", List.filled(300_000, u8('a'))), pixels])
+}
+
+type Rewrite = same_size | cut_short | made_longer
+
+test "a file that's saved while it's read is taken as it was, or as it is" with scenarios {
+  with_sprites(() => {
+    (is_png, rewrite) = (each(false, true), each(Rewrite.all))
+    before = even_file(is_png, 128)
+    after = match rewrite {
+      :same_size => even_file(is_png, 255)
+      :cut_short => copy before[..200_000]
+      :made_longer => concat([even_file(is_png, 255), "more"])
+    }
+
+    write_file("sprite", after)
+    as_it_is = run_command("sprite")
+    write_file("sprite", before)
+    as_it_was = run_command("sprite")
+    expect as_it_was.exit_code == 0 and as_it_was != as_it_is
+
+    // The save comes before each of the command's file operations in turn.
+    var results = List<CommandResult>()
+    loop {
+      write_file("sprite", before)
+      (result, save) = sim.pause_at_file_operation(
+        results.size + 1,
+        1m,
+        () => run_command("sprite"),
+        _ => write_file("sprite", after),
+      )
+
+      results.push(result)
+      if save is none { break }
+    }
+
+    // Until the file has been opened, read in three pieces and looked at again, a save is noticed.
+    noticed = results.count(result => result == as_it_is)
+    expect noticed >= 6 and results[noticed..].all(result => result == as_it_was)
   })
 }
 
