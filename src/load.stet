@@ -7,6 +7,7 @@ import ./picture { Picture }
 import ./png
 import ./png_stream { PngStream }
 import ./runs { Scan }
+import ./source { Source }
 
 // Large enough to make system calls cheap, and small enough to stay in a core's cache.
 const piece_size = 128 * 1024
@@ -23,9 +24,7 @@ pub fn Loader.load_file(edit self, path: Path) -> Scan {
   before = file.stat()
   if before.kind is :file {
     // A read that fails is tried again below, and reported from there.
-    streamed = @stream(before.size, (at, edit into) => {
-      (file.read_at(at, edit into) catch _ { return false }) == into.size
-    })
+    streamed = @stream(:file(file), file.size())
 
     // A file that changed meanwhile is read again.
     if take streamed is some(scan) and file.stat() == before { return scan }
@@ -35,21 +34,16 @@ pub fn Loader.load_file(edit self, path: Path) -> Scan {
 }
 
 pub fn Loader.load_bytes(edit self, file: [u8]) -> Scan {
-  streamed = @stream(file.size, (at, edit into) => {
-    into.copy_from(file[at..at + into.size])
-    true
-  })
-
-  streamed else Scan(decode(file))
+  @stream(:bytes(file), file.size) else Scan(decode(file))
 }
 
-fn Loader.stream(edit self, size: Size, read: fn(Int, edit [u8]) -> Bool) -> Scan? {
+fn Loader.stream(edit self, source: Source, size: Size) -> Scan? {
   loaded = min(size, piece_size)
   if @buffer.is_empty() { @buffer.reserve_exact(piece_size + 64) }
   @buffer.grow_to(loaded + 64, 0)
-  if not read(0, edit @buffer[..loaded]) { return none }
-  if png.is_png(@buffer[..loaded]) { return @pngs.scan(size, edit @buffer, loaded, read) }
-  pgm_stream.scan(size, edit @buffer, loaded, read)
+  if not source.fill(0, edit @buffer[..loaded]) { return none }
+  if png.is_png(@buffer[..loaded]) { return @pngs.scan(source, size, edit @buffer, loaded) }
+  pgm_stream.scan(source, size, edit @buffer, loaded)
 }
 
 fn decode(file: [u8]) -> Picture {

@@ -1,16 +1,11 @@
 // Scans a PGM a piece at a time, so that its pixels are never in memory together.
 import ./pgm
 import ./runs { Scan, strip_width }
+import ./source { Source }
 
-// `read` fills a slice from an offset in the file, which has `size` bytes, and says whether it
-// could. `buffer` starts with the first `loaded` of them. Returns none for anything unusual, and
-// then `pgm.decode` has to be asked, which can say what's wrong.
-pub fn scan(
-  size: Size,
-  edit buffer: List<u8>,
-  loaded: Size,
-  read: fn(Int, edit [u8]) -> Bool,
-) -> Scan? {
+// The source has `size` bytes, and `buffer` starts with the first `loaded` of them. Returns none
+// for anything unusual, and then `pgm.decode` has to be asked, which can say what's wrong.
+pub fn scan(source: Source, size: Size, edit buffer: List<u8>, loaded: Size) -> Scan? {
   header = pgm.read_header(buffer[..loaded]) catch _ { return none }
   (width, height) = (header.width, header.height)
   if size - header.size != width * height { return none }
@@ -22,7 +17,7 @@ pub fn scan(
   rows_at_once = (buffer.size - strip_width) / width
   while y < height {
     rows = min(rows_at_once, height - y)
-    if not read(header.size + y * width, edit buffer[..rows * width]) { return none }
+    if not source.fill(header.size + y * width, edit buffer[..rows * width]) { return none }
     scan.set_rows(y, y + rows, buffer, width)
     y += rows
   }

@@ -4,10 +4,7 @@ fn streamed(file: [u8], buffer_size: Int) -> Scan? {
   loaded = min(file.size, buffer_size)
   var buffer = List.filled(buffer_size, u8(7))
   buffer[..loaded].copy_from(file[..loaded])
-  scan(file.size, edit buffer, loaded, (at, edit into) => {
-    into.copy_from(file[at..at + into.size])
-    true
-  })
+  scan(:bytes(file), file.size, edit buffer, loaded)
 }
 
 test "pieces of any size give the same scan as the whole file" (seed: u32, extra: u16) {
@@ -26,5 +23,5 @@ test "a damaged file, or a header longer than a piece, is left to the plain read
 
 test "a file that ends early is left to the plain reader" {
   var buffer = copy "P5 2 2 255 ab".bytes
-  expect scan(15, edit buffer, 13, (_, edit _) => false) is none
+  expect scan(:bytes("P5 2 2 255 ab"), 15, edit buffer, 13) is none
 }

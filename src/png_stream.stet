@@ -4,6 +4,7 @@ import gzip
 import ./alpha_rows { AlphaRows, slack, stored_size }
 import ./png_chunks { Header, read_first_chunk }
 import ./runs { Scan, strip_width }
+import ./source { Source }
 
 // The signature and the first chunk.
 const header_size = 33
@@ -25,15 +26,14 @@ pub type PngStream { compressed: List<u8> = [], stored: List<u8> = [], whole_lim
 
 pub fn PngStream.new(whole_limit: Size = largest_whole) -> PngStream { PngStream { whole_limit } }
 
-// `read` fills a slice from an offset in the file, which has `size` bytes, and says whether it
-// could. `buffer` starts with the first `loaded` of them. Returns none for anything unusual, and
-// then `png.decode` has to be asked, which can say what's wrong.
+// The source has `size` bytes, and `buffer` starts with the first `loaded` of them. Returns none
+// for anything unusual, and then `png.decode` has to be asked, which can say what's wrong.
 pub fn PngStream.scan(
   edit self,
+  source: Source,
   size: Size,
   edit buffer: [u8],
   loaded: Size,
-  read: fn(Int, edit [u8]) -> Bool,
 ) -> Scan? {
   header = read_first_chunk(buffer[..loaded]) catch _ { return none }
   if header.color is not :rgb_alpha or header.depth != 8 or header.is_interlaced { return none }
@@ -44,11 +44,11 @@ pub fn PngStream.scan(
   if i128(row_size) * header.height > i128(size) * best_compression { return none }
   if header.width.round_up(strip_width) > most_pixels / max(header.height, 8) { return none }
   var rows = AlphaRows(Scan.blank(header.width, header.height))
-  var file = Window { size, start: 0, end: loaded, at: header_size }
+  var file = Window { source, size, start: 0, end: loaded, at: header_size }
   if row_size * header.height <= @whole_limit {
-    @add_whole(edit rows, edit file, edit buffer, read) catch _ { return none }
+    @add_whole(edit rows, edit file, edit buffer) catch _ { return none }
   } else {
-    @add_pieces(edit rows, edit file, edit buffer, read) catch _ { return none }
+    @add_pieces(edit rows, edit file, edit buffer) catch _ { return none }
   }
 
   take rows.scan
@@ -62,16 +62,10 @@ fn PngStream.reserve(edit self) {
   @stored.reserve_exact(largest_whole + slack)
 }
 
-fn PngStream.add_whole(
-  edit self,
-  edit rows: AlphaRows,
-  edit file: Window,
-  edit buffer: [u8],
-  read: fn(Int, edit [u8]) -> Bool,
-) {
+fn PngStream.add_whole(edit self, edit rows: AlphaRows, edit file: Window, edit buffer: [u8]) {
   @reserve()
   @compressed.clear()
-  file.each_data_piece(edit buffer, read, piece => @compressed.extend(piece))
+  file.each_data_piece(edit buffer, piece => @compressed.extend(piece))
 
   size = stored_size(rows.scan.width) * rows.scan.height
   @stored.grow_to(size + slack, 0)
@@ -82,18 +76,12 @@ fn PngStream.add_whole(
   if not rows.add(@stored, rows.scan.height) { fail Unusual {} }
 }
 
-fn PngStream.add_pieces(
-  edit self,
-  edit rows: AlphaRows,
-  edit file: Window,
-  edit buffer: [u8],
-  read: fn(Int, edit [u8]) -> Bool,
-) {
+fn PngStream.add_pieces(edit self, edit rows: AlphaRows, edit file: Window, edit buffer: [u8]) {
   (row_size, height) = (stored_size(rows.scan.width), rows.scan.height)
   var inflater = gzip.Decompressor.new(:zlib, row_size * height)
   @reserve()
   @stored.clear()
-  file.each_data_piece(edit buffer, read, piece => {
+  file.each_data_piece(edit buffer, piece => {
     inflater.push(piece)
     while inflater.read_into(edit @stored, 128 * 1024) > 0 {
       count = max(@stored.size - slack, 0) / row_size
@@ -110,18 +98,15 @@ fn PngStream.add_pieces(
 }
 
 // The buffer holds the file's bytes from `start` up to `end`, and `at` is the next to be used.
-type Window { size: Size, start: Size, end: Size, at: Size }
+type Window { source: Source, size: Size, start: Size, end: Size, at: Size }
 
 // Moves past `count` bytes, reading more if need be, and returns where they are in the buffer.
-fn Window.advance(
-  edit self,
-  count: Int,
-  edit buffer: [u8],
-  read: fn(Int, edit [u8]) -> Bool,
-) -> Int {
+fn Window.advance(edit self, count: Int, edit buffer: [u8]) -> Int {
   if @at + count > @end {
     (@start, @end) = (@at, min(@at + buffer.size, @size))
-    if @at + count > @end or not read(@start, edit buffer[..@end - @start]) { fail Unusual {} }
+    if @at + count > @end or not @source.fill(@start, edit buffer[..@end - @start]) {
+      fail Unusual {}
+    }
   }
 
   @at += count
@@ -129,14 +114,9 @@ fn Window.advance(
 }
 
 // Checks every chunk up to the last, and passes on the compressed pixels.
-fn Window.each_data_piece<E>(
-  edit self,
-  edit buffer: [u8],
-  read: fn(Int, edit [u8]) -> Bool,
-  handle: fn([u8]) fails E,
-) {
+fn Window.each_data_piece<E>(edit self, edit buffer: [u8], handle: fn([u8]) fails E) {
   loop {
-    head = @advance(8, edit buffer, read)
+    head = @advance(8, edit buffer)
     name = buffer[head + 4..head + 8]
     (is_data, is_last) = (name == "IDAT", name == "IEND")
     can_be_skipped = name[0] is 'a'..='z' and name != "tRNS" and name != "acTL"
@@ -145,14 +125,14 @@ fn Window.each_data_piece<E>(
     var remaining = Int(buffer.load_be32(head)), checksum = crc.crc32(0, name)
     while remaining > 0 {
       count = if @at < @end { min(remaining, @end - @at) } else { 1 }
-      piece_at = @advance(count, edit buffer, read)
+      piece_at = @advance(count, edit buffer)
       piece = buffer[piece_at..piece_at + count]
       checksum = crc.crc32(checksum, piece)
       if is_data { handle(piece) }
       remaining -= count
     }
 
-    tail = @advance(4, edit buffer, read)
+    tail = @advance(4, edit buffer)
     if buffer.load_be32(tail) != checksum { fail Unusual {} }
     if is_last { return }
   }

@@ -1,4 +1,6 @@
+import io
 import random
+import system { FakeDisk }
 import ./png
 import ./png_samples { chunk, filtered, header, png_of }
 
@@ -8,10 +10,7 @@ fn streamed(file: [u8], buffer_size: Int, is_whole: Bool) -> Scan? {
   var buffer = List.filled(buffer_size, u8(7))
   var stream = PngStream(if is_whole { 1 << 40 } else { 0 })
   buffer[..loaded].copy_from(file[..loaded])
-  stream.scan(file.size, edit buffer, loaded, (at, edit into) => {
-    into.copy_from(file[at..at + into.size])
-    true
-  })
+  stream.scan(:bytes(file), file.size, edit buffer, loaded)
 }
 
 fn expect_plain_scan(file: [u8], scan: Scan) {
@@ -115,10 +114,13 @@ test "other kinds of PNG are left to the plain decoder" {
   expect png.decode(file).height == 1 and streamed(file, 100, true) is none
 }
 
-test "a large file that claims a huge picture is left for the plain decoder to judge" {
+test "a large file that claims a huge picture is left for the plain decoder to judge"
+    with Fs, Disk, FileInfo, FileControl = FakeDisk.new() {
   (width, height) =
     each((u32(1 << 20), u32(1 << 20)), (u32(1), u32(1 << 30)), (u32(1 << 30), u32(1)))
   var buffer = png_of([header(width, height, 8, 6)]), stream = PngStream()
-  expect stream.scan(1 << 40, edit buffer, header_size, (_, edit _) => panic("it was believed"))
-    is none
+  Fs.files["huge.png"] = buffer
+  file = io.open("huge.png")
+  expect stream.scan(:file(file), 1 << 40, edit buffer, header_size) is none
+  expect Disk.read_at never called and Disk.read_at_yielding never called
 }
