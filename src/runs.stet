@@ -58,6 +58,8 @@ pub fn Scan.new(picture: Picture) -> Scan {
 
 // A clear picture, to be filled in by `set_rows` as its rows arrive.
 pub fn Scan.blank(width: Side, height: Side) -> Scan {
+  claim result.width == width and result.height == height
+
   size = mask_count(width, height)
   Scan { width, height, visible: List.filled(size, u64(0)), solid: List.filled(size, u64(0)) }
 }
@@ -66,6 +68,7 @@ pub fn Scan.blank(width: Side, height: Side) -> Scan {
 // quicker with `strip_width` bytes to spare after the last, since a strip can then be loaded whole.
 pub simd fn Scan.set_rows(edit self, top: Edge, bottom: Edge, alpha: [u8], stride: Size) {
   require top <= bottom <= @height
+  require top == bottom or (bottom - top - 1) * stride + @width <= alpha.size
   claim @width == old @width and @height == old @height
   claim every x in 0..@width {
     every y in 0..@height {
@@ -117,7 +120,7 @@ inline fn scan_strip(
   }
 
   inside = columns_mask(0, width)
-  var at: Size = left
+  var at: Int = left
   for y in 0..visible.size {
     invariant at == y * stride + left
 
@@ -241,6 +244,8 @@ pub inline fn columns_mask(left: Int, right: Int) -> u64 {
 
 // The masks of a strip's rows from `y` on. Those below the picture's last row mean nothing.
 pub inline fn Scan.visible_band(self, strip: Int, y: Int) -> [u64] {
+  require 0 <= strip, strip * strip_width < @width, 0 <= y < @height
+
   at = strip * @height + y
   @visible[at..at + band_height]
 }
@@ -268,6 +273,8 @@ inline fn merged(band: Band) -> u64 {
 
 // Returns a mask of the strip's columns that have a visible pixel between `top` and `bottom`.
 pub inline fn Scan.merged_rows(self, strip: Int, top: Edge, bottom: Edge) -> u64 {
+  require 0 <= strip, strip * strip_width < @width, bottom <= @height
+
   var seen = [u64(0); band_height]
   for y in top..bottom by band_height {
     band = @visible_band(strip, y)
