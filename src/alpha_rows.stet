@@ -1,6 +1,12 @@
 // Undoes a PNG's filters for the alpha channel of 8-bit RGBA pixels, and scans the rows.
+must not panic
+
 import masks
+import ./filters { alpha_at, are_rows, has_rows, filter_of, last_filter, predicted }
+import ./picture { Edge, Side }
 import ./runs { Scan, strip_width }
+
+part proofs/alpha_rows
 
 // Pixels are loaded a strip at a time, so this many bytes of anything must follow the last row.
 pub const slack = 4 * strip_width
@@ -12,34 +18,145 @@ const batch_size = 8 * 1024
 const lead = strip_width
 
 // The size of a stored row, with the byte that names its filter.
-pub fn stored_size(width: Int) -> Int { 1 + 4 * width }
+pub fn stored_size(width: Side) -> Int { 1 + 4 * width }
 
-// `alpha` has the last row that was scanned, and room for a batch of those below it.
-pub type AlphaRows { pub scan: Scan, pub readonly rows_done: Int, stride: Size, alpha: List<u8> }
+type Room = Int where 1 <= it <= batch_size
+
+// `alpha` has the last row that was scanned, and `room` for that many of those below it.
+pub type AlphaRows {
+  pub readonly scan: Scan,
+  pub readonly rows_done: Edge,
+  stride: Size,
+  room: Room,
+  alpha: List<u8>,
+}
+  claim @rows_done <= @scan.height and @stride == stride_of(@scan.width)
+  claim has_room(@alpha, @stride, @room)
+
+// Whether the rows so far are those of a picture whose stored rows are `all`.
+pub spec fn AlphaRows.agrees_with(self, all: [u8]) -> Bool {
+  has_rows(@scan, @rows_done, all) and is_row(@alpha, lead, all, @scan.width, @rows_done - 1)
+}
 
 pub fn AlphaRows.new(take scan: Scan) -> AlphaRows {
+  claim result.scan == scan and result.rows_done == 0
+  claim every all: List<u8> { result.agrees_with(all) }
+
   stride = lead + scan.width.round_up(strip_width)
-  rows = min(batch_size.ceil_div(stride), scan.height)
-  AlphaRows { scan, rows_done: 0, stride, alpha: List.filled((1 + rows) * stride, u8(0)) }
+  room = min(batch_size.ceil_div(stride), scan.height)
+  AlphaRows { scan, rows_done: 0, stride, room, alpha: List.filled((1 + room) * stride, u8(0)) }
 }
 
 // Takes the picture's next `count` rows. Returns false if one names a filter that doesn't exist.
-pub simd fn AlphaRows.add(edit self, stored: [u8], count: Int) -> Bool {
+pub simd fn AlphaRows.add(edit self, stored: [u8], count: Size) -> Bool {
+  require count <= @scan.height - @rows_done
+  require count == 0 or count * stored_size(@scan.width) + slack <= stored.size
+  claim @scan.width == old @scan.width and @scan.height == old @scan.height
+  claim if result { @rows_done == old @rows_done + count }
+  claim every all: List<u8> {
+    if result
+        and (old self).agrees_with(all)
+        and are_rows(stored, count, all, @scan.width, old @rows_done) {
+      @agrees_with(all)
+    }
+  }
+
   (stride, row_size) = (@stride, stored_size(@scan.width))
-  room = @alpha.size / stride - 1
-  for first in 0..count by room {
-    rows = min(room, count - first)
-    for y in 0..rows {
-      line = stored[(first + y) * row_size..]
-      edit pair = @alpha[y * stride..(y + 2) * stride]
-      if not unfilter(line[0], line[1..], @scan.width, pair[..stride], edit pair[stride..]) {
-        return false
+  var first: Size = 0
+  while first < count {
+    invariant first <= count and @rows_done == old @rows_done + first
+    invariant @scan.width == old @scan.width and @scan.height == old @scan.height
+    invariant has_room(@alpha, stride, @room)
+    invariant every all: List<u8> {
+      if (old self).agrees_with(all) and are_rows(stored, count, all, @scan.width, old @rows_done) {
+        has_rows(@scan, @rows_done, all) and is_row(@alpha, lead, all, @scan.width, @rows_done - 1)
       }
     }
 
+    rows = min(@room, count - first)
+    prove every all: List<u8> {
+      if are_rows(stored, count, all, @scan.width, old @rows_done) {
+        are_rows(stored[first * row_size..], rows, all, @scan.width, @rows_done)
+      }
+    }
+
+    if not unfilter_rows(
+      stored[first * row_size..],
+      rows,
+      @scan.width,
+      stride,
+      edit @alpha,
+      proof_only(@room),
+      proof_only(@rows_done),
+    ) {
+      return false
+    }
+
     @scan.set_rows(@rows_done, @rows_done + rows, @alpha[stride + lead..], stride)
+    prove every all: List<u8> {
+      if (old self).agrees_with(all) and are_rows(stored, count, all, @scan.width, old @rows_done) {
+        has_rows(@scan, @rows_done + rows, all)
+          and is_row(@alpha, rows * stride + lead, all, @scan.width, @rows_done + rows - 1)
+      }
+    }
+
     @rows_done += rows
     @alpha.copy_items(rows * stride, 0, stride)
+    first += rows
+  }
+
+  true
+}
+
+// Puts `count` rows in `alpha`, after the one that's above them. The first is the picture's row
+// `top`.
+inline fn unfilter_rows(
+  stored: [u8],
+  count: Int,
+  width: Side,
+  stride: Size,
+  edit alpha: [u8],
+  room: ProofOnly<Room>,
+  top: ProofOnly<Edge>,
+) -> Bool {
+  proved require stride == stride_of(width), has_room(alpha, stride, room)
+  proved require 0 <= count <= room, count * stored_size(width) + slack <= stored.size
+  claim has_room(alpha, stride, room)
+  claim every all: List<u8> {
+    if result
+        and is_row(old alpha, lead, all, width, top - 1)
+        and are_rows(stored, count, all, width, top) {
+      every y in 0..count {
+        filter_of(all, width, top + y) <= last_filter
+          and is_row(alpha, (y + 1) * stride + lead, all, width, top + y)
+      }
+    }
+  }
+
+  row_size = stored_size(width)
+  for y in 0..count {
+    invariant has_room(alpha, stride, room)
+    invariant every all: List<u8> {
+      if is_row(old alpha, lead, all, width, top - 1) and are_rows(stored, count, all, width, top) {
+        is_row(alpha, y * stride + lead, all, width, top + y - 1) and every done in 0..y {
+          filter_of(all, width, top + done) <= last_filter
+            and is_row(alpha, (done + 1) * stride + lead, all, width, top + done)
+        }
+      }
+    }
+
+    line = stored[y * row_size..]
+    edit pair = alpha[y * stride..(y + 2) * stride]
+    if not unfilter(line[0], line[1..], width, pair[..stride], edit pair[stride..]) { return false }
+    prove every all: List<u8> {
+      if is_row(pair[..stride], lead, all, width, top + y - 1)
+          and are_rows(stored, count, all, width, top) {
+        is_row(pair[stride..], lead, all, width, top + y)
+          and filter_of(all, width, top + y) == line[0]
+      }
+    } by {
+      next_row(all, width, top + y, line, pair[..stride], pair[stride..])
+    }
   }
 
   true
@@ -48,6 +165,9 @@ pub simd fn AlphaRows.add(edit self, stored: [u8], count: Int) -> Bool {
 type Strip = [u8; strip_width]
 
 inline fn alphas_of(pixels: [u8], x: Size) -> Strip {
+  require 4 * x + 4 * strip_width <= pixels.size
+  claim every k in 0..strip_width { result[k] == pixels[4 * (x + k) + 3] }
+
   strip = pixels[4 * x..4 * x + 4 * strip_width]
   var alphas = [u8(0); strip_width]
   for k in 0..strip_width { alphas[k] = strip[4 * k + 3] }
@@ -55,22 +175,37 @@ inline fn alphas_of(pixels: [u8], x: Size) -> Strip {
 }
 
 // What's left in `row` past `width` means nothing, and never reaches the pixels before it.
-inline fn unfilter(filter: u8, pixels: [u8], width: Int, above: [u8], edit row: [u8]) -> Bool {
+inline fn unfilter(filter: u8, pixels: [u8], width: Side, above: [u8], edit row: [u8]) -> Bool {
   require above.size == row.size
+  proved require is_ready(row, width), 4 * width + slack <= pixels.size
+  claim result == (filter <= last_filter) and row[lead - 1] == 0
+  claim if result { follow_up_to(lead + width, filter, pixels, above, row) }
 
   match filter {
     0 | 2 => {
       kept: u8 = if filter == 2 { 255 } else { 0 }
-      for at in lead..row.size - (strip_width - 1) by strip_width {
+      for strip in 1..row.size / strip_width {
+        invariant row[lead - 1] == 0
+        invariant follow_up_to(strip * strip_width, filter, pixels, above, row)
+
+        at = strip * strip_width
         added = alphas_of(pixels, at - lead)
         for k in 0..strip_width { row[at + k] = added[k] +% (above[at + k] & kept) }
+        prove every i in at..at + strip_width {
+          row[i] == pixels[4 * (i - lead) + 3] +% if filter == 2 { above[i] } else { 0 }
+        }
       }
     }
     1 => {
       var sums = [u8(0); strip_width]
-      for at in lead..row.size - (strip_width - 1) by strip_width {
+      for strip in 1..row.size / strip_width {
+        invariant row[lead - 1] == 0 and sums[strip_width - 1] == row[strip * strip_width - 1]
+        invariant follow_up_to(strip * strip_width, filter, pixels, above, row)
+
+        at = strip * strip_width
         sums = running_sums(alphas_of(pixels, at - lead), sums)
         for k in 0..strip_width { row[at + k] = sums[k] }
+        prove every i in at..at + strip_width { row[i] == row[i - 1] +% pixels[4 * (i - lead) + 3] }
       }
     }
     3 => unfilter_edges(true, pixels, width, above, edit row)
@@ -82,18 +217,29 @@ inline fn unfilter(filter: u8, pixels: [u8], width: Int, above: [u8], edit row: 
 }
 
 inline fn running_sums(values: Strip, earlier: Strip) -> Strip {
+  claim result[0] == earlier[strip_width - 1] +% values[0]
+  claim every k in 1..strip_width { result[k] == result[k - 1] +% values[k] }
+
   var sums = values
   sums = add_shifted(sums, 1)
+  prove are_sums(sums, values, 2)
   sums = add_shifted(sums, 2)
+  prove are_sums(sums, values, 4)
   sums = add_shifted(sums, 4)
+  prove are_sums(sums, values, 8)
   sums = add_shifted(sums, 8)
+  prove are_sums(sums, values, 16)
   sums = add_shifted(sums, 16)
+  prove are_sums(sums, values, 32)
   sums = add_shifted(sums, 32)
+  prove are_sums(sums, values, 64)
   for k in 0..strip_width { sums[k] = sums[k] +% earlier[strip_width - 1] }
   sums
 }
 
-inline fn add_shifted(values: Strip, by_lanes: Int) -> Strip {
+inline fn add_shifted(values: Strip, by_lanes: Size) -> Strip {
+  claim every k in 0..strip_width { result[k] == (values[k] + lane(values, k - by_lanes)) % 256 }
+
   var sums = values
   for k in 0..strip_width {
     sums[k] = values[k] +% if k >= by_lanes { values[max(k - by_lanes, 0)] } else { 0 }
@@ -108,11 +254,19 @@ const group_size = 8
 // sprite is the same as the row above, and stays so until the filter has something to add, or, for
 // an average, until the row above changes. So only the groups of pixels near an edge are worked
 // out.
-inline fn unfilter_edges(is_average: Bool, pixels: [u8], width: Int, above: [u8], edit row: [u8]) {
+inline fn unfilter_edges(is_average: Bool, pixels: [u8], width: Side, above: [u8], edit row: [u8]) {
   require above.size == row.size
+  proved require is_ready(row, width), 4 * width + slack <= pixels.size
+  claim row[lead - 1] == 0 and follow_up_to(lead + width, 4 - Int(is_average), pixels, above, row)
 
+  spec filter = 4 - Int(is_average)
   var left: u8 = 0
-  for at in lead..row.size - (strip_width - 1) by strip_width {
+  for strip in 1..row.size / strip_width {
+    invariant row[lead - 1] == 0
+    invariant strip * strip_width >= lead + width or left == row[strip * strip_width - 1]
+    invariant follow_up_to(min(strip * strip_width, lead + width), filter, pixels, above, row)
+
+    at = strip * strip_width
     added = alphas_of(pixels, at - lead)
     for k in 0..strip_width { row[at + k] = above[at + k] }
     var edges = masks.bitmask_x64(k => added[k] != 0)
@@ -123,30 +277,32 @@ inline fn unfilter_edges(is_average: Bool, pixels: [u8], width: Int, above: [u8]
     end = min(strip_width, lead + width - at)
     var x = 0
     loop {
+      invariant 0 <= x < end and x % group_size == 0 and row[lead - 1] == 0
+      invariant left == row[at + x - 1] and follow_up_to(at + x, filter, pixels, above, row)
+      invariant every i in at + x..at + strip_width { row[i] == above[i] }
+      invariant every k in 0..strip_width {
+        has_bit(edges, k)
+          == (k >= x and (added[k] != 0 or (is_average and above[at + k] != above[at + k - 1])))
+      }
+
+      spec start = x
       if left == above[at + x - 1] {
         if edges == 0 {
+          prove every i in at + x..at + strip_width { follows(filter, pixels, above, row, i) }
           left = above[at + strip_width - 1]
           break
         }
 
         x = masks.first_set_bit(edges) & -group_size
+        prove start <= x <= masks.first_set_bit(edges) and x % group_size == 0
+        prove every k in start..x { not has_bit(edges, k) }
+        prove every i in at + start..at + x { follows(filter, pixels, above, row, i) }
         left = above[at + x - 1]
       }
 
       if x >= end { break }
-      group = pixels[4 * (at - lead + x)..4 * (at - lead + x + group_size)]
-      upper = above[at + x - 1..at + x + group_size]
-      edit out = row[at + x..at + x + group_size]
-      for k in 0..group_size {
-        left = if is_average {
-          add_average(group[4 * k + 3], left, upper[k + 1])
-        } else {
-          group[4 * k + 3] +% paeth(left, upper[k + 1], upper[k])
-        }
-
-        out[k] = left
-      }
-
+      prove left == row[at + x - 1] and follow_up_to(at + x, filter, pixels, above, row)
+      left = unfilter_group(is_average, pixels, above, edit row, at + x, left)
       edges &= ~(u64((1 << group_size) - 1) <<% x)
       x += group_size
       if x >= end { break }
@@ -154,13 +310,66 @@ inline fn unfilter_edges(is_average: Bool, pixels: [u8], width: Int, above: [u8]
   }
 }
 
+// Works out the group of pixels from `row[at]`, and returns the last of them.
+inline fn unfilter_group(
+  is_average: Bool,
+  pixels: [u8],
+  above: [u8],
+  edit row: [u8],
+  at: Int,
+  first_left: u8,
+) -> u8 {
+  proved require lead <= at,
+    at + group_size <= row.size,
+    above.size == row.size,
+    4 * (at - lead + group_size) <= pixels.size
+  claim result == row[at + group_size - 1]
+  claim every i in 0..row.size { at <= i < at + group_size or row[i] == (old row)[i] }
+  claim if first_left == (old row)[at - 1] {
+    every i in at..at + group_size { follows(4 - Int(is_average), pixels, above, row, i) }
+  }
+
+  group = pixels[4 * (at - lead)..4 * (at - lead + group_size)]
+  upper = above[at - 1..at + group_size]
+  edit out = row[at..at + group_size]
+  var left = first_left
+  for k in 0..group_size {
+    invariant left == if k == 0 { first_left } else { out[k - 1] }
+    invariant every j in 0..k {
+      out[j]
+        == (
+          group[4 * j + 3] + predicted(
+            4 - Int(is_average),
+            if j == 0 { first_left } else { out[j - 1] },
+            upper[j + 1],
+            upper[j],
+          )
+        ) % 256
+    }
+
+    left = if is_average {
+      add_average(group[4 * k + 3], left, upper[k + 1])
+    } else {
+      group[4 * k + 3] +% paeth(left, upper[k + 1], upper[k])
+    }
+
+    out[k] = left
+  }
+
+  left
+}
+
 // `left` comes in last, since it's what each pixel waits for.
 inline fn add_average(added: u8, left: u8, above: u8) -> u8 {
+  claim result == (added + predicted(3, left, above, 0)) % 256
+
   u8.wrap((2 * Int(added) + above + left) >> 1)
 }
 
 // The same as the standard's predictor, in fewer steps.
 inline fn paeth(left: u8, above: u8, corner: u8) -> u8 {
+  claim result == predicted(4, left, above, corner)
+
   turn = 3 * Int(corner) - above - left
   (low, high) = (min(left, above), max(left, above))
   nearer = if high <= turn { low } else { corner }

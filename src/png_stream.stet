@@ -51,7 +51,7 @@ pub fn PngStream.scan(
     @add_pieces(edit rows, edit file, edit buffer) catch _ { return none }
   }
 
-  take rows.scan
+  rows.scan
 }
 
 // Lists that grew in steps would leave memory of every size behind them. What isn't written to
