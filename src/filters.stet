@@ -54,3 +54,8 @@ pub spec fn are_rows(part: [u8], count: Int, stored: [u8], width: Int, top: Int)
   count * (1 + 4 * width) <= part.size
     and every i in 0..count * (1 + 4 * width) { stored.get(top * (1 + 4 * width) + i) == part[i] }
 }
+
+// Whether `stored` is exactly the scan's rows, and gives each pixel the opacity that the scan has.
+pub spec fn is_scan_of(scan: Scan, stored: [u8]) -> Bool {
+  stored.size == scan.height * (1 + 4 * scan.width) and has_rows(scan, scan.height, stored)
+}

@@ -1,8 +1,11 @@
 // Scans a PNG as it's read, if it's the kind that art tools export: 8-bit RGBA, not interlaced.
-import crc
+must not panic
+
 import gzip
 import ./alpha_rows { AlphaRows, slack, stored_size }
+import ./filters { is_scan_of }
 import ./png_chunks { Header, read_first_chunk }
+import ./png_window { Unusual, Window }
 import ./runs { Scan, strip_width }
 import ./source { Source }
 
@@ -18,11 +21,13 @@ const most_pixels = 16_384 * 16_384
 // Decompressing in one call is a quarter quicker, while the result fits in a core's cache.
 const largest_whole = 1200 * 1024
 
-// Anything that this module doesn't handle, which may or may not be damage.
-type Unusual {}
-
-// Space that's used again for each picture.
-pub type PngStream { compressed: List<u8> = [], stored: List<u8> = [], whole_limit: Size }
+// Space that's used again for each picture. `inflated` is all that gzip gave for the latest.
+pub type PngStream {
+  compressed: List<u8> = [],
+  stored: List<u8> = [],
+  whole_limit: Size,
+  pub readonly inflated: ProofOnly<List<u8>> = proof_only([]),
+}
 
 pub fn PngStream.new(whole_limit: Size = largest_whole) -> PngStream { PngStream { whole_limit } }
 
@@ -35,6 +40,9 @@ pub fn PngStream.scan(
   edit buffer: [u8],
   loaded: Size,
 ) -> Scan? {
+  require loaded <= buffer.size, loaded <= size
+  claim if result is some(scan) { is_scan_of(scan, @inflated) }
+
   header = read_first_chunk(buffer[..loaded]) catch _ { return none }
   if header.color is not :rgb_alpha or header.depth != 8 or header.is_interlaced { return none }
 
@@ -44,7 +52,7 @@ pub fn PngStream.scan(
   if i128(row_size) * header.height > i128(size) * best_compression { return none }
   if header.width.round_up(strip_width) > most_pixels / max(header.height, 8) { return none }
   var rows = AlphaRows(Scan.blank(header.width, header.height))
-  var file = Window { source, size, start: 0, end: loaded, at: header_size }
+  var file = Window(source, size, loaded, header_size)
   if row_size * header.height <= @whole_limit {
     @add_whole(edit rows, edit file, edit buffer) catch _ { return none }
   } else {
@@ -62,10 +70,34 @@ fn PngStream.reserve(edit self) {
   @stored.reserve_exact(largest_whole + slack)
 }
 
+spec fn is_new(rows: AlphaRows) -> Bool {
+  rows.rows_done == 0
+    and rows.scan.width * rows.scan.height <= most_pixels
+    and every all: List<u8> { rows.agrees_with(all) }
+}
+
+// Whether `rows` has had the start of `inflated`, and the rest of that is `waiting`.
+spec fn has_had(rows: AlphaRows, inflated: [u8], waiting: [u8]) -> Bool {
+  start = rows.rows_done * (1 + 4 * rows.scan.width)
+  inflated.size == start + waiting.size
+    and (every i in 0..waiting.size { inflated[start + i] == waiting[i] })
+    and every all: List<u8> {
+      if inflated.is_prefix_of(all) { rows.agrees_with(all) }
+    }
+}
+
 fn PngStream.add_whole(edit self, edit rows: AlphaRows, edit file: Window, edit buffer: [u8]) {
+  proved require is_new(rows), file.fits(buffer)
+  claim rows.scan.width == old rows.scan.width and rows.scan.height == old rows.scan.height
+  claim if succeeds { is_scan_of(rows.scan, @inflated) }
+
   @reserve()
   @compressed.clear()
-  file.each_data_piece(edit buffer, piece => @compressed.extend(piece))
+  while file.next_data(edit buffer) is some(piece) {
+    invariant file.fits(buffer)
+
+    @compressed.extend(buffer[piece.start..piece.end])
+  }
 
   size = stored_size(rows.scan.width) * rows.scan.height
   @stored.grow_to(size + slack, 0)
@@ -73,22 +105,29 @@ fn PngStream.add_whole(edit self, edit rows: AlphaRows, edit file: Window, edit 
     fail Unusual {}
   }
 
+  @inflated = proof_only(@stored[..size])
   if not rows.add(@stored, rows.scan.height) { fail Unusual {} }
 }
 
 fn PngStream.add_pieces(edit self, edit rows: AlphaRows, edit file: Window, edit buffer: [u8]) {
-  (row_size, height) = (stored_size(rows.scan.width), rows.scan.height)
+  proved require is_new(rows), file.fits(buffer)
+  claim rows.scan.width == old rows.scan.width and rows.scan.height == old rows.scan.height
+  claim if succeeds { is_scan_of(rows.scan, @inflated) }
+
+  (width, height) = (rows.scan.width, rows.scan.height)
+  row_size = stored_size(width)
   var inflater = gzip.Decompressor.new(:zlib, row_size * height)
   @reserve()
   @stored.clear()
-  file.each_data_piece(edit buffer, piece => {
-    inflater.push(piece)
-    while inflater.read_into(edit @stored, 128 * 1024) > 0 {
-      count = max(@stored.size - slack, 0) / row_size
-      if not rows.add(@stored, count) { fail Unusual {} }
-      @stored.remove_range(0, count * row_size)
-    }
-  })
+  @inflated = proof_only([])
+  while file.next_data(edit buffer) is some(piece) {
+    invariant file.fits(buffer)
+    invariant rows.scan.width == width and rows.scan.height == height
+    invariant has_had(rows, @inflated, @stored)
+
+    inflater.push(buffer[piece.start..piece.end])
+    @add_inflated(edit rows, edit inflater)
+  }
 
   inflater.finish()
   count = height - rows.rows_done
@@ -97,43 +136,23 @@ fn PngStream.add_pieces(edit self, edit rows: AlphaRows, edit file: Window, edit
   if not rows.add(@stored, count) { fail Unusual {} }
 }
 
-// The buffer holds the file's bytes from `start` up to `end`, and `at` is the next to be used.
-type Window { source: Source, size: Size, start: Size, end: Size, at: Size }
+// Adds the whole rows that `inflater` can give so far.
+fn PngStream.add_inflated(edit self, edit rows: AlphaRows, edit inflater: gzip.Decompressor) {
+  proved require has_had(rows, @inflated, @stored)
+  claim rows.scan.width == old rows.scan.width and rows.scan.height == old rows.scan.height
+  claim if succeeds { has_had(rows, @inflated, @stored) }
 
-// Moves past `count` bytes, reading more if need be, and returns where they are in the buffer.
-fn Window.advance(edit self, count: Int, edit buffer: [u8]) -> Int {
-  if @at + count > @end {
-    (@start, @end) = (@at, min(@at + buffer.size, @size))
-    if @at + count > @end or not @source.fill(@start, edit buffer[..@end - @start]) {
-      fail Unusual {}
-    }
-  }
-
-  @at += count
-  @at - count - @start
-}
-
-// Checks every chunk up to the last, and passes on the compressed pixels.
-fn Window.each_data_piece<E>(edit self, edit buffer: [u8], handle: fn([u8]) fails E) {
+  row_size = stored_size(rows.scan.width)
   loop {
-    head = @advance(8, edit buffer)
-    name = buffer[head + 4..head + 8]
-    (is_data, is_last) = (name == "IDAT", name == "IEND")
-    can_be_skipped = name[0] is 'a'..='z' and name != "tRNS" and name != "acTL"
-    if not (is_data or is_last or can_be_skipped) { fail Unusual {} }
+    invariant rows.scan.width == old rows.scan.width and rows.scan.height == old rows.scan.height
+    invariant has_had(rows, @inflated, @stored)
 
-    var remaining = Int(buffer.load_be32(head)), checksum = crc.crc32(0, name)
-    while remaining > 0 {
-      count = if @at < @end { min(remaining, @end - @at) } else { 1 }
-      piece_at = @advance(count, edit buffer)
-      piece = buffer[piece_at..piece_at + count]
-      checksum = crc.crc32(checksum, piece)
-      if is_data { handle(piece) }
-      remaining -= count
-    }
-
-    tail = @advance(4, edit buffer)
-    if buffer.load_be32(tail) != checksum { fail Unusual {} }
-    if is_last { return }
+    spec waiting = @stored
+    if inflater.read_into(edit @stored, 128 * 1024) == 0 { return }
+    prove waiting.is_prefix_of(@stored)
+    @inflated = proof_only(@inflated + @stored[waiting.size..])
+    count = max(@stored.size - slack, 0) / row_size
+    if count > rows.scan.height - rows.rows_done or not rows.add(@stored, count) { fail Unusual {} }
+    @stored.remove_range(0, count * row_size)
   }
 }
