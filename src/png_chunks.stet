@@ -42,12 +42,69 @@ data Chunk { name: [u8], body: [u8] }
 
 pub const signature: [u8] = [0x89, 'P', 'N', 'G', '\r', '\n', 0x1a, '\n']
 
+// The signature and the first chunk.
+pub const header_size = 33
+
+// Whether the file starts with this header, and its checksum is right.
+pub spec fn has_header(file: [u8], header: Header) -> Bool {
+  file.size >= header_size
+    and file.starts_with(signature)
+    and number_at(file, 8) == 13
+    and file[12..16] == "IHDR"
+    and (number_at(file, 16), number_at(file, 20)) == (header.width, header.height)
+    and (file[24], file[25]) == (header.depth, header.color.code)
+    and (file[26], file[27], Int(file[28])) == (0, 0, Int(header.is_interlaced))
+    and number_at(file, 29) == crc.crc32_of(0, file[12..29])
+}
+
+// The compressed pixels of the chunks from `at` up to IEND. This is none if one of those is cut
+// short, has a wrong checksum, makes the picture animated, or is needed and isn't known.
+pub spec fn pixel_data(file: [u8], at: Int) -> [u8]? {
+  decreases file.size - at
+
+  if at < 0 or at + 8 > file.size { return none }
+  (name, end) = (file[at + 4..at + 8], at + 8 + number_at(file, at))
+  if end + 4 > file.size or number_at(file, end) != crc.crc32_of(0, file[at + 4..end]) {
+    return none
+  }
+
+  if name == "IEND" { return some([]) }
+  if name == "IDAT" { return joined(file[at + 8..end], pixel_data(file, end + 4)) }
+  if name == "PLTE" or (name[0] is 'a'..='z' and name != "acTL") {
+    pixel_data(file, end + 4)
+  } else {
+    none
+  }
+}
+
+pub spec fn joined(first: [u8], rest: [u8]?) -> [u8]? { first + try rest }
+
+pub spec fn number_at(file: [u8], at: Int) -> Int {
+  require 0 <= at, at + 4 <= file.size
+
+  ((file[at] * 256 + file[at + 1]) * 256 + file[at + 2]) * 256 + file[at + 3]
+}
+
 pub fn read_contents(file: [u8]) -> Contents {
+  claim if succeeds {
+    has_header(file, result.header) and pixel_data(file, header_size) == result.compressed
+  }
+
   var input = cursor.new(file.strip_prefix(signature) else fail PngError.bad_header)
   header = read_header(read_chunk(edit input))
   var palette: [u8]? = none, transparency: [u8]? = none, compressed = List<u8>()
   loop {
+    invariant input.rest.size <= file.size and input.rest == file[file.size - input.rest.size..]
+    invariant pixel_data(file, header_size)
+      == joined(compressed, pixel_data(file, file.size - input.rest.size))
+
+    spec at = file.size - input.rest.size
     chunk = read_chunk(edit input)
+    spec end = at + 8 + chunk.body.size
+    prove chunk.name == file[at + 4..at + 8]
+      and chunk.body == file[at + 8..end]
+      and number_at(file, at) == chunk.body.size
+    prove number_at(file, end) == crc.crc32_of(0, file[at + 4..end])
     match chunk.name {
       "IEND" => break
       "IDAT" => compressed.extend(chunk.body)
@@ -68,11 +125,23 @@ pub fn read_contents(file: [u8]) -> Contents {
 
 // Reads no further than the header.
 pub fn read_first_chunk(file: [u8]) -> Header {
+  claim if succeeds { has_header(file, result) }
+
   var input = cursor.new(file.strip_prefix(signature) else fail PngError.bad_header)
   read_header(read_chunk(edit input))
 }
 
 fn read_chunk(edit input: cursor.Cursor) -> Chunk {
+  spec bytes = old input.rest
+  claim if succeeds {
+    bytes.size >= 12 + result.body.size
+      and number_at(bytes, 0) == result.body.size
+      and result.name == bytes[4..8]
+      and result.body == bytes[8..8 + result.body.size]
+      and number_at(bytes, 8 + result.body.size) == crc.crc32_of(0, bytes[4..8 + result.body.size])
+      and input.rest == bytes[12 + result.body.size..]
+  }
+
   size = input.be32() catch _ { fail PngError.truncated }
   covered = input.bytes(4 + Int(size)) catch _ { fail PngError.truncated }
   checksum = input.be32() catch _ { fail PngError.truncated }

@@ -4,13 +4,10 @@ must not panic
 import gzip
 import ./alpha_rows { AlphaRows, slack, stored_size }
 import ./filters { is_scan_of }
-import ./png_chunks { Header, read_first_chunk }
+import ./png_chunks { Header, has_header, header_size, joined, pixel_data, read_first_chunk }
 import ./png_window { Unusual, Window }
 import ./runs { Scan, strip_width }
 import ./source { Source }
-
-// The signature and the first chunk.
-const header_size = 33
 
 // Deflate can't make data smaller than this part of it.
 const best_compression = 1032
@@ -21,15 +18,28 @@ const most_pixels = 16_384 * 16_384
 // Decompressing in one call is a quarter quicker, while the result fits in a core's cache.
 const largest_whole = 1200 * 1024
 
-// Space that's used again for each picture. `inflated` is all that gzip gave for the latest.
+// Space that's used again for each picture. For the latest, `given` is all that gzip was given, and
+// `inflated` is all that it gave.
 pub type PngStream {
   compressed: List<u8> = [],
   stored: List<u8> = [],
   whole_limit: Size,
+  pub readonly given: ProofOnly<List<u8>> = proof_only([]),
   pub readonly inflated: ProofOnly<List<u8>> = proof_only([]),
 }
 
 pub fn PngStream.new(whole_limit: Size = largest_whole) -> PngStream { PngStream { whole_limit } }
+
+// Whether `file` is an undamaged RGBA PNG of the scan's size, and its pixels are `compressed`.
+pub spec fn is_file_of(scan: Scan, file: [u8], compressed: [u8]) -> Bool {
+  has_header(file, Header {
+    width: scan.width,
+    height: scan.height,
+    depth: 8,
+    color: :rgb_alpha,
+    is_interlaced: false,
+  }) and pixel_data(file, header_size) == compressed
+}
 
 // The source has `size` bytes, and `buffer` starts with the first `loaded` of them. Returns none
 // for anything unusual, and then `png.decode` has to be asked, which can say what's wrong.
@@ -42,8 +52,19 @@ pub fn PngStream.scan(
 ) -> Scan? {
   require loaded <= buffer.size, loaded <= size
   claim if result is some(scan) { is_scan_of(scan, @inflated) }
+  claim every file: List<u8> {
+    if result is some(scan) and source.holds(file) and (old buffer)[..loaded].is_prefix_of(file) {
+      is_file_of(scan, file, @given)
+    }
+  }
 
   header = read_first_chunk(buffer[..loaded]) catch _ { return none }
+  prove every file: List<u8> {
+    if buffer[..loaded].is_prefix_of(file) {
+      file[12..29] == buffer[..loaded][12..29] and has_header(file, header)
+    }
+  }
+
   if header.color is not :rgb_alpha or header.depth != 8 or header.is_interlaced { return none }
 
   // The masks get their memory before the file has shown that it really holds the pixels. So a
@@ -52,11 +73,11 @@ pub fn PngStream.scan(
   if i128(row_size) * header.height > i128(size) * best_compression { return none }
   if header.width.round_up(strip_width) > most_pixels / max(header.height, 8) { return none }
   var rows = AlphaRows(Scan.blank(header.width, header.height))
-  var file = Window(source, size, loaded, header_size)
+  var window = Window(source, size, loaded, header_size)
   if row_size * header.height <= @whole_limit {
-    @add_whole(edit rows, edit file, edit buffer) catch _ { return none }
+    @add_whole(edit rows, edit window, edit buffer) catch _ { return none }
   } else {
-    @add_pieces(edit rows, edit file, edit buffer) catch _ { return none }
+    @add_pieces(edit rows, edit window, edit buffer) catch _ { return none }
   }
 
   rows.scan
@@ -86,15 +107,27 @@ spec fn has_had(rows: AlphaRows, inflated: [u8], waiting: [u8]) -> Bool {
     }
 }
 
-fn PngStream.add_whole(edit self, edit rows: AlphaRows, edit file: Window, edit buffer: [u8]) {
-  proved require is_new(rows), file.fits(buffer)
+fn PngStream.add_whole(edit self, edit rows: AlphaRows, edit window: Window, edit buffer: [u8]) {
+  proved require is_new(rows), window.fits(buffer)
   claim rows.scan.width == old rows.scan.width and rows.scan.height == old rows.scan.height
   claim if succeeds { is_scan_of(rows.scan, @inflated) }
+  claim every file: List<u8> {
+    if succeeds and (old window).source.holds(file) and (old window).shows(old buffer, file) {
+      (old window).data_left(file) == @given
+    }
+  }
 
   @reserve()
   @compressed.clear()
-  while file.next_data(edit buffer) is some(piece) {
-    invariant file.fits(buffer)
+  while window.next_data(edit buffer) is some(piece) {
+    invariant window.fits(buffer)
+    invariant identical(window.source, old window.source)
+    invariant every file: List<u8> {
+      if window.source.holds(file) and (old window).shows(old buffer, file) {
+        window.shows(buffer, file)
+          and (old window).data_left(file) == joined(@compressed, window.data_left(file))
+      }
+    }
 
     @compressed.extend(buffer[piece.start..piece.end])
   }
@@ -105,27 +138,40 @@ fn PngStream.add_whole(edit self, edit rows: AlphaRows, edit file: Window, edit 
     fail Unusual {}
   }
 
-  @inflated = proof_only(@stored[..size])
+  (@given, @inflated) = (proof_only(@compressed), proof_only(@stored[..size]))
   if not rows.add(@stored, rows.scan.height) { fail Unusual {} }
 }
 
-fn PngStream.add_pieces(edit self, edit rows: AlphaRows, edit file: Window, edit buffer: [u8]) {
-  proved require is_new(rows), file.fits(buffer)
+fn PngStream.add_pieces(edit self, edit rows: AlphaRows, edit window: Window, edit buffer: [u8]) {
+  proved require is_new(rows), window.fits(buffer)
   claim rows.scan.width == old rows.scan.width and rows.scan.height == old rows.scan.height
   claim if succeeds { is_scan_of(rows.scan, @inflated) }
+  claim every file: List<u8> {
+    if succeeds and (old window).source.holds(file) and (old window).shows(old buffer, file) {
+      (old window).data_left(file) == @given
+    }
+  }
 
   (width, height) = (rows.scan.width, rows.scan.height)
   row_size = stored_size(width)
   var inflater = gzip.Decompressor.new(:zlib, row_size * height)
   @reserve()
   @stored.clear()
-  @inflated = proof_only([])
-  while file.next_data(edit buffer) is some(piece) {
-    invariant file.fits(buffer)
+  (@given, @inflated) = (proof_only([]), proof_only([]))
+  while window.next_data(edit buffer) is some(piece) {
+    invariant window.fits(buffer)
     invariant rows.scan.width == width and rows.scan.height == height
     invariant has_had(rows, @inflated, @stored)
+    invariant identical(window.source, old window.source)
+    invariant every file: List<u8> {
+      if window.source.holds(file) and (old window).shows(old buffer, file) {
+        window.shows(buffer, file)
+          and (old window).data_left(file) == joined(@given, window.data_left(file))
+      }
+    }
 
     inflater.push(buffer[piece.start..piece.end])
+    @given = proof_only(@given + buffer[piece.start..piece.end])
     @add_inflated(edit rows, edit inflater)
   }
 

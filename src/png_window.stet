@@ -2,6 +2,7 @@
 must not panic
 
 import crc
+import ./png_chunks { joined, number_at, pixel_data }
 import ./source { Source }
 
 // Anything that the streamed reader doesn't handle, which may or may not be damage.
@@ -15,7 +16,7 @@ type Place = between_chunks | in_data | in_skipped | in_last
 // The buffer holds the file's bytes from `start` up to `end`, and `at` is the next to be used.
 // Within a chunk, `checksum` covers what's before `at`, and `remaining` bytes of its body are left.
 pub type Window {
-  source: Source,
+  pub readonly source: Source,
   size: Size,
   start: Size = 0,
   end: Size,
@@ -34,14 +35,51 @@ pub spec fn Window.fits(self, buffer: [u8]) -> Bool {
   @start <= @at and @end - @start <= buffer.size
 }
 
+// Whether the unused part of the buffer agrees with `file`.
+pub spec fn Window.shows(self, buffer: [u8], file: [u8]) -> Bool {
+  every at in @at..@end {
+    file.get(at) is some(byte) and buffer.get(at - @start) == byte
+  }
+}
+
+// The compressed pixels that are still to come, or none if the rest of the file is damaged.
+pub spec fn Window.data_left(self, file: [u8]) -> [u8]? {
+  if @place is :between_chunks { return pixel_data(file, @at) }
+  end = @at + @remaining
+  if end + 4 > file.size or number_at(file, end) != crc.crc32_of(@checksum, file[@at..end]) {
+    return none
+  }
+
+  if @place is :in_last { return some([]) }
+  if @place is :in_data {
+    joined(file[@at..end], pixel_data(file, end + 4))
+  } else {
+    pixel_data(file, end + 4)
+  }
+}
+
 // Returns the next piece of the compressed pixels, or none once every chunk has been checked.
 pub fn Window.next_data(edit self, edit buffer: [u8]) -> Piece? {
   proved require @fits(buffer)
-  claim if succeeds { @fits(buffer) }
+  claim if succeeds { @fits(buffer) and identical(@source, old @source) }
   claim if succeeds and result is some(piece) { piece.start <= piece.end <= buffer.size }
+  claim every file: List<u8> {
+    if succeeds and @source.holds(file) and (old self).shows(old buffer, file) {
+      @shows(buffer, file)
+        and (old self).data_left(file) == match result {
+          some(piece) => joined(buffer[piece.start..piece.end], @data_left(file))
+          none => some([])
+        }
+    }
+  }
 
   loop {
-    invariant @fits(buffer)
+    invariant @fits(buffer) and identical(@source, old @source)
+    invariant every file: List<u8> {
+      if @source.holds(file) and (old self).shows(old buffer, file) {
+        @shows(buffer, file) and @data_left(file) == (old self).data_left(file)
+      }
+    }
 
     if @place is :between_chunks {
       @open_chunk(edit buffer)
@@ -51,6 +89,7 @@ pub fn Window.next_data(edit self, edit buffer: [u8]) -> Piece? {
     } else {
       tail = @advance(4, edit buffer)
       if buffer.load_be32(tail) != @checksum { fail Unusual {} }
+      proof crc.crc32_of_concatenation(@checksum, [], [])
       if @place is :in_last { return none }
       @place = :between_chunks
     }
@@ -58,8 +97,13 @@ pub fn Window.next_data(edit self, edit buffer: [u8]) -> Piece? {
 }
 
 fn Window.open_chunk(edit self, edit buffer: [u8]) {
-  proved require @fits(buffer)
-  claim if succeeds { @fits(buffer) }
+  proved require @fits(buffer), @place is :between_chunks
+  claim if succeeds { @fits(buffer) and identical(@source, old @source) }
+  claim every file: List<u8> {
+    if succeeds and @source.holds(file) and (old self).shows(old buffer, file) {
+      @shows(buffer, file) and @data_left(file) == (old self).data_left(file)
+    }
+  }
 
   head = @advance(8, edit buffer)
   name = buffer[head + 4..head + 8]
@@ -74,25 +118,71 @@ fn Window.open_chunk(edit self, edit buffer: [u8]) {
   }
 
   (@remaining, @checksum) = (buffer.load_be32(head), crc.crc32(0, name))
+  prove every file: List<u8> {
+    if @source.holds(file)
+        and (old self).shows(old buffer, file)
+        and @at + @remaining <= file.size {
+      name == file[@at - 4..@at]
+        and crc.crc32_of(@checksum, file[@at..@at + @remaining])
+          == crc.crc32_of(0, file[@at - 4..@at + @remaining])
+    }
+  } by {
+    crc.crc32_of_concatenation(0, name, file[@at..@at + @remaining])
+  }
 }
 
 // Moves past some of a chunk's body, and returns where that is in the buffer.
 fn Window.pass_piece(edit self, edit buffer: [u8]) -> Piece {
-  proved require @fits(buffer), @remaining > 0
-  claim if succeeds { @fits(buffer) and result.start <= result.end <= buffer.size }
+  proved require @fits(buffer), @remaining > 0, @place is not :between_chunks
+  claim if succeeds {
+    @fits(buffer) and identical(@source, old @source) and @place == old @place
+  }
+
+  claim if succeeds { result.start <= result.end <= buffer.size }
+  claim every file: List<u8> {
+    if succeeds and @source.holds(file) and (old self).shows(old buffer, file) {
+      @shows(buffer, file)
+        and (old self).data_left(file)
+          == if @place is :in_data {
+            joined(buffer[result.start..result.end], @data_left(file))
+          } else {
+            @data_left(file)
+          }
+    }
+  }
 
   count = if @at < @end { min(Int(@remaining), @end - @at) } else { 1 }
   at = @advance(count, edit buffer)
   @checksum = crc.crc32(@checksum, buffer[at..at + count])
   @remaining -= u32(count)
+  prove every file: List<u8> {
+    if @source.holds(file)
+        and (old self).shows(old buffer, file)
+        and @at + @remaining <= file.size {
+      crc.crc32_of(@checksum, file[@at..@at + @remaining])
+        == crc.crc32_of(old @checksum, file[@at - count..@at + @remaining])
+    }
+  } by {
+    crc.crc32_of_concatenation(old @checksum, buffer[at..at + count], file[@at..@at + @remaining])
+  }
+
   Piece { start: at, end: at + count }
 }
 
 // Moves past `count` bytes, reading more if need be, and returns where they are in the buffer.
 fn Window.advance(edit self, count: Size, edit buffer: [u8]) -> Int {
-  proved require @fits(buffer)
+  proved require @fits(buffer), count > 0
   claim if succeeds {
-    @fits(buffer) and 0 <= result and result + count <= buffer.size
+    @fits(buffer) and 0 <= result and result + count <= buffer.size and @at == old @at + count
+  }
+
+  claim identical(self, Window { ..old self, start: @start, end: @end, at: @at })
+  claim every file: List<u8> {
+    if succeeds and @source.holds(file) and (old self).shows(old buffer, file) {
+      @shows(buffer, file)
+        and @at <= file.size
+        and buffer[result..result + count] == file[old @at..@at]
+    }
   }
 
   if @at + count > @end {
