@@ -38,6 +38,15 @@ pub type AlphaSource =
 
 pub data Contents { header: Header, source: AlphaSource, compressed: List<u8> }
 
+// Whether a pixel has the samples that its opacity is taken from.
+pub spec fn AlphaSource.suits(self, header: Header) -> Bool {
+  header.depth is 1 | 2 | 4 | 8 | 16 and match self {
+    :last_channel => header.depth >= 8
+    :clear_color(key) => key.size == header.color.channels
+    :opaque | :palette(_) => true
+  }
+}
+
 data Chunk { name: [u8], body: [u8] }
 
 pub const signature: [u8] = [0x89, 'P', 'N', 'G', '\r', '\n', 0x1a, '\n']
@@ -86,6 +95,7 @@ pub spec fn number_at(file: [u8], at: Int) -> Int {
 }
 
 pub fn read_contents(file: [u8]) -> Contents {
+  claim if succeeds { result.source.suits(result.header) }
   claim if succeeds {
     has_header(file, result.header) and pixel_data(file, header_size) == result.compressed
   }
