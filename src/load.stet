@@ -1,11 +1,15 @@
 // Reads a picture and scans it. The usual kinds are scanned as they're read. Any other, and any
 // that's damaged, is read whole by the plain decoders.
+must not panic
+
 import io
+import ./filters
 import ./pgm
 import ./pgm_stream
 import ./picture { Picture }
 import ./png
-import ./png_stream { PngStream }
+import ./png_chunks { header_size, pixel_data }
+import ./png_stream { PngStream, is_file_of }
 import ./runs { Scan }
 import ./source { Source }
 
@@ -19,7 +23,26 @@ pub type Loader { buffer: List<u8> = [], pngs: PngStream = PngStream() }
 
 pub fn Loader.new() -> Loader { Loader {} }
 
+// Whether `scan` was made from all of `file`, which isn't damaged: by the streamed readers, or
+// from what the plain decoders return.
+spec fn Loader.has_scanned(self, scan: Scan, file: [u8]) -> Bool {
+  @has_streamed(scan, file)
+    or (pixel_data(file, header_size) is not none
+      and png.decode(file) returns picture
+      and scan.shows(picture))
+}
+
+spec fn Loader.has_streamed(self, scan: Scan, file: [u8]) -> Bool {
+  pgm_stream.is_scan_of(scan, file)
+    or (is_file_of(scan, file, @pngs.given) and filters.is_scan_of(scan, @pngs.inflated))
+}
+
 pub fn Loader.load_file(edit self, path: Path) -> Scan {
+  claim never uses files except [files.read]
+  claim every contents: List<u8> {
+    if succeeds and io.holds(path.display(), contents) { @has_scanned(result, contents) }
+  }
+
   file = io.open(path)
   before = file.stat()
   if before.kind is :file {
@@ -34,10 +57,19 @@ pub fn Loader.load_file(edit self, path: Path) -> Scan {
 }
 
 pub fn Loader.load_bytes(edit self, file: [u8]) -> Scan {
+  claim if succeeds { @has_scanned(result, file) }
+  claim if pgm.is_whole(file) { succeeds }
+
   @stream(:bytes(file), file.size) else Scan(decode(file))
 }
 
 fn Loader.stream(edit self, source: Source, size: Size) -> Scan? {
+  claim every file: List<u8> {
+    if result is some(scan) and source.holds(file) and file.size == size {
+      @has_streamed(scan, file)
+    }
+  }
+
   loaded = min(size, piece_size)
   if @buffer.is_empty() { @buffer.reserve_exact(piece_size + 64) }
   @buffer.grow_to(loaded + 64, 0)

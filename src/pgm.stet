@@ -71,9 +71,13 @@ spec fn digits_end(file: [u8], at: Int) -> Int {
   if at < file.size and file[at] is '0'..='9' { digits_end(file, at + 1) } else { at }
 }
 
+// Whether the file is a header and a byte for each pixel, with nothing missing or left over.
+pub spec fn is_whole(file: [u8]) -> Bool {
+  header_of(file) is some(header) and file.size == header.size + header.width * header.height
+}
+
 pub fn decode(file: [u8]) -> Picture {
-  claim succeeds
-    == (header_of(file) is some(header) and file.size == header.size + header.width * header.height)
+  claim succeeds == is_whole(file)
   claim if succeeds {
     header_of(file) is some(header)
       and (result.width, result.height) == (header.width, header.height)

@@ -8,9 +8,9 @@ import ./source { Source }
 
 // Whether the file is a whole PGM, and each pixel of the scan has its own byte's opacity.
 pub spec fn is_scan_of(scan: Scan, file: [u8]) -> Bool {
-  pgm.header_of(file) is some(header)
+  pgm.is_whole(file)
+    and pgm.header_of(file) is some(header)
     and (scan.width, scan.height) == (header.width, header.height)
-    and file.size == header.size + scan.width * scan.height
     and has_rows(scan, scan.height, file, header.size)
 }
 

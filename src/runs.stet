@@ -45,11 +45,14 @@ spec fn Scan.is_visible(self, x: Int, y: Int) -> Bool {
     and has_bit(@visible[x / strip_width * @height + y], x % strip_width)
 }
 
-pub fn Scan.new(picture: Picture) -> Scan {
-  claim result.width == picture.width and result.height == picture.height
-  claim every x in 0..picture.width {
-    every y in 0..picture.height { result.opacity_at(x, y) == picture.opacity_at(x, y) }
+pub spec fn Scan.shows(self, picture: Picture) -> Bool {
+  @width == picture.width and @height == picture.height and every x in 0..@width {
+    every y in 0..@height { @opacity_at(x, y) == picture.opacity_at(x, y) }
   }
+}
+
+pub fn Scan.new(picture: Picture) -> Scan {
+  claim result.shows(picture)
 
   var scan = Scan.blank(picture.width, picture.height)
   scan.set_rows(0, picture.height, picture.alpha, picture.width)
