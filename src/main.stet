@@ -33,6 +33,15 @@ type Format = text | json | runs
 type Outcome = done(output: Text, tally: Tally) | failed(message: Text)
 
 fn process(edit loader: Loader, file: cli.FileOrDash, options: Options) -> Outcome {
+  // What's printed is the picture that was just loaded, within the budget that was asked for.
+  claim before report.as_text(_, shown, drawn) {
+    last load returned loaded and shown == loaded and drawn.size <= options.budget
+  }
+
+  claim before report.as_json(_, shown, drawn) {
+    last load returned loaded and shown == loaded and drawn.size <= options.budget
+  }
+
   name = file.text()
   scan = load(edit loader, file) catch e {
     return :failed(match e {
