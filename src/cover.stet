@@ -1,7 +1,9 @@
 // The rectangles that cover a picture. Only this module can make or change them, so the rules hold
 // whichever splits are chosen.
+must not panic
+
 import ./area { Area, nowhere }
-import ./runs { Scan, is_opaque, keeps_visible }
+import ./runs { Scan, is_opaque, is_trimmed, keeps_visible }
 
 pub type Budget = Int where it >= 1
 
@@ -12,6 +14,10 @@ pub data Rectangle { area: Area, is_solid: Bool }
 // above or below the core if their flag is set, and otherwise to the side that's left or right of
 // it. A straight cut is a split whose core reaches three of the area's edges.
 pub data Split { core: Area, corners: Corners }
+
+pub fn Split.fits(self, area: Area) -> Bool {
+  @core.is_within(area) and @core.left <= @core.right and @core.top <= @core.bottom
+}
 
 pub data Corners {
   top_left: Bool = true,
@@ -41,10 +47,12 @@ pub spec fn times_drawn(rectangles: [Rectangle], x: Int, y: Int) -> Int {
   rectangles.count(rectangle => rectangle.area.has(x, y))
 }
 
-// The rectangle is inside the picture, isn't empty, and is only marked solid if it's fully opaque.
+// The rectangle is inside the picture, has a visible pixel on each edge, and is only marked solid
+// if it's fully opaque.
 pub spec fn Rectangle.suits(self, scan: Scan) -> Bool {
   @area.left < @area.right <= scan.width
     and @area.top < @area.bottom <= scan.height
+    and is_trimmed(@area, scan)
     and (not @is_solid or is_opaque(@area, scan))
 }
 
@@ -63,6 +71,7 @@ pub fn Cover.spare(self) -> Int { @budget - @rectangles.size }
 // Replaces a rectangle with one for each part that has something visible. The first takes its
 // index, and the others go at the end. Returns false, and changes nothing, if they're over budget.
 pub fn Cover.split(edit self, index: Int, split: Split) -> Bool {
+  require 0 <= index < @rectangles.size, split.fits(@rectangles[index].area)
   claim @scan == old @scan and @budget == old @budget
 
   area = @rectangles[index].area
@@ -74,6 +83,7 @@ pub fn Cover.split(edit self, index: Int, split: Split) -> Bool {
 }
 
 fn trim_parts(scan: Scan, area: Area, split: Split) -> List<Rectangle> {
+  require area.is_within(scan.whole()), split.fits(area)
   claim every piece in result { piece.suits(scan) }
   claim every x: Int, y: Int {
     times_drawn(result, x, y) == Int(area.has(x, y))
@@ -97,8 +107,8 @@ fn trim_parts(scan: Scan, area: Area, split: Split) -> List<Rectangle> {
 
 // Returns the core, and then the sides above, below, left and right of it. A side may be empty.
 fn Split.parts(self, area: Area) -> [Area; 5] {
-  require area.left <= @core.left <= @core.right <= area.right
-  require area.top <= @core.top <= @core.bottom <= area.bottom
+  require @fits(area)
+  claim every part in result { part.is_within(area) }
   claim every x: Int, y: Int { result.count(part => part.has(x, y)) == Int(area.has(x, y)) }
 
   above = Area {
@@ -134,6 +144,7 @@ fn Split.parts(self, area: Area) -> [Area; 5] {
 
 // Returns the smallest rectangle that has every visible pixel of `area`, if there are any.
 fn trim(scan: Scan, area: Area) -> Rectangle? {
+  require area.is_within(scan.whole())
   claim match result {
     some(rectangle) => rectangle.suits(scan)
       and rectangle.area.is_within(area)

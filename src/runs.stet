@@ -39,7 +39,7 @@ pub spec fn Scan.opacity_at(self, x: Int, y: Int) -> Opacity {
   }
 }
 
-spec fn Scan.is_visible(self, x: Int, y: Int) -> Bool {
+pub spec fn Scan.is_visible(self, x: Int, y: Int) -> Bool {
   0 <= x < @width
     and 0 <= y < @height
     and has_bit(@visible[x / strip_width * @height + y], x % strip_width)
@@ -294,6 +294,7 @@ pub simd fn Scan.visible_bounds(self, area: Area) -> Area {
   require area.is_within(@whole())
   claim result.is_within(area)
   claim keeps_visible(result, area, self)
+  claim result.is_empty() or is_trimmed(result, self)
 
   if area.is_empty() { return nowhere }
   var left: Edge = max_side, right: Edge = 0
@@ -305,10 +306,31 @@ pub simd fn Scan.visible_bounds(self, area: Area) -> Area {
       }
     }
 
+    invariant right == 0
+      or (has_visible_column(area, left, self) and has_visible_column(area, right - 1, self))
+    invariant right > 0 or left == max_side
+    invariant every k in 0..band_height {
+      (tops[k] == max_side or has_visible_row(area, tops[k], self))
+        and (lasts[k] == -1 or has_visible_row(area, lasts[k], self))
+    }
+
     x = strip * strip_width
     inside = columns_mask(area.left - x, area.right - x)
     columns =
       merge_strip(@visible, strip * @height, inside, area.top, area.bottom, edit tops, edit lasts)
+    prove every y in area.top..area.bottom {
+      if (@visible[strip * @height + y] & inside) != 0 { has_visible_row(area, y, self) }
+    } by {
+      if (@visible[strip * @height + y] & inside) != 0 {
+        outer_bits(@visible[strip * @height + y] & inside)
+        prove @is_visible(x + (@visible[strip * @height + y] & inside).bit_width() - 1, y)
+      }
+    }
+
+    prove every j in 0..strip_width {
+      if has_bit(columns, j) { has_visible_column(area, x + j, self) }
+    }
+
     if columns != 0 {
       proof outer_bits(columns)
       left = min(left, x + masks.first_set_bit(columns))
@@ -319,6 +341,8 @@ pub simd fn Scan.visible_bounds(self, area: Area) -> Area {
   var top: Int = max_side, last = -1
   for k in 0..band_height { top = min(top, tops[k]) }
   for k in 0..band_height { last = max(last, lasts[k]) }
+  prove top == max_side or has_visible_row(area, top, self)
+  prove last == -1 or has_visible_row(area, last, self)
   Area { left, top, right, bottom: last + 1 }
 }
 
@@ -336,7 +360,14 @@ inline fn merge_strip(
 ) -> u64 {
   require 0 <= start, start + bottom + band_height <= plane.size
   claim every j in 0..strip_width {
-    if has_bit(result, j) { has_bit(inside, j) }
+    if has_bit(result, j) {
+      has_bit(inside, j) and any y in top..bottom { has_bit(plane[start + y], j) }
+    }
+  }
+
+  claim every k in 0..band_height {
+    (tops[k] == (old tops)[k] or has_any(plane, start, inside, top, bottom, tops[k]))
+      and (lasts[k] == (old lasts)[k] or has_any(plane, start, inside, top, bottom, lasts[k]))
   }
 
   claim every k in 0..band_height {
@@ -370,11 +401,28 @@ inline fn merge_strip(
       }
     }
 
+    invariant every k in 0..band_height {
+      (tops[k] == (old tops)[k] or has_any(plane, start, inside, top, bottom, tops[k]))
+        and (lasts[k] == (old lasts)[k] or has_any(plane, start, inside, top, bottom, lasts[k]))
+    }
+
+    invariant every k in 0..band_height {
+      every j in 0..strip_width {
+        if has_bit(seen[k], j) {
+          any row in top..bottom { has_bit(plane[start + row], j) }
+        }
+      }
+    }
+
     spec before = seen
     var rows = [u64(0); band_height]
     for k in 0..band_height {
       mask = plane[start + y + k] & inside
       rows[k] = if y + k < bottom { mask } else { 0 }
+    }
+
+    prove every k in 0..band_height {
+      rows[k] == 0 or (y + k < bottom and rows[k] == (plane[start + (y + k)] & inside))
     }
 
     for k in 0..band_height { seen[k] |= rows[k] }
@@ -404,6 +452,22 @@ pub spec fn keeps_visible(bounds: Area, area: Area, scan: Scan) -> Bool {
   every x: Int, y: Int {
     if area.has(x, y) and scan.opacity_at(x, y) != :clear { bounds.has(x, y) }
   }
+}
+
+// Whether each of the area's four edges has a visible pixel.
+pub spec fn is_trimmed(area: Area, scan: Scan) -> Bool {
+  has_visible_row(area, area.top, scan)
+    and has_visible_row(area, area.bottom - 1, scan)
+    and has_visible_column(area, area.left, scan)
+    and has_visible_column(area, area.right - 1, scan)
+}
+
+pub spec fn has_visible_row(area: Area, y: Int, scan: Scan) -> Bool {
+  area.top <= y < area.bottom and any x in area.left..area.right { scan.is_visible(x, y) }
+}
+
+pub spec fn has_visible_column(area: Area, x: Int, scan: Scan) -> Bool {
+  area.left <= x < area.right and any y in area.top..area.bottom { scan.is_visible(x, y) }
 }
 
 pub inline fn Scan.is_solid(self, area: Area) -> Bool {

@@ -38,3 +38,8 @@ proof fn outer_bits(mask: u64) {
 spec fn is_between(y: Int, tops: Rows, lasts: Rows) -> Bool {
   any k in 0..band_height { tops[k] <= y <= lasts[k] }
 }
+
+// Whether `y` is a row from `top` up to `bottom` that has one of the `inside` columns set.
+spec fn has_any(plane: [u64], start: Int, inside: u64, top: Int, bottom: Int, y: Int) -> Bool {
+  top <= y < bottom and plane.get(start + y) is some(mask) and (mask & inside) != 0
+}
