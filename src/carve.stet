@@ -1,10 +1,12 @@
 // Prices a split around a block, such as a sprite's solid middle or the hole in a ring. Reaching
 // one can take four straight cuts, of which only the last saves anything.
+must not panic
+
 import ./area { Area }
 import ./cost { Offer, blended_pixel_cost, pixel_cost }
 import ./cover { Corners, Split }
 import ./picture { max_side }
-import ./runs { Scan }
+import ./runs { Scan, has_few_pixels, max_pixels }
 
 // The core's edges cut the area into nine cells, which are numbered in reading order. Each has the
 // box around its visible pixels, and that box's size if it's all solid. The others stay clear.
@@ -19,6 +21,16 @@ data Cells {
   rights: [Position; lanes] = [0; lanes],
   bottoms: [Position; lanes] = [0; lanes],
   solid_pixels: [Size; lanes] = [0; lanes],
+}
+
+// Whether each cell's box is inside the area, or inside out.
+spec fn Cells.are_within(self, area: Area) -> Bool {
+  every cell in 0..lanes {
+    area.left <= @lefts[cell]
+      and @rights[cell] <= area.right
+      and area.top <= @tops[cell]
+      and @bottoms[cell] <= area.bottom
+  }
 }
 
 // The sides above, below, left and right of the core can each be made in four ways: from the
@@ -54,17 +66,28 @@ inline fn sum_of_sides(sides: [Int; lanes]) -> [Int; lanes] {
 // Returns the best way to give a block its own part, that adds no more than `spare` rectangles.
 // `area` has to be trimmed, and mustn't be all solid.
 pub simd fn best_carve(scan: Scan, area: Area, core: Area, is_solid: Bool, spare: Int) -> Offer? {
+  require area.is_within(scan.whole()), core.is_empty() or core.is_within(area)
+  claim if result is some(offer) { offer.split.fits(area) }
+
   if core.is_empty() { return none }
+  proof has_few_pixels(area, scan)
+  proof has_few_pixels(core, scan)
   cells = cells_around(scan, area, core)
 
   var costs = [0; lanes], counts = [0; lanes]
   for side in 0..lanes {
+    invariant every k in 0..lanes {
+      0 <= costs[k] <= blended_pixel_cost * max_pixels and 0 <= counts[k] <= 1
+    }
+
     (a, b, c) = (middles[side], first_corners[side], second_corners[side])
     width = max(cells.rights[a], max(cells.rights[b], cells.rights[c]))
       - min(cells.lefts[a], min(cells.lefts[b], cells.lefts[c]))
     height = max(cells.bottoms[a], max(cells.bottoms[b], cells.bottoms[c]))
       - min(cells.tops[a], min(cells.tops[b], cells.tops[c]))
     pixels = Int(max(width, 0)) * max(height, 0)
+    prove width <= area.width() and height <= area.height()
+    prove pixels <= area.pixels()
     solid_pixels = cells.solid_pixels[a] + cells.solid_pixels[b] + cells.solid_pixels[c]
     costs[side] = if solid_pixels == pixels {
       pixels * pixel_cost(true)
@@ -76,6 +99,10 @@ pub simd fn best_carve(scan: Scan, area: Area, core: Area, is_solid: Bool, spare
   }
 
   (side_costs, side_counts) = (sum_of_sides(costs), sum_of_sides(counts))
+  prove every k in 0..lanes {
+    0 <= side_costs[k] <= 4 * blended_pixel_cost * max_pixels and 0 <= side_counts[k] <= 4
+  }
+
   core_cost = if is_solid { core.pixels() * pixel_cost(true) } else { 0 }
   most_saved = blended_pixel_cost * area.pixels() - core_cost
 
@@ -88,9 +115,16 @@ pub simd fn best_carve(scan: Scan, area: Area, core: Area, is_solid: Bool, spare
   }
 
   var best = -1, winners: u16 = 0
-  for choice in 0..lanes { best = max(best, ranks[choice]) }
+  for choice in 0..lanes {
+    invariant best == -1 or any k in 0..choice { ranks[k] == best }
+
+    best = max(best, ranks[choice])
+  }
+
   if best < 0 { return none }
   for choice in 0..lanes {
+    invariant winners != 0 or every k in 0..choice { ranks[k] != best }
+
     winners |= if ranks[choice] == best { u16(1) << choice } else { 0 }
   }
 
@@ -103,6 +137,9 @@ pub simd fn best_carve(scan: Scan, area: Area, core: Area, is_solid: Bool, spare
 }
 
 inline fn cells_around(scan: Scan, area: Area, core: Area) -> Cells {
+  proved require area.is_within(scan.whole()), core.is_within(area), not core.is_empty()
+  claim result.are_within(area)
+
   xs = [area.left, core.left, core.right, area.right]
   ys = [area.top, core.top, core.bottom, area.bottom]
 
@@ -111,6 +148,8 @@ inline fn cells_around(scan: Scan, area: Area, core: Area) -> Cells {
   rows = 8 + Int(area.top < core.top) + 64 * Int(core.bottom < area.bottom)
   var cells = Cells {}, wanted = u64(columns * rows - (1 << core_cell))
   while wanted != 0 {
+    invariant wanted < 1 << 9 and cells.are_within(area)
+
     cell = wanted.trailing_zeros()
     wanted &= wanted - 1
     (row, column) = (cell / 3, cell % 3)

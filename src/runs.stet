@@ -13,6 +13,9 @@ pub const strip_width = 64
 // How many rows' masks fill a vector.
 pub const band_height = 8
 
+// No list has room for the masks of a picture that's larger than this.
+pub const max_pixels = (1 << 48) * strip_width
+
 // The pixels of one row from `left` up to, but not including, `right`.
 pub data Run { left: u32, right: u32, opacity: Opacity }
 

@@ -43,3 +43,10 @@ spec fn is_between(y: Int, tops: Rows, lasts: Rows) -> Bool {
 spec fn has_any(plane: [u64], start: Int, inside: u64, top: Int, bottom: Int, y: Int) -> Bool {
   top <= y < bottom and plane.get(start + y) is some(mask) and (mask & inside) != 0
 }
+
+pub proof fn has_few_pixels(area: Area, scan: Scan) {
+  require area.is_within(scan.whole())
+  claim area.pixels() <= max_pixels
+
+  prove scan.width * scan.height <= max_pixels
+}
