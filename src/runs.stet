@@ -251,6 +251,12 @@ pub inline fn columns_mask(left: Int, right: Int) -> u64 {
 // The masks of a strip's rows from `y` on. Those below the picture's last row mean nothing.
 pub inline fn Scan.visible_band(self, strip: Int, y: Int) -> [u64] {
   require 0 <= strip, strip * strip_width < @width, 0 <= y < @height
+  claim result.size == band_height
+  claim every k in 0..min(band_height, @height - y) {
+    every j in 0..min(strip_width, @width - strip * strip_width) {
+      has_bit(result[k], j) == @is_visible(strip * strip_width + j, y + k)
+    }
+  }
 
   at = strip * @height + y
   @visible[at..at + band_height]
@@ -280,13 +286,29 @@ inline fn merged(band: Band) -> u64 {
 // Returns a mask of the strip's columns that have a visible pixel between `top` and `bottom`.
 pub inline fn Scan.merged_rows(self, strip: Int, top: Edge, bottom: Edge) -> u64 {
   require 0 <= strip, strip * strip_width < @width, bottom <= @height
+  claim every y in top..bottom {
+    every j in 0..strip_width {
+      if @is_visible(strip * strip_width + j, y) { has_bit(result, j) }
+    }
+  }
 
-  var seen = [u64(0); band_height]
-  for y in top..bottom by band_height {
+  var seen = [u64(0); band_height], y: Size = top
+  while y < bottom {
+    invariant y >= top and (y - top) % band_height == 0
+    invariant every row in top..min(y, bottom) {
+      every j in 0..strip_width {
+        if has_bit(@visible[strip * @height + row], j) {
+          has_bit(seen[(row - top) % band_height], j)
+        }
+      }
+    }
+
     band = @visible_band(strip, y)
     for k in 0..band_height {
       seen[k] |= if k < bottom - y { band[k] } else { 0 }
     }
+
+    y += band_height
   }
 
   merged(seen)
