@@ -33,13 +33,16 @@ pub fn Blocks.new(scan: Scan, bounds: Area, is_solid: Bool) -> Blocks {
   if max(bounds.right, bounds.bottom) <= i16.max_value() {
     listing = Listing {}
     most = 16_384 + bounds.pixels() / 8
-    towers.find_blocks(scan, bounds, is_solid, blocks => {
-      if edit listing is some(so_far) and so_far.count + blocks.size <= most {
-        so_far.add(blocks)
+    towers.start(scan, bounds, is_solid)
+    while edit listing is some(so_far) and towers.find_more(scan) {
+      invariant towers.is_searching(scan)
+
+      if so_far.count + towers.ended.size <= most {
+        so_far.add(towers.ended)
       } else {
         listing = none
       }
-    })
+    }
   }
 
   Blocks { is_solid, towers, listing }
@@ -88,12 +91,15 @@ pub fn Blocks.largest(edit self, scan: Scan, area: Area) -> Area {
   }
 
   var best = nowhere
-  @towers.find_blocks(scan, area, @is_solid, blocks => {
-    for block in blocks {
+  @towers.start(scan, area, @is_solid)
+  while @towers.find_more(scan) {
+    invariant @towers.is_searching(scan)
+
+    for block in @towers.ended {
       found = Area { left: block.left, top: block.top, right: block.right, bottom: block.bottom }
       if found.pixels() >= best.pixels() and order(found) < order(best) { best = found }
     }
-  })
+  }
 
   best
 }
