@@ -1,5 +1,7 @@
 // Finds the largest solid or clear block in an area. The picture's blocks are listed once, and an
 // area's largest is then one of those, cut down to the area.
+must only panic explicitly
+
 import masks
 import ./area { Area, nowhere }
 import ./runs { Scan }
@@ -23,19 +25,38 @@ data Page { bundles: List<Bundle> = [], hulls: Bundle = Bundle {}, largest: Size
 
 data Listing { pages: List<Page> = [], count: Size = 0 }
 
+// A lane that has no bundle can't promise a block.
+spec fn Listing.is_sound(self) -> Bool {
+  every page in @pages {
+    page.bundles.size <= lanes and every k in page.bundles.size..lanes { page.largest[k] == 0 }
+  }
+}
+
+fn is_small(area: Area) -> Bool { max(area.right, area.bottom) <= i16.max_value() }
+
 // A picture isn't listed if a bundle can't hold its positions, or if the list would be much larger
 // than its masks. Each area's runs are then stacked anew.
-pub type Blocks { pub readonly is_solid: Bool, towers: Towers, listing: Listing? }
+pub type Blocks {
+  pub readonly is_solid: Bool,
+  pub readonly bounds: Area,
+  towers: Towers,
+  listing: Listing?,
+}
+  claim if @listing is some(listing) { listing.is_sound() and is_small(@bounds) }
 
 // `bounds` has to contain every area that's asked about.
 pub fn Blocks.new(scan: Scan, bounds: Area, is_solid: Bool) -> Blocks {
+  require bounds.is_within(scan.whole()), not bounds.is_empty()
+  claim result.bounds == bounds
+
   var towers = Towers(), listing: Listing? = none
-  if max(bounds.right, bounds.bottom) <= i16.max_value() {
+  if is_small(bounds) {
     listing = Listing {}
     most = 16_384 + bounds.pixels() / 8
     towers.start(scan, bounds, is_solid)
     while edit listing is some(so_far) and towers.find_more(scan) {
-      invariant towers.is_searching(scan)
+      invariant towers.is_searching(scan) and towers.area == bounds
+      invariant if listing is some(each) { each.is_sound() }
 
       if so_far.count + towers.ended.size <= most {
         so_far.add(towers.ended)
@@ -45,13 +66,22 @@ pub fn Blocks.new(scan: Scan, bounds: Area, is_solid: Bool) -> Blocks {
     }
   }
 
-  Blocks { is_solid, towers, listing }
+  Blocks { is_solid, bounds, towers, listing }
 }
 
 // Each call starts a new bundle.
 simd fn Listing.add(edit self, blocks: [Block]) {
+  proved require @is_sound(), @count + blocks.size <= 1 << 32
+  proved require every block in blocks {
+    max(max(block.left, block.right), max(block.top, block.bottom)) <= i16.max_value()
+  }
+
+  claim @is_sound()
+
   @count += blocks.size
   for group in blocks.chunks(lanes) {
+    invariant @is_sound()
+
     var bundle = Bundle {}
     if group.size == lanes {
       for k in 0..lanes { bundle.set(k, group[k]) }
@@ -85,6 +115,9 @@ inline fn Bundle.set(edit self, lane: Int, block: Block) {
 // Returns an empty area if there's no block. Of those that tie, this takes the one that ends first:
 // by its bottom, then its right and then its top.
 pub fn Blocks.largest(edit self, scan: Scan, area: Area) -> Area {
+  require area.is_within(@bounds), area.is_within(scan.whole()), not area.is_empty()
+  claim result.is_within(area) and @bounds == old @bounds
+
   // A small area of a busy picture has fewer runs to stack than there are pages to search.
   if @listing is some(listing) and listing.pages.size <= 8 * area.height() + area.pixels() / 64 {
     return listing.largest(area)
@@ -93,9 +126,11 @@ pub fn Blocks.largest(edit self, scan: Scan, area: Area) -> Area {
   var best = nowhere
   @towers.start(scan, area, @is_solid)
   while @towers.find_more(scan) {
-    invariant @towers.is_searching(scan)
+    invariant @towers.is_searching(scan) and @towers.area == area and best.is_within(area)
 
     for block in @towers.ended {
+      invariant best.is_within(area)
+
       found = Area { left: block.left, top: block.top, right: block.right, bottom: block.bottom }
       if found.pixels() >= best.pixels() and order(found) < order(best) { best = found }
     }
@@ -111,6 +146,9 @@ fn order(block: Area) -> (Int, Int, Int, Int) {
 data Box16 { left: Position, top: Position, right: Position, bottom: Position }
 
 simd fn Listing.largest(self, area: Area) -> Area {
+  proved require @is_sound(), is_small(area), not area.is_empty()
+  claim result.is_within(area)
+
   box = Box16 {
     left: i16(area.left),
     top: i16(area.top),
@@ -121,6 +159,10 @@ simd fn Listing.largest(self, area: Area) -> Area {
   // The most promising bundle sets a mark that few others can reach.
   var promise = i32(0), likeliest = (0, 0)
   for index, page in @pages {
+    invariant promise >= 0
+    invariant promise == 0
+      or (0 <= likeliest.0 < @pages.size and 0 <= likeliest.1 < @pages[likeliest.0].bundles.size)
+
     limits = page.limits_in(box)
     limit = greatest(limits)
     if limit > promise {
@@ -132,8 +174,15 @@ simd fn Listing.largest(self, area: Area) -> Area {
   var most = max(greatest(@pages[likeliest.0].bundles[likeliest.1].sizes_in(box)), 1)
   var best = u64.max_value()
   for page in @pages {
+    invariant most >= 1 and (best == u64.max_value() or unpacked(best).is_within(area))
+
     var hopeful = at_least(page.limits_in(box), most)
     while hopeful != 0 {
+      invariant most >= 1 and (best == u64.max_value() or unpacked(best).is_within(area))
+      invariant every k in 0..lanes {
+        if has_bit(hopeful, k) { k < page.bundles.size }
+      }
+
       bundle = page.bundles[hopeful.trailing_zeros()]
       hopeful &= hopeful - 1
       sizes = bundle.sizes_in(box)
@@ -142,23 +191,32 @@ simd fn Listing.largest(self, area: Area) -> Area {
       if size > most { (most, best) = (size, u64.max_value()) }
       var ties = at_least(sizes, most)
       while ties != 0 {
+        invariant best == u64.max_value() or unpacked(best).is_within(area)
+
         best = min(best, bundle.packed(ties.trailing_zeros(), box))
         ties &= ties - 1
       }
     }
   }
 
-  if best == u64.max_value() { return nowhere }
+  if best == u64.max_value() { nowhere } else { unpacked(best) }
+}
+
+inline fn unpacked(packed: u64) -> Area {
   Area {
-    left: u16.wrap(best),
-    top: u16.wrap(best >> 16),
-    right: u16.wrap(best >> 32),
-    bottom: u16.wrap(best >> 48),
+    left: u16.wrap(packed),
+    top: u16.wrap(packed >> 16),
+    right: u16.wrap(packed >> 32),
+    bottom: u16.wrap(packed >> 48),
   }
 }
 
 // The part of a block that's in the box, packed so that the least number is the one to take.
 inline fn Bundle.packed(self, lane: Int, box: Box16) -> u64 {
+  require 0 <= lane < lanes
+  claim unpacked(result)
+    .is_within(Area { left: box.left, top: box.top, right: box.right, bottom: box.bottom })
+
   (u64(min(@bottoms[lane], box.bottom)) << 48)
     | (u64(min(@rights[lane], box.right)) << 32)
     | (u64(max(@tops[lane], box.top)) << 16)
@@ -190,6 +248,8 @@ inline fn Page.limits_in(self, box: Box16) -> Sizes {
 }
 
 inline fn greatest(sizes: Sizes) -> i32 {
+  claim result == 0 or any k in 0..lanes { sizes[k] == result }
+
   var most = i32(0)
   for k in 0..lanes { most = max(most, sizes[k]) }
   most
