@@ -26,14 +26,18 @@ pub data Corners {
   bottom_right: Bool = true,
 }
 
+// `bounds` is the box around all that's visible.
 pub type Cover {
   pub readonly scan: read Scan,
   pub readonly budget: Budget,
+  pub readonly bounds: Area,
   pub readonly rectangles: List<Rectangle>,
 }
   claim @rectangles.size <= @budget
   claim draws_once(@rectangles, @scan)
   claim every rectangle in @rectangles { rectangle.suits(@scan) }
+  claim @bounds.is_within(@scan.whole())
+    and every rectangle in @rectangles { rectangle.area.is_within(@bounds) }
 
 // Every visible pixel is drawn exactly once, and no clear one is drawn twice.
 pub spec fn draws_once(rectangles: [Rectangle], scan: Scan) -> Bool {
@@ -60,9 +64,9 @@ pub spec fn Rectangle.suits(self, scan: Scan) -> Bool {
 pub fn Cover.new(scan: Scan, budget: Budget) -> Cover {
   claim result.scan == scan and result.budget == budget
 
-  var rectangles = List<Rectangle>()
-  if trim(scan, scan.whole()) is some(rectangle) { rectangles.push(rectangle) }
-  Cover { scan, budget, rectangles }
+  first = trim(scan, scan.whole())
+    else return Cover { scan, budget, bounds: nowhere, rectangles: [] }
+  Cover { scan, budget, bounds: first.area, rectangles: [first] }
 }
 
 // How many more rectangles the budget allows.
@@ -72,7 +76,11 @@ pub fn Cover.spare(self) -> Int { @budget - @rectangles.size }
 // index, and the others go at the end. Returns false, and changes nothing, if they're over budget.
 pub fn Cover.split(edit self, index: Int, split: Split) -> Bool {
   require 0 <= index < @rectangles.size, split.fits(@rectangles[index].area)
-  claim @scan == old @scan and @budget == old @budget
+  claim @scan == old @scan and @budget == old @budget and @bounds == old @bounds
+  claim @rectangles.size >= old @rectangles.size
+  claim every other in 0..old @rectangles.size {
+    other == index or @rectangles[other] == (old @rectangles)[other]
+  }
 
   area = @rectangles[index].area
   pieces = trim_parts(@scan, area, split)
@@ -84,7 +92,7 @@ pub fn Cover.split(edit self, index: Int, split: Split) -> Bool {
 
 fn trim_parts(scan: Scan, area: Area, split: Split) -> List<Rectangle> {
   require area.is_within(scan.whole()), split.fits(area)
-  claim every piece in result { piece.suits(scan) }
+  claim every piece in result { piece.suits(scan) and piece.area.is_within(area) }
   claim every x: Int, y: Int {
     times_drawn(result, x, y) == Int(area.has(x, y))
       or (times_drawn(result, x, y) == 0 and scan.opacity_at(x, y) == :clear)
