@@ -65,16 +65,21 @@ pub fn Loader.load_bytes(edit self, file: [u8]) -> Scan {
 
 fn Loader.stream(edit self, source: Source, size: Size) -> Scan? {
   claim every file: List<u8> {
-    if result is some(scan) and source.holds(file) and file.size == size {
+    if succeeds and result is some(scan) and source.holds(file) and file.size == size {
       @has_streamed(scan, file)
     }
   }
+
+  claim if fails and source is :bytes(file) { not pgm.is_whole(file) }
 
   loaded = min(size, piece_size)
   if @buffer.is_empty() { @buffer.reserve_exact(piece_size + 64) }
   @buffer.grow_to(loaded + 64, 0)
   if not source.fill(0, edit @buffer[..loaded]) { return none }
   if png.is_png(@buffer[..loaded]) { return @pngs.scan(source, size, edit @buffer, loaded) }
+
+  // Reading all of something like a video could take the memory that the other pictures need.
+  if size > piece_size and not pgm.is_pgm(@buffer[..loaded]) { fail UnknownFormat {} }
   pgm_stream.scan(source, size, edit @buffer, loaded)
 }
 
