@@ -1,7 +1,7 @@
 import ./plain/cost as plain_costs { cost_of }
 import ./plain/plan { plain_plan }
 import ./png
-import ./samples { Collage, expect_valid_cover, painting, plain_cost, sketch }
+import ./samples { Collage, expect_valid_cover, painting, plain_cost, ribbon, sketch }
 
 // Draws the plan with a letter for each rectangle, which is a capital if the rectangle is solid.
 fn planned(rows: [Str], budget: Budget) -> List<Text> {
@@ -82,6 +82,20 @@ test "with budget to spare, nothing clear is drawn and nothing solid is blended"
 test "generated pictures get the plain planner's rectangles" (seed: u32, extra: u8) {
   picture = painting(seed)
   expect plan(Scan(picture), Int(extra) + 1) == plain_plan(picture, Int(extra) + 1)
+}
+
+// Blocks are listed in 16 bits up to 32,767 pixels, and packed into 16 bits without a sign.
+test "pictures at the limits of 16 bits get the plain planner's rectangles" (
+  seed: u32,
+  is_upright: Bool,
+) {
+  set_time_limit(120s)
+  length = each(32_767, 32_768, 65_536, 65_600)
+  var picture = ribbon(seed, length, is_upright)
+
+  // The limit is on where the visible pixels end, so the last one has to be visible.
+  picture.alpha[picture.alpha.size - 1] |= 1
+  expect plan(Scan(picture), 8) == plain_plan(picture, 8)
 }
 
 const sprites = embed "sprites/"

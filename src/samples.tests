@@ -85,6 +85,22 @@ pub fn painting(seed: u32) -> Picture {
   Picture { width, height, alpha }
 }
 
+// A picture that's `length` pixels wide or tall, and only a few the other way. It's a slice of a
+// painting, with one column drawn out so that there's detail at both ends.
+pub fn ribbon(seed: u32, length: Int, is_upright: Bool) -> Picture {
+  source = painting(seed)
+  breadth = min(source.height, 5)
+  (top, stretched) = ((source.height - breadth) / 2, random.new(seed).below(source.width))
+  (width, height) = if is_upright { (breadth, length) } else { (length, breadth) }
+  alpha = List.filled_by(width * height, i => {
+    (along, across) = if is_upright { (i / width, i % width) } else { (i % width, i / width) }
+    x = max(min(along, stretched), along - (length - source.width))
+    source.alpha[(top + across) * source.width + x]
+  })
+
+  Picture { width, height, alpha }
+}
+
 // Returns a part of the picture that isn't empty.
 pub fn any_area(picture: Picture, edit rng: random.Rng) -> Area {
   (left, top) = (rng.below(picture.width), rng.below(picture.height))

@@ -58,6 +58,12 @@ def noise(width, height):
     return [bytes(random.choices(EDGE_BYTES, k=width)) for _ in range(height)]
 
 
+def saw(steps):
+    """A staircase with a tooth on each step, whose blocks nest as deeply as any picture's can."""
+    teeth = [(b"\xff" * (2 * y) + b"\0\xff").ljust(2 * steps, b"\0") for y in range(steps)]
+    return [*teeth, b"\xff" * (2 * steps), b"\x80" + b"\xff" * (2 * steps - 1)]
+
+
 def check_runs(rows, encode=pgm):
     expected = [f"-: {len(rows[0])}x{len(rows)}"]
     for y, row in enumerate(rows):
@@ -106,6 +112,7 @@ for line in (project / "test/sprites.expected").read_text().splitlines():
 # The largest texture that phones take, and then the worst kinds of picture for runs.
 pixels = check_cover(disc(16384), 16, pgm)
 assert pixels["saved"] > 0.15 * 16384**2 and pixels["solid"] > 0.5 * 16384**2
+check_cover(saw(8192), 8, pgm)
 check_cover(disc(4096), 8, png)
 check_cover(noise(1024, 1024), 64, png)
 check_cover(noise(1 << 18, 1), 8, pgm)
