@@ -1,4 +1,51 @@
+import gzip
+import random
 import system { FakeDisk }
+import ./png_samples { chunk, filtered, header, png_of }
+import ./samples { painting }
+
+type Kind = pgm | rgba | gray_alpha
+type Damage = none_at_all | cut_short | missing_row
+data Sample { seed: u32, kind: Kind, damage: Damage }
+type Samples = List<Sample> where it.size <= 4
+
+fn file_of(picture: Picture, sample: Sample) -> List<u8> {
+  rows = picture.alpha[..picture.alpha.size - Int(sample.damage is :missing_row) * picture.width]
+  var file = concat(["P5 {picture.width} {picture.height} 255\n", rows])
+  if sample.kind is not :pgm {
+    (channels, color) = if sample.kind is :rgba { (4, u8(6)) } else { (2, u8(4)) }
+    var stored = List<u8>(), above = List<u8>(), rng = random.new(sample.seed)
+    for row in rows.chunks(picture.width) {
+      pixels = row.flat_map(alpha => List.filled(channels, alpha))
+      stored.extend(filtered(rng.below(5), channels, above, pixels))
+      above = pixels
+    }
+
+    data = chunk("IDAT", gzip.compress(stored, format: :zlib))
+    file = png_of([header(u32(picture.width), u32(picture.height), 8, color), data])
+  }
+
+  if sample.damage is :cut_short { file.pop() }
+  file
+}
+
+// A loader's buffers still hold the last picture, which mustn't fill in for what's missing.
+test "a picture's scan doesn't depend on what was loaded before it" (
+  samples: Samples,
+  is_whole: Bool,
+) {
+  var loader = Loader { pngs: PngStream(if is_whole { 1 << 40 } else { 0 }) }
+  for sample in samples {
+    picture = painting(sample.seed)
+    expected = Scan(picture)
+    scan = loader.load_bytes(file_of(picture, Sample { ..sample, damage: :none_at_all }))
+    expect (scan.width, scan.height) == (picture.width, picture.height)
+    expect scan.visible == expected.visible and scan.solid == expected.solid
+    if sample.damage is not :none_at_all {
+      expect loader.load_bytes(file_of(picture, sample)) fails _
+    }
+  }
+}
 
 test "a large file that isn't a picture is refused from its first piece"
     with Fs, Disk, FileInfo, FileControl = FakeDisk.new() {
@@ -6,4 +53,13 @@ test "a large file that isn't a picture is refused from its first piece"
   var loader = Loader()
   expect loader.load_file("movie") fails UnknownFormat {}
   expect Disk.read_at.calls.size + Disk.read_at_yielding.calls.size == 1
+}
+
+test "a read that fails is tried again, and is never taken for clear pixels"
+    with Fs, Disk, FileInfo, FileControl = FakeDisk.new() {
+  Fs.files["solid.pgm"] = concat(["P5 500 600 255\n", List.filled(500 * 600, u8(255))])
+  var loader = Loader()
+  Disk.read_at_yielding.answer_next(each(:failed(:busy), :ok(0)))
+  scan = loader.load_file("solid.pgm")
+  expect scan.is_solid(scan.whole())
 }

@@ -35,6 +35,7 @@ type Change =
   | stored_byte(u8)
   | shorter_rows
   | longer_rows
+  | extra_rows
   | compressed_bit
   | shorter_stream
   | longer_stream
@@ -67,6 +68,7 @@ fn changed_png(change: Change, edit rng: random.Rng) -> List<u8> {
   if change is :stored_byte(byte) { stored[rng.below(height) * stored_size(width)] = byte }
   if change is :shorter_rows { stored.pop() }
   if change is :longer_rows { stored.push(0) }
+  if change is :extra_rows { stored.grow_by((1 + rng.below(80)) * stored_size(width), 0) }
 
   var compressed = gzip.compress(stored, format: :zlib)
   if change is :compressed_bit { flip_bit(edit compressed, edit rng) }
