@@ -65,8 +65,6 @@ pub simd fn AlphaRows.add(edit self, stored: [u8], count: Size) -> Bool {
   var first: Size = 0
   while first < count {
     invariant first <= count and @rows_done == old @rows_done + first
-    invariant @scan.width == old @scan.width and @scan.height == old @scan.height
-    invariant has_room(@alpha, stride, @room)
     invariant every all: List<u8> {
       if (old self).agrees_with(all) and are_rows(stored, count, all, @scan.width, old @rows_done) {
         has_rows(@scan, @rows_done, all) and is_row(@alpha, lead, all, @scan.width, @rows_done - 1)
@@ -148,15 +146,6 @@ inline fn unfilter_rows(
     line = stored[y * row_size..]
     edit pair = alpha[y * stride..(y + 2) * stride]
     if not unfilter(line[0], line[1..], width, pair[..stride], edit pair[stride..]) { return false }
-    prove every all: List<u8> {
-      if is_row(pair[..stride], lead, all, width, top + y - 1)
-          and are_rows(stored, count, all, width, top) {
-        is_row(pair[stride..], lead, all, width, top + y)
-          and filter_of(all, width, top + y) == line[0]
-      }
-    } by {
-      next_row(all, width, top + y, line, pair[..stride], pair[stride..])
-    }
   }
 
   true
@@ -185,9 +174,6 @@ inline fn unfilter(filter: u8, pixels: [u8], width: Side, above: [u8], edit row:
     0 | 2 => {
       kept: u8 = if filter == 2 { 255 } else { 0 }
       for strip in 1..row.size / strip_width {
-        invariant row[lead - 1] == 0
-        invariant follow_up_to(strip * strip_width, filter, pixels, above, row)
-
         at = strip * strip_width
         added = alphas_of(pixels, at - lead)
         for k in 0..strip_width { row[at + k] = added[k] +% (above[at + k] & kept) }
@@ -205,7 +191,6 @@ inline fn unfilter(filter: u8, pixels: [u8], width: Side, above: [u8], edit row:
         at = strip * strip_width
         sums = running_sums(alphas_of(pixels, at - lead), sums)
         for k in 0..strip_width { row[at + k] = sums[k] }
-        prove every i in at..at + strip_width { row[i] == row[i - 1] +% pixels[4 * (i - lead) + 3] }
       }
     }
     3 => unfilter_edges(true, pixels, width, above, edit row)
@@ -222,7 +207,7 @@ inline fn running_sums(values: Strip, earlier: Strip) -> Strip {
 
   var sums = values
   sums = add_shifted(sums, 1)
-  prove are_sums(sums, values, 2)
+  prove are_sums(sums, values, 2)  // Each step doubles the lanes that a sum takes in.
   sums = add_shifted(sums, 2)
   prove are_sums(sums, values, 4)
   sums = add_shifted(sums, 4)
@@ -262,7 +247,6 @@ inline fn unfilter_edges(is_average: Bool, pixels: [u8], width: Side, above: [u8
   spec filter = 4 - Int(is_average)
   var left: u8 = 0
   for strip in 1..row.size / strip_width {
-    invariant row[lead - 1] == 0
     invariant strip * strip_width >= lead + width or left == row[strip * strip_width - 1]
     invariant follow_up_to(min(strip * strip_width, lead + width), filter, pixels, above, row)
 
@@ -288,20 +272,16 @@ inline fn unfilter_edges(is_average: Bool, pixels: [u8], width: Side, above: [u8
       spec start = x
       if left == above[at + x - 1] {
         if edges == 0 {
-          prove every i in at + x..at + strip_width { follows(filter, pixels, above, row, i) }
           left = above[at + strip_width - 1]
           break
         }
 
         x = masks.first_set_bit(edges) & -group_size
-        prove start <= x <= masks.first_set_bit(edges) and x % group_size == 0
-        prove every k in start..x { not has_bit(edges, k) }
         prove every i in at + start..at + x { follows(filter, pixels, above, row, i) }
         left = above[at + x - 1]
       }
 
       if x >= end { break }
-      prove left == row[at + x - 1] and follow_up_to(at + x, filter, pixels, above, row)
       left = unfilter_group(is_average, pixels, above, edit row, at + x, left)
       edges &= ~(u64((1 << group_size) - 1) <<% x)
       x += group_size
@@ -335,17 +315,6 @@ inline fn unfilter_group(
   var left = first_left
   for k in 0..group_size {
     invariant left == if k == 0 { first_left } else { out[k - 1] }
-    invariant every j in 0..k {
-      out[j]
-        == (
-          group[4 * j + 3] + predicted(
-            4 - Int(is_average),
-            if j == 0 { first_left } else { out[j - 1] },
-            upper[j + 1],
-            upper[j],
-          )
-        ) % 256
-    }
 
     left = if is_average {
       add_average(group[4 * k + 3], left, upper[k + 1])

@@ -55,9 +55,6 @@ pub fn Blocks.new(scan: Scan, bounds: Area, is_solid: Bool) -> Blocks {
     most = 16_384 + bounds.pixels() / 8
     towers.start(scan, bounds, is_solid)
     while edit listing is some(so_far) and towers.find_more(scan) {
-      invariant towers.is_searching(scan) and towers.area == bounds
-      invariant if listing is some(each) { each.is_sound() }
-
       if so_far.count + towers.ended.size <= most {
         so_far.add(towers.ended)
       } else {
@@ -80,8 +77,6 @@ simd fn Listing.add(edit self, blocks: [Block]) {
 
   @count += blocks.size
   for group in blocks.chunks(lanes) {
-    invariant @is_sound()
-
     var bundle = Bundle {}
     if group.size == lanes {
       for k in 0..lanes { bundle.set(k, group[k]) }
@@ -129,8 +124,6 @@ pub fn Blocks.largest(edit self, scan: Scan, area: Area) -> Area {
     invariant @towers.is_searching(scan) and @towers.area == area and best.is_within(area)
 
     for block in @towers.ended {
-      invariant best.is_within(area)
-
       found = Area { left: block.left, top: block.top, right: block.right, bottom: block.bottom }
       if found.pixels() >= best.pixels() and order(found) < order(best) { best = found }
     }

@@ -57,9 +57,14 @@ pub simd fn Cutter.best_cut(edit self, scan: Scan, area: Area) -> Offer? {
 
   @gaps.clear()
   if measure_rows(scan, area, edit @rows) { find_clear_rows(@rows.to_right[..height], edit @gaps) }
-  prove @rows.meet(0, width) and @rows.meet(height - 1, width)
-  prove any y in 0..height { @rows.to_left[y] == width }
-  prove any y in 0..height { @rows.to_right[y] == width }
+
+  // Since the area is trimmed, its first and last rows aren't clear, and some row reaches each
+  // side.
+  prove @rows.meet(0, width)
+    and @rows.meet(height - 1, width)
+    and (any y in 0..height { @rows.to_left[y] == width })
+    and any y in 0..height { @rows.to_right[y] == width }
+
   widths_before(@rows.to_left[..row_room], @rows.to_right[..row_room], width, edit @before)
   widths_after(@rows.to_left[..row_room], @rows.to_right[..row_room], width, edit @after)
   across = cheapest_cut(
@@ -117,8 +122,6 @@ inline fn Reaches.reset(edit self, lines: Edge) {
   edit to_left = @to_left[..size]
   edit to_right = @to_right[..size]
   for group in 0..size / lanes {
-    invariant every i in 0..group * lanes { to_left[i] == 0 and to_right[i] == 0 }
-
     at = group * lanes
     for k in 0..lanes { to_left[at + k] = 0 }
     for k in 0..lanes { to_right[at + k] = 0 }
@@ -136,7 +139,6 @@ inline fn measure_rows(scan: Scan, area: Area, edit rows: Reaches) -> Bool {
   rows.reset(area.height())
   var least = [1; band_height], y: Size = area.top
   while y < area.bottom {
-    invariant area.top <= y and (y - area.top) % band_height == 0
     invariant rows.has_lines(area.height(), area.width())
       and rows.take_in(scan, area, min(y, area.bottom) - area.top)
 
@@ -151,7 +153,6 @@ inline fn measure_rows(scan: Scan, area: Area, edit rows: Reaches) -> Bool {
     edit rights = rows.to_right[at..at + band_height]
     for k in 0..band_height { lefts[k] = Reach(to_left[k] & max_side) }
     for k in 0..band_height { rights[k] = Reach(to_right[k] & max_side) }
-    prove every k in 0..band_height { lefts[k] == to_left[k] and rights[k] == to_right[k] }
     y += band_height
   }
 
@@ -299,7 +300,6 @@ inline fn note_outer_rows(
 
   (width, height) = (starting_up.size - 1, Reach(to_left.size))
   for y in 0..to_left.size {
-    invariant are_at_most(starting_down, count) and are_at_most(ending_down, count)
     invariant every done in 0..y {
       starting_down[width - to_left[done]] > done and ending_down[to_right[done]] > done
     }
@@ -309,12 +309,6 @@ inline fn note_outer_rows(
   }
 
   for y in reverse 0..to_left.size {
-    invariant are_at_most(starting_up, count) and are_at_most(ending_up, count)
-    invariant every done in y..count {
-      starting_up[width - to_left[done]] >= count - done
-        and ending_up[to_right[done]] >= count - done
-    }
-
     starting_up[width - to_left[y]] = height - Reach(y)
     ending_up[to_right[y]] = height - Reach(y)
   }
@@ -326,8 +320,6 @@ fn find_clear_rows(to_right: [Reach], edit gaps: List<Gap>) {
   claim are_gaps(gaps, to_right.size)
 
   for y, reach in to_right {
-    invariant are_gaps(gaps, to_right.size)
-
     if reach == 0 { add_gap(edit gaps, y, y + 1) }
   }
 }
@@ -342,13 +334,11 @@ inline fn find_clear_columns(scan: Scan, area: Area, edit gaps: List<Gap>) {
     x = strip * strip_width - area.left
     var clear = ~scan.merged_rows(strip, area.top, area.bottom) & columns_mask(-x, area.width() - x)
     while clear != 0 {
-      invariant are_gaps(gaps, area.width())
       invariant every j in 0..strip_width {
         if has_bit(clear, j) { 0 < x + j < area.width() - 1 }
       }
 
       start = clear.trailing_zeros()
-      prove has_bit(clear, start)
       clear = past_first_run(clear)
       add_gap(edit gaps, x + start, x + clear.trailing_zeros())
       clear = masks.clear_first_set_bit(clear)
@@ -427,7 +417,6 @@ inline fn widths_before(to_left: [Reach], to_right: [Reach], width: Int, edit wi
       max(left[k], right[k]) <= if group == 0 { 0 } else { width }
     }
 
-    invariant are_widths(widths, group * lanes, width)
     invariant group == 0 or widths[0] == to_left[0] - width + to_right[0]
 
     at = group * lanes
@@ -454,11 +443,6 @@ inline fn widths_after(to_left: [Reach], to_right: [Reach], width: Int, edit wid
     invariant every k in 0..lanes { left[k] <= width and right[k] <= width }
     invariant (left[0] == 0 and right[0] == 0)
       or not is_last_line(to_left, to_right, group * lanes - 1)
-    invariant every i in group * lanes..to_left.size {
-      -width <= widths[i] <= width
-        and (not is_last_line(to_left, to_right, i)
-          or widths[i] == to_left[i] - width + to_right[i])
-    }
 
     at = group * lanes
     left = running_max(lanes_at(to_left, at), 1, left)
@@ -505,14 +489,10 @@ inline fn cheapest_cut(scan: Scan, lines: Lines, edit drawn: [Int]) -> Offer? {
   // That overprices the few cuts that leave a solid part, or that fall in a gap.
   (solid_end, solid_start) = (lines.solid_lines(scan, true), count - lines.solid_lines(scan, false))
   for at in 1..solid_end + 1 {
-    invariant best.is_among(count)
-
     best.keep_cheaper(Cut { at, cost: lines.cost(at, at, solid_end, solid_start) }, count)
   }
 
   for at in solid_start..count {
-    invariant best.is_among(count)
-
     best.keep_cheaper(Cut { at, cost: lines.cost(at, at, solid_end, solid_start) }, count)
   }
 
@@ -549,12 +529,8 @@ simd fn cheapest_blended_cut(
     invariant first % lanes == 1 and first < count + lanes and are_prices(least, first)
 
     for half in 0..2 {
-      invariant are_prices(least, first + half * wide_lanes)
-
       start = first + half * wide_lanes
       for k in 0..wide_lanes {
-        invariant are_prices(least, start + k)
-
         // Lanes beyond the last cut stay at `count`, and never win.
         at = min(start + k, count)
         sum = Int(i32(at)) * before[start + k - 1] + Int(i32(count - at)) * after[start + k]
@@ -569,14 +545,9 @@ simd fn cheapest_blended_cut(
 
   var pixels = Int.max_value(), best = 0
   for k in 0..wide_lanes { pixels = min(pixels, least[k]) }
-  prove -max_pixels <= pixels <= max_pixels
   for start in 1..count by lanes {
-    invariant 0 <= best <= count
-
     var ties = masks.bitmask_x16(k => drawn[start + k] == pixels)
     while ties != 0 {
-      invariant 0 <= best <= count
-
       at = start + ties.trailing_zeros()
       ties &= ties - 1
       if rank(at, count) < rank(best, count) { best = at }
@@ -596,8 +567,6 @@ inline fn Lines.cost(self, end: Int, start: Int, solid_end: Int, solid_start: In
     are_widths(@after, count, width)
   claim -4 * max_pixels <= result <= 4 * max_pixels
 
-  prove -max_pixels <= end * @before[end - 1] <= max_pixels
-  prove -max_pixels <= (count - start) * @after[start] <= max_pixels
   pixel_cost(end <= solid_end) * end * @before[end - 1]
     + pixel_cost(start >= solid_start) * (@area.height() - start) * @after[start]
 }

@@ -120,8 +120,6 @@ fn PngStream.add_whole(edit self, edit rows: AlphaRows, edit window: Window, edi
   @reserve()
   @compressed.clear()
   while window.next_data(edit buffer) is some(piece) {
-    invariant window.fits(buffer)
-    invariant identical(window.source, old window.source)
     invariant every file: List<u8> {
       if window.source.holds(file) and (old window).shows(old buffer, file) {
         window.shows(buffer, file)
@@ -159,10 +157,6 @@ fn PngStream.add_pieces(edit self, edit rows: AlphaRows, edit window: Window, ed
   @stored.clear()
   (@given, @inflated) = (proof_only([]), proof_only([]))
   while window.next_data(edit buffer) is some(piece) {
-    invariant window.fits(buffer)
-    invariant rows.scan.width == width and rows.scan.height == height
-    invariant has_had(rows, @inflated, @stored)
-    invariant identical(window.source, old window.source)
     invariant every file: List<u8> {
       if window.source.holds(file) and (old window).shows(old buffer, file) {
         window.shows(buffer, file)
@@ -190,12 +184,10 @@ fn PngStream.add_inflated(edit self, edit rows: AlphaRows, edit inflater: gzip.D
 
   row_size = stored_size(rows.scan.width)
   loop {
-    invariant rows.scan.width == old rows.scan.width and rows.scan.height == old rows.scan.height
     invariant has_had(rows, @inflated, @stored)
 
     spec waiting = @stored
     if inflater.read_into(edit @stored, 128 * 1024) == 0 { return }
-    prove waiting.is_prefix_of(@stored)
     @inflated = proof_only(@inflated + @stored[waiting.size..])
     count = max(@stored.size - slack, 0) / row_size
     if count > rows.scan.height - rows.rows_done or not rows.add(@stored, count) { fail Unusual {} }

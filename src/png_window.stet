@@ -74,7 +74,6 @@ pub fn Window.next_data(edit self, edit buffer: [u8]) -> Piece? {
   }
 
   loop {
-    invariant @fits(buffer) and identical(@source, old @source)
     invariant every file: List<u8> {
       if @source.holds(file) and (old self).shows(old buffer, file) {
         @shows(buffer, file) and @data_left(file) == (old self).data_left(file)
@@ -118,17 +117,6 @@ fn Window.open_chunk(edit self, edit buffer: [u8]) {
   }
 
   (@remaining, @checksum) = (buffer.load_be32(head), crc.crc32(0, name))
-  prove every file: List<u8> {
-    if @source.holds(file)
-        and (old self).shows(old buffer, file)
-        and @at + @remaining <= file.size {
-      name == file[@at - 4..@at]
-        and crc.crc32_of(@checksum, file[@at..@at + @remaining])
-          == crc.crc32_of(0, file[@at - 4..@at + @remaining])
-    }
-  } by {
-    crc.crc32_of_concatenation(0, name, file[@at..@at + @remaining])
-  }
 }
 
 // Moves past some of a chunk's body, and returns where that is in the buffer.
@@ -155,16 +143,6 @@ fn Window.pass_piece(edit self, edit buffer: [u8]) -> Piece {
   at = @advance(count, edit buffer)
   @checksum = crc.crc32(@checksum, buffer[at..at + count])
   @remaining -= u32(count)
-  prove every file: List<u8> {
-    if @source.holds(file)
-        and (old self).shows(old buffer, file)
-        and @at + @remaining <= file.size {
-      crc.crc32_of(@checksum, file[@at..@at + @remaining])
-        == crc.crc32_of(old @checksum, file[@at - count..@at + @remaining])
-    }
-  } by {
-    crc.crc32_of_concatenation(old @checksum, buffer[at..at + count], file[@at..@at + @remaining])
-  }
 
   Piece { start: at, end: at + count }
 }

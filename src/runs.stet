@@ -334,10 +334,6 @@ pub simd fn Scan.visible_bounds(self, area: Area) -> Area {
     invariant right == 0
       or (has_visible_column(area, left, self) and has_visible_column(area, right - 1, self))
     invariant right > 0 or left == max_side
-    invariant every k in 0..band_height {
-      (tops[k] == max_side or has_visible_row(area, tops[k], self))
-        and (lasts[k] == -1 or has_visible_row(area, lasts[k], self))
-    }
 
     x = strip * strip_width
     inside = columns_mask(area.left - x, area.right - x)
@@ -350,10 +346,6 @@ pub simd fn Scan.visible_bounds(self, area: Area) -> Area {
         outer_bits(@visible[strip * @height + y] & inside)
         prove @is_visible(x + (@visible[strip * @height + y] & inside).bit_width() - 1, y)
       }
-    }
-
-    prove every j in 0..strip_width {
-      if has_bit(columns, j) { has_visible_column(area, x + j, self) }
     }
 
     if columns != 0 {
@@ -427,11 +419,6 @@ inline fn merge_strip(
     }
 
     invariant every k in 0..band_height {
-      (tops[k] == (old tops)[k] or has_any(plane, start, inside, top, bottom, tops[k]))
-        and (lasts[k] == (old lasts)[k] or has_any(plane, start, inside, top, bottom, lasts[k]))
-    }
-
-    invariant every k in 0..band_height {
       every j in 0..strip_width {
         if has_bit(seen[k], j) {
           any row in top..bottom { has_bit(plane[start + row], j) }
@@ -439,27 +426,13 @@ inline fn merge_strip(
       }
     }
 
-    spec before = seen
     var rows = [u64(0); band_height]
     for k in 0..band_height {
       mask = plane[start + y + k] & inside
       rows[k] = if y + k < bottom { mask } else { 0 }
     }
 
-    prove every k in 0..band_height {
-      rows[k] == 0 or (y + k < bottom and rows[k] == (plane[start + (y + k)] & inside))
-    }
-
     for k in 0..band_height { seen[k] |= rows[k] }
-    prove every k in 0..band_height {
-      every j in 0..strip_width {
-        has_bit(seen[k], j) == (has_bit(before[k], j) or has_bit(rows[k], j))
-      }
-    }
-
-    prove every row in y..min(y + band_height, bottom) {
-      (row - top) % band_height == row - y and rows[row - y] == (plane[start + row] & inside)
-    }
 
     for k in 0..band_height {
       tops[k] = if rows[k] != 0 { min(tops[k], y + k) } else { tops[k] }

@@ -99,8 +99,6 @@ pub simd fn Towers.find_more(edit self, scan: Scan) -> Bool {
   }
 
   while @next_row < area.bottom {
-    invariant @is_searching(scan) and @next_row > area.top
-
     first = @next_row
     var changed = changed_rows(
       plane[area.left / strip_width * scan.height + first - 1..],
@@ -225,8 +223,6 @@ fn Towers.stack_runs(edit self, count: Int) {
 
   var rest = @all[ground].next, last = ground
   for run in 0..count {
-    invariant @is_sound() and @is_link(rest) and last < @all.size
-
     (left, right, next_left) = (@edges[2 * run], @edges[2 * run + 1], @edges[2 * run + 2])
     rest = @end_up_to(rest, left)
 
@@ -333,9 +329,6 @@ inline fn Towers.fit_children(edit self, root: Id) {
 
   var parent = root, left = @all[root].left, right = @all[root].right, at = @all[root].child
   while at != end {
-    invariant @is_sound() and @all.size >= old @all.size and @is_real(parent) and @is_link(at)
-    invariant has_edge(@area, left) and has_edge(@area, right)
-
     tower = @all[at]
     if tower.next != end { return @fit_several(parent) }
     is_cut = (tower.left < left) | (tower.right > right)
@@ -396,11 +389,7 @@ inline fn Towers.end_up_to(edit self, first: Id, x: u32) -> Id {
   claim @is_sound() and @all.size >= old @all.size and @is_link(result) and @all[result].right > x
 
   var at = first
-  while @all[at].right <= x {
-    invariant @is_sound() and @all.size >= old @all.size and @is_link(at)
-
-    at = @end_tree(at)
-  }
+  while @all[at].right <= x { at = @end_tree(at) }
 
   at
 }
@@ -410,11 +399,7 @@ inline fn Towers.end_all(edit self, first: Id) {
   claim @is_sound() and @all.size >= old @all.size
 
   var at = first
-  while at != end {
-    invariant @is_sound() and @all.size >= old @all.size and @is_link(at)
-
-    at = @end_tree(at)
-  }
+  while at != end { at = @end_tree(at) }
 }
 
 // Ends a tower and its descendants, and returns its neighbor.
@@ -431,11 +416,7 @@ fn Towers.end_tree(edit self, root: Id) -> Id {
     @note_end(tower)
     @remove(at)
     at = tower.child
-    while @all[at].next != end {
-      invariant @is_sound() and @all.size >= old @all.size and @is_link(at)
-
-      at = @end_tree(at)
-    }
+    while @all[at].next != end { at = @end_tree(at) }
   }
 
   neighbor

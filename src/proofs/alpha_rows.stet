@@ -37,16 +37,6 @@ spec fn has_room(alpha: [u8], stride: Int, room: Int) -> Bool {
     and every y in 0..room + 1 { alpha.get(y * stride + lead - 1) == 0 }
 }
 
-proof fn next_row(all: [u8], width: Int, y: Int, line: [u8], above: [u8], row: [u8]) {
-  require 0 < width, 0 <= y, 1 + 4 * width <= line.size, lead + width <= row.size
-  require every i in 0..1 + 4 * width { all.get(y * (1 + 4 * width) + i) == line[i] }
-  require is_row(above, lead, all, width, y - 1), row[lead - 1] == 0
-  require follow_up_to(lead + width, line[0], line[1..], above, row)
-  claim is_row(row, lead, all, width, y)
-
-  prove every at in lead - 1..lead + width { row[at] == alpha_at(all, width, at - lead, y) }
-}
-
 // Whether each lane of `sums` adds up the `span` lanes of `values` that end there.
 spec fn are_sums(sums: Strip, values: Strip, span: Int) -> Bool {
   every k in 0..strip_width {

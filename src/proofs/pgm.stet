@@ -5,11 +5,12 @@ pub proof fn header_of_longer(start: [u8], file: [u8]) {
   require start.is_prefix_of(file), header_of(start) is not none
   claim header_of(file) == header_of(start)
 
+  // Each of the three numbers ends inside `start`, so the rest of the file can't add to it.
   second = number_end(start, signature.size)
   third = number_end(start, second)
   number_of_longer(start, file, signature.size)
-  number_of_longer(start, file, second)
-  number_of_longer(start, file, third)
+  number_of_longer(start, file, second)  // the height
+  number_of_longer(start, file, third)   // the maximum value
 }
 
 proof fn number_of_longer(start: [u8], file: [u8], at: Int) {

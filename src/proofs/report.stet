@@ -73,18 +73,11 @@ proof fn one_more(
   }
 }
 
-proof fn none_in_row(is_solid: Bool, columns: Int, y: Int) {
-  claim draws_in_row([], is_solid, columns, y) == 0
-}
-
 proof fn none_at_all(is_solid: Bool, columns: Int, rows: Int) {
   claim draws([], is_solid, columns, rows) == 0
   decreases rows
 
-  if rows > 0 {
-    none_at_all(is_solid, columns, rows - 1)
-    none_in_row(is_solid, columns, rows - 1)
-  }
+  if rows > 0 { none_at_all(is_solid, columns, rows - 1) }
 }
 
 proof fn sizes_are_draws(rectangles: [Rectangle], is_solid: Bool, columns: Int, rows: Int) {
@@ -96,7 +89,6 @@ proof fn sizes_are_draws(rectangles: [Rectangle], is_solid: Bool, columns: Int, 
     others = rectangles[..rectangles.size - 1]
     sizes_are_draws(others, is_solid, columns, rows)
     one_more(others, last, is_solid, columns, rows)
-    prove others + [last] == rectangles
   } else {
     none_at_all(is_solid, columns, rows)
   }
@@ -106,9 +98,6 @@ proof fn fate_of_pixel(rectangles: [Rectangle], x: Int, y: Int) {
   require times_drawn(rectangles, x, y) <= 1
   claim times_drawn_as(rectangles, true, x, y) == Int(fate(rectangles, x, y) == :solid)
   claim times_drawn_as(rectangles, false, x, y) == Int(fate(rectangles, x, y) == :blended)
-
-  prove times_drawn_as(rectangles, true, x, y) + times_drawn_as(rectangles, false, x, y)
-    == times_drawn(rectangles, x, y)
 }
 
 proof fn fates_in_row(rectangles: [Rectangle], columns: Int, y: Int) {

@@ -47,6 +47,4 @@ spec fn has_any(plane: [u64], start: Int, inside: u64, top: Int, bottom: Int, y:
 pub proof fn has_few_pixels(area: Area, scan: Scan) {
   require area.is_within(scan.whole())
   claim area.pixels() <= max_pixels
-
-  prove scan.width * scan.height <= max_pixels
 }
