@@ -10,6 +10,7 @@ import ./plan { plan }
 import ./png_chunks { PngError }
 import ./report { Tally }
 import ./runs { Scan }
+import ./towers { out_of_ids }
 
 // The most pictures that a core takes at once. They share its buffers, and are printed together.
 const largest_batch = 64
@@ -33,6 +34,9 @@ type Format = text | json | runs
 type Outcome = done(output: Text, tally: Tally) | failed(message: Text)
 
 fn process(edit loader: Loader, file: cli.FileOrDash, options: Options) -> Outcome {
+  // A crash here would stop the other pictures.
+  claim never panics except [out_of_ids, "deep recursion"]
+
   // What's printed is the picture that was just loaded, within the budget that was asked for.
   claim before report.as_text(_, shown, drawn) {
     last load returned loaded and shown == loaded and drawn.size <= options.budget

@@ -34,6 +34,8 @@ spec fn are_apart(rectangles: [Rectangle]) -> Bool {
 pub fn Tally.of(scan: Scan, rectangles: [Rectangle]) -> Tally {
   proved require are_apart(rectangles), every rectangle in rectangles { rectangle.suits(scan) }
   claim never panics
+  claim min(result.solid, min(result.blended, result.saved)) >= 0
+    and result.solid + result.blended + result.saved == scan.width * scan.height
   claim result.saved == count(rectangles, :saved, scan.width, scan.height)
   claim result.solid == count(rectangles, :solid, scan.width, scan.height)
   claim result.blended == count(rectangles, :blended, scan.width, scan.height)
@@ -74,7 +76,7 @@ fn Tally.permille_saved(self) -> Int {
   claim result * @all() <= @saved * 1000 < (result + 1) * @all()
   claim (result == 1000) == (@solid == 0 and @blended == 0)
 
-  @saved * 1000 / @all()
+  Int(i128(@saved) * 1000 / @all())
 }
 
 pub fn Tally.summary(self) -> Text {
