@@ -5,6 +5,7 @@
 - **How do the opacity bytes arrive?** The spec names no format. The command reads PNG, and binary PGM whose gray level is the opacity.
 - **Will the sprites be scaled or rotated?** Rectangles follow the pixels exactly, with no margin for texture filtering.
 - **Must the runs be a list?** The spec says that runs are found by SIMD masks and then merged. They're kept as the masks themselves and merged by combining those, and are only listed for `--format runs` and to find solid middles and clear holes.
+- **Should a picture that's too large for memory stop the others?** It does today, even if it's damaged, since the damage is only named after the file has been read or decompressed whole. Keeping rule 6 there would need a limit on a picture's size, and the spec gives none.
 
 ## Rules that must always hold
 1. Every visible pixel is covered exactly once, so nothing goes missing or is drawn twice.
@@ -24,4 +25,5 @@
 - An animated PNG is refused, since one frame's rectangles would crop the others.
 - A PNG is refused if any chunk's checksum is wrong, or a pixel's color isn't in its palette.
 - A PGM has to have a maximum value of 255, and nothing after its last pixel.
-- A picture's masks and the planner's notes on it have to fit in memory, and so do its pixels unless it's a PGM file or an RGBA PNG that can be read in pieces. One that doesn't fit ends the whole command.
+- A picture's masks and the planner's notes on it have to fit in memory, and so do its file and its pixels unless it's an undamaged PGM file or RGBA PNG that can be read in pieces. One that doesn't fit ends the whole command. A large file that's neither a PNG nor a PGM is refused from its first bytes.
+- A file that's saved while it's being read is read again.
