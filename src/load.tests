@@ -47,6 +47,13 @@ test "a picture's scan doesn't depend on what was loaded before it" (
   }
 }
 
+// libpng ignores such a chunk, so a game would draw the pixel that it calls clear.
+test "a PNG whose tRNS chunk comes after its pixels is refused" {
+  black = chunk("IDAT", gzip.compress([0, 0], format: :zlib))
+  var loader = Loader()
+  expect loader.load_bytes(png_of([header(1, 1, 8, 0), black, chunk("tRNS", [0, 0])])) fails _
+}
+
 test "a large file that isn't a picture is refused from its first piece"
     with Fs, Disk, FileInfo, FileControl = FakeDisk.new() {
   Fs.files["movie"] = List.filled(3 * piece_size, u8(7))
