@@ -8,7 +8,7 @@ import ./pgm
 import ./pgm_stream
 import ./picture { Picture }
 import ./png
-import ./png_chunks { header_size, pixel_data }
+import ./png_chunks { pixel_data }
 import ./png_stream { PngStream, is_file_of }
 import ./runs { Scan }
 import ./source { Source }
@@ -27,9 +27,7 @@ pub fn Loader.new() -> Loader { Loader {} }
 // from what the plain decoders return.
 spec fn Loader.has_scanned(self, scan: Scan, file: [u8]) -> Bool {
   @has_streamed(scan, file)
-    or (pixel_data(file, header_size) is not none
-      and png.decode(file) returns picture
-      and scan.shows(picture))
+    or (pixel_data(file) is not none and png.decode(file) returns picture and scan.shows(picture))
 }
 
 spec fn Loader.has_streamed(self, scan: Scan, file: [u8]) -> Bool {

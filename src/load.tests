@@ -1,6 +1,7 @@
 import gzip
 import random
 import system { FakeDisk }
+import ./png_chunks { ColorType }
 import ./png_samples { chunk, filtered, header, png_of }
 import ./samples { painting }
 
@@ -52,6 +53,42 @@ test "a PNG whose tRNS chunk comes after its pixels is refused" {
   black = chunk("IDAT", gzip.compress([0, 0], format: :zlib))
   var loader = Loader()
   expect loader.load_bytes(png_of([header(1, 1, 8, 0), black, chunk("tRNS", [0, 0])])) fails _
+}
+
+// One pixel, with these chunks between IHDR and IEND. The IDAT chunks share out its data.
+fn png_with(names: [Str], color: ColorType) -> List<u8> {
+  data = gzip.compress(List.filled(1 + color.channels, u8(0)), format: :zlib)
+  parts = names.count(name => name == "IDAT")
+  var chunks: List<List<u8>> = [header(1, 1, 8, color.code)], done = 0
+  for name in names {
+    chunks.push(match name {
+      "IDAT" => chunk(name, data[done * data.size / parts..(done + 1) * data.size / parts])
+      "tRNS" =>
+        chunk(name, List.filled(if color is :indexed { 1 } else { 2 * color.channels }, u8(0)))
+      else => chunk(name, "rgb")
+    })
+
+    done += Int(name == "IDAT")
+  }
+
+  png_of(chunks)
+}
+
+test "a PNG is accepted exactly when the standard allows its sequence of chunks" {
+  (color, kinds) = (each(ColorType.all), ["PLTE", "tRNS", "IDAT", "tEXt", "tE?t"])
+  var loader = Loader()
+  for number in 0..kinds.size.pow(5) {
+    names = List.filled_by(5, place => kinds[number / kinds.size.pow(place) % kinds.size])
+    pixels = "IDAT".repeat(names.count(name => name == "IDAT"))
+    openings =
+      ["PLTE", "PLTEtRNS", "", "tRNS"].first_items(if color is :indexed { 2 } else { 4 }).list()
+    is_allowed = pixels != ""
+      and names.join("").contains(pixels)
+      and openings.any(opening => names.join("").replace("tEXt", "") == opening + pixels)
+
+    file = png_with(names, color)
+    if is_allowed { _ = loader.load_bytes(file) } else { expect loader.load_bytes(file) fails _ }
+  }
 }
 
 test "a large file that isn't a picture is refused from its first piece"

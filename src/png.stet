@@ -4,8 +4,7 @@ must not panic
 import gzip
 import ./picture { Picture }
 import ./png_chunks {
-  AlphaSource, Depth, Header, PngError, has_header, header_size, pixel_data, read_contents,
-  signature,
+  AlphaSource, Depth, Header, PngError, has_header, pixel_data, read_contents, signature,
 }
 
 // A grid of the picture's pixels that's stored as a picture of its own: its first column and row,
@@ -42,7 +41,7 @@ spec fn Pass.size(self, header: Header) -> Int { @rows(header) * @row_size(heade
 pub fn is_png(file: [u8]) -> Bool { file.starts_with(signature) }
 
 pub fn decode(file: [u8]) -> Picture {
-  claim if succeeds { pixel_data(file, header_size) is not none }
+  claim if succeeds { pixel_data(file) is not none }
   claim if succeeds {
     any header: Header {
       has_header(file, header) and (header.width, header.height) == (result.width, result.height)

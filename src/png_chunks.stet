@@ -66,9 +66,16 @@ pub spec fn has_header(file: [u8], header: Header) -> Bool {
     and number_at(file, 29) == crc.crc32_of(0, file[12..29])
 }
 
+// How far the chunks so far have got through the standard's order: PLTE, tRNS, and then all the
+// IDAT chunks together.
+pub type Stage = after_header | after_palette | after_transparency | in_pixels | after_pixels
+
+pub spec fn pixel_data(file: [u8]) -> [u8]? { data_from(file, header_size, :after_header) }
+
 // The compressed pixels of the chunks from `at` up to IEND. This is none if one of those is cut
-// short, has a wrong checksum, makes the picture animated, or is needed and isn't known.
-pub spec fn pixel_data(file: [u8], at: Int) -> [u8]? {
+// short, has a wrong checksum, is out of order, makes the picture animated, or is neither known
+// nor named as one that may be skipped.
+pub spec fn data_from(file: [u8], at: Int, stage: Stage) -> [u8]? {
   decreases file.size - at
 
   if at < 0 or at + 8 > file.size { return none }
@@ -78,12 +85,18 @@ pub spec fn pixel_data(file: [u8], at: Int) -> [u8]? {
   }
 
   if name == "IEND" { return some([]) }
-  if name == "IDAT" { return joined(file[at + 8..end], pixel_data(file, end + 4)) }
-  if name == "PLTE" or (name[0] is 'a'..='z' and name != "acTL") {
-    pixel_data(file, end + 4)
-  } else {
-    none
+  if name == "IDAT" and stage is not :after_pixels {
+    return joined(file[at + 8..end], data_from(file, end + 4, :in_pixels))
   }
+
+  if name == "PLTE" and stage is :after_header { return data_from(file, end + 4, :after_palette) }
+  if name == "tRNS" and stage is :after_header | :after_palette {
+    return data_from(file, end + 4, :after_transparency)
+  }
+
+  if name == "tRNS" or name == "acTL" or name[0] is not 'a'..='z' { return none }
+  if any byte in name { byte is not 'a'..='z' | 'A'..='Z' } { return none }
+  data_from(file, end + 4, if stage is :in_pixels { :after_pixels } else { stage })
 }
 
 pub spec fn joined(first: [u8], rest: [u8]?) -> [u8]? { first + try rest }
@@ -97,7 +110,7 @@ pub spec fn number_at(file: [u8], at: Int) -> Int {
 pub fn read_contents(file: [u8]) -> Contents {
   claim if succeeds { result.source.suits(result.header) }
   claim if succeeds {
-    has_header(file, result.header) and pixel_data(file, header_size) == result.compressed
+    has_header(file, result.header) and pixel_data(file) == result.compressed
   }
 
   var input = cursor.new(file.strip_prefix(signature) else fail PngError.bad_header)
@@ -105,8 +118,8 @@ pub fn read_contents(file: [u8]) -> Contents {
   var palette: [u8]? = none, transparency: [u8]? = none, compressed = List<u8>()
   loop {
     invariant input.rest.size <= file.size and input.rest == file[file.size - input.rest.size..]
-    invariant pixel_data(file, header_size)
-      == joined(compressed, pixel_data(file, file.size - input.rest.size))
+    invariant pixel_data(file)
+      == joined(compressed, data_from(file, file.size - input.rest.size, :after_header))
 
     spec at = file.size - input.rest.size
     chunk = read_chunk(edit input)

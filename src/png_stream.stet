@@ -38,7 +38,7 @@ pub spec fn is_file_of(scan: Scan, file: [u8], compressed: [u8]) -> Bool {
     depth: 8,
     color: :rgb_alpha,
     is_interlaced: false,
-  }) and pixel_data(file, header_size) == compressed
+  }) and pixel_data(file) == compressed
 }
 
 // The source has `size` bytes, and `buffer` starts with the first `loaded` of them. Returns none

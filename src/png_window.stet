@@ -2,7 +2,7 @@
 must not panic
 
 import crc
-import ./png_chunks { joined, number_at, pixel_data }
+import ./png_chunks { data_from, joined, number_at }
 import ./source { Source }
 
 // Anything that the streamed reader doesn't handle, which may or may not be damage.
@@ -44,7 +44,7 @@ pub spec fn Window.shows(self, buffer: [u8], file: [u8]) -> Bool {
 
 // The compressed pixels that are still to come, or none if the rest of the file is damaged.
 pub spec fn Window.data_left(self, file: [u8]) -> [u8]? {
-  if @place is :between_chunks { return pixel_data(file, @at) }
+  if @place is :between_chunks { return data_from(file, @at, :after_header) }
   end = @at + @remaining
   if end + 4 > file.size or number_at(file, end) != crc.crc32_of(@checksum, file[@at..end]) {
     return none
@@ -52,9 +52,9 @@ pub spec fn Window.data_left(self, file: [u8]) -> [u8]? {
 
   if @place is :in_last { return some([]) }
   if @place is :in_data {
-    joined(file[@at..end], pixel_data(file, end + 4))
+    joined(file[@at..end], data_from(file, end + 4, :after_header))
   } else {
-    pixel_data(file, end + 4)
+    data_from(file, end + 4, :after_header)
   }
 }
 
