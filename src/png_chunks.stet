@@ -9,6 +9,7 @@ pub table PngError | message: Str {
   truncated        | "the PNG is cut short"
   bad_checksum     | "a PNG chunk doesn't match its checksum"
   bad_header       | "the PNG header is damaged"
+  bad_order        | "the PNG's chunks are out of order"
   unknown_chunk    | "the PNG needs a kind of chunk that isn't known"
   animated         | "animated PNGs aren't supported"
   bad_palette      | "the PNG's palette is damaged, or lacks a pixel's color"
@@ -70,6 +71,21 @@ pub spec fn has_header(file: [u8], header: Header) -> Bool {
 // IDAT chunks together.
 pub type Stage = after_header | after_palette | after_transparency | in_pixels | after_pixels
 
+// Returns none if a chunk of this name can't come next.
+pub fn Stage.next(self, name: [u8]) -> Stage? {
+  match name {
+    "PLTE" => if self is :after_header { :after_palette } else { none }
+    "tRNS" => if self is :after_header | :after_palette { :after_transparency } else { none }
+    "IDAT" => if self is :after_pixels { none } else { :in_pixels }
+    else => if self is :in_pixels { :after_pixels } else { self }
+  }
+}
+
+// A name is all letters, and starts with a small one if its chunk may be skipped.
+pub fn is_optional(name: [u8]) -> Bool {
+  name.get(0) is some('a'..='z') and name.all(byte => byte.is_letter())
+}
+
 pub spec fn pixel_data(file: [u8]) -> [u8]? { data_from(file, header_size, :after_header) }
 
 // The compressed pixels of the chunks from `at` up to IEND. This is none if one of those is cut
@@ -116,10 +132,11 @@ pub fn read_contents(file: [u8]) -> Contents {
   var input = cursor.new(file.strip_prefix(signature) else fail PngError.bad_header)
   header = read_header(read_chunk(edit input))
   var palette: [u8]? = none, transparency: [u8]? = none, compressed = List<u8>()
+  var stage = Stage.after_header
   loop {
     invariant input.rest.size <= file.size and input.rest == file[file.size - input.rest.size..]
     invariant pixel_data(file)
-      == joined(compressed, data_from(file, file.size - input.rest.size, :after_header))
+      == joined(compressed, data_from(file, file.size - input.rest.size, stage))
 
     spec at = file.size - input.rest.size
     chunk = read_chunk(edit input)
@@ -138,9 +155,11 @@ pub fn read_contents(file: [u8]) -> Contents {
       }
       // Rectangles for the first frame would crop the others.
       "acTL" => fail PngError.animated
-      // A chunk may be skipped if its name starts with a small letter.
-      else => if chunk.name[0] is not 'a'..='z' { fail PngError.unknown_chunk }
+      else => if not is_optional(chunk.name) { fail PngError.unknown_chunk }
     }
+
+    // Decoders skip a tRNS chunk that's out of place, so a game would draw what it calls clear.
+    stage = stage.next(chunk.name) else fail PngError.bad_order
   }
 
   Contents { header, source: alpha_source(header, palette, transparency), compressed }

@@ -29,6 +29,7 @@ test "each kind of damage is named" {
   expect source_of([header(1, 1, 8, 5)]) fails PngError.bad_header
   expect source_of([header(1, 1, 8, 0, 2)]) fails PngError.bad_header
   expect source_of([gray, chunk("NEWS", [])]) fails PngError.unknown_chunk
+  expect source_of([gray, chunk("IDAT", []), chunk("tRNS", "ab")]) fails PngError.bad_order
   expect source_of([gray, chunk("acTL", [])]) fails PngError.animated
   expect source_of([indexed]) fails PngError.bad_palette
   expect source_of([indexed, chunk("PLTE", "rg")]) fails PngError.bad_palette

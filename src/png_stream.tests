@@ -30,6 +30,7 @@ test "real sprites are streamed, and give the plain decoder's scan" {
 type Change =
   | nothing
   | remark
+  | remark_among_pixels
   | bytes_after_end
   | other_chunk(OtherChunk)
   | stored_byte(u8)
@@ -77,8 +78,9 @@ fn changed_png(change: Change, edit rng: random.Rng) -> List<u8> {
   if change is :second_stream { compressed.extend(gzip.compress([], format: :zlib)) }
 
   var chunks = compressed.chunks(1 + rng.below(200)).map(piece => chunk("IDAT", piece))
-  chunks.insert(rng.below(chunks.size + 1), match change {
-    :remark => chunk("tEXt", "remark".repeat(rng.below(40)))
+  place = if change is :remark { rng.below(2) * chunks.size } else { rng.below(chunks.size + 1) }
+  chunks.insert(place, match change {
+    :remark | :remark_among_pixels => chunk("tEXt", "remark".repeat(rng.below(40)))
     :other_chunk(other) => chunk(other.title, "rgb")
     else => chunk("IDAT", [])
   })

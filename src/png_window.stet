@@ -2,7 +2,7 @@
 must not panic
 
 import crc
-import ./png_chunks { data_from, joined, number_at }
+import ./png_chunks { Stage, data_from, is_optional, joined, number_at }
 import ./source { Source }
 
 // Anything that the streamed reader doesn't handle, which may or may not be damage.
@@ -22,6 +22,7 @@ pub type Window {
   end: Size,
   at: Size,
   place: Place = :between_chunks,
+  stage: Stage = :after_header,
   remaining: u32 = 0,
   checksum: u32 = 0,
 }
@@ -44,7 +45,7 @@ pub spec fn Window.shows(self, buffer: [u8], file: [u8]) -> Bool {
 
 // The compressed pixels that are still to come, or none if the rest of the file is damaged.
 pub spec fn Window.data_left(self, file: [u8]) -> [u8]? {
-  if @place is :between_chunks { return data_from(file, @at, :after_header) }
+  if @place is :between_chunks { return data_from(file, @at, @stage) }
   end = @at + @remaining
   if end + 4 > file.size or number_at(file, end) != crc.crc32_of(@checksum, file[@at..end]) {
     return none
@@ -52,9 +53,9 @@ pub spec fn Window.data_left(self, file: [u8]) -> [u8]? {
 
   if @place is :in_last { return some([]) }
   if @place is :in_data {
-    joined(file[@at..end], data_from(file, end + 4, :after_header))
+    joined(file[@at..end], data_from(file, end + 4, @stage))
   } else {
-    data_from(file, end + 4, :after_header)
+    data_from(file, end + 4, @stage)
   }
 }
 
@@ -110,12 +111,13 @@ fn Window.open_chunk(edit self, edit buffer: [u8]) {
     :in_data
   } else if name == "IEND" {
     :in_last
-  } else if name[0] is 'a'..='z' and name != "tRNS" and name != "acTL" {
+  } else if is_optional(name) and name != "tRNS" and name != "acTL" {
     :in_skipped
   } else {
     fail Unusual {}
   }
 
+  @stage = @stage.next(name) else fail Unusual {}
   (@remaining, @checksum) = (buffer.load_be32(head), crc.crc32(0, name))
 }
 
