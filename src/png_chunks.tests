@@ -39,6 +39,12 @@ test "each kind of damage is named" {
   expect source_of([gray, chunk("tRNS", "ab"), chunk("tRNS", "ab")]) fails PngError.bad_transparency
 }
 
+// libpng ignores such a chunk, so a game would draw the pixels that it calls clear.
+test "a tRNS chunk with more colors than the depth can name is refused" {
+  chunks = [header(1, 1, 1, 3), chunk("PLTE", "rgbrgbrgb"), chunk("tRNS", [0, 0, 0])]
+  expect source_of(chunks) fails PngError.bad_transparency
+}
+
 test "a file that's cut or has a bit flipped anywhere is refused" {
   var file = png_of([header(3, 2, 8, 6), chunk("IDAT", "abc")])
   at = each(0..file.size)
