@@ -45,6 +45,26 @@ test "a tRNS chunk with more colors than the depth can name is refused" {
   expect source_of(chunks) fails PngError.bad_transparency
 }
 
+// Decoders drop the colors that the depth can't name, so those only matter if tRNS lists them.
+test "a palette and its tRNS chunk are accepted exactly when decoders would use them" {
+  sizes = [0, 1, 2, 3, 4, 5, 15, 16, 17, 255, 256, 257]
+  (depth, colors, listed) = (each(1, 2, 4, 8), each(sizes), each(sizes))
+  chunks = [
+    header(1, 1, u8(depth), 3),
+    chunk("PLTE", "rgb".repeat(colors)),
+    chunk("tRNS", List.filled(listed, u8(7))),
+  ]
+
+  if colors is not 1..=256 {
+    expect source_of(chunks) fails PngError.bad_palette
+  } else if listed > colors or listed > 2.pow(depth) {
+    expect source_of(chunks) fails PngError.bad_transparency
+  } else {
+    expect source_of(chunks)
+      == :palette(List.filled_by(colors, i => if i < listed { u8(7) } else { 255 }))
+  }
+}
+
 test "a file that's cut or has a bit flipped anywhere is refused" {
   var file = png_of([header(3, 2, 8, 6), chunk("IDAT", "abc")])
   at = each(0..file.size)
