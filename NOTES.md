@@ -24,6 +24,8 @@
 - A PNG with no alpha channel and no tRNS chunk is all solid, even if it's gray.
 - An animated PNG is refused, since one frame's rectangles would crop the others.
 - A PNG is refused if any chunk's checksum is wrong, its chunks are out of the standard's order, or a pixel's color isn't in its palette.
+- An indexed PNG's palette has 1 to 256 colors. It may have more than its depth can name, but its tRNS chunk mustn't list those.
+- Other faults that can't change a PNG's opacities are let through, such as bytes after IEND, or a tRNS chunk beside an alpha channel.
 - A PGM has to have a maximum value of 255, and nothing after its last pixel.
 - A picture's masks and the planner's notes on it have to fit in memory, and so do its file and its pixels unless it's an undamaged PGM file or RGBA PNG that can be read in pieces. One that doesn't fit ends the whole command. A large file that's neither a PNG nor a PGM is refused from its first bytes.
 - A file that's saved while it's being read is read again.

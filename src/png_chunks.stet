@@ -212,10 +212,15 @@ fn alpha_source(header: Header, palette: [u8]?, transparency: [u8]?) -> AlphaSou
     :gray_alpha | :rgb_alpha => :last_channel
     :indexed => {
       colors = palette else fail PngError.bad_palette
-      if colors.size % 3 != 0 { fail PngError.bad_palette }
+      if colors.size % 3 != 0 or colors.size / 3 is not 1..=256 { fail PngError.bad_palette }
       var alphas = List<u8>()
       if transparency is some(listed) { alphas.extend(listed) }
-      if alphas.size > colors.size / 3 { fail PngError.bad_transparency }
+
+      // Decoders drop the colors that a sample can't name, and then a tRNS chunk that lists them.
+      if alphas.size > min(colors.size / 3, 1 << Int(header.depth)) {
+        fail PngError.bad_transparency
+      }
+
       alphas.grow_to(colors.size / 3, 255)
       :palette(alphas)
     }
