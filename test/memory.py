@@ -1,19 +1,20 @@
 #!/usr/bin/env python3
 """Runs the built program with little memory, on pictures that need more."""
 import os
+import struct
 import subprocess
 import tempfile
+import zlib
 
 DOT = b"P5 1 1 255\n\xff"
-DOT_RUNS = ["dot: 1x1", "  row 0: 1 solid"]
 
 
-def run(*arguments):
+def run(*arguments, stdin=b""):
     """Returns the exit code, the output, and the command's own messages without the runtime's."""
     command, settings = [os.environ["PROGRAM"], *arguments], {**os.environ, "STET_MEMORY": "200M"}
-    done = subprocess.run(command, env=settings, capture_output=True, text=True)
-    messages = [line for line in done.stderr.splitlines() if line.startswith("sprite-trim: ")]
-    return done.returncode, done.stdout.splitlines(), messages
+    done = subprocess.run(command, env=settings, input=stdin, capture_output=True)
+    messages = [line for line in done.stderr.decode().splitlines() if line.startswith("sprite-trim: ")]
+    return done.returncode, done.stdout.decode().splitlines(), messages
 
 
 def write(name, contents, zeros=0):
@@ -23,16 +24,44 @@ def write(name, contents, zeros=0):
         file.truncate(len(contents) + zeros)
 
 
-def too_large(name):
-    return f"sprite-trim: {name}: there isn't enough memory for this picture"
+def black_png(side, depth):
+    def chunk(name, body):
+        return struct.pack(">I", len(body)) + name + body + struct.pack(">I", zlib.crc32(name + body))
+
+    packer, row = zlib.compressobj(1), bytes(1 + side * depth // 8)
+    pixels = b"".join(packer.compress(row) for _ in range(side)) + packer.flush()
+    header = struct.pack(">IIBBBBB", side, side, depth, 0, 0, 0, 0)
+    return b"\x89PNG\r\n\x1a\n" + chunk(b"IHDR", header) + chunk(b"IDAT", pixels) + chunk(b"IEND", b"")
+
+
+def check_only_refused(large, names, form, stdin=b""):
+    """The `large` pictures are reported, and the rest come out as if those hadn't been named."""
+    code, expected, _ = run("-f", form, *(name for name in names if name not in large), stdin=stdin)
+    assert code == 0
+    messages = [f"sprite-trim: {name}: there isn't enough memory for this picture" for name in names if name in large]
+    answer = run("-f", form, *names, stdin=stdin)
+    assert answer == (1, expected, messages), (large, answer[0], answer[2])
 
 
 with tempfile.TemporaryDirectory(dir=".") as folder:
     os.chdir(folder)
     write("dot", DOT)
+    write("sprite", black_png(1024, 8))
 
-    # A damaged picture that's larger than any machine's memory.
-    write("overlong", DOT, zeros=1 << 40)
-    answer = run("-f", "runs", "dot", "overlong", "dot")
-    assert answer == (1, DOT_RUNS * 2, [too_large("overlong")]), answer
+    # Each is named for what it needs too much memory for. The first is damaged too.
+    write("file", DOT, zeros=1 << 40)
+    write("masks", b"P5 1048576 1048576 255\n", zeros=1 << 40)
+    write("inflating", black_png(16384, 8))
+    write("pixels", black_png(16384, 1))
+    write("planning", b"P5 16777216 1 255\n" + b"\x80" * (1 << 24))
+    write("output", b"P5 4096 4096 255\n" + b"\0\x80" * (1 << 23))
+    for name in ("file", "masks", "inflating", "pixels", "planning", "output"):
+        form = "runs" if name == "output" else "text"
+        check_only_refused([name], ["dot", name, "dot"], form)
+
+        # A long list is dealt out in batches. Standard input can't be read a second time.
+        check_only_refused([name], ["dot", name, "dot", "-", name, *["dot"] * 200], form, stdin=DOT)
+
+    # Small pictures get their turn, though large ones keep filling the memory on the other cores.
+    check_only_refused(["inflating"], ["inflating", *["sprite"] * 30] * 20, "json")
     os.chdir("..")
