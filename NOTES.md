@@ -5,7 +5,6 @@
 - **How do the opacity bytes arrive?** The spec names no format. The command reads PNG, and binary PGM whose gray level is the opacity.
 - **Will the sprites be scaled or rotated?** Rectangles follow the pixels exactly, with no margin for texture filtering.
 - **Must the runs be a list?** The spec says that runs are found by SIMD masks and then merged. They're kept as the masks themselves and merged by combining those, and are only listed for `--format runs` and to find solid middles and clear holes.
-- **Should a picture that's too large for memory stop the others?** It does today, even if it's damaged, since the damage is only named after the file has been read or decompressed whole. Keeping rule 6 there would need a limit on a picture's size, and the spec gives none.
 
 ## Rules that must always hold
 1. Every visible pixel is covered exactly once, so nothing goes missing or is drawn twice.
@@ -27,5 +26,7 @@
 - An indexed PNG's palette has 1 to 256 colors. It may have more than its depth can name, but its tRNS chunk mustn't list those.
 - Other faults that can't change a PNG's opacities are let through, such as bytes after IEND, or a tRNS chunk beside an alpha channel.
 - A PGM has to have a maximum value of 255, and nothing after its last pixel.
-- A picture's masks and the planner's notes on it have to fit in memory, and so do its file and its pixels unless it's an undamaged PGM file or RGBA PNG that can be read in pieces. One that doesn't fit ends the whole command. A large file that's neither a PNG nor a PGM is refused from its first bytes.
+- A picture's masks and the planner's notes on it have to fit in memory, and so do its file and its pixels unless it's an undamaged PGM file or RGBA PNG that can be read in pieces. One that doesn't fit is reported, after a trace from the runtime, and the others go on.
+- The memory is the container's, or else the machine's, unless `STET_MEMORY` gives less. Pictures share it, a few at a time. A small one that's crowded out is tried again for about a minute, unless it came through a pipe, and one that needs much of the memory may only fit if it's named alone.
+- A large file that's neither a PNG nor a PGM is refused from its first bytes.
 - A file that's saved while it's being read is read again.

@@ -1,8 +1,10 @@
 // sprite-trim [--budget N] [--format text|json|runs] FILE...
+import backoff
 import cli
 import cores
 import io
 import system
+import tasks
 import ./cover { Budget }
 import ./load { Loader, UnknownFormat }
 import ./pgm { PgmError }
@@ -14,6 +16,9 @@ import ./towers { out_of_ids }
 
 // The most pictures that a core takes at once. They share its buffers, and are printed together.
 const largest_batch = 64
+
+// How often a picture is tried while others hold the memory. The waits add up to about a minute.
+const most_tries = 12
 
 // Output is gathered until there's this much, or until its batch ends.
 const write_size = 64 * 1024
@@ -34,7 +39,6 @@ type Format = text | json | runs
 type Outcome = done(output: Text, tally: Tally) | failed(message: Text)
 
 fn process(edit loader: Loader, file: cli.FileOrDash, options: Options) -> Outcome {
-  // A crash here would stop the other pictures.
   claim never panics except [out_of_ids, "deep recursion"]
 
   // What's printed is the picture that was just loaded, within the budget that was asked for.
@@ -103,17 +107,55 @@ fn write(edit text: Text) {
   text.clear()
 }
 
-fn process_batch(files: [cli.FileOrDash], options: Options) -> List<Outcome> {
-  var loader = Loader(), outcomes = List<Outcome>()
-  for file in files { outcomes.push(process(edit loader, file, options)) }
+// Running out of memory or stack stops just this call, and not the whole command.
+fn process_isolated(files: [cli.FileOrDash], options: Options) -> List<Outcome> {
+  tasks.isolated(() => {
+    var loader = Loader(), outcomes = List<Outcome>()
+    for file in files { outcomes.push(process(edit loader, file, options)) }
 
-  outcomes
+    outcomes
+  })
+}
+
+fn process_batch(files: [cli.FileOrDash], options: Options) -> List<Outcome> {
+  if files.size == 1 or not files.all(can_read_again) { return process_each(files, options) }
+
+  // A stop loses the whole batch, though only one of its pictures may be at fault.
+  process_isolated(files, options) catch _ { process_each(files, options) }
+}
+
+fn process_each(files: [cli.FileOrDash], options: Options) -> List<Outcome> {
+  files.map(file => process_alone(file, options))
+}
+
+fn process_alone(file: cli.FileOrDash, options: Options) -> Outcome {
+  var tries = backoff.Backoff.new(max_attempts: most_tries)
+  loop {
+    return process_isolated([file], options).remove(0) catch stop {
+      // It may fit once another picture has given its memory back.
+      if stop.out_of_shared_memory and can_read_again(file) and tries.wait() { continue }
+      if stop.reason is not :memory { return :failed("{file.text()}: {stop}") }
+      :failed("{file.text()}: there isn't enough memory for this picture")
+    }
+  }
+}
+
+// What has been read from a pipe is gone.
+fn can_read_again(file: cli.FileOrDash) -> Bool {
+  path = file.path() else return false
+  (io.stat(path) catch _ { return false })?.kind == :file
 }
 
 // Returns the exit code.
 fn run(options: Options) -> u8 {
-  // A short list is dealt out a picture at a time, so that every core gets some.
-  batch_size = (options.files.size / 64).clamp(1, largest_batch)
+  // A short list is dealt out a picture at a time, so that every core gets some. So are runs,
+  // since a batch of those could fill the memory while it waits to be printed.
+  batch_size = if options.format is :runs {
+    1
+  } else {
+    (options.files.size / 64).clamp(1, largest_batch)
+  }
+
   progress = cores.fold(
     options.files.chunks(batch_size).list(),
     :in_order,

@@ -113,6 +113,10 @@ test "pictures are printed in the order given, over several batches" with scenar
 
     lines = run_command("-f runs {names.join(" ")}").stdout.lines().map(line => "{line}")
     expect lines == names.flat_map(name => ["{name}: 1x1", "  row 0: 1 solid"])
+
+    // Runs aren't batched, so this needs another format too.
+    printed = run_command("-f json {names.join(" ")}").stdout
+    expect printed.lines().map(line => "{line.split('"').get(3) else ""}") == names
   })
 }
 

@@ -9,12 +9,12 @@ import zlib
 DOT = b"P5 1 1 255\n\xff"
 
 
-def run(*arguments, stdin=b""):
+def run(*arguments, stdin=b"", memory="200M", stdout=subprocess.PIPE):
     """Returns the exit code, the output, and the command's own messages without the runtime's."""
-    command, settings = [os.environ["PROGRAM"], *arguments], {**os.environ, "STET_MEMORY": "200M"}
-    done = subprocess.run(command, env=settings, input=stdin, capture_output=True)
+    command, settings = [os.environ["PROGRAM"], *arguments], {**os.environ, "STET_MEMORY": memory}
+    done = subprocess.run(command, env=settings, input=stdin, stdout=stdout, stderr=subprocess.PIPE, timeout=120)
     messages = [line for line in done.stderr.decode().splitlines() if line.startswith("sprite-trim: ")]
-    return done.returncode, done.stdout.decode().splitlines(), messages
+    return done.returncode, (done.stdout or b"").decode().splitlines(), messages
 
 
 def write(name, contents, zeros=0):
@@ -43,6 +43,8 @@ def check_only_refused(large, names, form, stdin=b""):
     assert answer == (1, expected, messages), (large, answer[0], answer[2])
 
 
+# Each core needs some memory of its own.
+os.sched_setaffinity(0, sorted(os.sched_getaffinity(0))[:4])
 with tempfile.TemporaryDirectory(dir=".") as folder:
     os.chdir(folder)
     write("dot", DOT)
@@ -64,4 +66,9 @@ with tempfile.TemporaryDirectory(dir=".") as folder:
 
     # Small pictures get their turn, though large ones keep filling the memory on the other cores.
     check_only_refused(["inflating"], ["inflating", *["sprite"] * 30] * 20, "json")
+
+    # Nor does output that's waiting its turn take the memory, though there's a gigabyte in all.
+    write("stripes", b"P5 256 256 255\n" + b"\0\x80" * (1 << 15))
+    answer = run("-f", "runs", *["stripes"] * 1280, memory="16M", stdout=subprocess.DEVNULL)
+    assert answer == (0, [], []), answer
     os.chdir("..")
