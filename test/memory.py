@@ -12,7 +12,8 @@ DOT = b"P5 1 1 255\n\xff"
 def run(*arguments, stdin=b"", memory="200M", stdout=subprocess.PIPE):
     """Returns the exit code, the output, and the command's own messages without the runtime's."""
     command, settings = [os.environ["PROGRAM"], *arguments], {**os.environ, "STET_MEMORY": memory}
-    done = subprocess.run(command, env=settings, input=stdin, stdout=stdout, stderr=subprocess.PIPE, timeout=120)
+    source = {"input" if isinstance(stdin, bytes) else "stdin": stdin}
+    done = subprocess.run(command, env=settings, **source, stdout=stdout, stderr=subprocess.PIPE, timeout=120)
     messages = [line for line in done.stderr.decode().splitlines() if line.startswith("sprite-trim: ")]
     return done.returncode, (done.stdout or b"").decode().splitlines(), messages
 
@@ -71,4 +72,10 @@ with tempfile.TemporaryDirectory(dir=".") as folder:
     write("stripes", b"P5 256 256 255\n" + b"\0\x80" * (1 << 15))
     answer = run("-f", "runs", *["stripes"] * 1280, memory="16M", stdout=subprocess.DEVNULL)
     assert answer == (0, [], []), answer
+
+    # Something that isn't a picture is refused from its first bytes.
+    write("movie", b"RIFF", zeros=1 << 40)
+    with open("movie", "rb") as movie:
+        answer = run("-", stdin=movie)
+    assert answer == (1, [], ["sprite-trim: -: not a PNG or a binary PGM"]), answer
     os.chdir("..")
