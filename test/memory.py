@@ -73,9 +73,19 @@ with tempfile.TemporaryDirectory(dir=".") as folder:
     answer = run("-f", "runs", *["stripes"] * 1280, memory="16M", stdout=subprocess.DEVNULL)
     assert answer == (0, [], []), answer
 
-    # Something that isn't a picture is refused from its first bytes.
+    # Something that isn't a picture is refused from its first bytes, however it arrives.
     write("movie", b"RIFF", zeros=1 << 40)
-    with open("movie", "rb") as movie:
-        answer = run("-", stdin=movie)
-    assert answer == (1, [], ["sprite-trim: -: not a PNG or a binary PGM"]), answer
+    for name in ("/dev/zero", "/dev/stdin", "-", "movie"):
+        with open("movie", "rb") as movie, subprocess.Popen(["yes"], stdout=subprocess.PIPE) as endless:
+            answers = [run(name, stdin=stdin) for stdin in (movie, endless.stdout)]
+        assert answers == [(1, [], [f"sprite-trim: {name}: not a PNG or a binary PGM"])] * 2, answers
+
+    # A picture is still read to its end, in each of those ways.
+    far_dot = b"P5 1000 1000 255\n" + bytes(999_999) + b"\xff"
+    write("far_dot", far_dot)
+    for name in ("/dev/stdin", "-"):
+        with open("far_dot", "rb") as file:
+            for stdin in (file, far_dot):
+                code, lines, _ = run(name, stdin=stdin)
+                assert (code, lines[1]) == (0, "  solid 1x1 at 999,999")
     os.chdir("..")
