@@ -28,5 +28,5 @@
 - A PGM has to have a maximum value of 255, and nothing after its last pixel.
 - A picture's masks and the planner's notes on it have to fit in memory, and so do its file and its pixels unless it's an undamaged PGM file or RGBA PNG that can be read in pieces. One that doesn't fit is reported, after a trace from the runtime, and the others go on.
 - The memory is the container's, or else the machine's, unless `STET_MEMORY` gives less. Pictures share it, a few at a time. A small one that's crowded out is tried again for about a minute, unless it came through a pipe, and one that needs much of the memory may only fit if it's named alone.
-- A large file that's neither a PNG nor a PGM is refused from its first bytes.
+- A large file or pipe that's neither a PNG nor a PGM is refused from its first bytes.
 - A file that's saved while it's being read is read again.

@@ -3,6 +3,7 @@
 must not panic
 
 import io
+import system
 import ./filters
 import ./pgm
 import ./pgm_stream
@@ -43,15 +44,43 @@ pub fn Loader.load_file(edit self, path: Path) -> Scan {
 
   file = io.open(path)
   before = file.stat()
-  if before.kind is :file {
-    // A read that fails is tried again below, and reported from there.
-    streamed = @stream(:file(file), file.size())
+  if before.kind is not :file { return @load_pipe(file.reader()) }
 
-    // A file that changed meanwhile is read again.
-    if take streamed is some(scan) and file.stat() == before { return scan }
+  // A read that fails is tried again below, and reported from there.
+  streamed = @stream(:file(file), file.size())
+
+  // A file that changed meanwhile is read again.
+  if take streamed is some(scan) and file.stat() == before { return scan }
+  Scan(decode(file.read_all()))
+}
+
+// Input that can't be read twice is kept whole, once its first bytes show that it's a picture.
+pub fn Loader.load_pipe(edit self, take input: io.Reader) -> Scan {
+  proved require input.position() == 0, input.end == system.no_limit
+  claim every contents: List<u8> {
+    if succeeds and io.holds(input.name, contents) { @has_scanned(result, contents) }
   }
 
-  Scan(decode(file.read_all()))
+  claim every contents: List<u8> {
+    if io.holds(input.name, contents) and pgm.is_whole(contents) { succeeds or fails io.Error(_) }
+  }
+
+  var wanted = piece_size
+  while input.fill(wanted) >= wanted {
+    invariant wanted >= piece_size
+
+    prove every contents: List<u8> {
+      if io.holds(input.name, contents) { input.buffered().is_prefix_of(contents) }
+    }
+
+    if not png.is_png(input.buffered()) and not pgm.is_pgm(input.buffered()) {
+      fail UnknownFormat {}
+    }
+
+    wanted = input.buffered().size + 1
+  }
+
+  @load_bytes(input.buffered())
 }
 
 pub fn Loader.load_bytes(edit self, file: [u8]) -> Scan {

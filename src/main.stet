@@ -71,11 +71,7 @@ fn process(edit loader: Loader, file: cli.FileOrDash, options: Options) -> Outco
 }
 
 fn load(edit loader: Loader, file: cli.FileOrDash) -> Scan {
-  if file.path() is some(path) {
-    loader.load_file(path)
-  } else {
-    loader.load_bytes(io.read_stdin())
-  }
+  if file.path() is some(path) { loader.load_file(path) } else { loader.load_pipe(io.stdin()) }
 }
 
 // What has been printed so far. The exit code is 1 if any picture couldn't be read.
