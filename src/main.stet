@@ -50,6 +50,8 @@ fn process(edit loader: Loader, file: cli.FileOrDash, options: Options) -> Outco
     last load returned loaded and shown == loaded and drawn.size <= options.budget
   }
 
+  claim before report.as_runs(_, shown) { last load returned loaded and shown == loaded }
+
   name = file.text()
   scan = load(edit loader, file) catch e {
     return :failed(match e {
