@@ -83,8 +83,7 @@ pub fn Loader.load_pipe(edit self, take input: io.Reader) -> Scan {
   @load_bytes(input.buffered())
 }
 
-pub fn Loader.load_bytes(edit self, file: [u8]) -> Scan {
-  claim if succeeds { @has_scanned(result, file) }
+fn Loader.load_bytes(edit self, file: [u8]) -> Scan {
   claim if pgm.is_whole(file) { succeeds }
 
   @stream(:bytes(file), file.size) else Scan(decode(file))
