@@ -277,6 +277,8 @@ inline fn unfilter_edges(is_average: Bool, pixels: [u8], width: Side, above: [u8
         }
 
         x = masks.first_set_bit(edges) & -group_size
+
+        // The pixels that were skipped are already right, as copies of those above.
         prove every i in at + start..at + x { follows(filter, pixels, above, row, i) }
         left = above[at + x - 1]
       }

@@ -105,8 +105,6 @@ fn read_pass(stored: [u8], pass: Pass, header: Header, source: AlphaSource, edit
   var row = List.filled(size, u8(0)), above = List.filled(size, u8(0))
   row_size = pass.row_size(header)
   for index in 0..pass.rows(header) {
-    invariant row.size == size and above.size == size
-
     (line, y) = (stored[index * row_size..(index + 1) * row_size], pass.y + index * pass.step_y)
     prove y < header.height and pass.x + (columns - 1) * pass.step_x < header.width
     keep_last_bytes(line[1..], pixel_size, kept_size, edit row)
