@@ -5,6 +5,9 @@
 - **How do the opacity bytes arrive?** The spec names no format. The command reads PNG, and binary PGM whose gray level is the opacity.
 - **Will the sprites be scaled or rotated?** Rectangles follow the pixels exactly, with no margin for texture filtering.
 - **Must the runs be a list?** The spec says that runs are found by SIMD masks and then merged. They're kept as the masks themselves and merged by combining those, and are only listed for `--format runs` and to find solid middles and clear holes.
+- **Are budgets in the thousands wanted?** The spec speaks of a few rectangles, so any budget is taken, and on fine stripes the time then grows with its square (README.md). The alternatives are a largest budget, or a planner that chooses other rectangles there.
+- **Can pictures be rewritten in place while the command runs?** A save is noticed by the file's size and time. One that keeps both, as a write through a memory mapping can, may give rectangles for a mixture of the old picture and the new. Reading each file twice would make that rarer, and the command slower. Saving by a rename is always safe.
+- **Will file names that aren't UTF-8 be read back from the JSON?** Each invalid byte is written as a private-use character, such as U+10FEFF for 0xFF, so another program can't open the name as it's printed. The alternative is to refuse such names.
 
 ## Rules that must always hold
 1. Every visible pixel is covered exactly once, so nothing goes missing or is drawn twice.
