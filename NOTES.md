@@ -25,9 +25,9 @@
 - A file's format is known by its contents, and not its name.
 - A PNG with no alpha channel and no tRNS chunk is all solid, even if it's gray.
 - An animated PNG is refused, since one frame's rectangles would crop the others.
-- A PNG is refused if any chunk's checksum is wrong, its chunks are out of the standard's order, or a pixel's color isn't in its palette.
+- A PNG is refused if any chunk's checksum is wrong, its chunks are misnamed or out of the standard's order, or a pixel's color isn't in its palette.
 - An indexed PNG's palette has 1 to 256 colors. It may have more than its depth can name, but its tRNS chunk mustn't list those.
-- Other faults that can't change a PNG's opacities are let through, such as bytes after IEND, or a tRNS chunk beside an alpha channel.
+- Some faults that can't change a PNG's opacities are let through, such as bytes after IEND, or a tRNS chunk beside an alpha channel.
 - A PGM has to have a maximum value of 255, and nothing after its last pixel.
 - A picture's masks and the planner's notes on it have to fit in memory, and so do its file and its pixels unless it's an undamaged PGM file or RGBA PNG that can be read in pieces. One that doesn't fit is reported, after a trace from the runtime, and the others go on.
 - The memory is the container's, or else the machine's, unless `STET_MEMORY` gives less. Pictures share it, a few at a time. A small one that's crowded out is tried again for about a minute, unless it came through a pipe, and one that needs much of the memory may only fit if it's named alone.
