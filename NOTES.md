@@ -1,13 +1,7 @@
 # Notes
 
 ## Open questions
-- **What does a pixel cost?** The spec asks for "cheap" rectangles and gives no prices. A blended pixel is taken to cost twice as much as a solid one, since blending reads the screen as well as writing it.
-- **How do the opacity bytes arrive?** The spec names no format. The command reads PNG, and binary PGM whose gray level is the opacity.
-- **Will the sprites be scaled or rotated?** Rectangles follow the pixels exactly, with no margin for texture filtering.
-- **Must the runs be a list?** The spec says that runs are found by SIMD masks and then merged. They're kept as the masks themselves and merged by combining those, and are only listed for `--format runs` and to find solid middles and clear holes.
-- **Are budgets in the thousands wanted?** The spec speaks of a few rectangles, so any budget is taken, and on fine stripes the time then grows with its square (README.md). The alternatives are a largest budget, or a planner that chooses other rectangles there.
-- **Can pictures be rewritten in place while the command runs?** A save is noticed by the file's size and time. One that keeps both, as a write through a memory mapping can, may give rectangles for a mixture of the old picture and the new. Reading each file twice would make that rarer, and the command slower. Saving by a rename is always safe.
-- **Will file names that aren't UTF-8 be read back from the JSON?** Each invalid byte is written as a private-use character, such as U+10FEFF for 0xFF, so another program can't open the name as it's printed. The alternative is to refuse such names.
+- **Can descriptions come from strangers?** `meta.image` may lead out of the description's folder, by `..`, a link or an absolute path, since packers write such paths. So a description can have any picture trimmed that the user can read. The alternative is to refuse those paths.
 
 ## Rules that must always hold
 1. Every visible pixel is covered exactly once, so nothing goes missing or is drawn twice.
@@ -16,13 +10,20 @@
 4. The runs agree with a plain pixel-by-pixel scan.
 5. No rectangle reaches outside its picture, and the area that I'm told is saved really isn't drawn.
 6. A damaged picture is reported. It never gets rectangles, and never stops the other pictures.
+7. A frame gets exactly the rectangles that its pixels, as they lie, would get as a separate picture, moved to its place. Its neighbors never change them, and every rule for a picture holds for each frame.
+8. Drawing each rectangle at its `draw` position, turned upright, rebuilds the sprite's visible pixels, each exactly once.
+9. A refused sheet gets no rectangles, and never stops the other files.
 
 ## Other rules
+- A blended pixel costs twice as much as a solid one, since blending reads the screen as well as writing it.
+- Rectangles follow the pixels exactly, with no margin for texture filtering.
+- Runs are kept and merged as masks, and are only listed for `--format runs` and to find solid middles and clear holes.
+- Any budget is taken, though on fine stripes the time then grows with its square.
 - The budget is a ceiling. A rectangle is added only if it makes the drawing cheaper, though one pixel is enough. A clear picture gets none.
 - A larger budget isn't promised to give a cheaper result, since the choice is greedy.
 - Area saved is measured against drawing the whole picture. Solid pixels count as drawn. The percentage is rounded down.
 - Rectangles are listed by their top edge and then their left, and pictures in the order given. With two or more pictures, the text format ends with their total.
-- A file's format is known by its contents, and not its name.
+- A picture is a PNG, or a binary PGM whose gray level is the opacity. Its format is known by its contents, and not its name.
 - A PNG with no alpha channel and no tRNS chunk is all solid, even if it's gray.
 - An animated PNG is refused, since one frame's rectangles would crop the others.
 - A PNG is refused if any chunk's checksum is wrong, its chunks are misnamed or out of the standard's order, or a pixel's color isn't in its palette.
@@ -32,4 +33,16 @@
 - A picture's masks and the planner's notes on it have to fit in memory, and so do its file and its pixels unless it's an undamaged PGM file or RGBA PNG that can be read in pieces. One that doesn't fit is reported, after a trace from the runtime, and the others go on.
 - The memory is the container's, or else the machine's, unless `STET_MEMORY` gives less. Pictures share it, a few at a time. A small one that's crowded out is tried again for about a minute, unless it came through a pipe, and one that needs much of the memory may only fit if it's named alone.
 - A large file or pipe that's neither a PNG nor a PGM is refused from its first bytes.
-- A file that's saved while it's being read is read again.
+- A file that's saved while it's being read is read again. The save is noticed by the file's size and time, so one that keeps both, as a write through a memory mapping can, may give rectangles for a mixture of the old picture and the new. Saving by a rename is always safe.
+- In a file name that isn't UTF-8, each invalid byte is written to the JSON as a private-use character, such as U+10FEFF for 0xFF, so another program can't open the name as it's printed.
+
+### Sheets
+- `--grid WxH` cuts whole frames from the top left, named from 0 in reading order. A picture with no whole frame is refused, and otherwise so is one with a visible pixel left over, giving the first in reading order.
+- A grid is digits, a small `x` and digits. One that's too large for any picture refuses each sheet, and isn't a wrong command line.
+- `--atlas` takes frames in the description's order. They may overlap or coincide, and pixels outside them all are ignored.
+- An atlas is refused for bad JSON, a missing or mistyped field, no frames, a repeated name, an empty frame, a frame reaching outside the picture, or an unreadable picture. The message gives the first fault found, and the description is checked before its picture is opened.
+- An atlas's numbers are whole, from 0 to 2,147,483,647. `4.0` and `4e0` are whole, and `"4"` is mistyped. A `draw` position can be larger than that.
+- `rotated` and `spriteSourceSize` may be missing, but a null is mistyped. A field that's used mustn't be given twice. Other fields may hold any JSON, and that includes `trimmed` and the `w` and `h` of `spriteSourceSize`.
+- `meta.image` is found from the folder in the description's name as it was given, even if that name is a link. A `-` there is a file's name.
+- Each frame, even a clear one, is reported as a picture is, with the whole budget, at its place on the sheet. The text's total counts the frames of all the sheets that were printed.
+- A sheet is read once, and printed whole or not at all. So its frames and all of its output have to fit in memory too.
