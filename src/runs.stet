@@ -154,6 +154,54 @@ fn last_masks(alpha: [u8], at: Size, width: Int) -> (u64, u64) {
 
 pub fn Scan.whole(self) -> Area { Area { left: 0, top: 0, right: @width, bottom: @height } }
 
+// Returns the scan that the pixels of `area` would have as a picture of their own.
+pub simd fn Scan.crop(self, area: Area) -> Scan {
+  require area.is_within(@whole()), not area.is_empty()
+  claim result.is_crop_of(self, area)
+
+  Scan {
+    width: area.width(),
+    height: area.height(),
+    visible: crop_masks(@visible, @height, area),
+    solid: crop_masks(@solid, @height, area),
+  }
+}
+
+pub spec fn Scan.is_crop_of(self, sheet: Scan, area: Area) -> Bool {
+  @width == area.right - area.left and @height == area.bottom - area.top and every x in 0..@width {
+    every y in 0..@height {
+      @opacity_at(x, y) == sheet.opacity_at(area.left + x, area.top + y)
+    }
+  }
+}
+
+// `plane` has `height` masks for each strip. Nothing from outside `area` is kept, even in the bits
+// beyond its right edge.
+inline fn crop_masks(plane: [u64], height: Side, area: Area) -> List<u64> {
+  var cropped = List.filled(mask_count(area.width(), area.height()), u64(0))
+  for strip in 0..(area.width() + strip_width - 1) / strip_width {
+    left = area.left + strip * strip_width
+    columns = min(area.right - left, strip_width)
+
+    // The columns come from two neighboring strips, or else these are the same one.
+    first = left / strip_width * height + area.top
+    last = (left + columns - 1) / strip_width * height + area.top
+    for y in 0..area.height() {
+      cropped[strip * area.height() + y] =
+        joined(plane[first + y], plane[last + y], left % strip_width) & columns_mask(0, columns)
+    }
+  }
+
+  cropped
+}
+
+// Returns the bits of `low` from `shift` up, followed by the lowest of `high`.
+inline fn joined(low: u64, high: u64, shift: Int) -> u64 {
+  require 0 <= shift < strip_width
+
+  (low >> shift) | ((high <<% 1) <<% (strip_width - 1 - shift))
+}
+
 pub fn Scan.row(self, y: Int) -> List<Run> {
   require 0 <= y < @height
   claim is_row(result, self, y)

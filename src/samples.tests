@@ -108,6 +108,16 @@ pub fn any_area(picture: Picture, edit rng: random.Rng) -> Area {
   Area { left, top, right, bottom: top + 1 + rng.below(picture.height - top) }
 }
 
+// Copies a part of the picture, a pixel at a time.
+pub fn cut_out(picture: Picture, area: Area) -> Picture {
+  (width, height) = (area.width(), area.height())
+  alpha = List.filled_by(width * height, i => {
+    picture.alpha[(area.top + i / width) * picture.width + area.left + i % width]
+  })
+
+  Picture { width, height, alpha }
+}
+
 // Draws the rectangles a pixel at a time, and checks the spec's rules.
 pub fn expect_valid_cover(picture: Picture, budget: Int, rectangles: [Rectangle]) {
   expect rectangles.size <= budget
