@@ -3,6 +3,7 @@ import json { Json }
 import printf
 import ./area { Area }
 import ./cover { Rectangle, draws_once, times_drawn }
+import ./frame { Frame, Place }
 import ./picture { max_side }
 import ./runs { Scan }
 
@@ -90,54 +91,74 @@ spec fn is_cover(rectangles: [Rectangle], scan: Scan) -> Bool {
   draws_once(rectangles, scan) and every rectangle in rectangles { rectangle.suits(scan) }
 }
 
-pub fn as_text(name: Str, scan: Scan, rectangles: [Rectangle]) -> Text {
-  proved require is_cover(rectangles, scan)
+// With a frame, `scan` has just that frame's pixels, and the rectangles are measured from its
+// corner.
+spec fn is_sized_for(scan: Scan, frame: Frame?) -> Bool {
+  if frame is some(given) { scan.width == given.width and scan.height == given.height }
+}
 
-  var out = heading(name, scan)
+pub fn as_text(name: Str, scan: Scan, rectangles: [Rectangle], frame: Frame? = none) -> Text {
+  proved require is_cover(rectangles, scan), is_sized_for(scan, frame)
+
+  var out = heading(name, scan, frame)
   for rectangle in rectangles {
-    area = rectangle.area
+    place = place_in_file(rectangle.area, frame)
     mode = if rectangle.is_solid { "solid" } else { "blend" }
-    out.add("  {mode} {area.width()}x{area.height()} at {area.left},{area.top}\n")
+    out.add("  {mode} {place.width}x{place.height} at {place.x},{place.y}\n")
   }
 
   out.add("  {Tally.of(scan, rectangles).summary()}\n")
   out
 }
 
+// The optional fields are only written for a frame.
 data JsonPicture is Json {
   file: Text,
+  frame: Text?,
+  x: Int?,
+  y: Int?,
   width: Int,
   height: Int,
   rectangles: List<JsonRectangle>,
   pixels: Tally,
 }
 
-data JsonRectangle { x: Int, y: Int, width: Int, height: Int, solid: Bool }
+data JsonRectangle { x: Int, y: Int, width: Int, height: Int, solid: Bool, draw: Place? }
 
-pub fn as_json(name: Str, scan: Scan, rectangles: [Rectangle]) -> Text {
-  proved require is_cover(rectangles, scan)
+pub fn as_json(name: Str, scan: Scan, rectangles: [Rectangle], frame: Frame? = none) -> Text {
+  proved require is_cover(rectangles, scan), is_sized_for(scan, frame)
 
   described = JsonPicture {
     file: name,
+    frame: frame?.name,
+    x: frame?.left,
+    y: frame?.top,
     width: scan.width,
     height: scan.height,
-    rectangles: rectangles.map(rectangle => JsonRectangle {
-      x: rectangle.area.left,
-      y: rectangle.area.top,
-      width: rectangle.area.width(),
-      height: rectangle.area.height(),
-      solid: rectangle.is_solid,
-    }),
+    rectangles: rectangles.map(rectangle => describe(rectangle, frame)),
     pixels: Tally.of(scan, rectangles),
   }
 
   "{json.encode(described)}\n"
 }
 
-pub fn as_runs(name: Str, scan: Scan) -> Text {
-  var out = heading(name, scan)
+fn describe(rectangle: Rectangle, frame: Frame?) -> JsonRectangle {
+  Place { x, y, width, height } = place_in_file(rectangle.area, frame)
+  draw = frame.map(given => given.place_in_sprite(rectangle.area))
+  JsonRectangle { x, y, width, height, solid: rectangle.is_solid, draw }
+}
+
+fn place_in_file(area: Area, frame: Frame?) -> Place {
+  (left, top) = (frame?.left else 0, frame?.top else 0)
+  Place { x: left + area.left, y: top + area.top, width: area.width(), height: area.height() }
+}
+
+pub fn as_runs(name: Str, scan: Scan, frame: Frame? = none) -> Text {
+  proved require is_sized_for(scan, frame)
+
+  var out = heading(name, scan, frame)
   for y in 0..scan.height {
-    out.add("  row {y}:")
+    out.add("  row {(frame?.top else 0) + y}:")
     for run in scan.row(y) {
       out.add("{if run.left == 0 { " " } else { ", " }}{run.right - run.left} {run.opacity.name}")
     }
@@ -148,6 +169,9 @@ pub fn as_runs(name: Str, scan: Scan) -> Text {
   out
 }
 
-fn heading(name: Str, scan: Scan) -> Text {
-  "{printf.replace_control_chars(name)}: {scan.width}x{scan.height}\n"
+fn heading(name: Str, scan: Scan, frame: Frame?) -> Text {
+  file = printf.replace_control_chars(name)
+  given = frame else return "{file}: {scan.width}x{scan.height}\n"
+  label = printf.replace_control_chars(given.name)
+  "{file}#{label}: {scan.width}x{scan.height} at {given.left},{given.top}\n"
 }
