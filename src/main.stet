@@ -1,4 +1,4 @@
-// sprite-trim [--budget N] [--format text|json|runs] FILE...
+// sprite-trim [--budget N] [--format text|json|runs] [--grid WxH] FILE...
 import backoff
 import cli
 import cores
@@ -6,6 +6,8 @@ import io
 import system
 import tasks
 import ./cover { Budget }
+import ./frame { Frame }
+import ./grid { Grid }
 import ./load { Loader, UnknownFormat }
 import ./pgm { PgmError }
 import ./plan { plan }
@@ -26,58 +28,76 @@ const write_size = 64 * 1024
 // Covers each sprite with a few rectangles, and reports the drawing area saved.
 data Options {
   files: Files,            // PNG or binary PGM pictures, or - for standard input
-  budget: Budget = 8,      // the most rectangles for one picture
+  budget: Budget = 8,      // the most rectangles for one picture or frame
   format: Format = :text,  // json prints a line for each picture, and runs lists each row's runs
+  grid: Grid?,             // cut each picture into frames of this size
 }
 
 Options is cli.Cli {
-  files as "FILE", budget as "-b --budget N", format as "-f --format"
+  files as "FILE", budget as "-b --budget N", format as "-f --format", grid as "--grid WxH"
 }
+
+fn Options.has_sheets(self) -> Bool { @grid is not none }
 
 type Files = List<cli.FileOrDash> where it.size > 0
 type Format = text | json | runs
 type Outcome = done(output: Text, tally: Tally) | failed(message: Text)
+type Refusal { message: Text }
 
 fn process(edit loader: Loader, file: cli.FileOrDash, options: Options) -> Outcome {
   claim never panics except [out_of_ids, "deep recursion"]
 
   // What's printed is the picture that was just loaded, within the budget that was asked for.
-  claim before report.as_text(_, shown, drawn) {
+  claim before report.as_text(_, shown, drawn, _) {
     last load returned loaded and shown == loaded and drawn.size <= options.budget
   }
 
-  claim before report.as_json(_, shown, drawn) {
+  claim before report.as_json(_, shown, drawn, _) {
     last load returned loaded and shown == loaded and drawn.size <= options.budget
   }
 
-  claim before report.as_runs(_, shown) { last load returned loaded and shown == loaded }
+  claim before report.as_runs(_, shown, _) { last load returned loaded and shown == loaded }
 
+  scan = load(edit loader, file.text(), file.path()) catch e { return :failed(e.message) }
+  trim(file.text(), scan, options)
+}
+
+// Returns an outcome for each frame. They share the cores, unless other files are using those.
+fn process_sheet(file: cli.FileOrDash, grid: Grid, options: Options) -> List<Outcome> {
   name = file.text()
-  scan = load(edit loader, file) catch e {
-    return :failed(match e {
-      io.Error(error) => error.unquoted()
-      PgmError(error) => "{name}: {error.message}"
-      PngError(error) => "{name}: {error.message}"
-      UnknownFormat(_) => "{name}: not a PNG or a binary PGM"
-    })
-  }
+  var loader = Loader()
+  sheet = load(edit loader, name, file.path())
+  frames = grid.frames(sheet) catch e { fail Refusal { message: "{name}: {e.message()}" } }
+  cores.map(frames, frame => trim(name, frame.cut_from(sheet), options, frame))
+}
 
+fn trim(name: Str, scan: Scan, options: Options, frame: Frame? = none) -> Outcome {
   rectangles = if options.format is :runs { [] } else { plan(scan, options.budget) }
   output = match options.format {
-    :text => report.as_text(name, scan, rectangles)
-    :json => report.as_json(name, scan, rectangles)
-    :runs => report.as_runs(name, scan)
+    :text => report.as_text(name, scan, rectangles, frame)
+    :json => report.as_json(name, scan, rectangles, frame)
+    :runs => report.as_runs(name, scan, frame)
   }
 
   :done(output, Tally.of(scan, rectangles))
 }
 
-fn load(edit loader: Loader, file: cli.FileOrDash) -> Scan {
-  if file.path() is some(path) { loader.load_file(path) } else { loader.load_pipe(io.stdin()) }
+// Reads standard input if there's no path.
+fn load(edit loader: Loader, name: Str, path: Path?) -> Scan {
+  (if path is some(file) { loader.load_file(file) } else { loader.load_pipe(io.stdin()) }) catch e {
+    message = match e {
+      io.Error(error) => error.unquoted()
+      PgmError(error) => "{name}: {error.message}"
+      PngError(error) => "{name}: {error.message}"
+      UnknownFormat(_) => "{name}: not a PNG or a binary PGM"
+    }
+
+    fail Refusal { message }
+  }
 }
 
 // What has been printed so far. The exit code is 1 if any picture couldn't be read.
-type Progress { total: Tally = Tally {}, pictures: Int = 0, exit_code: u8 = 0 }
+type Progress { total: Tally = Tally {}, sprites: Int = 0, exit_code: u8 = 0 }
 
 fn Progress.print(edit self, outcomes: [Outcome]) {
   var unwritten = ""
@@ -86,7 +106,7 @@ fn Progress.print(edit self, outcomes: [Outcome]) {
       :done(output, tally) => {
         unwritten.add(output)
         @total.add(tally)
-        @pictures += 1
+        @sprites += 1
       }
       :failed(message) => {
         write(edit unwritten)
@@ -105,50 +125,57 @@ fn write(edit text: Text) {
   text.clear()
 }
 
-// Running out of memory or stack stops just this call, and not the whole command.
-fn process_isolated(files: [cli.FileOrDash], options: Options) -> List<Outcome> {
-  tasks.isolated(() => {
-    var loader = Loader(), outcomes = List<Outcome>()
-    for file in files { outcomes.push(process(edit loader, file, options)) }
-
-    outcomes
-  })
-}
-
 fn process_batch(files: [cli.FileOrDash], options: Options) -> List<Outcome> {
-  if files.size == 1 or not files.all(can_read_again) { return process_each(files, options) }
+  if files.size == 1 or not files.all(file => can_read_again(file.path())) {
+    return process_each(files, options)
+  }
 
   // A stop loses the whole batch, though only one of its pictures may be at fault.
-  process_isolated(files, options) catch _ { process_each(files, options) }
+  tasks.isolated(() => process_together(files, options)) catch _ { process_each(files, options) }
+}
+
+fn process_together(files: [cli.FileOrDash], options: Options) -> List<Outcome> {
+  var loader = Loader(), outcomes = List<Outcome>()
+  for file in files { outcomes.push(process(edit loader, file, options)) }
+
+  outcomes
 }
 
 fn process_each(files: [cli.FileOrDash], options: Options) -> List<Outcome> {
-  files.map(file => process_alone(file, options))
+  files.flat_map(file => process_alone(file, options) catch e { [:failed(e.message)] })
 }
 
-fn process_alone(file: cli.FileOrDash, options: Options) -> Outcome {
+// All of a sheet's frames are finished before any is printed, so a refusal leaves them all out.
+fn process_alone(file: cli.FileOrDash, options: Options) -> List<Outcome> {
+  isolate(file.text(), file.path(), () => match options.grid {
+    some(grid) => process_sheet(file, grid, options)
+    none => process_together([file], options)
+  })
+}
+
+// Running out of memory or stack stops just this work on a file, and not the whole command.
+fn isolate<T: Copy + Owned>(name: Str, path: Path?, work: concurrent fn() -> T fails Refusal) -> T {
   var tries = backoff.Backoff.new(max_attempts: most_tries)
   loop {
-    return process_isolated([file], options).remove(0) catch stop {
+    return tasks.isolated(() => work()) catch tasks.StopReport(stop) {
       // It may fit once another picture has given its memory back.
-      if stop.out_of_shared_memory and can_read_again(file) and tries.wait() { continue }
-      if stop.reason is not :memory { return :failed("{file.text()}: {stop}") }
-      :failed("{file.text()}: there isn't enough memory for this picture")
+      if stop.out_of_shared_memory and can_read_again(path) and tries.wait() { continue }
+      if stop.reason is not :memory { fail Refusal { message: "{name}: {stop}" } }
+      fail Refusal { message: "{name}: there isn't enough memory for this picture" }
     }
   }
 }
 
 // What has been read from a pipe is gone.
-fn can_read_again(file: cli.FileOrDash) -> Bool {
-  path = file.path() else return false
-  (io.stat(path) catch _ { return false })?.kind == :file
+fn can_read_again(path: Path?) -> Bool {
+  (io.stat(path else return false) catch _ { return false })?.kind == :file
 }
 
 // Returns the exit code.
 fn run(options: Options) -> u8 {
-  // A short list is dealt out a picture at a time, so that every core gets some. So are runs,
-  // since a batch of those could fill the memory while it waits to be printed.
-  batch_size = if options.format is :runs {
+  // A short list is dealt out a picture at a time, so that every core gets some. So are runs and
+  // sheets, since a batch of those could fill the memory while it waits to be printed.
+  batch_size = if options.format is :runs or options.has_sheets() {
     1
   } else {
     (options.files.size / 64).clamp(1, largest_batch)
@@ -162,8 +189,9 @@ fn run(options: Options) -> u8 {
     (edit so_far, take outcomes) => so_far.print(outcomes),
   )
 
-  if options.format is :text and progress.pictures > 1 {
-    io.write_stdout("{progress.pictures} pictures: {progress.total.summary()}\n")
+  if options.format is :text and progress.sprites > 1 {
+    noun = if options.has_sheets() { "frames" } else { "pictures" }
+    io.write_stdout("{progress.sprites} {noun}: {progress.total.summary()}\n")
   }
 
   progress.exit_code
