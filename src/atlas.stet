@@ -1,0 +1,107 @@
+// Reads the JSON description of an atlas, as TexturePacker and Aseprite write it.
+must not panic
+
+import json { Node }
+import ./frame { Frame }
+import ./picture { Edge, Side, max_side }
+import ./runs { Scan }
+
+// `image` is the picture's path, as it's written.
+pub data Atlas { image: Text, frames: List<Frame> }
+
+pub data AtlasError { message: Text }
+
+// A repeated name is looked for below, where it can be named, and doesn't matter in other fields.
+const lenient = json.Options { allow_duplicates: true, keep_deeper_raw: true }
+
+pub fn parse(description: [u8]) -> Atlas {
+  {
+    doc = json.parse_with(description, lenient)
+    image = field(field(doc.root(), "meta"), "image").text()
+    Atlas { image, frames: read_frames(field(doc.root(), "frames")) }
+  } catch json.Error(e) {
+    fail AtlasError { message: explain(e) }
+  }
+}
+
+fn read_frames(entries: Node) -> List<Frame> {
+  var frames = List<Frame>()
+  match entries.value() {
+    :object(members) => for member in members { frames.push(read_frame(member.name, member.value)) }
+    :list(items) => for item in items {
+      frames.push(read_frame(field(item, "filename").text(), item))
+    }
+    else => fail entries.error("must be an object or a list")
+  }
+
+  if frames.is_empty() { fail AtlasError { message: "there are no frames" } }
+  var names = Set<Text>()
+  for frame in frames {
+    if names.has(frame.name) { fail fault_in(frame.name, "another frame has the same name") }
+    names.add(frame.name)
+  }
+
+  frames
+}
+
+fn read_frame(name: Str, entry: Node) -> Frame {
+  {
+    box = field(entry, "frame")
+    (left, top, w, h) = (number(box, "x"), number(box, "y"), number(box, "w"), number(box, "h"))
+    (rotated, source) = (field(entry, "rotated"), field(entry, "spriteSourceSize"))
+    is_rotated = rotated.has_value() and rotated.bool()
+    (offset_x, offset_y) = if source.has_value() {
+      (number(source, "x"), number(source, "y"))
+    } else {
+      (0, 0)
+    }
+
+    if w == 0 or h == 0 { fail fault_in(name, "it's empty") }
+
+    (width, height) = if is_rotated { (h, w) } else { (w, h) }
+    Frame { name, left, top, width, height, is_rotated, offset_x, offset_y }
+  } catch json.Error(e) {
+    fail fault_in(name, explain(e))
+  }
+}
+
+// The field may be missing. It can't be given twice, since other readers may take either one.
+fn field(object: Node, name: Str) -> Node {
+  value = object.at(name)
+  if object.entries().filter(member => member.name == name).size > 1 {
+    fail value.error("is given twice")
+  }
+
+  if value.value() is :null { fail value.error("can't be null") }
+  value
+}
+
+fn number(object: Node, name: Str) -> Edge {
+  value = field(object, name)
+  if value.value() is :number(_) {
+    return value.decimal(0, max_side, places: 0) catch _ { fail not_a_number(value) }
+  }
+
+  fail not_a_number(value)
+}
+
+fn not_a_number(value: Node) -> json.Error {
+  value.error("must be a whole number from 0 to {max_side}")
+}
+
+fn explain(error: json.Error) -> Text {
+  "{if error.path.is_empty() { "the description" } else { error.path[..] }} {error.reason}"
+}
+
+fn fault_in(name: Str, reason: Str) -> AtlasError {
+  AtlasError { message: "frame \"{name}\": {reason}" }
+}
+
+// Fails unless all the frames are inside the picture.
+pub fn Atlas.check_fit(self, sheet: Scan) {
+  for frame in @frames {
+    if not frame.fits(sheet) {
+      fail fault_in(frame.name, "it reaches outside the {sheet.width}x{sheet.height} picture")
+    }
+  }
+}
