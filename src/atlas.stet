@@ -97,6 +97,12 @@ fn fault_in(name: Str, reason: Str) -> AtlasError {
   AtlasError { message: "frame \"{name}\": {reason}" }
 }
 
+// Returns the picture's path from the current folder, given the description's own.
+pub fn Atlas.image_from(self, description: Str) -> Text {
+  (folder, file_name) = description.cut_last('/')
+  if file_name is none or @image.starts_with("/") { @image } else { "{folder}/{@image}" }
+}
+
 // Fails unless all the frames are inside the picture.
 pub fn Atlas.check_fit(self, sheet: Scan) {
   for frame in @frames {

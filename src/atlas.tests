@@ -106,3 +106,11 @@ test "a frame has to be inside the picture, as it lies" {
     message: `frame "hat": it reaches outside the 4x6 picture`,
   }
 }
+
+test "the picture is found from the description's folder" {
+  atlas = Atlas { image: "../a.png", frames: [] }
+  expect atlas.image_from(each("a.json", "-")) == "../a.png"
+  expect atlas.image_from("art/ui/a.json") == "art/ui/../a.png"
+  expect atlas.image_from("/a.json") == "/../a.png"
+  expect Atlas { ..atlas, image: "/a.png" }.image_from("art/a.json") == "/a.png"
+}

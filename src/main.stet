@@ -1,10 +1,11 @@
-// sprite-trim [--budget N] [--format text|json|runs] [--grid WxH] FILE...
+// sprite-trim [--budget N] [--format text|json|runs] [--grid WxH | --atlas] FILE...
 import backoff
 import cli
 import cores
 import io
 import system
 import tasks
+import ./atlas { Atlas, AtlasError }
 import ./cover { Budget }
 import ./frame { Frame }
 import ./grid { Grid }
@@ -31,13 +32,14 @@ data Options {
   budget: Budget = 8,      // the most rectangles for one picture or frame
   format: Format = :text,  // json prints a line for each picture, and runs lists each row's runs
   grid: Grid?,             // cut each picture into frames of this size
-}
+  atlas: Bool,             // each FILE is a JSON description of a picture's frames
+} where grid is none or not atlas, "--grid and --atlas can't be used together"
 
 Options is cli.Cli {
   files as "FILE", budget as "-b --budget N", format as "-f --format", grid as "--grid WxH"
 }
 
-fn Options.has_sheets(self) -> Bool { @grid is not none }
+fn Options.has_sheets(self) -> Bool { @grid is not none or @atlas }
 
 type Files = List<cli.FileOrDash> where it.size > 0
 type Format = text | json | runs
@@ -62,12 +64,45 @@ fn process(edit loader: Loader, file: cli.FileOrDash, options: Options) -> Outco
   trim(file.text(), scan, options)
 }
 
-// Returns an outcome for each frame. They share the cores, unless other files are using those.
-fn process_sheet(file: cli.FileOrDash, grid: Grid, options: Options) -> List<Outcome> {
+fn process_grid(file: cli.FileOrDash, grid: Grid, options: Options) -> List<Outcome> {
   name = file.text()
   var loader = Loader()
   sheet = load(edit loader, name, file.path())
   frames = grid.frames(sheet) catch e { fail Refusal { message: "{name}: {e.message()}" } }
+  trim_frames(name, sheet, frames, options)
+}
+
+// The description and its picture are isolated separately, since either may be a pipe.
+fn process_atlas(file: cli.FileOrDash, options: Options) -> List<Outcome> {
+  name = file.text()
+  described = isolate(name, "description", file.path(), () => read_atlas(file))
+  image = described.image_from(name)
+
+  // Packers write paths that leave the description's folder, such as ../textures/items.png.
+  path = system.any_path(image)
+  isolate(image, "picture", path, () => {
+    var loader = Loader()
+    sheet = load(edit loader, image, path)
+    described.check_fit(sheet) catch e { fail Refusal { message: e.message } }
+    trim_frames(name, sheet, described.frames, options)
+  }) catch e {
+    fail Refusal { message: "{name}: {e.message}" }
+  }
+}
+
+fn read_atlas(file: cli.FileOrDash) -> Atlas {
+  atlas.parse(if file.path() is some(path) { io.read(path) } else { io.read_stdin() }) catch e {
+    message = match e {
+      io.Error(error) => error.unquoted()
+      AtlasError(error) => "{file.text()}: {error.message}"
+    }
+
+    fail Refusal { message }
+  }
+}
+
+// The frames share the cores, unless other files are using those.
+fn trim_frames(name: Str, sheet: Scan, frames: [Frame], options: Options) -> List<Outcome> {
   cores.map(frames, frame => trim(name, frame.cut_from(sheet), options, frame))
 }
 
@@ -147,21 +182,27 @@ fn process_each(files: [cli.FileOrDash], options: Options) -> List<Outcome> {
 
 // All of a sheet's frames are finished before any is printed, so a refusal leaves them all out.
 fn process_alone(file: cli.FileOrDash, options: Options) -> List<Outcome> {
-  isolate(file.text(), file.path(), () => match options.grid {
-    some(grid) => process_sheet(file, grid, options)
+  if options.atlas { return process_atlas(file, options) }
+  isolate(file.text(), "picture", file.path(), () => match options.grid {
+    some(grid) => process_grid(file, grid, options)
     none => process_together([file], options)
   })
 }
 
 // Running out of memory or stack stops just this work on a file, and not the whole command.
-fn isolate<T: Copy + Owned>(name: Str, path: Path?, work: concurrent fn() -> T fails Refusal) -> T {
+fn isolate<T: Copy + Owned>(
+  name: Str,
+  noun: Str,
+  path: Path?,
+  work: concurrent fn() -> T fails Refusal,
+) -> T {
   var tries = backoff.Backoff.new(max_attempts: most_tries)
   loop {
     return tasks.isolated(() => work()) catch tasks.StopReport(stop) {
       // It may fit once another picture has given its memory back.
       if stop.out_of_shared_memory and can_read_again(path) and tries.wait() { continue }
       if stop.reason is not :memory { fail Refusal { message: "{name}: {stop}" } }
-      fail Refusal { message: "{name}: there isn't enough memory for this picture" }
+      fail Refusal { message: "{name}: there isn't enough memory for this {noun}" }
     }
   }
 }

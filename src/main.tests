@@ -287,9 +287,105 @@ test "the total is of the frames that were printed, from all the sheets" with sc
   })
 }
 
-test "a wrong grid exits with 2" with scenarios {
+test "an atlas's rectangles are given on the sheet, and in the upright sprite" with scenarios {
   with_sprites(() => {
-    result = run_command("--grid {each("0x2", "2", "2x", "1.5x2")} flag.pgm")
+    write_file("art/items.pgm", pgm_of([
+      "++.....+", "+.++..+.", "..++..+.", "........", "....+...",
+    ]))
+    description =
+      `{"frames": {"sword": {"frame": {"x": 4, "y": 1, "w": 4, "h": 3}, "rotated": true,`
+        + ` "trimmed": true, "spriteSourceSize": {"x": 10, "y": 20, "w": 4, "h": 3},`
+        + ` "sourceSize": {"w": 32, "h": 32}}, "gem": {"frame": {"x": 2, "y": 1, "w": 2, "h": 2},`
+        + ` "rotated": false, "trimmed": true, "spriteSourceSize": {"x": 3, "y": 1, "w": 2, "h": 2},`
+        + ` "sourceSize": {"w": 8, "h": 8}}}, "meta": {"image": "items.pgm", "scale": "1"}}`
+    write_file("art/items.json", description)
+    result = run_command("--atlas -f json art/items.json")
+    expect result.exit_code == 0
+    expect result.stdout.lines() == [
+      `{"file":"art/items.json","frame":"sword","x":4,"y":1,"width":3,"height":4,"rectangles":[`
+        + `{"x":6,"y":1,"width":1,"height":2,"solid":false,`
+        + `"draw":{"x":10,"y":20,"width":2,"height":1}},`
+        + `{"x":4,"y":4,"width":1,"height":1,"solid":false,`
+        + `"draw":{"x":13,"y":22,"width":1,"height":1}}],`
+        + `"pixels":{"solid":0,"blended":3,"saved":9}}`,
+      `{"file":"art/items.json","frame":"gem","x":2,"y":1,"width":2,"height":2,"rectangles":[`
+        + `{"x":2,"y":1,"width":2,"height":2,"solid":false,`
+        + `"draw":{"x":3,"y":1,"width":2,"height":2}}],`
+        + `"pixels":{"solid":0,"blended":4,"saved":0}}`,
+    ]
+  })
+}
+
+test "frames may overlap, but one outside the picture refuses its whole atlas" with scenarios {
+  with_sprites(() => {
+    write_file("ui.pgm", pgm_of(["+.++", "..++"]))
+    bad = `{"frames": [{"filename": "fine", "frame": {"x": 0, "y": 0, "w": 1, "h": 1}},`
+      + ` {"filename": "banner", "frame": {"x": 0, "y": 0, "w": 4, "h": 2}, "rotated": true}],`
+      + ` "meta": {"image": "ui.pgm"}}`
+    good = `{"frames": [`
+      + `{"filename": "ok", "frame": {"x": 1, "y": 0, "w": 3, "h": 2}, "duration": 100},`
+      + ` {"filename": "bar", "frame": {"x": 0, "y": 0, "w": 4, "h": 1}},`
+      + ` {"filename": "also ok", "frame": {"x": 1, "y": 0, "w": 3, "h": 2}}],`
+      + ` "meta": {"image": "ui.pgm"}}`
+    write_file("bad.json", bad)
+    write_file("ui.json", good)
+    expect run_command("--atlas -b 1 bad.json ui.json") == CommandResult {
+      exit_code: 1,
+      stdout: """
+        ui.json#ok: 3x2 at 1,0
+          blend 2x2 at 2,0
+          saves 2 of 6 pixels (33.3%), draws 0 solid and 4 blended
+        ui.json#bar: 4x1 at 0,0
+          blend 4x1 at 0,0
+          saves 0 of 4 pixels (0.0%), draws 0 solid and 4 blended
+        ui.json#also ok: 3x2 at 1,0
+          blend 2x2 at 2,0
+          saves 2 of 6 pixels (33.3%), draws 0 solid and 4 blended
+        3 frames: saves 4 of 16 pixels (25.0%), draws 0 solid and 12 blended
+
+        """,
+      stderr: "sprite-trim: bad.json: frame \"banner\": it reaches outside the 4x2 picture\n",
+    }
+  })
+}
+
+fn dot_atlas(image: Str) -> Text {
+  `{"frames": {"dot": {"frame": {"x": 0, "y": 0, "w": 2, "h": 2}}}, "meta": {"image": "`
+    + image
+    + `"}}`
+}
+
+test "an unreadable description or picture is named, and the others go on" with scenarios {
+  with_sprites(() => {
+    write_file("ui.pgm", pgm_of(["+.++", "..++"]))
+    write_file("lost.json", dot_atlas("gone.png"))
+    write_file("cut.json", dot_atlas("cut.pgm"))
+    write_file("dash.json", dot_atlas("-"))
+    write_file("half.json", dot_atlas("ui.pgm")[..20])
+    files = "lost.json cut.json dash.json half.json gone.json -"
+    expect run_command("--atlas {files}", input: dot_atlas("ui.pgm")) == CommandResult {
+      exit_code: 1,
+      stdout: """
+        -#dot: 2x2 at 0,0
+          blend 1x1 at 0,0
+          saves 3 of 4 pixels (75.0%), draws 0 solid and 1 blended
+
+        """,
+      stderr: """
+        sprite-trim: lost.json: gone.png: no such file or folder
+        sprite-trim: cut.json: cut.pgm: the PGM ends before its last pixel
+        sprite-trim: dash.json: -: no such file or folder
+        sprite-trim: half.json: the description must be JSON, but ends too soon
+        sprite-trim: gone.json: no such file or folder
+
+        """,
+    }
+  })
+}
+
+test "a wrong grid, or one with --atlas, exits with 2" with scenarios {
+  with_sprites(() => {
+    result = run_command("--grid {each("0x2", "2", "2x", "1.5x2", "2x2 --atlas")} flag.pgm")
     expect result.exit_code == 2 and result.stdout == ""
   })
 }
