@@ -14,6 +14,7 @@ import ./pgm { PgmError }
 import ./plan { plan }
 import ./png_chunks { PngError }
 import ./report { Tally }
+import ./rounds { round_sizes }
 import ./runs { Scan }
 import ./towers { out_of_ids }
 
@@ -212,6 +213,18 @@ fn can_read_again(path: Path?) -> Bool {
   (io.stat(path else return false) catch _ { return false })?.kind == :file
 }
 
+// Returns how many files each round has. A sheet's work is guessed from the size of its file.
+fn rounds(options: Options) -> List<Size> {
+  if not options.has_sheets() { return [options.files.size] }
+  round_sizes(cores.map(options.files, file => guess_size(file.path())), 2 * cores.count())
+}
+
+// A pipe could hold anything. A file that can't be found is reported in its turn.
+fn guess_size(path: Path?) -> Size {
+  stat = (io.stat(path else return Size.largest()) catch _ { return 0 }) else return 0
+  if stat.kind is :file { stat.size } else { Size.largest() }
+}
+
 // Returns the exit code.
 fn run(options: Options) -> u8 {
   // A short list is dealt out a picture at a time, so that every core gets some. So are runs and
@@ -222,13 +235,17 @@ fn run(options: Options) -> u8 {
     (options.files.size / 64).clamp(1, largest_batch)
   }
 
-  progress = cores.fold(
-    options.files.chunks(batch_size).list(),
-    :in_order,
-    Progress {},
-    batch => process_batch(batch, options),
-    (edit so_far, take outcomes) => so_far.print(outcomes),
-  )
+  var progress = Progress {}, start = 0
+  for size in rounds(options) {
+    progress = cores.fold(
+      options.files[start..start + size].chunks(batch_size).list(),
+      :in_order,
+      progress,
+      batch => process_batch(batch, options),
+      (edit so_far, take outcomes) => so_far.print(outcomes),
+    )
+    start += size
+  }
 
   if options.format is :text and progress.sprites > 1 {
     noun = if options.has_sheets() { "frames" } else { "pictures" }

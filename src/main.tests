@@ -287,6 +287,21 @@ test "the total is of the frames that were printed, from all the sheets" with sc
   })
 }
 
+test "large and small sheets are printed in the order given" with scenarios {
+  with_sprites(() => {
+    names = List.filled_by(40, i => "{i}.pgm")
+    frame_counts = List.filled_by(40, i => if i % 19 == 1 { 900 } else { 2 })
+    var expected = List<Text>()
+    for i, name in names {
+      write_file(name, pgm_of(["#".repeat(frame_counts[i])]))
+      for x in 0..frame_counts[i] { expected += ["{name}#{x}: 1x1 at {x},0", "  row 0: 1 solid"] }
+    }
+
+    printed = run_command("--grid 1x1 -f runs {names.join(" ")}").stdout
+    expect printed.lines().map(line => "{line}") == expected
+  })
+}
+
 test "an atlas's rectangles are given on the sheet, and in the upright sprite" with scenarios {
   with_sprites(() => {
     write_file("art/items.pgm", pgm_of([
