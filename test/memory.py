@@ -1,5 +1,6 @@
 #!/usr/bin/env python3
 """Runs the built program with little memory, on pictures that need more."""
+import json
 import os
 import struct
 import subprocess
@@ -72,6 +73,23 @@ with tempfile.TemporaryDirectory(dir=".") as folder:
     write("stripes", b"P5 256 256 255\n" + b"\0\x80" * (1 << 15))
     answer = run("-f", "runs", *["stripes"] * 1280, memory="16M", stdout=subprocess.DEVNULL)
     assert answer == (0, [], []), answer
+
+    # A sheet is left out whole, whether it's too large itself, or its frames are too many or too hard.
+    write("frames", b"P5 4096 4096 255\n", zeros=1 << 24)
+    for name in ("masks", "frames"):
+        check_only_refused([name], ["--grid=1x1", "dot", name, "dot"], "text")
+        check_only_refused([name], ["--grid=1x1", name, name, *["dot"] * 200], "json")
+    for name, width in (("dot", 1), ("masks", 1), ("planning", 1 << 24)):
+        frames = {str(index): {"frame": dict(x=0, y=0, w=w, h=1)} for index, w in enumerate([1] * 99 + [width])}
+        write(f"{name}.json", json.dumps({"frames": frames, "meta": {"image": name}}).encode())
+    _, expected, _ = run("--atlas", "dot.json", "dot.json")
+    for name, message in (
+        ("masks.json", "masks: there isn't enough memory for this picture"),
+        ("planning.json", "planning: there isn't enough memory for this picture"),
+        ("/dev/zero", "there isn't enough memory for this description"),
+    ):
+        answer = run("--atlas", "dot.json", name, "dot.json")
+        assert answer == (1, expected, [f"sprite-trim: {name}: {message}"]), (answer[0], answer[2])
 
     # Something that isn't a picture is refused from its first bytes, however it arrives.
     write("movie", b"RIFF", zeros=1 << 40)
