@@ -14,7 +14,15 @@ pub data AtlasError { message: Text }
 // A repeated name is looked for below, where it can be named, and doesn't matter in other fields.
 const lenient = json.Options { allow_duplicates: true, keep_deeper_raw: true }
 
+spec fn have_own_names(frames: [Frame]) -> Bool {
+  every i in 0..frames.size {
+    every j in 0..i { frames[i].name != frames[j].name }
+  }
+}
+
 pub fn parse(description: [u8]) -> Atlas {
+  claim if succeeds { result.frames.size > 0 and have_own_names(result.frames) }
+
   {
     doc = json.parse_with(description, lenient)
     image = field(field(doc.root(), "meta"), "image").text()
@@ -25,6 +33,8 @@ pub fn parse(description: [u8]) -> Atlas {
 }
 
 fn read_frames(entries: Node) -> List<Frame> {
+  claim if succeeds { result.size > 0 and have_own_names(result) }
+
   var frames = List<Frame>()
   match entries.value() {
     :object(members) => for member in members { frames.push(read_frame(member.name, member.value)) }
@@ -36,7 +46,9 @@ fn read_frames(entries: Node) -> List<Frame> {
 
   if frames.is_empty() { fail AtlasError { message: "there are no frames" } }
   var names = Set<Text>()
-  for frame in frames {
+  for at, frame in frames {
+    invariant have_own_names(frames[..at]) and every i in 0..at { names.has(frames[i].name) }
+
     if names.has(frame.name) { fail fault_in(frame.name, "another frame has the same name") }
     names.add(frame.name)
   }
@@ -105,6 +117,8 @@ pub fn Atlas.image_from(self, description: Str) -> Text {
 
 // Fails unless all the frames are inside the picture.
 pub fn Atlas.check_fit(self, sheet: Scan) {
+  claim succeeds == every frame in @frames { frame.fits(sheet) }
+
   for frame in @frames {
     if not frame.fits(sheet) {
       fail fault_in(frame.name, "it reaches outside the {sheet.width}x{sheet.height} picture")

@@ -39,8 +39,41 @@ pub fn GridError.message(self) -> Text {
   }
 }
 
+// Whether a pixel is visible, but is right of the last whole frame or below it.
+spec fn Grid.is_left_over(self, sheet: Scan, x: Int, y: Int) -> Bool {
+  sheet.is_visible(x, y)
+    and (x >= sheet.width - sheet.width % @width or y >= sheet.height - sheet.height % @height)
+}
+
 // Returns the frames in reading order.
 pub fn Grid.frames(self, sheet: Scan) -> List<Frame> {
+  claim (fails :no_whole_frame) == (sheet.width < @width or sheet.height < @height)
+  claim if fails :left_over(x, y) {
+    @is_left_over(sheet, x, y) and every other_x: Int, other_y: Int {
+      if @is_left_over(sheet, other_x, other_y) { y < other_y or (y == other_y and x <= other_x) }
+    }
+  }
+
+  claim if succeeds {
+    every x: Int, y: Int { not @is_left_over(sheet, x, y) }
+  }
+
+  claim if succeeds {
+    every frame in result { frame.fits(sheet) }
+  }
+
+  claim if succeeds {
+    result.size == (sheet.width / @width) * (sheet.height / @height) and every i, frame in result {
+      frame.width == @width
+        and frame.height == @height
+        and frame.left == i % (sheet.width / @width) * @width
+        and frame.top == i / (sheet.width / @width) * @height
+        and not frame.is_rotated
+        and frame.offset_x == 0
+        and frame.offset_y == 0
+    }
+  }
+
   (columns, rows) = (sheet.width / @width, sheet.height / @height)
   if columns == 0 or rows == 0 { fail GridError.no_whole_frame }
 
@@ -63,6 +96,12 @@ pub fn Grid.frames(self, sheet: Scan) -> List<Frame> {
 // Returns the column and row of the area's first visible pixel, in reading order.
 fn first_visible(sheet: Scan, area: Area) -> (Int, Int)? {
   require area.is_within(sheet.whole())
+  claim if result is some((x, y)) { area.has(x, y) and sheet.is_visible(x, y) }
+  claim every x: Int, y: Int {
+    if area.has(x, y) and sheet.is_visible(x, y) {
+      result is some((first_x, first_y)) and (first_y < y or (first_y == y and first_x <= x))
+    }
+  }
 
   bounds = sheet.visible_bounds(area)
   if bounds.is_empty() { return none }

@@ -66,6 +66,8 @@ fn process(edit loader: Loader, file: cli.FileOrDash, options: Options) -> Outco
 }
 
 fn process_grid(file: cli.FileOrDash, grid: Grid, options: Options) -> List<Outcome> {
+  claim before trim_frames(_, shown, _, _) { last load returned loaded and shown == loaded }
+
   name = file.text()
   var loader = Loader()
   sheet = load(edit loader, name, file.path())
@@ -81,14 +83,20 @@ fn process_atlas(file: cli.FileOrDash, options: Options) -> List<Outcome> {
 
   // Packers write paths that leave the description's folder, such as ../textures/items.png.
   path = system.any_path(image)
-  isolate(image, "picture", path, () => {
-    var loader = Loader()
-    sheet = load(edit loader, image, path)
-    described.check_fit(sheet) catch e { fail Refusal { message: e.message } }
-    trim_frames(name, sheet, described.frames, options)
-  }) catch e {
+  isolate(image, "picture", path, () => trim_atlas(name, described, path, options)) catch e {
     fail Refusal { message: "{name}: {e.message}" }
   }
+}
+
+fn trim_atlas(name: Str, described: Atlas, picture: Path, options: Options) -> List<Outcome> {
+  claim before trim_frames(_, shown, frames, _) {
+    last load returned loaded and shown == loaded and frames == described.frames
+  }
+
+  var loader = Loader()
+  sheet = load(edit loader, picture.display(), picture)
+  described.check_fit(sheet) catch e { fail Refusal { message: e.message } }
+  trim_frames(name, sheet, described.frames, options)
 }
 
 fn read_atlas(file: cli.FileOrDash) -> Atlas {
@@ -104,10 +112,32 @@ fn read_atlas(file: cli.FileOrDash) -> Atlas {
 
 // The frames share the cores, unless other files are using those.
 fn trim_frames(name: Str, sheet: Scan, frames: [Frame], options: Options) -> List<Outcome> {
-  cores.map(frames, frame => trim(name, frame.cut_from(sheet), options, frame))
+  proved require every frame in frames { frame.fits(sheet) }
+
+  cores.map(frames, frame => trim_frame(name, sheet, frame, options))
+}
+
+fn trim_frame(name: Str, sheet: Scan, frame: Frame, options: Options) -> Outcome {
+  require frame.fits(sheet)
+  claim never panics except [out_of_ids, "deep recursion"]
+
+  // What's printed is this frame's pixels at this frame's place, within the budget.
+  claim before report.as_text(_, shown, drawn, at) {
+    at == frame and frame.is_shown_by(shown, sheet) and drawn.size <= options.budget
+  }
+
+  claim before report.as_json(_, shown, drawn, at) {
+    at == frame and frame.is_shown_by(shown, sheet) and drawn.size <= options.budget
+  }
+
+  claim before report.as_runs(_, shown, at) { at == frame and frame.is_shown_by(shown, sheet) }
+
+  trim(name, frame.cut_from(sheet), options, frame)
 }
 
 fn trim(name: Str, scan: Scan, options: Options, frame: Frame? = none) -> Outcome {
+  proved require report.is_sized_for(scan, frame)
+
   rectangles = if options.format is :runs { [] } else { plan(scan, options.budget) }
   output = match options.format {
     :text => report.as_text(name, scan, rectangles, frame)

@@ -93,7 +93,7 @@ spec fn is_cover(rectangles: [Rectangle], scan: Scan) -> Bool {
 
 // With a frame, `scan` has just that frame's pixels, and the rectangles are measured from its
 // corner.
-spec fn is_sized_for(scan: Scan, frame: Frame?) -> Bool {
+pub spec fn is_sized_for(scan: Scan, frame: Frame?) -> Bool {
   if frame is some(given) { scan.width == given.width and scan.height == given.height }
 }
 
@@ -135,11 +135,23 @@ pub fn as_json(name: Str, scan: Scan, rectangles: [Rectangle], frame: Frame? = n
     y: frame?.top,
     width: scan.width,
     height: scan.height,
-    rectangles: rectangles.map(rectangle => describe(rectangle, frame)),
+    rectangles: describe_all(rectangles, frame),
     pixels: Tally.of(scan, rectangles),
   }
 
   "{json.encode(described)}\n"
+}
+
+fn describe_all(rectangles: [Rectangle], frame: Frame?) -> List<JsonRectangle> {
+  // Each pixel of the upright sprite is drawn as often as it's covered where it lies.
+  claim every x: Int, y: Int {
+    if frame is some(given) {
+      result.count(each => each.draw is some(place) and place.has(x, y))
+        == times_drawn(rectangles, given.lying_x(x, y), given.lying_y(x, y))
+    }
+  }
+
+  rectangles.map(rectangle => describe(rectangle, frame))
 }
 
 fn describe(rectangle: Rectangle, frame: Frame?) -> JsonRectangle {
@@ -149,6 +161,11 @@ fn describe(rectangle: Rectangle, frame: Frame?) -> JsonRectangle {
 }
 
 fn place_in_file(area: Area, frame: Frame?) -> Place {
+  claim every x: Int, y: Int {
+    result.has(x, y)
+      == if frame is some(given) { area.has(x - given.left, y - given.top) } else { area.has(x, y) }
+  }
+
   (left, top) = (frame?.left else 0, frame?.top else 0)
   Place { x: left + area.left, y: top + area.top, width: area.width(), height: area.height() }
 }

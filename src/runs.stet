@@ -178,26 +178,61 @@ pub spec fn Scan.is_crop_of(self, sheet: Scan, area: Area) -> Bool {
 // `plane` has `height` masks for each strip. Nothing from outside `area` is kept, even in the bits
 // beyond its right edge.
 inline fn crop_masks(plane: [u64], height: Side, area: Area) -> List<u64> {
+  require not area.is_empty(), area.bottom <= height
+  require (area.right - 1) / strip_width * height + height <= plane.size
+  claim result.size == mask_count(area.width(), area.height())
+  claim has_columns(result, plane, height, area, area.width())
+
   var cropped = List.filled(mask_count(area.width(), area.height()), u64(0))
   for strip in 0..(area.width() + strip_width - 1) / strip_width {
-    left = area.left + strip * strip_width
-    columns = min(area.right - left, strip_width)
+    invariant cropped.size == mask_count(area.width(), area.height())
+    invariant has_columns(cropped, plane, height, area, min(strip * strip_width, area.width()))
 
-    // The columns come from two neighboring strips, or else these are the same one.
-    first = left / strip_width * height + area.top
-    last = (left + columns - 1) / strip_width * height + area.top
-    for y in 0..area.height() {
-      cropped[strip * area.height() + y] =
-        joined(plane[first + y], plane[last + y], left % strip_width) & columns_mask(0, columns)
-    }
+    (left, start) = (area.left + strip * strip_width, strip * area.height())
+    columns = min(area.right - left, strip_width)
+    crop_strip(plane, height, left, area.top, columns, edit cropped[start..start + area.height()])
   }
 
   cropped
 }
 
+// Fills in one strip's masks, for `columns` pixels from column `left` of each row from `top` on.
+inline fn crop_strip(
+  plane: [u64],
+  height: Side,
+  left: Edge,
+  top: Edge,
+  columns: Int,
+  edit into: [u64],
+) {
+  require 0 < columns <= strip_width, top + into.size <= height
+  require (left + columns - 1) / strip_width * height + height <= plane.size
+  claim every y in 0..into.size {
+    every j in 0..strip_width {
+      has_bit(into[y], j) == (j < columns and is_set(plane, height, left + j, top + y))
+    }
+  }
+
+  // The columns come from two neighboring strips, or else these are the same one.
+  first = left / strip_width * height + top
+  last = (left + columns - 1) / strip_width * height + top
+  inside = columns_mask(0, columns)
+  for y in 0..into.size {
+    into[y] = joined(plane[first + y], plane[last + y], left % strip_width) & inside
+  }
+}
+
 // Returns the bits of `low` from `shift` up, followed by the lowest of `high`.
 inline fn joined(low: u64, high: u64, shift: Int) -> u64 {
   require 0 <= shift < strip_width
+  claim every j in 0..strip_width {
+    has_bit(result, j)
+      == if shift + j < strip_width {
+        has_bit(low, shift + j)
+      } else {
+        has_bit(high, shift + j - strip_width)
+      }
+  }
 
   (low >> shift) | ((high <<% 1) <<% (strip_width - 1 - shift))
 }

@@ -48,3 +48,18 @@ pub proof fn has_few_pixels(area: Area, scan: Scan) {
   require area.is_within(scan.whole())
   claim area.pixels() <= max_pixels
 }
+
+// Whether a pixel's bit is set, in masks that have `height` rows for each strip.
+spec fn is_set(plane: [u64], height: Int, x: Int, y: Int) -> Bool {
+  plane.get(x / strip_width * height + y) is some(mask) and has_bit(mask, x % strip_width)
+}
+
+// Whether `cropped` has the bits of the first `columns` columns of `area`.
+spec fn has_columns(cropped: [u64], plane: [u64], height: Int, area: Area, columns: Int) -> Bool {
+  every x in 0..columns {
+    every y in 0..area.bottom - area.top {
+      is_set(cropped, area.bottom - area.top, x, y)
+        == is_set(plane, height, area.left + x, area.top + y)
+    }
+  }
+}
