@@ -1,6 +1,7 @@
 // Finds the runs along each row of a picture, by comparing 64 pixels at a time, and keeps them as
 // the masks that the comparisons give. A run is a stretch of equal bits, so runs are merged by
 // combining masks, and nothing needs the opacity bytes again.
+import lemmas
 import masks
 import ./area { Area, nowhere }
 import ./picture { Edge, Opacity, Picture, Side, max_side, opacity_of }
@@ -27,6 +28,8 @@ pub type Scan {
   pub readonly visible: List<u64>,
   pub readonly solid: List<u64>,
 } where visible.size == mask_count(width, height) and solid.size == visible.size
+  // No bit is set but a pixel's own, so the same pixels always have the same masks.
+  claim is_tidy(@visible, @solid, @width, @height)
 
 fn mask_count(width: Side, height: Side) -> Int {
   (width + strip_width - 1) / strip_width * height + band_height
@@ -88,6 +91,7 @@ pub simd fn Scan.set_rows(edit self, top: Edge, bottom: Edge, alpha: [u8], strid
   }
 
   for strip in 0..(@width + strip_width - 1) / strip_width {
+    invariant is_tidy(@visible, @solid, @width, @height)
     invariant every x in 0..@width {
       every y in 0..@height {
         @opacity_at(x, y)
@@ -125,6 +129,8 @@ inline fn scan_strip(
     are_masks(visible[y], solid[y], alpha, y * stride + left, width)
   }
 
+  claim every y in 0..visible.size { are_tidy(visible[y], solid[y], width) }
+
   inside = columns_mask(0, width)
   var at: Int = left
   for y in 0..visible.size {
@@ -145,6 +151,7 @@ inline fn scan_strip(
 fn last_masks(alpha: [u8], at: Size, width: Int) -> (u64, u64) {
   require at + width <= alpha.size
   claim are_masks(result.0, result.1, alpha, at, min(width, strip_width))
+  claim are_tidy(result.0, result.1, width)
 
   (
     masks.bitmask_x64(k => k < width and alpha[at + k] != 0),
@@ -167,6 +174,14 @@ pub simd fn Scan.crop(self, area: Area) -> Scan {
   }
 }
 
+// So nothing that's worked out from a crop can tell it from a separate picture of the same pixels.
+pub proof fn crop_is_like_a_picture(sheet: Scan, area: Area, separate: Scan) {
+  require area.is_within(sheet.whole()), not area.is_empty(), separate.is_crop_of(sheet, area)
+  claim sheet.crop(area) == separate
+
+  same_pixels_have_same_masks(sheet.crop(area), separate)
+}
+
 pub spec fn Scan.is_crop_of(self, sheet: Scan, area: Area) -> Bool {
   @width == area.right - area.left and @height == area.bottom - area.top and every x in 0..@width {
     every y in 0..@height {
@@ -181,11 +196,24 @@ inline fn crop_masks(plane: [u64], height: Side, area: Area) -> List<u64> {
   require not area.is_empty(), area.bottom <= height
   require (area.right - 1) / strip_width * height + height <= plane.size
   claim result.size == mask_count(area.width(), area.height())
+  claim every i in 0..result.size {
+    every j in 0..strip_width {
+      has_bit(result[i], j) == is_in_crop(plane, height, area, i, j)
+    }
+  }
+
   claim has_columns(result, plane, height, area, area.width())
 
   var cropped = List.filled(mask_count(area.width(), area.height()), u64(0))
   for strip in 0..(area.width() + strip_width - 1) / strip_width {
     invariant cropped.size == mask_count(area.width(), area.height())
+    invariant every i in 0..cropped.size {
+      every j in 0..strip_width {
+        has_bit(cropped[i], j)
+          == (i < strip * area.height() and is_in_crop(plane, height, area, i, j))
+      }
+    }
+
     invariant has_columns(cropped, plane, height, area, min(strip * strip_width, area.width()))
 
     (left, start) = (area.left + strip * strip_width, strip * area.height())

@@ -63,3 +63,49 @@ spec fn has_columns(cropped: [u64], plane: [u64], height: Int, area: Area, colum
     }
   }
 }
+
+// Whether bit `j` of a crop's mask `i` is for a pixel of `area` whose bit is set.
+spec fn is_in_crop(plane: [u64], height: Int, area: Area, i: Int, j: Int) -> Bool {
+  rows = area.bottom - area.top
+  rows > 0
+    and area.left + i / rows * strip_width + j < area.right
+    and is_set(plane, height, area.left + i / rows * strip_width + j, area.top + i % rows)
+}
+
+// Whether only the first `columns` are visible, and only what's visible is solid.
+spec fn are_tidy(visible: u64, solid: u64, columns: Int) -> Bool {
+  every j in 0..strip_width {
+    (j < columns or not has_bit(visible, j)) and (has_bit(visible, j) or not has_bit(solid, j))
+  }
+}
+
+spec fn is_tidy(visible: [u64], solid: [u64], width: Int, height: Int) -> Bool {
+  height > 0 and solid.size == visible.size and every i in 0..visible.size {
+    are_tidy(visible[i], solid[i], width - i / height * strip_width)
+  }
+}
+
+proof fn same_pixels_have_same_masks(a: Scan, b: Scan) {
+  require a.width == b.width, a.height == b.height
+  require every x in 0..a.width {
+    every y in 0..a.height { a.opacity_at(x, y) == b.opacity_at(x, y) }
+  }
+
+  claim a == b
+
+  prove every i in 0..a.visible.size {
+    a.visible[i] == b.visible[i] and a.solid[i] == b.solid[i]
+  } by {
+    prove every j in 0..strip_width {
+      has_bit(a.visible[i], j) == has_bit(b.visible[i], j)
+        and has_bit(a.solid[i], j) == has_bit(b.solid[i], j)
+    } by {
+      (x, y) = (i / a.height * strip_width + j, i % a.height)
+      prove x / strip_width * a.height + y == i and x % strip_width == j
+      prove a.opacity_at(x, y) == b.opacity_at(x, y)
+    }
+
+    lemmas.same_bits_are_equal(a.visible[i], b.visible[i])
+    lemmas.same_bits_are_equal(a.solid[i], b.solid[i])
+  }
+}
