@@ -45,4 +45,5 @@
 - `rotated` and `spriteSourceSize` may be missing, but a null is mistyped. A field that's used mustn't be given twice. Other fields may hold any JSON, and that includes `trimmed` and the `w` and `h` of `spriteSourceSize`.
 - `meta.image` is found from the folder in the description's name as it was given, even if that name is a link. A `-` there is a file's name.
 - Each frame, even a clear one, is reported as a picture is, with the whole budget, at its place on the sheet. The text's total counts the frames of all the sheets that were printed.
+- A description has to be UTF-8, and under 1 GiB, which is the JSON library's limit.
 - A sheet is read once, and printed whole or not at all. So its frames and all of its output have to fit in memory too.

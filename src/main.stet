@@ -3,6 +3,7 @@ import backoff
 import cli
 import cores
 import io
+import json
 import system
 import tasks
 import ./atlas { Atlas, AtlasError }
@@ -100,7 +101,11 @@ fn trim_atlas(name: Str, described: Atlas, picture: Path, options: Options) -> L
 }
 
 fn read_atlas(file: cli.FileOrDash) -> Atlas {
-  atlas.parse(if file.path() is some(path) { io.read(path) } else { io.read_stdin() }) catch e {
+  // The parser takes no more than this, so an endless input needn't fill the memory.
+  limit = json.max_size
+  atlas.parse(
+    if file.path() is some(path) { io.read(path, limit) } else { io.read_stdin(limit) }
+  ) catch e {
     message = match e {
       io.Error(error) => error.unquoted()
       AtlasError(error) => "{file.text()}: {error.message}"

@@ -91,6 +91,10 @@ with tempfile.TemporaryDirectory(dir=".") as folder:
         answer = run("--atlas", "dot.json", name, "dot.json")
         assert answer == (1, expected, [f"sprite-trim: {name}: {message}"]), (answer[0], answer[2])
 
+    # A video that's named as a description isn't read.
+    code, lines, [message] = run("--atlas", "dot.json", "file", "dot.json")
+    assert (code, lines) == (1, expected) and message.startswith("sprite-trim: file: ") and "large" in message, message
+
     # Something that isn't a picture is refused from its first bytes, however it arrives.
     write("movie", b"RIFF", zeros=1 << 40)
     for name in ("/dev/zero", "/dev/stdin", "-", "movie"):
