@@ -1,7 +1,6 @@
 // Finds the runs along each row of a picture, by comparing 64 pixels at a time, and keeps them as
 // the masks that the comparisons give. A run is a stretch of equal bits, so runs are merged by
 // combining masks, and nothing needs the opacity bytes again.
-import lemmas
 import masks
 import ./area { Area, nowhere }
 import ./picture { Edge, Opacity, Picture, Side, max_side, opacity_of }
@@ -206,15 +205,12 @@ inline fn crop_masks(plane: [u64], height: Side, area: Area) -> List<u64> {
 
   var cropped = List.filled(mask_count(area.width(), area.height()), u64(0))
   for strip in 0..(area.width() + strip_width - 1) / strip_width {
-    invariant cropped.size == mask_count(area.width(), area.height())
     invariant every i in 0..cropped.size {
       every j in 0..strip_width {
         has_bit(cropped[i], j)
           == (i < strip * area.height() and is_in_crop(plane, height, area, i, j))
       }
     }
-
-    invariant has_columns(cropped, plane, height, area, min(strip * strip_width, area.width()))
 
     (left, start) = (area.left + strip * strip_width, strip * area.height())
     columns = min(area.right - left, strip_width)

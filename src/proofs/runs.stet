@@ -102,10 +102,6 @@ proof fn same_pixels_have_same_masks(a: Scan, b: Scan) {
     } by {
       (x, y) = (i / a.height * strip_width + j, i % a.height)
       prove x / strip_width * a.height + y == i and x % strip_width == j
-      prove a.opacity_at(x, y) == b.opacity_at(x, y)
     }
-
-    lemmas.same_bits_are_equal(a.visible[i], b.visible[i])
-    lemmas.same_bits_are_equal(a.solid[i], b.solid[i])
   }
 }
