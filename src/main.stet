@@ -52,15 +52,17 @@ fn process(edit loader: Loader, file: cli.FileOrDash, options: Options) -> Outco
   claim never panics except [out_of_ids, "deep recursion"]
 
   // What's printed is the picture that was just loaded, within the budget that was asked for.
-  claim before report.as_text(_, shown, drawn, _) {
-    last load returned loaded and shown == loaded and drawn.size <= options.budget
+  claim before report.as_text(_, shown, drawn, at) {
+    last load returned loaded and shown == loaded and at is none and drawn.size <= options.budget
   }
 
-  claim before report.as_json(_, shown, drawn, _) {
-    last load returned loaded and shown == loaded and drawn.size <= options.budget
+  claim before report.as_json(_, shown, drawn, at) {
+    last load returned loaded and shown == loaded and at is none and drawn.size <= options.budget
   }
 
-  claim before report.as_runs(_, shown, _) { last load returned loaded and shown == loaded }
+  claim before report.as_runs(_, shown, at) {
+    last load returned loaded and shown == loaded and at is none
+  }
 
   scan = load(edit loader, file.text(), file.path()) catch e { return :failed(e.message) }
   trim(file.text(), scan, options)
