@@ -1,7 +1,7 @@
 # Notes
 
 ## Open questions
-- **Can descriptions come from strangers?** `meta.image` may lead out of the description's folder, by `..`, a link or an absolute path, since packers write such paths. So a description can have any picture trimmed that the user can read. The alternative is to refuse those paths.
+- **Is it all right that a margin stops at the edge of its picture or frame?** Rules 5 and 7 keep rectangles inside, since beyond a frame they'd draw its neighbors. So art that's nearer than N to an edge gets less margin there, without a warning. That's every side of an atlas frame that the packer trimmed tight, which needs N clear pixels left inside the frame, as TexturePacker's trim margin leaves. The alternative is to reach into the padding between frames, which would change both rules.
 
 ## Rules that must always hold
 1. Every visible pixel is covered exactly once, so nothing goes missing or is drawn twice.
@@ -13,10 +13,14 @@
 7. A frame gets exactly the rectangles that its pixels, as they lie, would get as a separate picture, moved to its place. Its neighbors never change them, and every rule for a picture holds for each frame.
 8. Drawing each rectangle at its `draw` position, turned upright, rebuilds the sprite's visible pixels, each exactly once.
 9. A refused sheet gets no rectangles, and never stops the other files.
+10. With a margin of N, every pixel of the picture or frame that's within N of a visible one, across, down or diagonally, is drawn.
+11. With no margin, or a margin of 0, every answer is as it was before there were margins, and no slower.
 
 ## Other rules
 - A blended pixel costs twice as much as a solid one, since blending reads the screen as well as writing it.
-- Rectangles follow the pixels exactly, with no margin for texture filtering.
+- `--margin` is a whole number from 0 to 64, and 0 by default. Anything else is a wrong command line, even with `--format runs`, which ignores a valid one.
+- A margin's pixels are planned as if they were translucent. So each is drawn once, blended and within the same budget, and isn't saved. A solid shape with a hard edge then needs up to four more rectangles around it to stay solid.
+- A margin should cost little: 256 by 256 characters that save 72% still save about 70% with a margin of 1, in about the same time.
 - Runs are kept and merged as masks, and are only listed for `--format runs` and to find solid middles and clear holes.
 - Any budget is taken, though on fine stripes the time then grows with its square.
 - The budget is a ceiling. A rectangle is added only if it makes the drawing cheaper, though one pixel is enough. A clear picture gets none.
@@ -44,6 +48,8 @@
 - An atlas's numbers are whole, from 0 to 2,147,483,647. `4.0` and `4e0` are whole, and `"4"` is mistyped. A `draw` position can be larger than that.
 - `rotated` and `spriteSourceSize` may be missing, but a null is mistyped. A field that's used mustn't be given twice. Other fields may hold any JSON, and that includes `trimmed` and the `w` and `h` of `spriteSourceSize`.
 - `meta.image` is found from the folder in the description's name as it was given, even if that name is a link. A `-` there is a file's name.
+- Descriptions are trusted, so `meta.image` may lead to any picture that the user can read, by `..`, a link or an absolute path.
 - Each frame, even a clear one, is reported as a picture is, with the whole budget, at its place on the sheet. The text's total counts the frames of all the sheets that were printed.
+- A frame's margin comes from its own pixels alone, and its `draw` boxes include it. It never makes a pixel count as left over from a grid.
 - A description has to be UTF-8, and under 1 GiB, which is the JSON library's limit.
 - A sheet is read once, and printed whole or not at all. So its frames and all of its output have to fit in memory too.
