@@ -1,4 +1,4 @@
-// sprite-trim [--budget N] [--format text|json|runs] [--grid WxH | --atlas] FILE...
+// sprite-trim [--budget N] [--margin N] [--format text|json|runs] [--grid WxH | --atlas] FILE...
 import backoff
 import cli
 import cores
@@ -11,6 +11,7 @@ import ./cover { Budget }
 import ./frame { Frame }
 import ./grid { Grid }
 import ./load { Loader, UnknownFormat }
+import ./margin { Margin, with_margin }
 import ./pgm { PgmError }
 import ./plan { plan }
 import ./png_chunks { PngError }
@@ -32,13 +33,18 @@ const write_size = 64 * 1024
 data Options {
   files: Files,            // PNG or binary PGM pictures, or - for standard input
   budget: Budget = 8,      // the most rectangles for one picture or frame
+  margin: Margin = 0,      // also draw the pixels within N of a visible one, for texture filtering
   format: Format = :text,  // json prints a line for each picture, and runs lists each row's runs
   grid: Grid?,             // cut each picture into frames of this size
   atlas: Bool,             // each FILE is a JSON description of a picture's frames
 } where grid is none or not atlas, "--grid and --atlas can't be used together"
 
 Options is cli.Cli {
-  files as "FILE", budget as "-b --budget N", format as "-f --format", grid as "--grid WxH"
+  files as "FILE",
+  budget as "-b --budget N",
+  margin as "--margin N",
+  format as "-f --format",
+  grid as "--grid WxH"
 }
 
 fn Options.has_sheets(self) -> Bool { @grid is not none or @atlas }
@@ -142,9 +148,11 @@ fn trim_frame(name: Str, sheet: Scan, frame: Frame, options: Options) -> Outcome
   trim(name, frame.cut_from(sheet), options, frame)
 }
 
-fn trim(name: Str, scan: Scan, options: Options, frame: Frame? = none) -> Outcome {
-  proved require report.is_sized_for(scan, frame)
+// A frame gets its margin once it's cut out, so none comes from its neighbors or goes to them.
+fn trim(name: Str, take pixels: Scan, options: Options, frame: Frame? = none) -> Outcome {
+  proved require report.is_sized_for(pixels, frame)
 
+  scan = if options.format is :runs { pixels } else { with_margin(pixels, options.margin) }
   rectangles = if options.format is :runs { [] } else { plan(scan, options.budget) }
   output = match options.format {
     :text => report.as_text(name, scan, rectangles, frame)
