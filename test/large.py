@@ -1,8 +1,10 @@
 #!/usr/bin/env python3
 """Runs the built program, whose scan is real vector code, and checks its output against the pixels."""
+import functools
 import itertools
 import json
 import math
+import operator
 import os
 import pathlib
 import random
@@ -64,6 +66,39 @@ def saw(steps):
     return [*teeth, b"\xff" * (2 * steps), b"\x80" + b"\xff" * (2 * steps - 1)]
 
 
+def character():
+    """A 256 by 256 figure of solid limbs, each a line with round ends and a soft edge."""
+    limbs = [(128, 49, 128, 51, 26), (128, 97, 128, 143, 30)]
+    for sign in (-1, 1):
+        limbs.append((128, 148, 128 + sign * random.randint(13, 50), 225, 14))
+        limbs.append((128, 92, 128 + sign * random.randint(51, 90), random.randint(38, 166), 10))
+
+    def depth(x, y, x0, y0, x1, y1, radius):
+        dx, dy = x1 - x0, y1 - y0
+        along = min(max(((x - x0) * dx + (y - y0) * dy) / (dx * dx + dy * dy), 0), 1)
+        return radius + 0.5 - math.hypot(x - x0 - along * dx, y - y0 - along * dy)
+
+    def alpha(x, y):
+        return round(255 * min(max(0, *(depth(x, y, *limb) for limb in limbs)), 1))
+
+    return [bytes(alpha(x, y) for x in range(256)) for y in range(256)]
+
+
+def with_margin(rows, margin):
+    """Makes the clear pixels within `margin` of a visible one translucent. Rows are worked on as numbers."""
+    width, across = len(rows[0]), []
+    for row in rows:
+        visible = int(row.translate(b"0" + b"1" * 255), 2) << margin
+        across.append(functools.reduce(operator.or_, (visible >> shift for shift in range(2 * margin + 1))))
+    padded = []
+    for y, row in enumerate(rows):
+        near = functools.reduce(operator.or_, across[max(y - margin, 0) : y + margin + 1]) % (1 << width)
+        faint = f"{near:0{width}b}".encode().translate(bytes.maketrans(b"01", b"\0\1"))
+        solid = row.translate(bytes(255) + b"\xff")
+        padded.append((int.from_bytes(faint, "big") | int.from_bytes(solid, "big")).to_bytes(width, "big"))
+    return padded
+
+
 def check_runs(rows, encode=pgm):
     expected = [f"-: {len(rows[0])}x{len(rows)}"]
     for y, row in enumerate(rows):
@@ -72,9 +107,11 @@ def check_runs(rows, encode=pgm):
     assert run("--format", "runs", "-", stdin=encode(rows)).splitlines() == expected
 
 
-def check_cover(rows, budget, encode):
+def check_cover(rows, budget, encode, margin=0):
     """Returns how many pixels are solid, blended and saved."""
-    answer = json.loads(run("--format", "json", "--budget", str(budget), "-", stdin=encode(rows)))
+    options = ["--budget", str(budget), *(["--margin", str(margin)] if margin else [])]
+    answer = json.loads(run("--format", "json", *options, "-", stdin=encode(rows)))
+    rows = with_margin(rows, margin) if margin else rows
     assert len(answer["rectangles"]) <= budget
     undrawn = [bytearray(row) for row in rows]
     drawn = [bytearray(len(row)) for row in rows]
@@ -108,6 +145,7 @@ for line in (project / "test/sprites.expected").read_text().splitlines():
     name, budget, expected = line.split(" ")
     sprite = (project / "src/sprites" / name).read_bytes()
     assert run("--format", "json", "--budget", budget, "-", stdin=sprite) == expected + "\n", name
+    assert run("--format", "json", "--budget", budget, "--margin", "0", "-", stdin=sprite) == expected + "\n", name
 
 # The largest texture that phones take, and then the worst kinds of picture for runs.
 pixels = check_cover(disc(16384), 16, pgm)
@@ -118,6 +156,24 @@ check_cover(noise(1024, 1024), 64, png)
 check_cover(noise(1 << 18, 1), 8, pgm)
 check_cover(noise(1, 1 << 18), 8, pgm)
 check_cover([b"\x00\xff" * 128, b"\xff\x00" * 128] * 128, 1 << 62, pgm)
+
+# With budget to spare, just the margin is drawn.
+for margin in range(1, 65):
+    rows = [bytearray(3 * margin + 100) for _ in range(2 * margin + 9)]
+    for x in (0, -1, *random.choices(range(len(rows[0])), k=2)):
+        random.choice(rows)[x] = random.choice([1, 255])
+    saved = sum(row.count(0) for row in with_margin(rows, margin))
+    assert check_cover(rows, 1000, pgm, margin)["saved"] == saved
+
+check_cover(disc(16384), 16, pgm, margin=64)
+check_cover(noise(1024, 1024), 64, png, margin=1)
+check_cover(noise(1 << 18, 1), 8, pgm, margin=1)
+check_cover(noise(1, 1 << 18), 8, pgm, margin=1)
+
+# Characters that save 72% of their area still save 70% with a margin of 1.
+characters = [character() for _ in range(8)]
+shares = [sum(check_cover(rows, 8, png, margin)["saved"] for rows in characters) / (8 * 256**2) for margin in (0, 1)]
+assert shares[0] >= 0.72 and shares[1] >= 0.70, shares
 
 # A whole game's sprites, on all cores.
 names = [f"{index}.png" for index in range(2000)]

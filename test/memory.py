@@ -66,6 +66,11 @@ with tempfile.TemporaryDirectory(dir=".") as folder:
         # A long list is dealt out in batches. Standard input can't be read a second time.
         check_only_refused([name], ["dot", name, "dot", "-", name, *["dot"] * 200], form, stdin=DOT)
 
+    # A margin takes half as much again as the masks, but none is made for a margin of 0.
+    write("margin", b"P5 24576 24576 255\n", zeros=24576**2)
+    assert run("--margin=0", "margin")[0] == 0
+    check_only_refused(["margin"], ["--margin=1", "dot", "margin", "dot"], "text")
+
     # Small pictures get their turn, though large ones keep filling the memory on the other cores.
     check_only_refused(["inflating"], ["inflating", *["sprite"] * 30] * 20, "json")
 

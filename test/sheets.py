@@ -46,11 +46,11 @@ def visible_pixels(rows, left, top):
     return [(left + x, top + y, alpha) for y, row in enumerate(rows) for x, alpha in enumerate(row) if alpha]
 
 
-def check_like_pictures(rows, answers, budget):
+def check_like_pictures(rows, answers, options):
     names = [f"{index}.pgm" for index in range(len(answers))]
     for name, answer in zip(names, answers):
         write_pgm(name, cut(rows, answer))
-    for answer, alone in zip(answers, run("--budget", budget, *names), strict=True):
+    for answer, alone in zip(answers, run(*options, *names), strict=True):
         moved = [{**box, "x": box["x"] + answer["x"], "y": box["y"] + answer["y"]} for box in alone["rectangles"]]
         assert [{key: box[key] for key in box if key != "draw"} for box in answer["rectangles"]] == moved
         assert answer["pixels"] == alone["pixels"]
@@ -66,17 +66,17 @@ def check_rebuilt(rows, answer, is_rotated, offset):
     assert sorted(drawn) == sorted(visible_pixels(upright(cut(rows, answer)), offset["x"], offset["y"]))
 
 
-def check_grid(rows, width, height, budget):
+def check_grid(rows, width, height, options):
     write_pgm("sheet.pgm", rows)
-    answers = run("--grid", f"{width}x{height}", "--budget", budget, "sheet.pgm")
+    answers = run("--grid", f"{width}x{height}", *options, "sheet.pgm")
     places = [(x, y, width, height) for y in range(0, len(rows), height) for x in range(0, len(rows[0]), width)]
     assert [(each["x"], each["y"], each["width"], each["height"]) for each in answers] == places
     assert [each["frame"] for each in answers] == [str(index) for index in range(len(places))]
-    check_like_pictures(rows, answers, budget)
+    check_like_pictures(rows, answers, options)
     return answers
 
 
-def check_atlas(rows, budget):
+def check_atlas(rows, options):
     places, frames = [], {}
     for index in range(100):
         x, y, is_rotated = random.randrange(len(rows[0])), random.randrange(len(rows)), random.random() < 0.5
@@ -87,10 +87,10 @@ def check_atlas(rows, budget):
         frames[f"é{-index}"] = {"frame": dict(x=x, y=y, w=w, h=h), "rotated": is_rotated, "spriteSourceSize": offset}
     write_pgm("sheet.pgm", rows)
     write_atlas("sheet.json", "sheet.pgm", frames)
-    answers = run("--atlas", "--budget", budget, "sheet.json")
+    answers = run("--atlas", *options, "sheet.json")
     assert [(each["x"], each["y"], each["width"], each["height"]) for each in answers] == places
     assert [each["frame"] for each in answers] == list(frames)
-    check_like_pictures(rows, answers, budget)
+    check_like_pictures(rows, answers, options)
     for answer, entry in zip(answers, frames.values()):
         check_rebuilt(rows, answer, entry["rotated"], entry["spriteSourceSize"])
 
@@ -98,15 +98,17 @@ def check_atlas(rows, budget):
 random.seed(1)
 with tempfile.TemporaryDirectory(dir=".") as folder:
     os.chdir(folder)
-    for budget in ("1", "8", "100"):
-        check_atlas(patchwork(300, 100), budget)
+    for options in (["-b1"], ["-b8"], ["-b100"], ["-b8", "--margin=1"], ["-b100", "--margin=5"], ["--margin=64"]):
+        check_atlas(patchwork(300, 100), options)
         for width in (1, 63, 64, 65, 130):
             rows = patchwork(5 * width, 60)
-            for answer in check_grid(rows, width, 20, budget):
+            for answer in check_grid(rows, width, 20, options):
                 check_rebuilt(rows, answer, False, {"x": 0, "y": 0})
 
     # The largest texture that phones take.
-    check_grid([bytes(row * 32) for row in patchwork(512, 512)] * 32, 256, 256, "8")
+    rows = [bytes(row * 32) for row in patchwork(512, 512)] * 32
+    for options in (["-b8"], ["--margin=2"]):
+        check_grid(rows, 256, 256, options)
 
     # A picture can be outside its description's folder. One in a pipe can only be read once.
     os.mkdir("art")
