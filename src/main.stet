@@ -7,11 +7,11 @@ import json
 import system
 import tasks
 import ./atlas { Atlas, AtlasError }
-import ./cover { Budget }
+import ./cover { Budget, Rectangle }
 import ./frame { Frame }
 import ./grid { Grid }
 import ./load { Loader, UnknownFormat }
-import ./margin { Margin, with_margin }
+import ./margin { Margin, draws_margin, has_margin, with_margin }
 import ./pgm { PgmError }
 import ./plan { plan }
 import ./png_chunks { PngError }
@@ -49,6 +49,14 @@ Options is cli.Cli {
 
 fn Options.has_sheets(self) -> Bool { @grid is not none or @atlas }
 
+// Whether `shown` and `drawn` are for these pixels, with the margin and budget that were asked for.
+spec fn Options.are_met(self, pixels: Scan, shown: Scan, drawn: [Rectangle]) -> Bool {
+  has_margin(shown, pixels, @margin)
+    and (@margin > 0 or shown == pixels)
+    and draws_margin(drawn, pixels, @margin)
+    and drawn.size <= @budget
+}
+
 type Files = List<cli.FileOrDash> where it.size > 0
 type Format = text | json | runs
 type Outcome = done(output: Text, tally: Tally) | failed(message: Text)
@@ -57,13 +65,13 @@ type Refusal { message: Text }
 fn process(edit loader: Loader, file: cli.FileOrDash, options: Options) -> Outcome {
   claim never panics except [out_of_ids, "deep recursion"]
 
-  // What's printed is the picture that was just loaded, within the budget that was asked for.
+  // What's printed is the picture that was just loaded. Its runs are listed with no margin.
   claim before report.as_text(_, shown, drawn, at) {
-    last load returned loaded and shown == loaded and at is none and drawn.size <= options.budget
+    last load returned loaded and at is none and options.are_met(loaded, shown, drawn)
   }
 
   claim before report.as_json(_, shown, drawn, at) {
-    last load returned loaded and shown == loaded and at is none and drawn.size <= options.budget
+    last load returned loaded and at is none and options.are_met(loaded, shown, drawn)
   }
 
   claim before report.as_runs(_, shown, at) {
@@ -134,13 +142,20 @@ fn trim_frame(name: Str, sheet: Scan, frame: Frame, options: Options) -> Outcome
   require frame.fits(sheet)
   claim never panics except [out_of_ids, "deep recursion"]
 
-  // What's printed is this frame's pixels at this frame's place, within the budget.
+  // What's printed is this frame's pixels at this frame's place. Its runs are listed with no
+  // margin.
   claim before report.as_text(_, shown, drawn, at) {
-    at == frame and frame.is_shown_by(shown, sheet) and drawn.size <= options.budget
+    last Frame.cut_from returned cut
+      and frame.is_shown_by(cut, sheet)
+      and at == frame
+      and options.are_met(cut, shown, drawn)
   }
 
   claim before report.as_json(_, shown, drawn, at) {
-    at == frame and frame.is_shown_by(shown, sheet) and drawn.size <= options.budget
+    last Frame.cut_from returned cut
+      and frame.is_shown_by(cut, sheet)
+      and at == frame
+      and options.are_met(cut, shown, drawn)
   }
 
   claim before report.as_runs(_, shown, at) { at == frame and frame.is_shown_by(shown, sheet) }

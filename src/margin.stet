@@ -3,7 +3,10 @@
 // others: once each, within the budget, and never with a solid rectangle.
 must not panic
 
-import ./runs { Scan }
+import ./cover { Rectangle, times_drawn }
+import ./runs { Scan, is_opaque }
+
+part proofs/margin
 
 pub type Margin = Int where 0 <= it <= 64
 
@@ -26,14 +29,27 @@ pub spec fn has_margin(padded: Scan, scan: Scan, margin: Int) -> Bool {
   }
 }
 
+// No soft edge is cut off or drawn twice, and no clear pixel is drawn without blending.
+pub spec fn draws_margin(rectangles: [Rectangle], scan: Scan, margin: Int) -> Bool {
+  (every x: Int, y: Int {
+    if scan.whole().has(x, y) and is_near_visible(scan, x, y, margin) {
+      times_drawn(rectangles, x, y) == 1
+    }
+  }) and every rectangle in rectangles { not rectangle.is_solid or is_opaque(rectangle.area, scan) }
+}
+
 pub fn with_margin(take scan: Scan, margin: Margin) -> Scan {
   claim has_margin(result, old scan, margin)
   claim if margin == 0 { result == old scan }
 
   var reach = 0
   while reach < margin {
+    invariant 0 <= reach <= margin and has_margin(scan, old scan, reach)
+    invariant reach > 0 or scan == old scan
+
     // A longer step would leave a gap beside a pixel on the edge, which only spreads inward.
     step = min(reach + 1, margin - reach)
+    proof spread_adds_to_margin(scan, old scan, reach, step)
     scan.spread(step)
     reach += step
   }

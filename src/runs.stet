@@ -277,8 +277,24 @@ pub simd fn Scan.spread(edit self, step: Step) {
 
   var spread = List.filled(@visible.size, u64(0)), across = List.filled(@height, u64(0))
   for strip in 0..(@width + strip_width - 1) / strip_width {
+    invariant every i in 0..spread.size {
+      every j in 0..strip_width {
+        has_bit(spread[i], j) == (i < strip * @height and @is_in_spread(step, i, j))
+      }
+    }
+
     @spread_across(strip, step, edit across)
     spread_down(across, step, edit spread[strip * @height..strip * @height + @height])
+  }
+
+  prove is_tidy(spread, @solid, @width, @height)
+  prove every x in 0..@width {
+    every y in 0..@height {
+      is_set(spread, @height, x, y) == @is_visible_around(x, y, step)
+    }
+  } by {
+    i = x / strip_width * @height + y
+    prove i / @height == x / strip_width and i % @height == y
   }
 
   @visible = spread

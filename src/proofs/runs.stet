@@ -72,6 +72,12 @@ spec fn is_in_crop(plane: [u64], height: Int, area: Area, i: Int, j: Int) -> Boo
     and is_set(plane, height, area.left + i / rows * strip_width + j, area.top + i % rows)
 }
 
+// Whether bit `j` of mask `i` is for a pixel that's visible after a spread.
+spec fn Scan.is_in_spread(self, step: Int, i: Int, j: Int) -> Bool {
+  x = i / @height * strip_width + j
+  x < @width and @is_visible_around(x, i % @height, step)
+}
+
 // Whether only the first `columns` are visible, and only what's visible is solid.
 spec fn are_tidy(visible: u64, solid: u64, columns: Int) -> Bool {
   every j in 0..strip_width {
