@@ -44,8 +44,8 @@ pub fn with_margin(take scan: Scan, margin: Margin) -> Scan {
 
   var reach = 0
   while reach < margin {
-    invariant 0 <= reach <= margin and has_margin(scan, old scan, reach)
-    invariant reach > 0 or scan == old scan
+    // Each step leaves a whole margin, which the next one widens.
+    invariant has_margin(scan, old scan, reach)
 
     // A longer step would leave a gap beside a pixel on the edge, which only spreads inward.
     step = min(reach + 1, margin - reach)

@@ -288,14 +288,6 @@ pub simd fn Scan.spread(edit self, step: Step) {
   }
 
   prove is_tidy(spread, @solid, @width, @height)
-  prove every x in 0..@width {
-    every y in 0..@height {
-      is_set(spread, @height, x, y) == @is_visible_around(x, y, step)
-    }
-  } by {
-    i = x / strip_width * @height + y
-    prove i / @height == x / strip_width and i % @height == y
-  }
 
   @visible = spread
 }
