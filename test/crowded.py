@@ -1,0 +1,28 @@
+#!/usr/bin/env python3
+"""Runs the built program on lists of files that fit in memory one at a time, but not all at once."""
+import os
+import tempfile
+
+from limited import run, run_against_one_core, write_discs, write_pgm
+
+with tempfile.TemporaryDirectory(dir=".") as folder:
+    os.chdir(folder)
+
+    # More memory never means more refusals.
+    write_pgm("dot.pgm", 1, 1, b"\xff")
+    write_pgm("stripes.pgm", 400, 400, b"\0\x80")
+    arguments = ["--grid", "1x1", "-f", "json", "dot.pgm", *["stripes.pgm"] * 3, "dot.pgm"]
+    expected = run(arguments, 2000, 4).answer
+    assert expected.code == 0
+    for megabytes in (80, 96, 128, 160) * 3:
+        answer = run(arguments, megabytes, 4).answer
+        assert answer == expected, (megabytes, answer)
+
+    # Nor do more cores, and they don't stall.
+    write_discs("big.pgm", 4096, 4096)
+    write_discs("small.pgm", 4096, 3072)
+    sheets = ["big.pgm", *["small.pgm"] * 3] * 10
+    for options, megabytes in ((["-f", "runs"], 96), (["--grid", "16x16", "-f", "json"], 256)):
+        answer = run_against_one_core(options + sheets, megabytes, 4)
+        assert (answer.code, answer.messages) == (0, []), answer
+    os.chdir("..")

@@ -1,0 +1,48 @@
+"""Runs the built program under a memory limit, for the scripts that test lists of large files."""
+import os
+import subprocess
+import tempfile
+import time
+import zlib
+from collections import namedtuple
+from concurrent.futures import ThreadPoolExecutor
+
+# The output can be gigabytes, so only its checksum is kept. The messages leave out the runtime's.
+Answer = namedtuple("Answer", "code checksum messages")
+Run = namedtuple("Run", "answer seconds")
+
+
+def run(arguments, megabytes, cores):
+    settings = {**os.environ, "STET_MEMORY": f"{megabytes}M", "STET_CORES": str(cores)}
+    command, checksum, start = ["timeout", "150", os.environ["PROGRAM"], *arguments], 0, time.monotonic()
+    with tempfile.TemporaryFile("w+") as errors:
+        with subprocess.Popen(command, env=settings, stdout=subprocess.PIPE, stderr=errors) as process:
+            while piece := process.stdout.read(1 << 16):
+                checksum = zlib.crc32(piece, checksum)
+        errors.seek(0)
+        messages = [line for line in errors if line.startswith("sprite-trim: ")]
+    return Run(Answer(process.returncode, checksum, messages), time.monotonic() - start)
+
+
+def run_against_one_core(arguments, megabytes, cores):
+    """Returns the answer, which has to be one core's, in at most twice the time."""
+    # They run side by side, so that whatever else the machine is doing slows both.
+    with ThreadPoolExecutor() as pool:
+        one, several = pool.map(lambda count: run(arguments, megabytes, count), (1, cores))
+    case = (arguments[:50], megabytes, cores, one, several)
+    assert several.answer == one.answer, case
+
+    # A time of under a second is mostly noise.
+    assert several.seconds <= 2 * max(one.seconds, 1), case
+    return one.answer
+
+
+def write_pgm(name, width, height, pattern):
+    with open(name, "wb") as file:
+        file.write(b"P5 %d %d 255\n" % (width, height) + pattern * (width * height // len(pattern)))
+
+
+def write_discs(name, width, height):
+    distances = [[abs(complex(x - 7.5, y - 7.5)) for x in range(16)] for y in range(16)]
+    tile = [bytes(255 if distance < 5.6 else 128 if distance < 7.2 else 0 for distance in row) for row in distances]
+    write_pgm(name, width, height, b"".join(row * (width // 16) for row in tile))
