@@ -15,6 +15,8 @@
 9. A refused sheet gets no rectangles, and never stops the other files.
 10. With a margin of N, every pixel of the picture or frame that's within N of a visible one, across, down or diagonally, is drawn.
 11. With no margin, or a margin of 0, every answer is as it was before there were margins, and no slower.
+12. Whether a file is printed doesn't depend on the other files named, or on timing, apart from README.md's exceptions. One that fits in memory when it's named alone is printed in any list, in its place.
+13. Under the same memory limit, several cores take about as long as one at worst, and never more than twice as long.
 
 ## Other rules
 - A blended pixel costs twice as much as a solid one, since blending reads the screen as well as writing it.
@@ -35,7 +37,9 @@
 - Some faults that can't change a PNG's opacities are let through, such as bytes after IEND, or a tRNS chunk beside an alpha channel.
 - A PGM has to have a maximum value of 255, and nothing after its last pixel.
 - A picture's masks and the planner's notes on it have to fit in memory, and so do its file and its pixels unless it's an undamaged PGM file or RGBA PNG that can be read in pieces. One that doesn't fit is reported, after a trace from the runtime, and the others go on.
-- The memory is the container's, or else the machine's, unless `STET_MEMORY` gives less. Pictures share it, a few at a time. A small one that's crowded out is tried again for about a minute, unless it came through a pipe, and one that needs much of the memory may only fit if it's named alone.
+- The memory is the container's, or else the machine's, unless `STET_MEMORY` gives less. Files share it, a few at a time, and so do a lone sheet's frames. A file that runs out is tried once more, without a wait, alone and on one core, and only then refused.
+- The next few files are then taken alone too, and twice as many each time that it happens. So a crowded list goes at about one core's speed.
+- Standard input, a pipe or a device isn't opened until the files before it are printed, and the files after it wait for it. Only pipes that are named one after another are read together. An atlas's picture that turns out to be a pipe is put off as a crowded file is, before it's opened.
 - A large file or pipe that's neither a PNG nor a PGM is refused from its first bytes.
 - A file that's saved while it's being read is read again. The save is noticed by the file's size and time, so one that keeps both, as a write through a memory mapping can, may give rectangles for a mixture of the old picture and the new. Saving by a rename is always safe.
 - In a file name that isn't UTF-8, each invalid byte is written to the JSON as a private-use character, such as U+10FEFF for 0xFF, so another program can't open the name as it's printed.

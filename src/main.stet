@@ -1,5 +1,4 @@
 // sprite-trim [--budget N] [--margin N] [--format text|json|runs] [--grid WxH | --atlas] FILE...
-import backoff
 import cli
 import cores
 import io
@@ -16,15 +15,15 @@ import ./pgm { PgmError }
 import ./plan { plan }
 import ./png_chunks { PngError }
 import ./report { Tally }
-import ./rounds { round_sizes }
+import ./rounds { Round, Sharing }
 import ./runs { Scan }
 import ./towers { out_of_ids }
 
 // The most pictures that a core takes at once. They share its buffers, and are printed together.
 const largest_batch = 64
 
-// How often a picture is tried while others hold the memory. The waits add up to about a minute.
-const most_tries = 12
+// Work whose result is no longer wanted is stopped, since it could take long to finish.
+const work_limits = tasks.Limits { stop_after_cancel: 50ms }
 
 // Output is gathered until there's this much, or until its batch ends.
 const write_size = 64 * 1024
@@ -49,6 +48,12 @@ Options is cli.Cli {
 
 fn Options.has_sheets(self) -> Bool { @grid is not none or @atlas }
 
+// A short list is dealt out a picture at a time, so that every core gets some. So are runs and
+// sheets, since a batch of those could fill the memory while it waits to be printed.
+fn Options.batch_size(self) -> Size {
+  if @format is :runs or @has_sheets() { 1 } else { (@files.size / 64).clamp(1, largest_batch) }
+}
+
 // Whether `shown` and `drawn` are for these pixels, with the margin and budget that were asked for.
 spec fn Options.are_met(self, pixels: Scan, shown: Scan, drawn: [Rectangle]) -> Bool {
   has_margin(shown, pixels, @margin)
@@ -61,6 +66,9 @@ type Files = List<cli.FileOrDash> where it.size > 0
 type Format = text | json | runs
 type Outcome = done(output: Text, tally: Tally) | failed(message: Text)
 type Refusal { message: Text }
+
+// The work has to be done again, when nothing else is under way.
+type Postponed {}
 
 fn process(edit loader: Loader, file: cli.FileOrDash, options: Options) -> Outcome {
   claim never panics except [out_of_ids, "deep recursion"]
@@ -82,38 +90,56 @@ fn process(edit loader: Loader, file: cli.FileOrDash, options: Options) -> Outco
   trim(file.text(), scan, options)
 }
 
-fn process_grid(file: cli.FileOrDash, grid: Grid, options: Options) -> List<Outcome> {
-  claim before trim_frames(_, shown, _, _) { last load returned loaded and shown == loaded }
+fn process_grid(
+  file: cli.FileOrDash,
+  grid: Grid,
+  options: Options,
+  sharing: Sharing,
+) -> List<Outcome> {
+  claim before trim_frames(_, shown, _, _, _) { last load returned loaded and shown == loaded }
 
   name = file.text()
   var loader = Loader()
   sheet = load(edit loader, name, file.path())
   frames = grid.frames(sheet) catch e { fail Refusal { message: "{name}: {e.message()}" } }
-  trim_frames(name, sheet, frames, options)
+  trim_frames(name, sheet, frames, options, sharing)
 }
 
 // The description and its picture are isolated separately, since either may be a pipe.
-fn process_atlas(file: cli.FileOrDash, options: Options) -> List<Outcome> {
+fn process_atlas(file: cli.FileOrDash, options: Options, sharing: Sharing) -> List<Outcome> {
   name = file.text()
-  described = isolate(name, "description", file.path(), () => read_atlas(file))
+  described = isolate(name, "description", sharing.can_postpone, () => read_atlas(file))
   image = described.image_from(name)
 
   // Packers write paths that leave the description's folder, such as ../textures/items.png.
   path = system.any_path(image)
-  isolate(image, "picture", path, () => trim_atlas(name, described, path, options)) catch e {
+  is_pipe = file_size(path) is none
+
+  // Another file may cut this round short, and what had been read from the pipe would be lost.
+  if is_pipe and sharing is :files { fail Postponed {} }
+
+  isolate(image, "picture", sharing.can_postpone and not is_pipe, () => {
+    trim_atlas(name, described, path, options, sharing)
+  }) catch Refusal(e) {
     fail Refusal { message: "{name}: {e.message}" }
   }
 }
 
-fn trim_atlas(name: Str, described: Atlas, picture: Path, options: Options) -> List<Outcome> {
-  claim before trim_frames(_, shown, frames, _) {
+fn trim_atlas(
+  name: Str,
+  described: Atlas,
+  picture: Path,
+  options: Options,
+  sharing: Sharing,
+) -> List<Outcome> {
+  claim before trim_frames(_, shown, frames, _, _) {
     last load returned loaded and shown == loaded and frames == described.frames
   }
 
   var loader = Loader()
   sheet = load(edit loader, picture.display(), picture)
   described.check_fit(sheet) catch e { fail Refusal { message: e.message } }
-  trim_frames(name, sheet, described.frames, options)
+  trim_frames(name, sheet, described.frames, options, sharing)
 }
 
 fn read_atlas(file: cli.FileOrDash) -> Atlas {
@@ -131,10 +157,20 @@ fn read_atlas(file: cli.FileOrDash) -> Atlas {
   }
 }
 
-// The frames share the cores, unless other files are using those.
-fn trim_frames(name: Str, sheet: Scan, frames: [Frame], options: Options) -> List<Outcome> {
+fn trim_frames(
+  name: Str,
+  sheet: Scan,
+  frames: [Frame],
+  options: Options,
+  sharing: Sharing,
+) -> List<Outcome> {
   proved require every frame in frames { frame.fits(sheet) }
 
+  if sharing is :nothing {
+    return frames.map(frame => trim_frame(name, sheet, frame, options))
+  }
+
+  // The frames share the cores, unless other files are using those.
   cores.map(frames, frame => trim_frame(name, sheet, frame, options))
 }
 
@@ -193,7 +229,10 @@ fn load(edit loader: Loader, name: Str, path: Path?) -> Scan {
 }
 
 // What has been printed so far. The exit code is 1 if any picture couldn't be read.
-type Progress { total: Tally = Tally {}, sprites: Int = 0, exit_code: u8 = 0 }
+type Progress { files: Size = 0, total: Tally = Tally {}, sprites: Int = 0, exit_code: u8 = 0 }
+
+// A round got only this far, because its next file was postponed.
+type CutShort { progress: Progress }
 
 fn Progress.print(edit self, outcomes: [Outcome]) {
   var unwritten = ""
@@ -217,17 +256,29 @@ fn Progress.print(edit self, outcomes: [Outcome]) {
 }
 
 fn write(edit text: Text) {
-  if not text.is_empty() { io.write_stdout(text) }
+  if text.is_empty() { return }
+
+  // A failure would cancel the work on the other cores, and the runtime logs work that it stops.
+  io.write_stdout(text) catch e {
+    tasks.quit(io.report(3, "sprite-trim: the output is incomplete: {e}"))
+  }
+
   text.clear()
 }
 
-fn process_batch(files: [cli.FileOrDash], options: Options) -> List<Outcome> {
-  if files.size == 1 or not files.all(file => can_read_again(file.path())) {
-    return process_each(files, options)
+fn process_batch(files: [cli.FileOrDash], options: Options, sharing: Sharing) -> List<Outcome> {
+  require files.size == 1 or sharing is :files
+
+  // A pipe gets its answer at its only try, and so does a file that shares nothing.
+  claim if sharing is :pipes | :nothing { succeeds }
+
+  if files is [file] {
+    return process_file(file, options, sharing) catch Refusal(e) { [:failed(e.message)] }
   }
 
-  // A stop loses the whole batch, though only one of its pictures may be at fault.
-  tasks.isolated(() => process_together(files, options)) catch _ { process_each(files, options) }
+  tasks.isolated(limits: work_limits, () => process_together(files, options)) catch _ {
+    fail Postponed {}
+  }
 }
 
 fn process_together(files: [cli.FileOrDash], options: Options) -> List<Outcome> {
@@ -237,15 +288,11 @@ fn process_together(files: [cli.FileOrDash], options: Options) -> List<Outcome> 
   outcomes
 }
 
-fn process_each(files: [cli.FileOrDash], options: Options) -> List<Outcome> {
-  files.flat_map(file => process_alone(file, options) catch e { [:failed(e.message)] })
-}
-
 // All of a sheet's frames are finished before any is printed, so a refusal leaves them all out.
-fn process_alone(file: cli.FileOrDash, options: Options) -> List<Outcome> {
-  if options.atlas { return process_atlas(file, options) }
-  isolate(file.text(), "picture", file.path(), () => match options.grid {
-    some(grid) => process_grid(file, grid, options)
+fn process_file(file: cli.FileOrDash, options: Options, sharing: Sharing) -> List<Outcome> {
+  if options.atlas { return process_atlas(file, options, sharing) }
+  isolate(file.text(), "picture", sharing.can_postpone, () => match options.grid {
+    some(grid) => process_grid(file, grid, options, sharing)
     none => process_together([file], options)
   })
 }
@@ -254,62 +301,73 @@ fn process_alone(file: cli.FileOrDash, options: Options) -> List<Outcome> {
 fn isolate<T: Copy + Owned>(
   name: Str,
   noun: Str,
-  path: Path?,
+  can_postpone: Bool,
   work: concurrent fn() -> T fails Refusal,
 ) -> T {
-  var tries = backoff.Backoff.new(max_attempts: most_tries)
-  loop {
-    return tasks.isolated(() => work()) catch tasks.StopReport(stop) {
-      // It may fit once another picture has given its memory back.
-      if stop.out_of_shared_memory and can_read_again(path) and tries.wait() { continue }
-      if stop.reason is not :memory { fail Refusal { message: "{name}: {stop}" } }
-      fail Refusal { message: "{name}: there isn't enough memory for this {noun}" }
-    }
+  tasks.isolated(limits: work_limits, () => work()) catch tasks.StopReport(stop) {
+    // The report doesn't say whether the work would have fitted by itself.
+    if can_postpone { fail Postponed {} }
+    if stop.reason is not :memory { fail Refusal { message: "{name}: {stop}" } }
+    fail Refusal { message: "{name}: there isn't enough memory for this {noun}" }
   }
 }
 
-// What has been read from a pipe is gone.
-fn can_read_again(path: Path?) -> Bool {
-  (io.stat(path else return false) catch _ { return false })?.kind == :file
+// Returns none for a pipe, or anything else that can be read only once. A file that can't be found
+// is reported in its turn.
+fn file_size(path: Path?) -> Size? {
+  stat = (io.stat(try path) catch _ { return 0 }) else return 0
+  if stat.kind is :file | :folder { stat.size } else { none }
 }
 
-// Returns how many files each round has. A sheet's work is guessed from the size of its file.
-fn rounds(options: Options) -> List<Size> {
-  if not options.has_sheets() { return [options.files.size] }
-  round_sizes(cores.map(options.files, file => guess_size(file.path())), 2 * cores.count())
+// Prints the rest of a round. If a file is postponed, all the work on later ones is dropped too,
+// since their output would hold memory until it had been printed.
+fn print_round(take progress: Progress, round: Round, options: Options) -> Progress {
+  batch_size = if round.sharing is :files { options.batch_size() } else { 1 }
+  cores.fold(
+    options.files[progress.files..round.end].chunks(batch_size).list(),
+    :in_order,
+    progress,
+    batch => some((batch.size, process_batch(batch, options, round.sharing))) catch _ { none },
+    (edit so_far, take finished) => {
+      (count, outcomes) = finished else fail CutShort { progress: so_far }
+      so_far.print(outcomes)
+      so_far.files += count
+    },
+  )
 }
 
-// A pipe could hold anything. A file that can't be found is reported in its turn.
-fn guess_size(path: Path?) -> Size {
-  stat = (io.stat(path else return Size.largest()) catch _ { return 0 }) else return 0
-  if stat.kind is :file { stat.size } else { Size.largest() }
+fn print_files(options: Options) -> Progress {
+  sizes = cores
+    .map(options.files.chunks(largest_batch).list(), batch => {
+      batch.map(file => file_size(file.path()))
+    })
+    .flatten()
+
+  // A postponed file starts a stretch of files that share nothing. Each stretch is twice as long as
+  // the last, so that little work is dropped even if no two files fit together.
+  var progress = Progress {}, stretch = cores.count() * options.batch_size(), stretch_end = 0
+  for round in rounds.divide(sizes, options.has_sheets(), 2 * cores.count()) {
+    while progress.files < round.end {
+      alone = Round { end: progress.files + 1, sharing: :nothing }
+      next = if progress.files < stretch_end { alone } else { round }
+      progress = print_round(progress, next, options) catch e {
+        stretch_end = e.progress.files + stretch
+        stretch *= 2
+        e.progress
+      }
+    }
+  }
+
+  progress
 }
 
 // Returns the exit code.
 fn run(options: Options) -> u8 {
-  // A short list is dealt out a picture at a time, so that every core gets some. So are runs and
-  // sheets, since a batch of those could fill the memory while it waits to be printed.
-  batch_size = if options.format is :runs or options.has_sheets() {
-    1
-  } else {
-    (options.files.size / 64).clamp(1, largest_batch)
-  }
-
-  var progress = Progress {}, start = 0
-  for size in rounds(options) {
-    progress = cores.fold(
-      options.files[start..start + size].chunks(batch_size).list(),
-      :in_order,
-      progress,
-      batch => process_batch(batch, options),
-      (edit so_far, take outcomes) => so_far.print(outcomes),
-    )
-    start += size
-  }
-
+  progress = print_files(options)
   if options.format is :text and progress.sprites > 1 {
     noun = if options.has_sheets() { "frames" } else { "pictures" }
-    io.write_stdout("{progress.sprites} {noun}: {progress.total.summary()}\n")
+    var total = "{progress.sprites} {noun}: {progress.total.summary()}\n"
+    write(edit total)
   }
 
   progress.exit_code
@@ -321,5 +379,5 @@ fn main() -> u8 {
     return cli.report(cli.invalid("sprite-trim", "standard input can only be read once"))
   }
 
-  run(options) catch e { io.report(3, "sprite-trim: the output is incomplete: {e}") }
+  run(options)
 }

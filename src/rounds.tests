@@ -13,3 +13,34 @@ test "every file is in a round, and no round is empty" (file_sizes: List<Size>, 
   rounds = round_sizes(file_sizes, reach)
   expect rounds.sum() == file_sizes.size and not rounds.has(0)
 }
+
+test "a sheet by itself shares the cores among its frames, and pipes in a row share a round" {
+  are_sheets = each(false, true)
+  expect divide([5, 5, none, none, 5], are_sheets, 2) == [
+    Round { end: 2, sharing: :files },
+    Round { end: 4, sharing: :pipes },
+    Round { end: 5, sharing: if are_sheets { :frames } else { :nothing } },
+  ]
+}
+
+test "a pipe is never tried again, and any other file that has company can be" (
+  file_sizes: List<Size?>,
+  are_sheets: Bool,
+  reach: u8,
+) {
+  var start = 0
+  for round in divide(file_sizes, are_sheets, reach) {
+    expect round.end > start
+    for size in file_sizes[start..round.end] {
+      if size is none {
+        expect not round.sharing.can_postpone
+      } else {
+        expect round.sharing.can_postpone or round.end == start + 1
+      }
+    }
+
+    start = round.end
+  }
+
+  expect start == file_sizes.size
+}

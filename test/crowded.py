@@ -1,6 +1,8 @@
 #!/usr/bin/env python3
 """Runs the built program on lists of files that fit in memory one at a time, but not all at once."""
+import json
 import os
+import subprocess
 import tempfile
 
 from limited import run, run_against_one_core, write_discs, write_pgm
@@ -25,4 +27,26 @@ with tempfile.TemporaryDirectory(dir=".") as folder:
     for options, megabytes in ((["-f", "runs"], 96), (["--grid", "16x16", "-f", "json"], 256)):
         answer = run_against_one_core(options + sheets, megabytes, 4)
         assert (answer.code, answer.messages) == (0, []), answer
+
+    # A pipe among crowded files is read once, whether it holds a picture or a description.
+    frames = {"all": {"frame": dict(x=0, y=0, w=4096, h=4096)}}
+    for name, image in (("big.json", "big.pgm"), ("piped.json", "input")):
+        with open(name, "w") as file:
+            json.dump({"frames": frames, "meta": {"image": image}}, file)
+    for options, source, name in (([], "big.pgm", "input"), (["--atlas"], "big.json", "input"), (["--atlas"], "big.pgm", "piped.json")):
+        other = "big.json" if options else "big.pgm"
+        for before in (0, 1, 3):
+            arguments = ["-f", "runs", *options, *[other] * before, name, *[other] * 3]
+            os.link(source, "input")
+            expected = run(arguments, 2000, 4).answer
+            os.remove("input")
+            os.mkfifo("input")
+            with subprocess.Popen(["timeout", "120", "cp", source, "input"]):
+                answer = run(arguments, 112, 4).answer
+            os.remove("input")
+            assert answer == expected and answer.code == 0, (arguments, answer)
+
+    # A sheet's frames can crowd each other out too.
+    write_pgm("rows.pgm", 1 << 21, 8, b"\x80")
+    assert run_against_one_core(["--grid", f"{1 << 21}x1", "rows.pgm"], 112, 4).code == 0
     os.chdir("..")
