@@ -1,11 +1,23 @@
 """Runs the built program under a memory limit, for the scripts that test lists of large files."""
 import os
 import subprocess
+import sys
 import tempfile
 import time
 import zlib
 from collections import namedtuple
 from concurrent.futures import ThreadPoolExecutor
+
+# README.md makes an exception for a file that's within a few megabytes of the limit.
+LEEWAY = 4
+
+# A process's peak memory starts from its parent's, so the program gets a small parent of its own.
+MEASURE = """
+import resource, subprocess, sys
+code = subprocess.call(["timeout", "150", *sys.argv[1:]])
+print(resource.getrusage(resource.RUSAGE_CHILDREN).ru_maxrss // 1024, file=sys.stderr)
+sys.exit(code)
+"""
 
 # The output can be gigabytes, so only its checksum is kept. The messages leave out the runtime's.
 Answer = namedtuple("Answer", "code checksum messages")
@@ -14,13 +26,18 @@ Run = namedtuple("Run", "answer seconds")
 
 def run(arguments, megabytes, cores):
     settings = {**os.environ, "STET_MEMORY": f"{megabytes}M", "STET_CORES": str(cores)}
-    command, checksum, start = ["timeout", "150", os.environ["PROGRAM"], *arguments], 0, time.monotonic()
+    command = [sys.executable, "-S", "-c", MEASURE, os.environ["PROGRAM"], *arguments]
+    checksum, start = 0, time.monotonic()
     with tempfile.TemporaryFile("w+") as errors:
         with subprocess.Popen(command, env=settings, stdout=subprocess.PIPE, stderr=errors) as process:
             while piece := process.stdout.read(1 << 16):
                 checksum = zlib.crc32(piece, checksum)
         errors.seek(0)
-        messages = [line for line in errors if line.startswith("sprite-trim: ")]
+        *lines, peak = errors
+
+    # A container would kill the whole command for going over its limit.
+    assert int(peak) <= megabytes + LEEWAY, (arguments[:50], megabytes, cores, int(peak))
+    messages = [line for line in lines if line.startswith("sprite-trim: ")]
     return Run(Answer(process.returncode, checksum, messages), time.monotonic() - start)
 
 

@@ -11,10 +11,8 @@ import sys
 import tempfile
 import zlib
 
-from limited import Answer, run_against_one_core, write_discs, write_pgm
+from limited import LEEWAY, Answer, run_against_one_core, write_discs, write_pgm
 
-# README.md makes an exception for a file that's within a few megabytes of the limit.
-LEEWAY = 4
 LEAST_MEGABYTES, MOST_MEGABYTES = 16, 80
 
 # The last line of the text format, which is a total if there are several frames.
