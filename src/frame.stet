@@ -5,6 +5,8 @@ import ./area { Area }
 import ./picture { Edge, Side }
 import ./runs { Scan }
 
+const group_pixels = 64 * 64
+
 // The position and size are as the frame lies on the sheet. A rotated one was turned a quarter
 // clockwise to lie there. The offset is of the upright frame, in the artist's untrimmed sprite.
 pub data Frame {
@@ -67,4 +69,19 @@ pub fn Frame.place_in_sprite(self, area: Area) -> Place {
   }
 
   Place { ..upright, x: @offset_x + upright.x, y: @offset_y + upright.y }
+}
+
+// Divides the frames into groups that are worth handing to a core. A large frame ends its group.
+pub fn in_groups(frames: [Frame]) -> List<[Frame]> {
+  var groups = List<[Frame]>(), start = 0, pixels = 0
+  for at, frame in frames {
+    pixels += frame.width * frame.height
+    if pixels < group_pixels and at + 1 < frames.size { continue }
+
+    groups.push(frames[start..at + 1])
+    start = at + 1
+    pixels = 0
+  }
+
+  groups
 }

@@ -49,3 +49,13 @@ test "a frame may touch the sheet's edges, but not cross them" {
   expect frame.fits(sheet) and frame.cut_from(sheet) == Scan(sketch(["+#"]))
   expect not Frame { ..frame, width: 3 }.fits(sheet) and not Frame { ..frame, top: 2 }.fits(sheet)
 }
+
+test "the groups have every frame in order, and never two large ones" (sizes: List<(u8, u8)>) {
+  frames = List.filled_by(sizes.size, i => {
+    Frame { name: "{i}", left: 0, top: 0, width: Int(sizes[i].0) + 1, height: Int(sizes[i].1) + 1 }
+  })
+
+  groups = in_groups(frames)
+  expect groups.flat_map(group => group.list()) == frames
+  expect groups.all(group => group.count(frame => frame.width * frame.height >= group_pixels) <= 1)
+}

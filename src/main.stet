@@ -7,10 +7,11 @@ import system
 import tasks
 import ./atlas { Atlas, AtlasError }
 import ./cover { Budget, Rectangle }
-import ./frame { Frame }
+import ./frame { Frame, in_groups }
 import ./grid { Grid }
 import ./load { Loader, UnknownFormat }
 import ./margin { Margin, draws_margin, has_margin, with_margin }
+import ./output { Output }
 import ./pgm { PgmError }
 import ./plan { plan }
 import ./png_chunks { PngError }
@@ -64,7 +65,7 @@ spec fn Options.are_met(self, pixels: Scan, shown: Scan, drawn: [Rectangle]) -> 
 
 type Files = List<cli.FileOrDash> where it.size > 0
 type Format = text | json | runs
-type Outcome = done(output: Text, tally: Tally) | failed(message: Text)
+type Outcome = done(output: Output, tally: Tally, sprites: Size) | failed(message: Text)
 type Refusal { message: Text }
 
 // The work has to be done again, when nothing else is under way.
@@ -82,12 +83,14 @@ fn process(edit loader: Loader, file: cli.FileOrDash, options: Options) -> Outco
     last load returned loaded and at is none and options.are_met(loaded, shown, drawn)
   }
 
-  claim before report.as_runs(_, shown, at) {
+  claim before report.add_runs(_, _, shown, at) {
     last load returned loaded and shown == loaded and at is none
   }
 
   scan = load(edit loader, file.text(), file.path()) catch e { return :failed(e.message) }
-  trim(file.text(), scan, options)
+  var output = Output()
+  tally = trim(edit output, file.text(), scan, options)
+  :done(output, tally, 1)
 }
 
 fn process_grid(
@@ -166,15 +169,33 @@ fn trim_frames(
 ) -> List<Outcome> {
   proved require every frame in frames { frame.fits(sheet) }
 
+  groups = in_groups(frames)
   if sharing is :nothing {
-    return frames.map(frame => trim_frame(name, sheet, frame, options))
+    return groups.map(group => trim_group(name, sheet, group, options))
   }
 
   // The frames share the cores, unless other files are using those.
-  cores.map(frames, frame => trim_frame(name, sheet, frame, options))
+  cores.map(groups, group => trim_group(name, sheet, group, options))
 }
 
-fn trim_frame(name: Str, sheet: Scan, frame: Frame, options: Options) -> Outcome {
+fn trim_group(name: Str, sheet: Scan, frames: [Frame], options: Options) -> Outcome {
+  var output = Output(), tally = Tally {}
+  for frame in frames {
+    tally.add(trim_frame(edit output, name, sheet, frame, options))
+  }
+
+  // A sheet can have so many groups that even their short pages mustn't be copied.
+  output.end_page()
+  :done(output, tally, frames.size)
+}
+
+fn trim_frame(
+  edit output: Output,
+  name: Str,
+  sheet: Scan,
+  frame: Frame,
+  options: Options,
+) -> Tally {
   require frame.fits(sheet)
   claim never panics except [out_of_ids, "deep recursion"]
 
@@ -194,24 +215,30 @@ fn trim_frame(name: Str, sheet: Scan, frame: Frame, options: Options) -> Outcome
       and options.are_met(cut, shown, drawn)
   }
 
-  claim before report.as_runs(_, shown, at) { at == frame and frame.is_shown_by(shown, sheet) }
+  claim before report.add_runs(_, _, shown, at) { at == frame and frame.is_shown_by(shown, sheet) }
 
-  trim(name, frame.cut_from(sheet), options, frame)
+  trim(edit output, name, frame.cut_from(sheet), options, frame)
 }
 
 // A frame gets its margin once it's cut out, so none comes from its neighbors or goes to them.
-fn trim(name: Str, take pixels: Scan, options: Options, frame: Frame? = none) -> Outcome {
+fn trim(
+  edit output: Output,
+  name: Str,
+  take pixels: Scan,
+  options: Options,
+  frame: Frame? = none,
+) -> Tally {
   proved require report.is_sized_for(pixels, frame)
 
   scan = if options.format is :runs { pixels } else { with_margin(pixels, options.margin) }
   rectangles = if options.format is :runs { [] } else { plan(scan, options.budget) }
-  output = match options.format {
-    :text => report.as_text(name, scan, rectangles, frame)
-    :json => report.as_json(name, scan, rectangles, frame)
-    :runs => report.as_runs(name, scan, frame)
+  match options.format {
+    :text => output.add(report.as_text(name, scan, rectangles, frame))
+    :json => output.add(report.as_json(name, scan, rectangles, frame))
+    :runs => report.add_runs(edit output, name, scan, frame)
   }
 
-  :done(output, Tally.of(scan, rectangles))
+  Tally.of(scan, rectangles)
 }
 
 // Reads standard input if there's no path.
@@ -238,21 +265,25 @@ fn Progress.print(edit self, outcomes: [Outcome]) {
   var unwritten = ""
   for outcome in outcomes {
     match outcome {
-      :done(output, tally) => {
-        unwritten.add(output)
+      :done(output, tally, sprites) => {
+        for page in output.pages { gather(edit unwritten, page) }
+        gather(edit unwritten, output.rest)
         @total.add(tally)
-        @sprites += 1
+        @sprites += sprites
       }
       :failed(message) => {
         write(edit unwritten)
         @exit_code = io.report(1, "sprite-trim: {system.unquoted_line(message)}")
       }
     }
-
-    if unwritten.size >= write_size { write(edit unwritten) }
   }
 
   write(edit unwritten)
+}
+
+fn gather(edit unwritten: Text, text: Str) {
+  unwritten.add(text)
+  if unwritten.size >= write_size { write(edit unwritten) }
 }
 
 fn write(edit text: Text) {

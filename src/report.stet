@@ -4,10 +4,13 @@ import printf
 import ./area { Area }
 import ./cover { Rectangle, draws_once, times_drawn }
 import ./frame { Frame, Place }
+import ./output { Output }
 import ./picture { max_side }
 import ./runs { Scan }
 
 part proofs/report
+
+const piece_size = 4096
 
 // How many pixels are drawn in each way, and how many aren't drawn at all.
 pub data Tally { solid: Int = 0, blended: Int = 0, saved: Int = 0 }
@@ -170,20 +173,25 @@ fn place_in_file(area: Area, frame: Frame?) -> Place {
   Place { x: left + area.left, y: top + area.top, width: area.width(), height: area.height() }
 }
 
-pub fn as_runs(name: Str, scan: Scan, frame: Frame? = none) -> Text {
+// The runs can take far more memory than the picture, so they're added a piece at a time.
+pub fn add_runs(edit out: Output, name: Str, scan: Scan, frame: Frame? = none) {
   proved require is_sized_for(scan, frame)
 
-  var out = heading(name, scan, frame)
+  var text = heading(name, scan, frame)
   for y in 0..scan.height {
-    out.add("  row {(frame?.top else 0) + y}:")
+    text.add("  row {(frame?.top else 0) + y}:")
     for run in scan.row(y) {
-      out.add("{if run.left == 0 { " " } else { ", " }}{run.right - run.left} {run.opacity.name}")
+      text.add("{if run.left == 0 { " " } else { ", " }}{run.right - run.left} {run.opacity.name}")
+      if text.size >= piece_size {
+        out.add(text)
+        text.clear()
+      }
     }
 
-    out.push('\n')
+    text.push('\n')
   }
 
-  out
+  out.add(text)
 }
 
 fn heading(name: Str, scan: Scan, frame: Frame?) -> Text {

@@ -41,7 +41,9 @@ test "a frame's name can't forge a line of output" {
 test "a frame is reported at its place on the sheet" {
   scan = Scan(sketch([".##"]))
   frame = Frame { name: "hat", left: 8, top: 4, width: 3, height: 1, is_rotated: true, offset_x: 9 }
-  expect as_runs("sheet", scan, frame) == "sheet#hat: 3x1 at 8,4\n  row 4: 1 clear, 2 solid\n"
+  var runs = Output()
+  add_runs(edit runs, "sheet", scan, frame)
+  expect runs.rest == "sheet#hat: 3x1 at 8,4\n  row 4: 1 clear, 2 solid\n"
   expect as_text("sheet", scan, plan(scan, 1), frame) == """
     sheet#hat: 3x1 at 8,4
       solid 2x1 at 9,4

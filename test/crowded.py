@@ -42,7 +42,7 @@ with tempfile.TemporaryDirectory(dir=".") as folder:
             os.remove("input")
             os.mkfifo("input")
             with subprocess.Popen(["timeout", "120", "cp", source, "input"]):
-                answer = run(arguments, 112, 4).answer
+                answer = run(arguments, 80, 4).answer
             os.remove("input")
             assert answer == expected and answer.code == 0, (arguments, answer)
 

@@ -83,9 +83,9 @@ with tempfile.TemporaryDirectory(dir=".") as folder:
     write_pgm("dot", 4, 4, b"\xff")
     write_pgm("row", 1 << 19, 1, b"\x80")
     write_pgm("rows", 1 << 19, 4, b"\x80")
-    write_discs("discs", 1024, 768)
+    write_discs("discs", 1280, 1024)
     write_pgm("stripes", 2048, 1024, b"\0\x80")
-    write_pgm("patch", 512, 1024, b"\0\x80")
+    write_pgm("patch", 1024, 1024, b"\0\x80")
     for name, side in (("masks", 9000), ("huge", 1 << 20)):
         with open(name, "wb") as file:
             file.truncate(file.write(b"P5 %d %d 255\n" % (side, side)) + side * side)
