@@ -24,8 +24,8 @@ with tempfile.TemporaryDirectory(dir=".") as folder:
     write_discs("big.pgm", 4096, 4096)
     write_discs("small.pgm", 4096, 3072)
     sheets = ["big.pgm", *["small.pgm"] * 3] * 10
-    for options, megabytes in ((["-f", "runs"], 96), (["--grid", "16x16", "-f", "json"], 256)):
-        answer = run_against_one_core(options + sheets, megabytes, 4)
+    for arguments, megabytes in ((["-f", "runs", *sheets], 96), (["--grid", "16x16", "-f", "json", *sheets[:8]], 128)):
+        answer = run_against_one_core(arguments, megabytes, 4)
         assert (answer.code, answer.messages) == (0, []), answer
 
     # A pipe among crowded files is read once, whether it holds a picture or a description.
