@@ -398,6 +398,103 @@ test "an unreadable description or picture is named, and the others go on" with 
   })
 }
 
+// A description of one frame. `meta` has the fields that come after the picture's name.
+fn atlas_of(name: Str, box: [Int; 4], image: Str, meta: Str) -> Text {
+  frame = "\{\"x\": {box[0]}, \"y\": {box[1]}, \"w\": {box[2]}, \"h\": {box[3]}}"
+  "\{\"frames\": \{\"{name}\": \{\"frame\": {frame}}}, \"meta\": \{\"image\": \"{image}\"{meta}}}"
+}
+
+fn sized(width: Int, height: Int) -> Text { ", \"size\": \{\"w\": {width}, \"h\": {height}}" }
+
+fn ui_atlas(meta: Str) -> Text { atlas_of("ok", [0, 0, 4, 2], "ui.pgm", meta) }
+
+const ui_text = """
+  #ok: 4x2 at 0,0
+    blend 2x2 at 1,0
+    saves 4 of 8 pixels (50.0%), draws 0 solid and 4 blended
+
+  """
+
+fn outdated(name: Str, stated: Str, actual: Str) -> CommandResult {
+  message = "meta.size is {stated}, but the picture is {actual}"
+  CommandResult { exit_code: 1, stderr: "sprite-trim: {name}: {message}\n" }
+}
+
+test "a sheet that's exported at another size needs a new description" with scenarios {
+  with_sprites(() => {
+    write_file("fx.pgm", pgm_of(["....", "....", "..++", "..++"]))
+    write_file("fx.json", atlas_of("spark", [0, 0, 2, 2], "fx.pgm", sized(2, 2)))
+    expect run_command("--atlas fx.json") == outdated("fx.json", "2x2", "4x4")
+
+    write_file("fx.pgm", pgm_of(["....", ".++.", ".++.", "...."]))
+    write_file("fx.json", atlas_of("spark", [1, 1, 2, 2], "fx.pgm", sized(4, 4)))
+    expect run_command("--atlas --margin 1 fx.json") == CommandResult {
+      stdout: """
+        fx.json#spark: 2x2 at 1,1
+          blend 2x2 at 1,1
+          saves 0 of 4 pixels (0.0%), draws 0 solid and 4 blended
+
+        """,
+    }
+  })
+}
+
+test "a wrong size is reported before a frame that's outside, and the others go on" with scenarios {
+  with_sprites(() => {
+    write_file("ui.pgm", pgm_of([".++.", ".++."]))
+    write_file("ui.json", atlas_of("ok", [5, 0, 3, 2], "ui.pgm", sized(8, 2)))
+    expect run_command("--atlas ui.json") == outdated("ui.json", "8x2", "4x2")
+    expect run_command("--atlas -f runs -", input: ui_atlas(sized(4, 3)))
+      == outdated("-", "4x3", "4x2")
+
+    write_file("turned.json", atlas_of("ok", [0, 0, 2, 2], "ui.pgm", sized(2, 4)))
+    write_file("ui.json", ui_atlas(sized(4, 2)))
+    stdout = `{"file":"ui.json","frame":"ok","x":0,"y":0,"width":4,"height":2,"rectangles":[`
+      + `{"x":1,"y":0,"width":2,"height":2,"solid":false,"draw":{"x":1,"y":0,"width":2,"height":2}}`
+      + `],"pixels":{"solid":0,"blended":4,"saved":4}}`
+      + "\n"
+    expect run_command("--atlas -f json turned.json ui.json")
+      == CommandResult { ..outdated("turned.json", "2x4", "4x2"), stdout }
+  })
+}
+
+test "a size that's right or missing changes nothing, whatever is beside it" with scenarios {
+  with_sprites(() => {
+    write_file("ui.pgm", pgm_of([".++.", ".++."]))
+    write_file(
+      "stated.json",
+      ui_atlas(`, "size": {"w": 4.0, "h": 2, "unit": null}, "scale": "0.5"`),
+    )
+    write_file("plain.json", ui_atlas(""))
+    total = "2 frames: saves 8 of 16 pixels (50.0%), draws 0 solid and 8 blended\n"
+    expect run_command("--atlas stated.json plain.json")
+      == CommandResult { stdout: "stated.json{ui_text}plain.json{ui_text}{total}" }
+  })
+}
+
+test "a size that's mistyped, incomplete, null or repeated is refused" with scenarios {
+  with_sprites(() => {
+    write_file("ui.pgm", pgm_of([".++.", ".++."]))
+    write_file("word.json", ui_atlas(`, "size": {"w": "4", "h": 2}`))
+    write_file("half.json", ui_atlas(`, "size": {"w": 4}`))
+    write_file("null.json", ui_atlas(`, "size": null`))
+    write_file("twice.json", ui_atlas(sized(4, 2).repeat(2)))
+    write_file("ui.json", ui_atlas(sized(4, 2)))
+    expect run_command("--atlas word.json half.json null.json twice.json ui.json")
+      == CommandResult {
+        exit_code: 1,
+        stdout: "ui.json{ui_text}",
+        stderr: """
+          sprite-trim: word.json: meta.size.w must be a whole number from 0 to 2147483647
+          sprite-trim: half.json: meta.size.h must be a whole number from 0 to 2147483647
+          sprite-trim: null.json: meta.size can't be null
+          sprite-trim: twice.json: meta.size is given twice
+
+          """,
+      }
+  })
+}
+
 const spark = ["........", "........", "...++...", "...++...", "........", "........"]
 
 test "a margin makes the rectangles reach further out, and 0 is the same as none" with scenarios {
