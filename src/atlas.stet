@@ -6,8 +6,8 @@ import ./frame { Frame }
 import ./picture { Edge, Side, max_side }
 import ./runs { Scan }
 
-// `image` is the picture's path, as it's written.
-pub data Atlas { image: Text, frames: List<Frame> }
+// `image` is the picture's path, as it's written, and `size` is its stated width and height.
+pub data Atlas { image: Text, size: (Edge, Edge)? = none, frames: List<Frame> }
 
 pub data AtlasError { message: Text }
 
@@ -25,11 +25,19 @@ pub fn parse(description: [u8]) -> Atlas {
 
   {
     doc = json.parse_with(description, lenient)
-    image = field(field(doc.root(), "meta"), "image").text()
-    Atlas { image, frames: read_frames(field(doc.root(), "frames")) }
+    meta = field(doc.root(), "meta")
+    Atlas {
+      image: field(meta, "image").text(),
+      size: read_size(field(meta, "size")),
+      frames: read_frames(field(doc.root(), "frames")),
+    }
   } catch json.Error(e) {
     fail AtlasError { message: explain(e) }
   }
+}
+
+fn read_size(size: Node) -> (Edge, Edge)? {
+  if size.has_value() { (number(size, "w"), number(size, "h")) } else { none }
 }
 
 fn read_frames(entries: Node) -> List<Frame> {

@@ -7,6 +7,8 @@ fn with_frames(frames: Str) -> Text { `{"meta": {"image": "a.png"}, "frames": ` 
 
 fn with_hat(fields: Str) -> Text { with_frames(`{"hat": {` + fields + "}}") }
 
+fn with_size(size: Str) -> Text { with_hat(box).replace(`"a.png"`, `"a.png", "size": ` + size) }
+
 fn refusal(description: Str) -> Text {
   _ = parse(description) catch e { return e.message }
   "accepted"
@@ -54,6 +56,26 @@ test "each number that's used has to be there, whole and in range" {
     expect refusal(with_hat(entry.replace("{i + 1}", wrong))) == message
     expect refusal(with_hat(entry.replace("\": {i + 1}", "_\": 1"))) == message
   }
+}
+
+test "a stated size is read, and anything else in it is ignored" (width: Edge, height: Edge) {
+  size = "\{\"h\": {height}, \"x\": null, \"x\": 1, \"w\": {width}.0}"
+  expect parse(with_size(size)).size == (width, height)
+}
+
+test "a stated size keeps the rules for other fields" {
+  for (size, message) in [
+    ("[4, 6]", "meta.size must be an object"),
+    (`"4x6"`, "meta.size must be an object"),
+    (`{"w": 4, "w": 4, "h": 6}`, "meta.size.w is given twice"),
+    (`{"w": 4, "h": null}`, "meta.size.h can't be null"),
+  ] {
+    expect refusal(with_size(size)) == message
+  }
+
+  width = each("", `"w": -1, `, `"w": 0.5, `, `"w": 2147483648, `)
+  expect refusal(with_size("\{{width}\"h\": 6}"))
+    == "meta.size.w must be a whole number from 0 to 2147483647"
 }
 
 test "a description that's wrong as a whole is refused" {

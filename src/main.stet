@@ -139,6 +139,11 @@ fn trim_atlas(
     last load returned loaded and shown == loaded and frames == described.frames
   }
 
+  // No frame is cut from a picture of any size but the one that its description states.
+  claim before trim_frames(_, shown, _, _, _) {
+    if described.size is some((width, height)) { shown.width == width and shown.height == height }
+  }
+
   var loader = Loader()
   sheet = load(edit loader, picture.display(), picture)
   described.check_fit(sheet) catch e { fail Refusal { message: e.message } }
