@@ -17,6 +17,7 @@
 11. With no margin, or a margin of 0, every answer is as it was before there were margins, and no slower.
 12. Whether a file is printed doesn't depend on the other files named, or on timing, apart from README.md's exceptions. One that fits in memory when it's named alone is printed in any list, in its place.
 13. Under the same memory limit, several cores take about as long as one at worst, and never more than twice as long.
+14. An atlas whose stated size isn't its picture's gets no rectangles.
 
 ## Other rules
 - A blended pixel costs twice as much as a solid one, since blending reads the screen as well as writing it.
@@ -49,8 +50,9 @@
 - A grid is digits, a small `x` and digits. One that's too large for any picture refuses each sheet, and isn't a wrong command line.
 - `--atlas` takes frames in the description's order. They may overlap or coincide, and pixels outside them all are ignored.
 - An atlas is refused for bad JSON, a missing or mistyped field, no frames, a repeated name, an empty frame, a frame reaching outside the picture, or an unreadable picture. The message gives the first fault found, and the description is checked before its picture is opened.
+- A `meta.size` that isn't the picture's, even 0x0, is reported with both sizes, and before any frame that reaches outside.
 - An atlas's numbers are whole, from 0 to 2,147,483,647. `4.0` and `4e0` are whole, and `"4"` is mistyped. A `draw` position can be larger than that.
-- `rotated` and `spriteSourceSize` may be missing, but a null is mistyped. A field that's used mustn't be given twice. Other fields may hold any JSON, and that includes `trimmed` and the `w` and `h` of `spriteSourceSize`.
+- `rotated`, `spriteSourceSize` and `meta.size` may be missing, but a null is mistyped. A field that's used mustn't be given twice. Other fields may hold any JSON, and that includes `trimmed`, `meta.scale`, anything in `meta.size` but `w` and `h`, and the `w` and `h` of `spriteSourceSize`.
 - `meta.image` is found from the folder in the description's name as it was given, even if that name is a link. A `-` there is a file's name.
 - Descriptions are trusted, so `meta.image` may lead to any picture that the user can read, by `..`, a link or an absolute path.
 - Each frame, even a clear one, is reported as a picture is, with the whole budget, at its place on the sheet. The text's total counts the frames of all the sheets that were printed.

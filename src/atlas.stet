@@ -123,9 +123,17 @@ pub fn Atlas.image_from(self, description: Str) -> Text {
   if file_name is none or @image.starts_with("/") { @image } else { "{folder}/{@image}" }
 }
 
-// Fails unless all the frames are inside the picture.
+// Fails unless the picture has any size that's stated, and all the frames are inside it.
 pub fn Atlas.check_fit(self, sheet: Scan) {
-  claim succeeds == every frame in @frames { frame.fits(sheet) }
+  claim succeeds
+    == ((@size is none or @size == (sheet.width, sheet.height))
+      and every frame in @frames { frame.fits(sheet) })
+
+  if @size is some((width, height)) and (width != sheet.width or height != sheet.height) {
+    fail AtlasError {
+      message: "meta.size is {width}x{height}, but the picture is {sheet.width}x{sheet.height}",
+    }
+  }
 
   for frame in @frames {
     if not frame.fits(sheet) {
