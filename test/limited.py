@@ -15,13 +15,14 @@ LEEWAY = 4
 MEASURE = """
 import resource, subprocess, sys
 code = subprocess.call(["timeout", "150", *sys.argv[1:]])
-print(resource.getrusage(resource.RUSAGE_CHILDREN).ru_maxrss // 1024, file=sys.stderr)
+usage = resource.getrusage(resource.RUSAGE_CHILDREN)
+print(usage.ru_maxrss // 1024, usage.ru_utime, file=sys.stderr)
 sys.exit(code)
 """
 
 # The output can be gigabytes, so only its checksum is kept. The messages leave out the runtime's.
 Answer = namedtuple("Answer", "code checksum messages")
-Run = namedtuple("Run", "answer seconds")
+Run = namedtuple("Run", "answer seconds cpu_seconds")
 
 
 def run(arguments, megabytes, cores):
@@ -33,12 +34,13 @@ def run(arguments, megabytes, cores):
             while piece := process.stdout.read(1 << 16):
                 checksum = zlib.crc32(piece, checksum)
         errors.seek(0)
-        *lines, peak = errors
+        *lines, usage = errors
+    peak, cpu_seconds = usage.split()
 
     # A container would kill the whole command for going over its limit.
     assert int(peak) <= megabytes + LEEWAY, (arguments[:50], megabytes, cores, int(peak))
     messages = [line for line in lines if line.startswith("sprite-trim: ")]
-    return Run(Answer(process.returncode, checksum, messages), time.monotonic() - start)
+    return Run(Answer(process.returncode, checksum, messages), time.monotonic() - start, float(cpu_seconds))
 
 
 def run_against_one_core(arguments, megabytes, cores):
