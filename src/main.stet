@@ -11,6 +11,7 @@ import ./frame { Frame, in_groups }
 import ./grid { Grid }
 import ./load { Loader, UnknownFormat }
 import ./margin { Margin, draws_margin, has_margin, with_margin }
+import ./outcome { Finished, Kept, LateWork, Outcome }
 import ./output { Output }
 import ./pgm { PgmError }
 import ./plan { plan }
@@ -22,9 +23,6 @@ import ./towers { out_of_ids }
 
 // The most pictures that a core takes at once. They share its buffers, and are printed together.
 const largest_batch = 64
-
-// Work whose result is no longer wanted is stopped, since it could take long to finish.
-const work_limits = tasks.Limits { stop_after_cancel: 50ms }
 
 // Output is gathered until there's this much, or until its batch ends.
 const write_size = 64 * 1024
@@ -65,7 +63,6 @@ spec fn Options.are_met(self, pixels: Scan, shown: Scan, drawn: [Rectangle]) -> 
 
 type Files = List<cli.FileOrDash> where it.size > 0
 type Format = text | json | runs
-type Outcome = done(output: Output, tally: Tally, sprites: Size) | failed(message: Text)
 type Refusal { message: Text }
 
 // The work has to be done again, when nothing else is under way.
@@ -175,12 +172,15 @@ fn trim_frames(
   proved require every frame in frames { frame.fits(sheet) }
 
   groups = in_groups(frames)
-  if sharing is :nothing {
-    return groups.map(group => trim_group(name, sheet, group, options))
+  if sharing is :frames | :pipes {
+    return cores.map(groups, group => trim_group(name, sheet, group, options))
   }
 
-  // The frames share the cores, unless other files are using those.
-  cores.map(groups, group => trim_group(name, sheet, group, options))
+  groups.map(group => {
+    // If an earlier file has cut the round short, this fails as a read would, and isn't reported.
+    if not tasks.yield_now() { fail Refusal { message: "{name}: canceled" } }
+    trim_group(name, sheet, group, options)
+  })
 }
 
 fn trim_group(name: Str, sheet: Scan, frames: [Frame], options: Options) -> Outcome {
@@ -266,9 +266,10 @@ type Progress { files: Size = 0, total: Tally = Tally {}, sprites: Int = 0, exit
 // A round got only this far, because its next file was postponed.
 type CutShort { progress: Progress }
 
-fn Progress.print(edit self, outcomes: [Outcome]) {
+fn Progress.print(edit self, finished: Finished) {
+  @files += finished.files
   var unwritten = ""
-  for outcome in outcomes {
+  for outcome in finished.outcomes {
     match outcome {
       :done(output, tally, sprites) => {
         for page in output.pages { gather(edit unwritten, page) }
@@ -292,13 +293,7 @@ fn gather(edit unwritten: Text, text: Str) {
 }
 
 fn write(edit text: Text) {
-  if text.is_empty() { return }
-
-  // A failure would cancel the work on the other cores, and the runtime logs work that it stops.
-  io.write_stdout(text) catch e {
-    tasks.quit(io.report(3, "sprite-trim: the output is incomplete: {e}"))
-  }
-
+  if not text.is_empty() { io.write_stdout(text) }
   text.clear()
 }
 
@@ -312,9 +307,7 @@ fn process_batch(files: [cli.FileOrDash], options: Options, sharing: Sharing) ->
     return process_file(file, options, sharing) catch Refusal(e) { [:failed(e.message)] }
   }
 
-  tasks.isolated(limits: work_limits, () => process_together(files, options)) catch _ {
-    fail Postponed {}
-  }
+  tasks.isolated(() => process_together(files, options)) catch _ { fail Postponed {} }
 }
 
 fn process_together(files: [cli.FileOrDash], options: Options) -> List<Outcome> {
@@ -340,7 +333,7 @@ fn isolate<T: Copy + Owned>(
   can_postpone: Bool,
   work: concurrent fn() -> T fails Refusal,
 ) -> T {
-  tasks.isolated(limits: work_limits, () => work()) catch tasks.StopReport(stop) {
+  tasks.isolated(() => work()) catch tasks.StopReport(stop) {
     // The report doesn't say whether the work would have fitted by itself.
     if can_postpone { fail Postponed {} }
     if stop.reason is not :memory { fail Refusal { message: "{name}: {stop}" } }
@@ -355,38 +348,47 @@ fn file_size(path: Path?) -> Size? {
   if stat.kind is :file | :folder { stat.size } else { none }
 }
 
-// Prints the rest of a round. If a file is postponed, all the work on later ones is dropped too,
-// since their output would hold memory until it had been printed.
+// Returns none if the batch is postponed, or an earlier one was.
+fn finish(start: Size, end: Size, options: Options, sharing: Sharing) -> Finished? {
+  outcomes = process_batch(options.files[start..end], options, sharing) catch _ { return none }
+  finished = Finished { files: end - start, outcomes }
+  if tasks.yield_now() { return finished }
+
+  // Reading and planning can't be interrupted, so this work may have taken long.
+  LateWork.offer(start, finished)
+  none
+}
+
+// Prints the rest of a round. If a file is postponed, the output that's waiting behind it is
+// dropped, since that holds memory.
 fn print_round(take progress: Progress, round: Round, options: Options) -> Progress {
-  batch_size = if round.sharing is :files { options.batch_size() } else { 1 }
+  (first, size) = (progress.files, if round.sharing is :files { options.batch_size() } else { 1 })
   cores.fold(
-    options.files[progress.files..round.end].chunks(batch_size).list(),
+    List.filled_by((round.end - first).ceil_div(size), i => first + i * size),
     :in_order,
     progress,
-    batch => some((batch.size, process_batch(batch, options, round.sharing))) catch _ { none },
-    (edit so_far, take finished) => {
-      (count, outcomes) = finished else fail CutShort { progress: so_far }
-      so_far.print(outcomes)
-      so_far.files += count
-    },
+    start => finish(start, min(start + size, round.end), options, round.sharing),
+    (edit so_far, take finished) => so_far.print(finished else fail CutShort { progress: so_far }),
   )
 }
 
 fn print_files(options: Options) -> Progress {
-  sizes = cores
-    .map(options.files.chunks(largest_batch).list(), batch => {
-      batch.map(file => file_size(file.path()))
-    })
-    .flatten()
+  batches = options.files.chunks(largest_batch).list()
+  sizes = cores.map(batches, batch => batch.map(file => file_size(file.path()))).flatten()
 
   // A postponed file starts a stretch of files that share nothing. Each stretch is twice as long as
   // the last, so that little work is dropped even if no two files fit together.
   var progress = Progress {}, stretch = cores.count() * options.batch_size(), stretch_end = 0
   for round in rounds.divide(sizes, options.has_sheets(), 2 * cores.count()) {
     while progress.files < round.end {
+      if LateWork.remove(progress.files) is some(finished) {
+        progress.print(finished)
+        continue
+      }
+
       alone = Round { end: progress.files + 1, sharing: :nothing }
-      next = if progress.files < stretch_end { alone } else { round }
-      progress = print_round(progress, next, options) catch e {
+      next = if progress.files < stretch_end or not LateWork.is_empty() { alone } else { round }
+      progress = print_round(progress, next, options) catch CutShort(e) {
         stretch_end = e.progress.files + stretch
         stretch *= 2
         e.progress
@@ -399,11 +401,10 @@ fn print_files(options: Options) -> Progress {
 
 // Returns the exit code.
 fn run(options: Options) -> u8 {
-  progress = print_files(options)
+  progress = with LateWork = Kept() { print_files(options) }
   if options.format is :text and progress.sprites > 1 {
     noun = if options.has_sheets() { "frames" } else { "pictures" }
-    var total = "{progress.sprites} {noun}: {progress.total.summary()}\n"
-    write(edit total)
+    io.write_stdout("{progress.sprites} {noun}: {progress.total.summary()}\n")
   }
 
   progress.exit_code
@@ -415,5 +416,5 @@ fn main() -> u8 {
     return cli.report(cli.invalid("sprite-trim", "standard input can only be read once"))
   }
 
-  run(options)
+  run(options) catch e { io.report(3, "sprite-trim: the output is incomplete: {e}") }
 }

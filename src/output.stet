@@ -23,3 +23,5 @@ pub fn Output.add(edit self, text: Str) {
 }
 
 pub fn Output.end_page(edit self) { @pages.push(Frozen.of(replace(edit @rest, ""))) }
+
+pub fn Output.size(self) -> Int { @pages.sum(page => page.size) + @rest.size }

@@ -50,9 +50,11 @@ with tempfile.TemporaryDirectory(dir=".") as folder:
     write_pgm("rows.pgm", 1 << 21, 8, b"\x80")
     assert run_against_one_core(["--grid", f"{1 << 21}x1", "rows.pgm"], 112, 4).code == 0
 
-    # A slow picture isn't planned twice because the file before it didn't fit.
+    # A slow picture isn't planned twice because a file before it didn't fit, even in a long list's batch.
     write_pgm("slow.pgm", 32768, 1, b"\xff\x80")
-    one, four = (run(["-b", "32768", "rows.pgm", *["dot.pgm"] * 5, "slow.pgm"], 32, cores) for cores in (1, 4))
-    assert one.answer.messages == ["sprite-trim: rows.pgm: there isn't enough memory for this picture\n"], one
-    assert four.answer == one.answer and four.cpu_seconds < 1.7 * one.cpu_seconds, (one, four)
+    for dots in (0, 200):
+        arguments = ["-b", "32768", "rows.pgm", *["dot.pgm"] * 6, "slow.pgm", *["dot.pgm"] * dots]
+        one, four = run(arguments, 32, 1), run(arguments, 32, 4)
+        assert one.answer.messages == ["sprite-trim: rows.pgm: there isn't enough memory for this picture\n"], one
+        assert four.answer == one.answer and four.cpu_seconds < 1.7 * one.cpu_seconds, (one, four)
     os.chdir("..")
