@@ -1,7 +1,7 @@
 # Notes
 
 ## Open questions
-- **Is it all right that a margin stops at the edge of its picture or frame?** Rules 5 and 7 keep rectangles inside, since beyond a frame they'd draw its neighbors. So art that's nearer than N to an edge gets less margin there, without a warning. That's every side of an atlas frame that the packer trimmed tight, which needs N clear pixels left inside the frame, as TexturePacker's trim margin leaves. The alternative is to reach into the padding between frames, which would change both rules.
+- **Is it all right that a pipe isn't read at the same time as the files around it?** That keeps either from crowding the other out, as rule 12 asks. But a list that mixes pipes with large pictures leaves cores idle at each pipe, even with memory to spare, and so do atlases whose pictures are pipes. The alternative is to let a pipe and the files just before it be refused now and then.
 
 ## Rules that must always hold
 1. Every visible pixel is covered exactly once, so nothing goes missing or is drawn twice.
@@ -22,6 +22,7 @@
 ## Other rules
 - A blended pixel costs twice as much as a solid one, since blending reads the screen as well as writing it.
 - `--margin` is a whole number from 0 to 64, and 0 by default. Anything else is a wrong command line, even with `--format runs`, which ignores a valid one.
+- A margin stops at the edge of its picture or frame, without a warning.
 - A margin's pixels are planned as if they were translucent. So each is drawn once, blended and within the same budget, and isn't saved. A solid shape with a hard edge then needs up to four more rectangles around it to stay solid.
 - A margin should cost little: 256 by 256 characters that save 72% still save about 70% with a margin of 1, in about the same time.
 - Runs are kept and merged as masks, and are only listed for `--format runs` and to find solid middles and clear holes.
@@ -38,7 +39,7 @@
 - Some faults that can't change a PNG's opacities are let through, such as bytes after IEND, or a tRNS chunk beside an alpha channel.
 - A PGM has to have a maximum value of 255, and nothing after its last pixel.
 - A picture's masks and the planner's notes on it have to fit in memory, and so do its file and its pixels unless it's an undamaged PGM file or RGBA PNG that can be read in pieces. One that doesn't fit is reported, after a trace from the runtime, and the others go on.
-- The memory is the container's, or else the machine's, unless `STET_MEMORY` gives less. Files share it, a few at a time, and so do a lone sheet's frames. A file that runs out is tried once more, without a wait, alone and on one core, and only then refused.
+- The memory is the container's, or else the machine's, unless `STET_MEMORY` gives less. Files share it, a few at a time, and so do a lone sheet's frames. A file that runs out while it shares is tried once more, without a wait, alone and on one core, and only then refused.
 - The next few files are then taken alone too, and twice as many each time that it happens. So a crowded list goes at about one core's speed.
 - Standard input, a pipe or a device isn't opened until the files before it are printed, and the files after it wait for it. Only pipes that are named one after another are read together. An atlas's picture that turns out to be a pipe is put off as a crowded file is, before it's opened.
 - A large file or pipe that's neither a PNG nor a PGM is refused from its first bytes.
