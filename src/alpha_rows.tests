@@ -1,6 +1,6 @@
 import random
 import ./picture { Picture }
-import ./png_samples { filtered }
+import ./png_samples { filtered_rows }
 import ./samples { painting }
 
 test "the predictor is the standard's, for every three bytes" (left: u8) {
@@ -21,13 +21,8 @@ test "rows with any filters, added in any batches, give the picture's scan" (see
   alpha = plain.alpha.map(each => if each == 1 { u8(1 + rng.below(grain)) } else { each })
   picture = Picture { ..plain, alpha }
 
-  var stored = List<u8>(), above = List<u8>()
-  for row in alpha.chunks(picture.width) {
-    pixels = row.flat_map(each => [u8(rng.below(256)), 0, 255, each])
-    stored.extend(filtered(rng.below(5), 4, above, pixels))
-    above = pixels
-  }
-
+  pixels = alpha.flat_map(each => [u8(rng.below(256)), 0, 255, each])
+  var stored = filtered_rows(pixels.chunks(4 * picture.width).map(row => row.list()), 4, edit rng)
   stored.grow_by(slack, 9)
   var rows = AlphaRows(Scan.blank(picture.width, picture.height))
   while rows.rows_done < picture.height {
@@ -35,6 +30,5 @@ test "rows with any filters, added in any batches, give the picture's scan" (see
     expect rows.add(stored[rows.rows_done * stored_size(picture.width)..], count)
   }
 
-  expected = Scan(picture)
-  expect rows.scan.visible == expected.visible and rows.scan.solid == expected.solid
+  expect rows.scan == Scan(picture)
 }

@@ -2,8 +2,8 @@ import gzip
 import random
 import system { FakeDisk }
 import ./png_chunks { ColorType }
-import ./png_samples { chunk, filtered, header, png_of }
-import ./samples { painting }
+import ./png_samples { chunk, data_chunk, filtered_rows, header, png_of }
+import ./samples { painting, pgm_of, uniform }
 
 type Kind = pgm | rgba | gray_alpha
 type Damage = none_at_all | cut_short | missing_row
@@ -11,19 +11,17 @@ data Sample { seed: u32, kind: Kind, damage: Damage }
 type Samples = List<Sample> where it.size <= 4
 
 fn file_of(picture: Picture, sample: Sample) -> List<u8> {
-  rows = picture.alpha[..picture.alpha.size - Int(sample.damage is :missing_row) * picture.width]
-  var file = concat(["P5 {picture.width} {picture.height} 255\n", rows])
-  if sample.kind is not :pgm {
+  missing = if sample.damage is :missing_row { picture.width } else { 0 }
+  var file = if sample.kind is :pgm {
+    whole = pgm_of(picture)
+    whole[..whole.size - missing].list()
+  } else {
     (channels, color) = if sample.kind is :rgba { (4, u8(6)) } else { (2, u8(4)) }
-    var stored = List<u8>(), above = List<u8>(), rng = random.new(sample.seed)
-    for row in rows.chunks(picture.width) {
-      pixels = row.flat_map(alpha => List.filled(channels, alpha))
-      stored.extend(filtered(rng.below(5), channels, above, pixels))
-      above = pixels
-    }
-
-    data = chunk("IDAT", gzip.compress(stored, format: :zlib))
-    file = png_of([header(u32(picture.width), u32(picture.height), 8, color), data])
+    kept = picture.alpha[..picture.alpha.size - missing]
+    rows = kept.chunks(picture.width).map(row => row.flat_map(each => List.filled(channels, each)))
+    var rng = random.new(sample.seed)
+    data = data_chunk(filtered_rows(rows, channels, edit rng))
+    png_of([header(u32(picture.width), u32(picture.height), 8, color), data])
   }
 
   if sample.damage is :cut_short { file.pop() }
@@ -38,10 +36,8 @@ test "a picture's scan doesn't depend on what was loaded before it" (
   var loader = Loader { pngs: PngStream(if is_whole { 1 << 40 } else { 0 }) }
   for sample in samples {
     picture = painting(sample.seed)
-    expected = Scan(picture)
     scan = loader.load_bytes(file_of(picture, Sample { ..sample, damage: :none_at_all }))
-    expect (scan.width, scan.height) == (picture.width, picture.height)
-    expect scan.visible == expected.visible and scan.solid == expected.solid
+    expect scan == Scan(picture)
     if sample.damage is not :none_at_all {
       expect loader.load_bytes(file_of(picture, sample)) fails _
     }
@@ -50,7 +46,7 @@ test "a picture's scan doesn't depend on what was loaded before it" (
 
 // libpng ignores such a chunk, so a game would draw the pixel that it calls clear.
 test "a PNG whose tRNS chunk comes after its pixels is refused" {
-  black = chunk("IDAT", gzip.compress([0, 0], format: :zlib))
+  black = data_chunk([0, 0])
   var loader = Loader()
   expect loader.load_bytes(png_of([header(1, 1, 8, 0), black, chunk("tRNS", [0, 0])])) fails _
 }
@@ -101,7 +97,7 @@ test "a large file that isn't a picture is refused from its first piece"
 
 test "a read that fails is tried again, and is never taken for clear pixels"
     with Fs, Disk, FileInfo, FileControl = FakeDisk.new() {
-  Fs.files["solid.pgm"] = concat(["P5 500 600 255\n", List.filled(500 * 600, u8(255))])
+  Fs.files["solid.pgm"] = pgm_of(uniform(500, 600, 255))
   var loader = Loader()
   Disk.read_at_yielding.answer_next(each(:failed(:busy), :ok(0)))
   scan = loader.load_file("solid.pgm")

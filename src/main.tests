@@ -1,19 +1,15 @@
 // These tests run the real main on a simulated machine.
-import gzip
 import sim
 import server/scenarios { CommandResult, run_command, start_command, write_file }
-import ./png_samples { chunk, header, png_of }
-import ./samples { sketch }
+import ./png_samples { chunk, data_chunk, header, png_of }
+import ./samples { pgm_of, sketch, uniform }
 
-fn pgm_of(rows: [Str]) -> List<u8> {
-  picture = sketch(rows)
-  concat(["P5 {picture.width} {picture.height} 255\n", picture.alpha])
-}
+fn write_sketch(name: Str, rows: [Str]) { write_file(name, pgm_of(sketch(rows))) }
 
 fn with_sprites(scene: fn()) {
   scenarios.run(main, autostart: false, () => {
-    write_file("flag.pgm", pgm_of([".#+++", ".#...", ".#..."]))
-    write_file("blank.pgm", pgm_of(["..."]))
+    write_sketch("flag.pgm", [".#+++", ".#...", ".#..."])
+    write_sketch("blank.pgm", ["..."])
     write_file("cut.pgm", "P5 2 2 255\nabc")
     scene()
   })
@@ -76,7 +72,7 @@ test "reads standard input" with scenarios {
 
 test "a file's format is known by its contents" with scenarios {
   with_sprites(() => {
-    pixels = chunk("IDAT", gzip.compress([0, 9, 0, 9, 255], format: :zlib))
+    pixels = data_chunk([0, 9, 0, 9, 255])
     write_file("dot", png_of([header(2, 1, 8, 4), pixels]))
     write_file("empty.png", png_of([header(2, 1, 8, 4)]))
     write_file("photo.png", "GIF89a")
@@ -109,7 +105,7 @@ test "a picture that can't be read doesn't stop the others" with scenarios {
 test "pictures are printed in the order given, over several batches" with scenarios {
   with_sprites(() => {
     names = List.filled_by(131, i => "{i}.pgm")
-    for name in names { write_file(name, pgm_of(["#"])) }
+    for name in names { write_sketch(name, ["#"]) }
 
     lines = run_command("-f runs {names.join(" ")}").stdout.lines().map(line => "{line}")
     expect lines == names.flat_map(name => ["{name}: 1x1", "  row 0: 1 solid"])
@@ -145,7 +141,7 @@ test "a file of several pieces is read to its end, and so is standard input" wit
 
 test "an RGBA file that's streamed is still refused in the plain decoder's words" with scenarios {
   with_sprites(() => {
-    pixels = chunk("IDAT", gzip.compress([0, 9, 9, 9, 255], format: :zlib))
+    pixels = data_chunk([0, 9, 9, 9, 255])
     file = png_of([header(1, 1, 8, 6), pixels])
     write_file("good", file)
     write_file("short", file[..file.size - 1])
@@ -164,11 +160,9 @@ test "an RGBA file that's streamed is still refused in the plain decoder's words
 
 // A file of three pieces, whose pixels all have one opacity. A long remark spreads out a PNG's.
 fn even_file(is_png: Bool, alpha: u8) -> List<u8> {
-  if not is_png {
-    return concat(["P5 500 600 255\n", List.filled(500 * 600, alpha)])
-  }
+  if not is_png { return pgm_of(uniform(500, 600, alpha)) }
 
-  pixels = chunk("IDAT", gzip.compress([0, 9, 9, 9, alpha], format: :zlib))
+  pixels = data_chunk([0, 9, 9, 9, alpha])
   png_of([header(1, 1, 8, 6), chunk("tEXt", List.filled(300_000, u8('a'))), pixels])
 }
 
@@ -213,7 +207,7 @@ test "a file that's saved while it's read is taken as it was, or as it is" with 
 
 test "each frame of a grid has the whole budget, and they have a total" with scenarios {
   with_sprites(() => {
-    write_file("walk.pgm", pgm_of(["+.+++...", "........", "....+..+", "....+..+"]))
+    write_sketch("walk.pgm", ["+.+++...", "........", "....+..+", "....+..+"])
     stdout = """
       walk.pgm#0: 4x2 at 0,0
         blend 1x1 at 0,0
@@ -237,8 +231,8 @@ test "each frame of a grid has the whole budget, and they have a total" with sce
 
 test "a sheet with a pixel left over is refused, and the others go on" with scenarios {
   with_sprites(() => {
-    write_file("bad.pgm", pgm_of(["++...", "....+", "+...."]))
-    write_file("good.pgm", pgm_of([".++..", "...+.", "....."]))
+    write_sketch("bad.pgm", ["++...", "....+", "+...."])
+    write_sketch("good.pgm", [".++..", "...+.", "....."])
     result = run_command("--grid 2x2 -f json bad.pgm blank.pgm cut.pgm good.pgm")
     expect result.exit_code == 1
     expect result.stdout.lines() == [
@@ -293,7 +287,7 @@ test "large and small sheets are printed in the order given" with scenarios {
     frame_counts = List.filled_by(40, i => if i % 19 == 1 { 900 } else { 2 })
     var expected = List<Text>()
     for i, name in names {
-      write_file(name, pgm_of(["#".repeat(frame_counts[i])]))
+      write_sketch(name, ["#".repeat(frame_counts[i])])
       for x in 0..frame_counts[i] { expected += ["{name}#{x}: 1x1 at {x},0", "  row 0: 1 solid"] }
     }
 
@@ -304,9 +298,7 @@ test "large and small sheets are printed in the order given" with scenarios {
 
 test "an atlas's rectangles are given on the sheet, and in the upright sprite" with scenarios {
   with_sprites(() => {
-    write_file("art/items.pgm", pgm_of([
-      "++.....+", "+.++..+.", "..++..+.", "........", "....+...",
-    ]))
+    write_sketch("art/items.pgm", ["++.....+", "+.++..+.", "..++..+.", "........", "....+..."])
     description =
       `{"frames": {"sword": {"frame": {"x": 4, "y": 1, "w": 4, "h": 3}, "rotated": true,`
         + ` "trimmed": true, "spriteSourceSize": {"x": 10, "y": 20, "w": 4, "h": 3},`
@@ -333,7 +325,7 @@ test "an atlas's rectangles are given on the sheet, and in the upright sprite" w
 
 test "frames may overlap, but one outside the picture refuses its whole atlas" with scenarios {
   with_sprites(() => {
-    write_file("ui.pgm", pgm_of(["+.++", "..++"]))
+    write_sketch("ui.pgm", ["+.++", "..++"])
     bad = `{"frames": [{"filename": "fine", "frame": {"x": 0, "y": 0, "w": 1, "h": 1}},`
       + ` {"filename": "banner", "frame": {"x": 0, "y": 0, "w": 4, "h": 2}, "rotated": true}],`
       + ` "meta": {"image": "ui.pgm"}}`
@@ -372,7 +364,7 @@ fn dot_atlas(image: Str) -> Text {
 
 test "an unreadable description or picture is named, and the others go on" with scenarios {
   with_sprites(() => {
-    write_file("ui.pgm", pgm_of(["+.++", "..++"]))
+    write_sketch("ui.pgm", ["+.++", "..++"])
     write_file("lost.json", dot_atlas("gone.png"))
     write_file("cut.json", dot_atlas("cut.pgm"))
     write_file("dash.json", dot_atlas("-"))
@@ -422,11 +414,11 @@ fn outdated(name: Str, stated: Str, actual: Str) -> CommandResult {
 
 test "a sheet that's exported at another size needs a new description" with scenarios {
   with_sprites(() => {
-    write_file("fx.pgm", pgm_of(["....", "....", "..++", "..++"]))
+    write_sketch("fx.pgm", ["....", "....", "..++", "..++"])
     write_file("fx.json", atlas_of("spark", [0, 0, 2, 2], "fx.pgm", sized(2, 2)))
     expect run_command("--atlas fx.json") == outdated("fx.json", "2x2", "4x4")
 
-    write_file("fx.pgm", pgm_of(["....", ".++.", ".++.", "...."]))
+    write_sketch("fx.pgm", ["....", ".++.", ".++.", "...."])
     write_file("fx.json", atlas_of("spark", [1, 1, 2, 2], "fx.pgm", sized(4, 4)))
     expect run_command("--atlas --margin 1 fx.json") == CommandResult {
       stdout: """
@@ -441,7 +433,7 @@ test "a sheet that's exported at another size needs a new description" with scen
 
 test "a wrong size is reported before a frame that's outside, and the others go on" with scenarios {
   with_sprites(() => {
-    write_file("ui.pgm", pgm_of([".++.", ".++."]))
+    write_sketch("ui.pgm", [".++.", ".++."])
     write_file("ui.json", atlas_of("ok", [5, 0, 3, 2], "ui.pgm", sized(8, 2)))
     expect run_command("--atlas ui.json") == outdated("ui.json", "8x2", "4x2")
     expect run_command("--atlas -f runs -", input: ui_atlas(sized(4, 3)))
@@ -460,7 +452,7 @@ test "a wrong size is reported before a frame that's outside, and the others go 
 
 test "a size that's right or missing changes nothing, whatever is beside it" with scenarios {
   with_sprites(() => {
-    write_file("ui.pgm", pgm_of([".++.", ".++."]))
+    write_sketch("ui.pgm", [".++.", ".++."])
     write_file(
       "stated.json",
       ui_atlas(`, "size": {"w": 4.0, "h": 2, "unit": null}, "scale": "0.5"`),
@@ -474,7 +466,7 @@ test "a size that's right or missing changes nothing, whatever is beside it" wit
 
 test "a size that's mistyped, incomplete, null or repeated is refused" with scenarios {
   with_sprites(() => {
-    write_file("ui.pgm", pgm_of([".++.", ".++."]))
+    write_sketch("ui.pgm", [".++.", ".++."])
     write_file("word.json", ui_atlas(`, "size": {"w": "4", "h": 2}`))
     write_file("half.json", ui_atlas(`, "size": {"w": 4}`))
     write_file("null.json", ui_atlas(`, "size": null`))
@@ -499,7 +491,7 @@ const spark = ["........", "........", "...++...", "...++...", "........", "....
 
 test "a margin makes the rectangles reach further out, and 0 is the same as none" with scenarios {
   with_sprites(() => {
-    write_file("spark.pgm", pgm_of(spark))
+    write_sketch("spark.pgm", spark)
     expect run_command("--margin 1 spark.pgm") == CommandResult {
       stdout: """
         spark.pgm: 8x6
@@ -509,7 +501,7 @@ test "a margin makes the rectangles reach further out, and 0 is the same as none
         """,
     }
 
-    expect run_command(each("--margin 0 -", "-"), input: pgm_of(spark)) == CommandResult {
+    expect run_command(each("--margin 0 -", "-"), input: pgm_of(sketch(spark))) == CommandResult {
       stdout: """
         -: 8x6
           blend 2x2 at 3,2
@@ -523,17 +515,8 @@ test "a margin makes the rectangles reach further out, and 0 is the same as none
 test "margins keep to the budget and count as drawn, and a clear picture has none" with scenarios {
   with_sprites(() => {
     gap = ".".repeat(16)
-    write_file("pair.pgm", pgm_of([
-      gap,
-      gap,
-      gap,
-      "...+............",
-      "...........++...",
-      gap,
-      gap,
-      gap,
-    ]))
-    write_file("clear.pgm", pgm_of(["....", "....", "...."]))
+    write_sketch("pair.pgm", [gap, gap, gap, "...+............", "...........++...", gap, gap, gap])
+    write_sketch("clear.pgm", ["....", "....", "...."])
     expect run_command("--margin 2 -f json pair.pgm") == CommandResult {
       stdout: `{"file":"pair.pgm","width":16,"height":8,"rectangles":[`
         + `{"x":1,"y":1,"width":5,"height":5,"solid":false},`
@@ -558,7 +541,7 @@ test "margins keep to the budget and count as drawn, and a clear picture has non
 
 test "a solid shape's margin is blended, and stops at the picture's edges" with scenarios {
   with_sprites(() => {
-    write_file("brick.pgm", pgm_of(["###..", "###..", "....."]))
+    write_sketch("brick.pgm", ["###..", "###..", "....."])
     expect run_command("--margin 1 brick.pgm").stdout == """
       brick.pgm: 5x3
         solid 3x2 at 0,0
@@ -579,7 +562,7 @@ test "a solid shape's margin is blended, and stops at the picture's edges" with 
 test "each frame of a grid gets a margin" with scenarios {
   with_sprites(() => {
     gap = ".".repeat(14)
-    write_file("walk.pgm", pgm_of([gap, gap, "..+......+++..", gap, gap]))
+    write_sketch("walk.pgm", [gap, gap, "..+......+++..", gap, gap])
     expect run_command("--grid 7x5 --margin 1 walk.pgm") == CommandResult {
       stdout: """
         walk.pgm#0: 7x5 at 0,0
@@ -597,7 +580,7 @@ test "each frame of a grid gets a margin" with scenarios {
 
 test "a margin doesn't reach into the next frame, or count as left over" with scenarios {
   with_sprites(() => {
-    write_file("walk.pgm", pgm_of(["......", "..+...", "......"]))
+    write_sketch("walk.pgm", ["......", "..+...", "......"])
     expect run_command("--grid 3x2 --margin 1 walk.pgm") == CommandResult {
       stdout: """
         walk.pgm#0: 3x2 at 0,0
@@ -615,7 +598,7 @@ test "a margin doesn't reach into the next frame, or count as left over" with sc
 test "a draw box includes the margin" with scenarios {
   with_sprites(() => {
     (gap, dart) = ("..........", "....+.....")
-    write_file("items.pgm", pgm_of([gap, gap, gap, dart, dart, gap, gap, gap, gap]))
+    write_sketch("items.pgm", [gap, gap, gap, dart, dart, gap, gap, gap, gap])
     description = `{"frames": {"dart": {"frame": {"x": 2, "y": 1, "w": 7, "h": 6}, "rotated": true,`
       + ` "spriteSourceSize": {"x": 10, "y": 20, "w": 7, "h": 6}}},`
       + ` "meta": {"image": "items.pgm"}}`
@@ -632,7 +615,7 @@ test "a draw box includes the margin" with scenarios {
 
 test "a margin doesn't change the runs" with scenarios {
   with_sprites(() => {
-    write_file("spark.pgm", pgm_of(spark))
+    write_sketch("spark.pgm", spark)
     expect run_command("--margin 1 -f runs spark.pgm") == CommandResult {
       stdout: """
         spark.pgm: 8x6
@@ -653,7 +636,7 @@ test "a margin doesn't change the runs" with scenarios {
 
 test "a wrong margin exits with 2" with scenarios {
   with_sprites(() => {
-    write_file("spark.pgm", pgm_of(spark))
+    write_sketch("spark.pgm", spark)
     margin = each(" 65", " -1", " 1.5", " x", "=", " 18446744073709551617", " 65 -f runs")
     result = run_command("--margin{margin} spark.pgm")
     expect result.exit_code == 2 and result.stdout == "" and result.stderr.contains("margin")

@@ -1,4 +1,4 @@
-import ./samples { painting }
+import ./samples { painting, pgm_of }
 
 fn streamed(file: [u8], buffer_size: Int) -> Scan? {
   loaded = min(file.size, buffer_size)
@@ -9,11 +9,7 @@ fn streamed(file: [u8], buffer_size: Int) -> Scan? {
 
 test "pieces of any size give the same scan as the whole file" (seed: u32, extra: u16) {
   picture = painting(seed)
-  file = concat(["P5 {picture.width} {picture.height} 255\n", picture.alpha])
-  scan = streamed(file, 16 + Int(extra) % 1000) else panic("the header fits")
-  expected = Scan(picture)
-  expect scan.width == picture.width and scan.height == picture.height
-  expect scan.visible == expected.visible and scan.solid == expected.solid
+  expect streamed(pgm_of(picture), 16 + Int(extra) % 1000) == Scan(picture)
 }
 
 test "a damaged file, or a header longer than a piece, is left to the plain reader" {

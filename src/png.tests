@@ -1,10 +1,8 @@
 import random
 import ./png_chunks { ColorType }
-import ./png_samples { chunk, filtered, header, png_of }
+import ./png_samples { chunk, data_chunk, filtered_rows, header, png_of }
 
-fn pixels(stored: [u8]) -> List<u8> { chunk("IDAT", gzip.compress(stored, format: :zlib)) }
-
-// The rest of this file's helpers are an encoder, written from the PNG standard.
+// This file's helpers are an encoder, written from the PNG standard.
 
 // Which pass has each pixel of an 8 by 8 tile.
 const tile = [
@@ -27,7 +25,7 @@ fn packed(samples: [Int], depth: Int) -> List<u8> {
 fn stored_rows(colors: [List<Int>], format: Header, edit rng: random.Rng) -> List<u8> {
   var out = List<u8>()
   for pass in (if format.is_interlaced { "1234567" } else { "*" }).bytes {
-    var above = List<u8>()
+    var rows = List<List<u8>>()
     for y in 0..format.height {
       var samples = List<Int>()
       for x in 0..format.width {
@@ -36,13 +34,10 @@ fn stored_rows(colors: [List<Int>], format: Header, edit rng: random.Rng) -> Lis
         }
       }
 
-      if samples.is_empty() { continue }
-      row = packed(samples, format.depth)
-      out.extend(
-        filtered(rng.below(5), max(format.color.channels * format.depth / 8, 1), above, row)
-      )
-      above = row
+      if not samples.is_empty() { rows.push(packed(samples, format.depth)) }
     }
+
+    out.extend(filtered_rows(rows, max(format.color.channels * format.depth / 8, 1), edit rng))
   }
 
   out
@@ -71,7 +66,7 @@ test "every color type and depth reads back, with any filter and with interlacin
   }
 
   chunks.push(
-    pixels(stored_rows(colors, Header { width, height, depth, color, is_interlaced }, edit rng))
+    data_chunk(stored_rows(colors, Header { width, height, depth, color, is_interlaced }, edit rng))
   )
   expected = colors.map(samples => {
     last = samples[samples.size - 1]
@@ -88,16 +83,16 @@ test "every color type and depth reads back, with any filter and with interlacin
 
 test "pixel data that doesn't fit the header is refused" {
   two_pixels = header(2, 1, 8, 4)
-  expect decode(png_of([two_pixels, pixels([0, 9, 1, 9, 2])])).alpha == [1, 2]
+  expect decode(png_of([two_pixels, data_chunk([0, 9, 1, 9, 2])])).alpha == [1, 2]
   expect decode(png_of([two_pixels])) fails PngError.bad_pixels
   expect decode(png_of([two_pixels, chunk("IDAT", "not zlib")])) fails PngError.bad_pixels
-  expect decode(png_of([two_pixels, pixels([0, 9, 1, 9])])) fails PngError.bad_pixels
-  expect decode(png_of([two_pixels, pixels([0, 9, 1, 9, 2, 0])])) fails PngError.bad_pixels
-  expect decode(png_of([two_pixels, pixels([5, 9, 1, 9, 2])])) fails PngError.bad_pixels
+  expect decode(png_of([two_pixels, data_chunk([0, 9, 1, 9])])) fails PngError.bad_pixels
+  expect decode(png_of([two_pixels, data_chunk([0, 9, 1, 9, 2, 0])])) fails PngError.bad_pixels
+  expect decode(png_of([two_pixels, data_chunk([5, 9, 1, 9, 2])])) fails PngError.bad_pixels
   expect decode(png_of([
     header(1, 1, 8, 3),
     chunk("PLTE", "rgb"),
-    pixels([0, 1]),
+    data_chunk([0, 1]),
   ])) fails PngError.bad_palette
 }
 
@@ -105,7 +100,7 @@ test "a tiny file can't ask for a huge picture's memory" {
   side = u32(each(1 << 20, 0x7fff_ffff))
   expect decode(png_of([
     header(side, side, 16, 6, each(0, 1)),
-    pixels([0]),
+    data_chunk([0]),
   ])) fails PngError.bad_pixels
 }
 
@@ -132,7 +127,7 @@ test "any pixel data gives a picture or a named failure" (
   }
 
   if transparency is some(body) { chunks.push(chunk("tRNS", body)) }
-  chunks.push(pixels(stored))
+  chunks.push(data_chunk(stored))
   picture = decode(png_of(chunks)) catch PngError(_) { return }
   expect picture.width == width and picture.height == height
 }

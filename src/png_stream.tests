@@ -2,7 +2,7 @@ import io
 import random
 import system { FakeDisk }
 import ./png
-import ./png_samples { chunk, filtered, header, png_of }
+import ./png_samples { chunk, data_chunk, filtered_rows, header, png_of }
 
 // Decompresses in one call if `is_whole`, and otherwise in pieces.
 fn streamed(file: [u8], buffer_size: Int, is_whole: Bool) -> Scan? {
@@ -13,18 +13,12 @@ fn streamed(file: [u8], buffer_size: Int, is_whole: Bool) -> Scan? {
   stream.scan(:bytes(file), file.size, edit buffer, loaded)
 }
 
-fn expect_plain_scan(file: [u8], scan: Scan) {
-  expected = Scan(png.decode(file))
-  expect scan.width == expected.width and scan.height == expected.height
-  expect scan.visible == expected.visible and scan.solid == expected.solid
-}
-
 const sprites = embed "sprites/"
 
 test "real sprites are streamed, and give the plain decoder's scan" {
   file = sprites[each(0..sprites.size)].1
   scan = streamed(file, each(100, 1 << 16), each(true, false)) else panic("it's the usual kind")
-  expect_plain_scan(file, scan)
+  expect scan == Scan(png.decode(file))
 }
 
 type Change =
@@ -59,13 +53,11 @@ fn flip_bit(edit bytes: [u8], edit rng: random.Rng) {
 // Up to `file_bit`, the checksums are made after the change, so that it reaches the decoder.
 fn changed_png(change: Change, edit rng: random.Rng) -> List<u8> {
   (width, height) = (1 + rng.below(70), 1 + rng.below(5))
-  var stored = List<u8>(), above = List<u8>()
-  for _ in 0..height {
-    pixels = List.filled_by(4 * width, _ => [u8(0), 0, 1, 255, 255][rng.below(5)])
-    stored.extend(filtered(rng.below(5), 4, above, pixels))
-    above = pixels
-  }
+  rows = List.filled_by(height, _ => {
+    List.filled_by(4 * width, _ => [u8(0), 0, 1, 255, 255][rng.below(5)])
+  })
 
+  var stored = filtered_rows(rows, 4, edit rng)
   if change is :stored_byte(byte) { stored[rng.below(height) * stored_size(width)] = byte }
   if change is :shorter_rows { stored.pop() }
   if change is :longer_rows { stored.push(0) }
@@ -101,20 +93,20 @@ test "an ordinary file is streamed, and no file gets a scan that the plain decod
   var rng = random.new(seed)
   file = changed_png(change, edit rng)
   match streamed(file, header_size + rng.below(300), is_whole) {
-    some(scan) => expect_plain_scan(file, scan)
+    some(scan) => expect scan == Scan(png.decode(file))
     none => expect change is not :nothing | :remark | :bytes_after_end
   }
 }
 
 test "a tiny file can't ask for a huge picture's masks" {
   side = u32(each(1 << 20, 0x7fff_ffff))
-  file = png_of([header(side, side, 8, 6), chunk("IDAT", gzip.compress([0], format: :zlib))])
+  file = png_of([header(side, side, 8, 6), data_chunk([0])])
   expect streamed(file, 100, each(true, false)) is none
 }
 
 test "other kinds of PNG are left to the plain decoder" {
   kind = each(header(1, 1, 8, 6, 1), header(1, 1, 16, 4), header(4, 1, 8, 0))
-  file = png_of([kind, chunk("IDAT", gzip.compress([0, 1, 2, 3, 4], format: :zlib))])
+  file = png_of([kind, data_chunk([0, 1, 2, 3, 4])])
   expect png.decode(file).height == 1 and streamed(file, 100, true) is none
 }
 

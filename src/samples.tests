@@ -2,7 +2,7 @@
 import random
 import ./area { Area }
 import ./cover { Rectangle }
-import ./picture { Picture }
+import ./picture { Picture, Side }
 
 // Draws a picture from rows of text, in which '.' is clear, '#' is solid and '+' is translucent.
 pub fn sketch(rows: [Str]) -> Picture {
@@ -14,6 +14,16 @@ pub fn sketch(rows: [Str]) -> Picture {
   })
 
   Picture { width: rows[0].size, height: rows.size, alpha }
+}
+
+// A picture whose pixels all have one opacity.
+pub fn uniform(width: Side, height: Side, alpha: u8) -> Picture {
+  Picture { width, height, alpha: List.filled(width * height, alpha) }
+}
+
+// Returns the picture as a binary PGM file.
+pub fn pgm_of(picture: Picture) -> List<u8> {
+  concat(["P5 {picture.width} {picture.height} 255\n", picture.alpha])
 }
 
 // The bytes on both sides of each boundary between opacities, and of the sign bit.
