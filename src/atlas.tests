@@ -1,13 +1,12 @@
+import ./atlas_samples { by_name, description_of, frame_field, in_list }
 import ./samples { sketch }
 
-const box = `"frame": {"x": 1, "y": 2, "w": 3, "h": 4}`
+const box = frame_field(1, 2, 3, 4)
 const plain = Frame { name: "hat", left: 1, top: 2, width: 3, height: 4 }
 
-fn with_frames(frames: Str) -> Text { `{"meta": {"image": "a.png"}, "frames": ` + frames + "}" }
-
-fn with_hat(fields: Str) -> Text { with_frames(`{"hat": {` + fields + "}}") }
-
-fn with_size(size: Str) -> Text { with_hat(box).replace(`"a.png"`, `"a.png", "size": ` + size) }
+fn with_hat(fields: Str, meta: [Str] = []) -> Text {
+  description_of("a.png", by_name([("hat", fields)]), meta)
+}
 
 fn refusal(description: Str) -> Text {
   _ = parse(description) catch e { return e.message }
@@ -16,12 +15,17 @@ fn refusal(description: Str) -> Text {
 
 test "frames keep their order, in an object or in a list" {
   frames = each(
-    "\{\"z\": \{{box}}, \"10\": \{{box}}, \"2\": \{\"filename\": \"z\", {box}}}",
-    "[\{\"filename\": \"z\", {box}}, \{\"filename\": \"10\", {box}}, \{{box}, \"filename\": \"2\"}]",
+    by_name([("z", box), ("10", box), ("2", `"filename": "z", ` + box)]),
+    in_list([("z", box), ("10", box), ("2", box)]),
   )
 
-  expect parse(with_frames(frames))
+  expect parse(description_of("a.png", frames))
     == Atlas { image: "a.png", frames: ["z", "10", "2"].map(name => Frame { ..plain, name }) }
+}
+
+test "fields may come in any order" {
+  description = `{"meta": {"image": "a.png"}, "frames": [{` + box + `, "filename": "hat"}]}`
+  expect parse(description) == Atlas { image: "a.png", frames: [plain] }
 }
 
 test "a rotated frame lies h wide and w high, and its offset is left as it is" {
@@ -60,7 +64,7 @@ test "each number that's used has to be there, whole and in range" {
 
 test "a stated size is read, and anything else in it is ignored" (width: Edge, height: Edge) {
   size = "\{\"h\": {height}, \"x\": null, \"x\": 1, \"w\": {width}.0}"
-  expect parse(with_size(size)).size == (width, height)
+  expect parse(with_hat(box, [`"size": ` + size])).size == (width, height)
 }
 
 test "a stated size keeps the rules for other fields" {
@@ -70,11 +74,11 @@ test "a stated size keeps the rules for other fields" {
     (`{"w": 4, "w": 4, "h": 6}`, "meta.size.w is given twice"),
     (`{"w": 4, "h": null}`, "meta.size.h can't be null"),
   ] {
-    expect refusal(with_size(size)) == message
+    expect refusal(with_hat(box, [`"size": ` + size])) == message
   }
 
   width = each("", `"w": -1, `, `"w": 0.5, `, `"w": 2147483648, `)
-  expect refusal(with_size("\{{width}\"h\": 6}"))
+  expect refusal(with_hat(box, ["\"size\": \{{width}\"h\": 6}"]))
     == "meta.size.w must be a whole number from 0 to 2147483647"
 }
 
@@ -92,8 +96,8 @@ test "a description that's wrong as a whole is refused" {
     expect refusal(description) == message
   }
 
-  expect refusal(with_frames(each("[]", "\{}"))) == "there are no frames"
-  expect refusal(with_frames("[\{{box}}]")) == "frames[0].filename is needed"
+  expect refusal(description_of("a.png", each("[]", "\{}"))) == "there are no frames"
+  expect refusal(description_of("a.png", "[\{{box}}]")) == "frames[0].filename is needed"
 }
 
 test "a frame that's at fault is named" {
@@ -112,12 +116,10 @@ test "a frame that's at fault is named" {
 }
 
 test "a repeated name is refused, however it's spelled" {
-  frames = each(
-    "\{\"a\": \{{box}}, \"b\": \{{box}}, \"\\u0061\": \{{box}}}",
-    "[\{\"filename\": \"a\", {box}}, \{\"filename\": \"a\", {box}}]",
-  )
+  frames =
+    each(by_name([("a", box), ("b", box), (`\u0061`, box)]), in_list([("a", box), ("a", box)]))
 
-  expect refusal(with_frames(frames)) == `frame "a": another frame has the same name`
+  expect refusal(description_of("a.png", frames)) == `frame "a": another frame has the same name`
 }
 
 test "a frame has to be inside the picture, as it lies" {

@@ -1,6 +1,7 @@
 // These tests run the real main on a simulated machine.
 import sim
 import server/scenarios { CommandResult, run_command, start_command, write_file }
+import ./atlas_samples { by_name, description_of, frame_field, in_list, size_field }
 import ./png_samples { chunk, data_chunk, header, png_of }
 import ./samples { pgm_of, sketch, uniform }
 
@@ -299,13 +300,14 @@ test "large and small sheets are printed in the order given" with scenarios {
 test "an atlas's rectangles are given on the sheet, and in the upright sprite" with scenarios {
   with_sprites(() => {
     write_sketch("art/items.pgm", ["++.....+", "+.++..+.", "..++..+.", "........", "....+..."])
-    description =
-      `{"frames": {"sword": {"frame": {"x": 4, "y": 1, "w": 4, "h": 3}, "rotated": true,`
-        + ` "trimmed": true, "spriteSourceSize": {"x": 10, "y": 20, "w": 4, "h": 3},`
-        + ` "sourceSize": {"w": 32, "h": 32}}, "gem": {"frame": {"x": 2, "y": 1, "w": 2, "h": 2},`
-        + ` "rotated": false, "trimmed": true, "spriteSourceSize": {"x": 3, "y": 1, "w": 2, "h": 2},`
-        + ` "sourceSize": {"w": 8, "h": 8}}}, "meta": {"image": "items.pgm", "scale": "1"}}`
-    write_file("art/items.json", description)
+    sword = frame_field(4, 1, 4, 3)
+      + `, "rotated": true, "trimmed": true, "sourceSize": {"w": 32, "h": 32}`
+      + `, "spriteSourceSize": {"x": 10, "y": 20, "w": 4, "h": 3}`
+    gem = frame_field(2, 1, 2, 2)
+      + `, "rotated": false, "trimmed": true, "sourceSize": {"w": 8, "h": 8}`
+      + `, "spriteSourceSize": {"x": 3, "y": 1, "w": 2, "h": 2}`
+    frames = by_name([("sword", sword), ("gem", gem)])
+    write_file("art/items.json", description_of("items.pgm", frames, [`"scale": "1"`]))
     result = run_command("--atlas -f json art/items.json")
     expect result.exit_code == 0
     expect result.stdout.lines() == [
@@ -326,16 +328,17 @@ test "an atlas's rectangles are given on the sheet, and in the upright sprite" w
 test "frames may overlap, but one outside the picture refuses its whole atlas" with scenarios {
   with_sprites(() => {
     write_sketch("ui.pgm", ["+.++", "..++"])
-    bad = `{"frames": [{"filename": "fine", "frame": {"x": 0, "y": 0, "w": 1, "h": 1}},`
-      + ` {"filename": "banner", "frame": {"x": 0, "y": 0, "w": 4, "h": 2}, "rotated": true}],`
-      + ` "meta": {"image": "ui.pgm"}}`
-    good = `{"frames": [`
-      + `{"filename": "ok", "frame": {"x": 1, "y": 0, "w": 3, "h": 2}, "duration": 100},`
-      + ` {"filename": "bar", "frame": {"x": 0, "y": 0, "w": 4, "h": 1}},`
-      + ` {"filename": "also ok", "frame": {"x": 1, "y": 0, "w": 3, "h": 2}}],`
-      + ` "meta": {"image": "ui.pgm"}}`
-    write_file("bad.json", bad)
-    write_file("ui.json", good)
+    bad = in_list([
+      ("fine", frame_field(0, 0, 1, 1)),
+      ("banner", frame_field(0, 0, 4, 2) + `, "rotated": true`),
+    ])
+    good = in_list([
+      ("ok", frame_field(1, 0, 3, 2) + `, "duration": 100`),
+      ("bar", frame_field(0, 0, 4, 1)),
+      ("also ok", frame_field(1, 0, 3, 2)),
+    ])
+    write_file("bad.json", description_of("ui.pgm", bad))
+    write_file("ui.json", description_of("ui.pgm", good))
     expect run_command("--atlas -b 1 bad.json ui.json") == CommandResult {
       exit_code: 1,
       stdout: """
@@ -356,21 +359,16 @@ test "frames may overlap, but one outside the picture refuses its whole atlas" w
   })
 }
 
-fn dot_atlas(image: Str) -> Text {
-  `{"frames": {"dot": {"frame": {"x": 0, "y": 0, "w": 2, "h": 2}}}, "meta": {"image": "`
-    + image
-    + `"}}`
-}
-
 test "an unreadable description or picture is named, and the others go on" with scenarios {
   with_sprites(() => {
     write_sketch("ui.pgm", ["+.++", "..++"])
-    write_file("lost.json", dot_atlas("gone.png"))
-    write_file("cut.json", dot_atlas("cut.pgm"))
-    write_file("dash.json", dot_atlas("-"))
-    write_file("half.json", dot_atlas("ui.pgm")[..20])
+    dot = by_name([("dot", frame_field(0, 0, 2, 2))])
+    write_file("lost.json", description_of("gone.png", dot))
+    write_file("cut.json", description_of("cut.pgm", dot))
+    write_file("dash.json", description_of("-", dot))
+    write_file("half.json", description_of("ui.pgm", dot)[..20])
     files = "lost.json cut.json dash.json half.json gone.json -"
-    expect run_command("--atlas {files}", input: dot_atlas("ui.pgm")) == CommandResult {
+    expect run_command("--atlas {files}", input: description_of("ui.pgm", dot)) == CommandResult {
       exit_code: 1,
       stdout: """
         -#dot: 2x2 at 0,0
@@ -390,15 +388,7 @@ test "an unreadable description or picture is named, and the others go on" with 
   })
 }
 
-// A description of one frame. `meta` has the fields that come after the picture's name.
-fn atlas_of(name: Str, box: [Int; 4], image: Str, meta: Str) -> Text {
-  frame = "\{\"x\": {box[0]}, \"y\": {box[1]}, \"w\": {box[2]}, \"h\": {box[3]}}"
-  "\{\"frames\": \{\"{name}\": \{\"frame\": {frame}}}, \"meta\": \{\"image\": \"{image}\"{meta}}}"
-}
-
-fn sized(width: Int, height: Int) -> Text { ", \"size\": \{\"w\": {width}, \"h\": {height}}" }
-
-fn ui_atlas(meta: Str) -> Text { atlas_of("ok", [0, 0, 4, 2], "ui.pgm", meta) }
+const ui_frames = by_name([("ok", frame_field(0, 0, 4, 2))])
 
 const ui_text = """
   #ok: 4x2 at 0,0
@@ -415,11 +405,13 @@ fn outdated(name: Str, stated: Str, actual: Str) -> CommandResult {
 test "a sheet that's exported at another size needs a new description" with scenarios {
   with_sprites(() => {
     write_sketch("fx.pgm", ["....", "....", "..++", "..++"])
-    write_file("fx.json", atlas_of("spark", [0, 0, 2, 2], "fx.pgm", sized(2, 2)))
+    before = by_name([("spark", frame_field(0, 0, 2, 2))])
+    write_file("fx.json", description_of("fx.pgm", before, [size_field(2, 2)]))
     expect run_command("--atlas fx.json") == outdated("fx.json", "2x2", "4x4")
 
     write_sketch("fx.pgm", ["....", ".++.", ".++.", "...."])
-    write_file("fx.json", atlas_of("spark", [1, 1, 2, 2], "fx.pgm", sized(4, 4)))
+    after = by_name([("spark", frame_field(1, 1, 2, 2))])
+    write_file("fx.json", description_of("fx.pgm", after, [size_field(4, 4)]))
     expect run_command("--atlas --margin 1 fx.json") == CommandResult {
       stdout: """
         fx.json#spark: 2x2 at 1,1
@@ -434,13 +426,15 @@ test "a sheet that's exported at another size needs a new description" with scen
 test "a wrong size is reported before a frame that's outside, and the others go on" with scenarios {
   with_sprites(() => {
     write_sketch("ui.pgm", [".++.", ".++."])
-    write_file("ui.json", atlas_of("ok", [5, 0, 3, 2], "ui.pgm", sized(8, 2)))
+    outside = by_name([("ok", frame_field(5, 0, 3, 2))])
+    write_file("ui.json", description_of("ui.pgm", outside, [size_field(8, 2)]))
     expect run_command("--atlas ui.json") == outdated("ui.json", "8x2", "4x2")
-    expect run_command("--atlas -f runs -", input: ui_atlas(sized(4, 3)))
-      == outdated("-", "4x3", "4x2")
+    input = description_of("ui.pgm", ui_frames, [size_field(4, 3)])
+    expect run_command("--atlas -f runs -", input) == outdated("-", "4x3", "4x2")
 
-    write_file("turned.json", atlas_of("ok", [0, 0, 2, 2], "ui.pgm", sized(2, 4)))
-    write_file("ui.json", ui_atlas(sized(4, 2)))
+    half = by_name([("ok", frame_field(0, 0, 2, 2))])
+    write_file("turned.json", description_of("ui.pgm", half, [size_field(2, 4)]))
+    write_file("ui.json", description_of("ui.pgm", ui_frames, [size_field(4, 2)]))
     stdout = `{"file":"ui.json","frame":"ok","x":0,"y":0,"width":4,"height":2,"rectangles":[`
       + `{"x":1,"y":0,"width":2,"height":2,"solid":false,"draw":{"x":1,"y":0,"width":2,"height":2}}`
       + `],"pixels":{"solid":0,"blended":4,"saved":4}}`
@@ -453,11 +447,9 @@ test "a wrong size is reported before a frame that's outside, and the others go 
 test "a size that's right or missing changes nothing, whatever is beside it" with scenarios {
   with_sprites(() => {
     write_sketch("ui.pgm", [".++.", ".++."])
-    write_file(
-      "stated.json",
-      ui_atlas(`, "size": {"w": 4.0, "h": 2, "unit": null}, "scale": "0.5"`),
-    )
-    write_file("plain.json", ui_atlas(""))
+    meta = [`"size": {"w": 4.0, "h": 2, "unit": null}`, `"scale": "0.5"`]
+    write_file("stated.json", description_of("ui.pgm", ui_frames, meta))
+    write_file("plain.json", description_of("ui.pgm", ui_frames))
     total = "2 frames: saves 8 of 16 pixels (50.0%), draws 0 solid and 8 blended\n"
     expect run_command("--atlas stated.json plain.json")
       == CommandResult { stdout: "stated.json{ui_text}plain.json{ui_text}{total}" }
@@ -467,11 +459,12 @@ test "a size that's right or missing changes nothing, whatever is beside it" wit
 test "a size that's mistyped, incomplete, null or repeated is refused" with scenarios {
   with_sprites(() => {
     write_sketch("ui.pgm", [".++.", ".++."])
-    write_file("word.json", ui_atlas(`, "size": {"w": "4", "h": 2}`))
-    write_file("half.json", ui_atlas(`, "size": {"w": 4}`))
-    write_file("null.json", ui_atlas(`, "size": null`))
-    write_file("twice.json", ui_atlas(sized(4, 2).repeat(2)))
-    write_file("ui.json", ui_atlas(sized(4, 2)))
+    size = size_field(4, 2)
+    write_file("word.json", description_of("ui.pgm", ui_frames, [`"size": {"w": "4", "h": 2}`]))
+    write_file("half.json", description_of("ui.pgm", ui_frames, [`"size": {"w": 4}`]))
+    write_file("null.json", description_of("ui.pgm", ui_frames, [`"size": null`]))
+    write_file("twice.json", description_of("ui.pgm", ui_frames, [size, size]))
+    write_file("ui.json", description_of("ui.pgm", ui_frames, [size]))
     expect run_command("--atlas word.json half.json null.json twice.json ui.json")
       == CommandResult {
         exit_code: 1,
@@ -599,10 +592,9 @@ test "a draw box includes the margin" with scenarios {
   with_sprites(() => {
     (gap, dart) = ("..........", "....+.....")
     write_sketch("items.pgm", [gap, gap, gap, dart, dart, gap, gap, gap, gap])
-    description = `{"frames": {"dart": {"frame": {"x": 2, "y": 1, "w": 7, "h": 6}, "rotated": true,`
-      + ` "spriteSourceSize": {"x": 10, "y": 20, "w": 7, "h": 6}}},`
-      + ` "meta": {"image": "items.pgm"}}`
-    write_file("items.json", description)
+    fields = frame_field(2, 1, 7, 6)
+      + `, "rotated": true, "spriteSourceSize": {"x": 10, "y": 20, "w": 7, "h": 6}`
+    write_file("items.json", description_of("items.pgm", by_name([("dart", fields)])))
     expect run_command("--atlas --margin 1 -f json items.json") == CommandResult {
       stdout: `{"file":"items.json","frame":"dart","x":2,"y":1,"width":6,"height":7,"rectangles":[`
         + `{"x":3,"y":2,"width":3,"height":4,"solid":false,`
