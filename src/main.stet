@@ -410,7 +410,7 @@ fn run(options: Options) -> u8 {
   progress.exit_code
 }
 
-fn main() -> u8 {
+pub fn main() -> u8 {
   options = cli.read<Options>("sprite-trim") catch e { return cli.report(e) }
   if options.files.count(file => file.path() is none) > 1 {
     return cli.report(cli.invalid("sprite-trim", "standard input can only be read once"))

@@ -2,19 +2,9 @@
 import sim
 import server/scenarios { CommandResult, run_command, start_command, write_file }
 import ./atlas_samples { by_name, description_of, frame_field, in_list, size_field }
+import ./command/machine { cut_pgm, flag, on_machine, write_sketch }
 import ./png_samples { chunk, data_chunk, header, png_of }
 import ./samples { pgm_of, sketch, uniform }
-
-fn write_sketch(name: Str, rows: [Str]) { write_file(name, pgm_of(sketch(rows))) }
-
-fn with_sprites(scene: fn()) {
-  scenarios.run(main, autostart: false, () => {
-    write_sketch("flag.pgm", [".#+++", ".#...", ".#..."])
-    write_sketch("blank.pgm", ["..."])
-    write_file("cut.pgm", "P5 2 2 255\nabc")
-    scene()
-  })
-}
 
 const flag_text = """
   flag.pgm: 5x3
@@ -25,7 +15,9 @@ const flag_text = """
   """
 
 test "prints the rectangles and the area saved, and a total for several pictures" with scenarios {
-  with_sprites(() => {
+  on_machine(() => {
+    write_sketch("flag.pgm", flag)
+    write_sketch("blank.pgm", ["..."])
     expect run_command("flag.pgm") == CommandResult { stdout: flag_text }
     expect run_command("-b 1 flag.pgm blank.pgm").stdout == """
       flag.pgm: 5x3
@@ -40,7 +32,9 @@ test "prints the rectangles and the area saved, and a total for several pictures
 }
 
 test "prints a line of JSON for each picture" with scenarios {
-  with_sprites(() => {
+  on_machine(() => {
+    write_sketch("flag.pgm", flag)
+    write_sketch("blank.pgm", ["..."])
     expect run_command("--format json flag.pgm blank.pgm").stdout.lines() == [
       `{"file":"flag.pgm","width":5,"height":3,"rectangles":[`
         + `{"x":1,"y":0,"width":1,"height":3,"solid":true},`
@@ -53,7 +47,8 @@ test "prints a line of JSON for each picture" with scenarios {
 }
 
 test "lists the runs of each row" with scenarios {
-  with_sprites(() => {
+  on_machine(() => {
+    write_sketch("flag.pgm", flag)
     expect run_command("--format runs flag.pgm").stdout == """
       flag.pgm: 5x3
         row 0: 1 clear, 1 solid, 3 translucent
@@ -65,14 +60,14 @@ test "lists the runs of each row" with scenarios {
 }
 
 test "reads standard input" with scenarios {
-  with_sprites(() => {
+  on_machine(() => {
     expect run_command("-f runs -", input: "P5 2 1 255 ab")
       == CommandResult { stdout: "-: 2x1\n  row 0: 2 translucent\n" }
   })
 }
 
 test "a file's format is known by its contents" with scenarios {
-  with_sprites(() => {
+  on_machine(() => {
     pixels = data_chunk([0, 9, 0, 9, 255])
     write_file("dot", png_of([header(2, 1, 8, 4), pixels]))
     write_file("empty.png", png_of([header(2, 1, 8, 4)]))
@@ -90,7 +85,9 @@ test "a file's format is known by its contents" with scenarios {
 }
 
 test "a picture that can't be read doesn't stop the others" with scenarios {
-  with_sprites(() => {
+  on_machine(() => {
+    write_sketch("flag.pgm", flag)
+    write_file("cut.pgm", cut_pgm)
     expect run_command("cut.pgm flag.pgm gone.pgm") == CommandResult {
       exit_code: 1,
       stdout: flag_text,
@@ -104,7 +101,7 @@ test "a picture that can't be read doesn't stop the others" with scenarios {
 }
 
 test "pictures are printed in the order given, over several batches" with scenarios {
-  with_sprites(() => {
+  on_machine(() => {
     names = List.filled_by(131, i => "{i}.pgm")
     for name in names { write_sketch(name, ["#"]) }
 
@@ -118,7 +115,8 @@ test "pictures are printed in the order given, over several batches" with scenar
 }
 
 test "failures among many pictures are reported in order, and the rest are counted" with scenarios {
-  with_sprites(() => {
+  on_machine(() => {
+    write_sketch("flag.pgm", flag)
     names = List.filled_by(130, i => if i % 7 == 3 { "gone{i}" } else { "flag.pgm" })
     result = run_command(names.join(" "))
     missing = names.filter(name => name != "flag.pgm")
@@ -132,7 +130,7 @@ test "failures among many pictures are reported in order, and the rest are count
 }
 
 test "a file of several pieces is read to its end, and so is standard input" with scenarios {
-  with_sprites(() => {
+  on_machine(() => {
     file = "P5 500 300 255\n" + "\0".repeat(500 * 300 - 1) + "a"
     write_file("large.pgm", file)
     result = run_command(each("large.pgm", "-"), input: file)
@@ -141,7 +139,7 @@ test "a file of several pieces is read to its end, and so is standard input" wit
 }
 
 test "an RGBA file that's streamed is still refused in the plain decoder's words" with scenarios {
-  with_sprites(() => {
+  on_machine(() => {
     pixels = data_chunk([0, 9, 9, 9, 255])
     file = png_of([header(1, 1, 8, 6), pixels])
     write_file("good", file)
@@ -170,7 +168,7 @@ fn even_file(is_png: Bool, alpha: u8) -> List<u8> {
 type Rewrite = same_size | cut_short | made_longer
 
 test "a file that's saved while it's read is taken as it was, or as it is" with scenarios {
-  with_sprites(() => {
+  on_machine(() => {
     (is_png, rewrite) = (each(false, true), each(Rewrite.all))
     before = even_file(is_png, 128)
     after = match rewrite {
@@ -207,7 +205,7 @@ test "a file that's saved while it's read is taken as it was, or as it is" with 
 }
 
 test "each frame of a grid has the whole budget, and they have a total" with scenarios {
-  with_sprites(() => {
+  on_machine(() => {
     write_sketch("walk.pgm", ["+.+++...", "........", "....+..+", "....+..+"])
     stdout = """
       walk.pgm#0: 4x2 at 0,0
@@ -231,7 +229,9 @@ test "each frame of a grid has the whole budget, and they have a total" with sce
 }
 
 test "a sheet with a pixel left over is refused, and the others go on" with scenarios {
-  with_sprites(() => {
+  on_machine(() => {
+    write_sketch("blank.pgm", ["..."])
+    write_file("cut.pgm", cut_pgm)
     write_sketch("bad.pgm", ["++...", "....+", "+...."])
     write_sketch("good.pgm", [".++..", "...+.", "....."])
     result = run_command("--grid 2x2 -f json bad.pgm blank.pgm cut.pgm good.pgm")
@@ -255,7 +255,7 @@ test "a sheet with a pixel left over is refused, and the others go on" with scen
 }
 
 test "runs stop at a frame's edges, and rows keep the sheet's numbers" with scenarios {
-  with_sprites(() => {
+  on_machine(() => {
     stdout = """
       -#0: 3x1 at 0,0
         row 0: 1 clear, 2 translucent
@@ -273,7 +273,9 @@ test "runs stop at a frame's edges, and rows keep the sheet's numbers" with scen
 }
 
 test "the total is of the frames that were printed, from all the sheets" with scenarios {
-  with_sprites(() => {
+  on_machine(() => {
+    write_sketch("flag.pgm", flag)
+    write_sketch("blank.pgm", ["..."])
     expect run_command("--grid 5x3 flag.pgm blank.pgm").stdout
       == flag_text.replace("flag.pgm: 5x3", "flag.pgm#0: 5x3 at 0,0")
     sheets = "flag.pgm blank.pgm ".repeat(70)
@@ -283,7 +285,7 @@ test "the total is of the frames that were printed, from all the sheets" with sc
 }
 
 test "large and small sheets are printed in the order given" with scenarios {
-  with_sprites(() => {
+  on_machine(() => {
     names = List.filled_by(40, i => "{i}.pgm")
     frame_counts = List.filled_by(40, i => if i % 19 == 1 { 900 } else { 2 })
     var expected = List<Text>()
@@ -298,7 +300,7 @@ test "large and small sheets are printed in the order given" with scenarios {
 }
 
 test "an atlas's rectangles are given on the sheet, and in the upright sprite" with scenarios {
-  with_sprites(() => {
+  on_machine(() => {
     write_sketch("art/items.pgm", ["++.....+", "+.++..+.", "..++..+.", "........", "....+..."])
     sword = frame_field(4, 1, 4, 3)
       + `, "rotated": true, "trimmed": true, "sourceSize": {"w": 32, "h": 32}`
@@ -326,7 +328,7 @@ test "an atlas's rectangles are given on the sheet, and in the upright sprite" w
 }
 
 test "frames may overlap, but one outside the picture refuses its whole atlas" with scenarios {
-  with_sprites(() => {
+  on_machine(() => {
     write_sketch("ui.pgm", ["+.++", "..++"])
     bad = in_list([
       ("fine", frame_field(0, 0, 1, 1)),
@@ -360,7 +362,8 @@ test "frames may overlap, but one outside the picture refuses its whole atlas" w
 }
 
 test "an unreadable description or picture is named, and the others go on" with scenarios {
-  with_sprites(() => {
+  on_machine(() => {
+    write_file("cut.pgm", cut_pgm)
     write_sketch("ui.pgm", ["+.++", "..++"])
     dot = by_name([("dot", frame_field(0, 0, 2, 2))])
     write_file("lost.json", description_of("gone.png", dot))
@@ -403,7 +406,7 @@ fn outdated(name: Str, stated: Str, actual: Str) -> CommandResult {
 }
 
 test "a sheet that's exported at another size needs a new description" with scenarios {
-  with_sprites(() => {
+  on_machine(() => {
     write_sketch("fx.pgm", ["....", "....", "..++", "..++"])
     before = by_name([("spark", frame_field(0, 0, 2, 2))])
     write_file("fx.json", description_of("fx.pgm", before, [size_field(2, 2)]))
@@ -424,7 +427,7 @@ test "a sheet that's exported at another size needs a new description" with scen
 }
 
 test "a wrong size is reported before a frame that's outside, and the others go on" with scenarios {
-  with_sprites(() => {
+  on_machine(() => {
     write_sketch("ui.pgm", [".++.", ".++."])
     outside = by_name([("ok", frame_field(5, 0, 3, 2))])
     write_file("ui.json", description_of("ui.pgm", outside, [size_field(8, 2)]))
@@ -445,7 +448,7 @@ test "a wrong size is reported before a frame that's outside, and the others go 
 }
 
 test "a size that's right or missing changes nothing, whatever is beside it" with scenarios {
-  with_sprites(() => {
+  on_machine(() => {
     write_sketch("ui.pgm", [".++.", ".++."])
     meta = [`"size": {"w": 4.0, "h": 2, "unit": null}`, `"scale": "0.5"`]
     write_file("stated.json", description_of("ui.pgm", ui_frames, meta))
@@ -457,7 +460,7 @@ test "a size that's right or missing changes nothing, whatever is beside it" wit
 }
 
 test "a size that's mistyped, incomplete, null or repeated is refused" with scenarios {
-  with_sprites(() => {
+  on_machine(() => {
     write_sketch("ui.pgm", [".++.", ".++."])
     size = size_field(4, 2)
     write_file("word.json", description_of("ui.pgm", ui_frames, [`"size": {"w": "4", "h": 2}`]))
@@ -483,7 +486,7 @@ test "a size that's mistyped, incomplete, null or repeated is refused" with scen
 const spark = ["........", "........", "...++...", "...++...", "........", "........"]
 
 test "a margin makes the rectangles reach further out, and 0 is the same as none" with scenarios {
-  with_sprites(() => {
+  on_machine(() => {
     write_sketch("spark.pgm", spark)
     expect run_command("--margin 1 spark.pgm") == CommandResult {
       stdout: """
@@ -506,7 +509,7 @@ test "a margin makes the rectangles reach further out, and 0 is the same as none
 }
 
 test "margins keep to the budget and count as drawn, and a clear picture has none" with scenarios {
-  with_sprites(() => {
+  on_machine(() => {
     gap = ".".repeat(16)
     write_sketch("pair.pgm", [gap, gap, gap, "...+............", "...........++...", gap, gap, gap])
     write_sketch("clear.pgm", ["....", "....", "...."])
@@ -533,7 +536,7 @@ test "margins keep to the budget and count as drawn, and a clear picture has non
 }
 
 test "a solid shape's margin is blended, and stops at the picture's edges" with scenarios {
-  with_sprites(() => {
+  on_machine(() => {
     write_sketch("brick.pgm", ["###..", "###..", "....."])
     expect run_command("--margin 1 brick.pgm").stdout == """
       brick.pgm: 5x3
@@ -553,7 +556,7 @@ test "a solid shape's margin is blended, and stops at the picture's edges" with 
 }
 
 test "each frame of a grid gets a margin" with scenarios {
-  with_sprites(() => {
+  on_machine(() => {
     gap = ".".repeat(14)
     write_sketch("walk.pgm", [gap, gap, "..+......+++..", gap, gap])
     expect run_command("--grid 7x5 --margin 1 walk.pgm") == CommandResult {
@@ -572,7 +575,7 @@ test "each frame of a grid gets a margin" with scenarios {
 }
 
 test "a margin doesn't reach into the next frame, or count as left over" with scenarios {
-  with_sprites(() => {
+  on_machine(() => {
     write_sketch("walk.pgm", ["......", "..+...", "......"])
     expect run_command("--grid 3x2 --margin 1 walk.pgm") == CommandResult {
       stdout: """
@@ -589,7 +592,7 @@ test "a margin doesn't reach into the next frame, or count as left over" with sc
 }
 
 test "a draw box includes the margin" with scenarios {
-  with_sprites(() => {
+  on_machine(() => {
     (gap, dart) = ("..........", "....+.....")
     write_sketch("items.pgm", [gap, gap, gap, dart, dart, gap, gap, gap, gap])
     fields = frame_field(2, 1, 7, 6)
@@ -606,7 +609,7 @@ test "a draw box includes the margin" with scenarios {
 }
 
 test "a margin doesn't change the runs" with scenarios {
-  with_sprites(() => {
+  on_machine(() => {
     write_sketch("spark.pgm", spark)
     expect run_command("--margin 1 -f runs spark.pgm") == CommandResult {
       stdout: """
@@ -627,7 +630,7 @@ test "a margin doesn't change the runs" with scenarios {
 }
 
 test "a wrong margin exits with 2" with scenarios {
-  with_sprites(() => {
+  on_machine(() => {
     write_sketch("spark.pgm", spark)
     margin = each(" 65", " -1", " 1.5", " x", "=", " 18446744073709551617", " 65 -f runs")
     result = run_command("--margin{margin} spark.pgm")
@@ -636,21 +639,24 @@ test "a wrong margin exits with 2" with scenarios {
 }
 
 test "a wrong grid, or one with --atlas, exits with 2" with scenarios {
-  with_sprites(() => {
+  on_machine(() => {
+    write_sketch("flag.pgm", flag)
     result = run_command("--grid {each("0x2", "2", "2x", "1.5x2", "2x2 --atlas")} flag.pgm")
     expect result.exit_code == 2 and result.stdout == ""
   })
 }
 
 test "a wrong command line exits with 2" with scenarios {
-  with_sprites(() => {
+  on_machine(() => {
+    write_sketch("flag.pgm", flag)
     result = run_command(each("", "-b 0 flag.pgm", "-b x flag.pgm", "-f xml flag.pgm", "- -"))
     expect result.exit_code == 2 and result.stdout == ""
   })
 }
 
 test "lost output exits with 3" with scenarios {
-  with_sprites(() => {
+  on_machine(() => {
+    write_sketch("flag.pgm", flag)
     process = start_command("flag.pgm")
     process.close_output()
     expect process.wait_for_exit(1m) == 3
