@@ -1,18 +1,10 @@
 // These tests run the real main on a simulated machine.
 import sim
 import server/scenarios { CommandResult, run_command, start_command, write_file }
-import ./atlas_samples { by_name, description_of, frame_field, in_list, size_field }
-import ./command/machine { cut_pgm, flag, on_machine, write_sketch }
+import ./atlas_samples { by_name, description_of, frame_field }
 import ./png_samples { chunk, data_chunk, header, png_of }
 import ./samples { pgm_of, sketch, uniform }
-
-const flag_text = """
-  flag.pgm: 5x3
-    solid 1x3 at 1,0
-    blend 3x1 at 2,0
-    saves 9 of 15 pixels (60.0%), draws 3 solid and 3 blended
-
-  """
+import ./command/machine { cut_pgm, flag, flag_text, on_machine, write_sketch }
 
 test "prints the rectangles and the area saved, and a total for several pictures" with scenarios {
   on_machine(() => {
@@ -201,285 +193,6 @@ test "a file that's saved while it's read is taken as it was, or as it is" with 
     // Until the file has been opened, read in three pieces and looked at again, a save is noticed.
     noticed = results.count(result => result == as_it_is)
     expect noticed >= 6 and results[noticed..].all(result => result == as_it_was)
-  })
-}
-
-test "each frame of a grid has the whole budget, and they have a total" with scenarios {
-  on_machine(() => {
-    write_sketch("walk.pgm", ["+.+++...", "........", "....+..+", "....+..+"])
-    stdout = """
-      walk.pgm#0: 4x2 at 0,0
-        blend 1x1 at 0,0
-        blend 2x1 at 2,0
-        saves 5 of 8 pixels (62.5%), draws 0 solid and 3 blended
-      walk.pgm#1: 4x2 at 4,0
-        blend 1x1 at 4,0
-        saves 7 of 8 pixels (87.5%), draws 0 solid and 1 blended
-      walk.pgm#2: 4x2 at 0,2
-        saves 8 of 8 pixels (100.0%), draws 0 solid and 0 blended
-      walk.pgm#3: 4x2 at 4,2
-        blend 1x2 at 4,2
-        blend 1x2 at 7,2
-        saves 4 of 8 pixels (50.0%), draws 0 solid and 4 blended
-      4 frames: saves 24 of 32 pixels (75.0%), draws 0 solid and 8 blended
-
-      """
-    expect run_command("--grid 4x2 -b 2 walk.pgm") == CommandResult { stdout }
-  })
-}
-
-test "a sheet with a pixel left over is refused, and the others go on" with scenarios {
-  on_machine(() => {
-    write_sketch("blank.pgm", ["..."])
-    write_file("cut.pgm", cut_pgm)
-    write_sketch("bad.pgm", ["++...", "....+", "+...."])
-    write_sketch("good.pgm", [".++..", "...+.", "....."])
-    result = run_command("--grid 2x2 -f json bad.pgm blank.pgm cut.pgm good.pgm")
-    expect result.exit_code == 1
-    expect result.stdout.lines() == [
-      `{"file":"good.pgm","frame":"0","x":0,"y":0,"width":2,"height":2,"rectangles":[`
-        + `{"x":1,"y":0,"width":1,"height":1,"solid":false,"draw":{"x":1,"y":0,"width":1,"height":1}}`
-        + `],"pixels":{"solid":0,"blended":1,"saved":3}}`,
-      `{"file":"good.pgm","frame":"1","x":2,"y":0,"width":2,"height":2,"rectangles":[`
-        + `{"x":2,"y":0,"width":1,"height":1,"solid":false,"draw":{"x":0,"y":0,"width":1,"height":1}},`
-        + `{"x":3,"y":1,"width":1,"height":1,"solid":false,"draw":{"x":1,"y":1,"width":1,"height":1}}`
-        + `],"pixels":{"solid":0,"blended":2,"saved":2}}`,
-    ]
-    expect result.stderr == """
-      sprite-trim: bad.pgm: the visible pixel at 4,1 is in no frame, so the grid may be wrong
-      sprite-trim: blank.pgm: the picture is too small for a whole frame
-      sprite-trim: cut.pgm: the PGM ends before its last pixel
-
-      """
-  })
-}
-
-test "runs stop at a frame's edges, and rows keep the sheet's numbers" with scenarios {
-  on_machine(() => {
-    stdout = """
-      -#0: 3x1 at 0,0
-        row 0: 1 clear, 2 translucent
-      -#1: 3x1 at 3,0
-        row 0: 2 translucent, 1 clear
-      -#2: 3x1 at 0,1
-        row 1: 2 translucent, 1 clear
-      -#3: 3x1 at 3,1
-        row 1: 2 clear, 1 translucent
-
-      """
-    expect run_command("--grid 3x1 -f runs -", input: "P5 6 2 255\n\0xxxx\0xx\0\0\0x")
-      == CommandResult { stdout }
-  })
-}
-
-test "the total is of the frames that were printed, from all the sheets" with scenarios {
-  on_machine(() => {
-    write_sketch("flag.pgm", flag)
-    write_sketch("blank.pgm", ["..."])
-    expect run_command("--grid 5x3 flag.pgm blank.pgm").stdout
-      == flag_text.replace("flag.pgm: 5x3", "flag.pgm#0: 5x3 at 0,0")
-    sheets = "flag.pgm blank.pgm ".repeat(70)
-    expect run_command("--grid 5x1 {sheets.trim()}").stdout.lines().last()
-      == "210 frames: saves 630 of 1050 pixels (60.0%), draws 210 solid and 210 blended"
-  })
-}
-
-test "large and small sheets are printed in the order given" with scenarios {
-  on_machine(() => {
-    names = List.filled_by(40, i => "{i}.pgm")
-    frame_counts = List.filled_by(40, i => if i % 19 == 1 { 900 } else { 2 })
-    var expected = List<Text>()
-    for i, name in names {
-      write_sketch(name, ["#".repeat(frame_counts[i])])
-      for x in 0..frame_counts[i] { expected += ["{name}#{x}: 1x1 at {x},0", "  row 0: 1 solid"] }
-    }
-
-    printed = run_command("--grid 1x1 -f runs {names.join(" ")}").stdout
-    expect printed.lines().map(line => "{line}") == expected
-  })
-}
-
-test "an atlas's rectangles are given on the sheet, and in the upright sprite" with scenarios {
-  on_machine(() => {
-    write_sketch("art/items.pgm", ["++.....+", "+.++..+.", "..++..+.", "........", "....+..."])
-    sword = frame_field(4, 1, 4, 3)
-      + `, "rotated": true, "trimmed": true, "sourceSize": {"w": 32, "h": 32}`
-      + `, "spriteSourceSize": {"x": 10, "y": 20, "w": 4, "h": 3}`
-    gem = frame_field(2, 1, 2, 2)
-      + `, "rotated": false, "trimmed": true, "sourceSize": {"w": 8, "h": 8}`
-      + `, "spriteSourceSize": {"x": 3, "y": 1, "w": 2, "h": 2}`
-    frames = by_name([("sword", sword), ("gem", gem)])
-    write_file("art/items.json", description_of("items.pgm", frames, [`"scale": "1"`]))
-    result = run_command("--atlas -f json art/items.json")
-    expect result.exit_code == 0
-    expect result.stdout.lines() == [
-      `{"file":"art/items.json","frame":"sword","x":4,"y":1,"width":3,"height":4,"rectangles":[`
-        + `{"x":6,"y":1,"width":1,"height":2,"solid":false,`
-        + `"draw":{"x":10,"y":20,"width":2,"height":1}},`
-        + `{"x":4,"y":4,"width":1,"height":1,"solid":false,`
-        + `"draw":{"x":13,"y":22,"width":1,"height":1}}],`
-        + `"pixels":{"solid":0,"blended":3,"saved":9}}`,
-      `{"file":"art/items.json","frame":"gem","x":2,"y":1,"width":2,"height":2,"rectangles":[`
-        + `{"x":2,"y":1,"width":2,"height":2,"solid":false,`
-        + `"draw":{"x":3,"y":1,"width":2,"height":2}}],`
-        + `"pixels":{"solid":0,"blended":4,"saved":0}}`,
-    ]
-  })
-}
-
-test "frames may overlap, but one outside the picture refuses its whole atlas" with scenarios {
-  on_machine(() => {
-    write_sketch("ui.pgm", ["+.++", "..++"])
-    bad = in_list([
-      ("fine", frame_field(0, 0, 1, 1)),
-      ("banner", frame_field(0, 0, 4, 2) + `, "rotated": true`),
-    ])
-    good = in_list([
-      ("ok", frame_field(1, 0, 3, 2) + `, "duration": 100`),
-      ("bar", frame_field(0, 0, 4, 1)),
-      ("also ok", frame_field(1, 0, 3, 2)),
-    ])
-    write_file("bad.json", description_of("ui.pgm", bad))
-    write_file("ui.json", description_of("ui.pgm", good))
-    expect run_command("--atlas -b 1 bad.json ui.json") == CommandResult {
-      exit_code: 1,
-      stdout: """
-        ui.json#ok: 3x2 at 1,0
-          blend 2x2 at 2,0
-          saves 2 of 6 pixels (33.3%), draws 0 solid and 4 blended
-        ui.json#bar: 4x1 at 0,0
-          blend 4x1 at 0,0
-          saves 0 of 4 pixels (0.0%), draws 0 solid and 4 blended
-        ui.json#also ok: 3x2 at 1,0
-          blend 2x2 at 2,0
-          saves 2 of 6 pixels (33.3%), draws 0 solid and 4 blended
-        3 frames: saves 4 of 16 pixels (25.0%), draws 0 solid and 12 blended
-
-        """,
-      stderr: "sprite-trim: bad.json: frame \"banner\": it reaches outside the 4x2 picture\n",
-    }
-  })
-}
-
-test "an unreadable description or picture is named, and the others go on" with scenarios {
-  on_machine(() => {
-    write_file("cut.pgm", cut_pgm)
-    write_sketch("ui.pgm", ["+.++", "..++"])
-    dot = by_name([("dot", frame_field(0, 0, 2, 2))])
-    write_file("lost.json", description_of("gone.png", dot))
-    write_file("cut.json", description_of("cut.pgm", dot))
-    write_file("dash.json", description_of("-", dot))
-    write_file("half.json", description_of("ui.pgm", dot)[..20])
-    files = "lost.json cut.json dash.json half.json gone.json -"
-    expect run_command("--atlas {files}", input: description_of("ui.pgm", dot)) == CommandResult {
-      exit_code: 1,
-      stdout: """
-        -#dot: 2x2 at 0,0
-          blend 1x1 at 0,0
-          saves 3 of 4 pixels (75.0%), draws 0 solid and 1 blended
-
-        """,
-      stderr: """
-        sprite-trim: lost.json: gone.png: no such file or folder
-        sprite-trim: cut.json: cut.pgm: the PGM ends before its last pixel
-        sprite-trim: dash.json: -: no such file or folder
-        sprite-trim: half.json: the description must be JSON, but ends too soon
-        sprite-trim: gone.json: no such file or folder
-
-        """,
-    }
-  })
-}
-
-const ui_frames = by_name([("ok", frame_field(0, 0, 4, 2))])
-
-const ui_text = """
-  #ok: 4x2 at 0,0
-    blend 2x2 at 1,0
-    saves 4 of 8 pixels (50.0%), draws 0 solid and 4 blended
-
-  """
-
-fn outdated(name: Str, stated: Str, actual: Str) -> CommandResult {
-  message = "meta.size is {stated}, but the picture is {actual}"
-  CommandResult { exit_code: 1, stderr: "sprite-trim: {name}: {message}\n" }
-}
-
-test "a sheet that's exported at another size needs a new description" with scenarios {
-  on_machine(() => {
-    write_sketch("fx.pgm", ["....", "....", "..++", "..++"])
-    before = by_name([("spark", frame_field(0, 0, 2, 2))])
-    write_file("fx.json", description_of("fx.pgm", before, [size_field(2, 2)]))
-    expect run_command("--atlas fx.json") == outdated("fx.json", "2x2", "4x4")
-
-    write_sketch("fx.pgm", ["....", ".++.", ".++.", "...."])
-    after = by_name([("spark", frame_field(1, 1, 2, 2))])
-    write_file("fx.json", description_of("fx.pgm", after, [size_field(4, 4)]))
-    expect run_command("--atlas --margin 1 fx.json") == CommandResult {
-      stdout: """
-        fx.json#spark: 2x2 at 1,1
-          blend 2x2 at 1,1
-          saves 0 of 4 pixels (0.0%), draws 0 solid and 4 blended
-
-        """,
-    }
-  })
-}
-
-test "a wrong size is reported before a frame that's outside, and the others go on" with scenarios {
-  on_machine(() => {
-    write_sketch("ui.pgm", [".++.", ".++."])
-    outside = by_name([("ok", frame_field(5, 0, 3, 2))])
-    write_file("ui.json", description_of("ui.pgm", outside, [size_field(8, 2)]))
-    expect run_command("--atlas ui.json") == outdated("ui.json", "8x2", "4x2")
-    input = description_of("ui.pgm", ui_frames, [size_field(4, 3)])
-    expect run_command("--atlas -f runs -", input) == outdated("-", "4x3", "4x2")
-
-    half = by_name([("ok", frame_field(0, 0, 2, 2))])
-    write_file("turned.json", description_of("ui.pgm", half, [size_field(2, 4)]))
-    write_file("ui.json", description_of("ui.pgm", ui_frames, [size_field(4, 2)]))
-    stdout = `{"file":"ui.json","frame":"ok","x":0,"y":0,"width":4,"height":2,"rectangles":[`
-      + `{"x":1,"y":0,"width":2,"height":2,"solid":false,"draw":{"x":1,"y":0,"width":2,"height":2}}`
-      + `],"pixels":{"solid":0,"blended":4,"saved":4}}`
-      + "\n"
-    expect run_command("--atlas -f json turned.json ui.json")
-      == CommandResult { ..outdated("turned.json", "2x4", "4x2"), stdout }
-  })
-}
-
-test "a size that's right or missing changes nothing, whatever is beside it" with scenarios {
-  on_machine(() => {
-    write_sketch("ui.pgm", [".++.", ".++."])
-    meta = [`"size": {"w": 4.0, "h": 2, "unit": null}`, `"scale": "0.5"`]
-    write_file("stated.json", description_of("ui.pgm", ui_frames, meta))
-    write_file("plain.json", description_of("ui.pgm", ui_frames))
-    total = "2 frames: saves 8 of 16 pixels (50.0%), draws 0 solid and 8 blended\n"
-    expect run_command("--atlas stated.json plain.json")
-      == CommandResult { stdout: "stated.json{ui_text}plain.json{ui_text}{total}" }
-  })
-}
-
-test "a size that's mistyped, incomplete, null or repeated is refused" with scenarios {
-  on_machine(() => {
-    write_sketch("ui.pgm", [".++.", ".++."])
-    size = size_field(4, 2)
-    write_file("word.json", description_of("ui.pgm", ui_frames, [`"size": {"w": "4", "h": 2}`]))
-    write_file("half.json", description_of("ui.pgm", ui_frames, [`"size": {"w": 4}`]))
-    write_file("null.json", description_of("ui.pgm", ui_frames, [`"size": null`]))
-    write_file("twice.json", description_of("ui.pgm", ui_frames, [size, size]))
-    write_file("ui.json", description_of("ui.pgm", ui_frames, [size]))
-    expect run_command("--atlas word.json half.json null.json twice.json ui.json")
-      == CommandResult {
-        exit_code: 1,
-        stdout: "ui.json{ui_text}",
-        stderr: """
-          sprite-trim: word.json: meta.size.w must be a whole number from 0 to 2147483647
-          sprite-trim: half.json: meta.size.h must be a whole number from 0 to 2147483647
-          sprite-trim: null.json: meta.size can't be null
-          sprite-trim: twice.json: meta.size is given twice
-
-          """,
-      }
   })
 }
 

@@ -11,5 +11,13 @@ pub fn write_sketch(name: Str, rows: [Str]) { write_file(name, pgm_of(sketch(row
 // A solid pole and a translucent cloth.
 pub const flag = [".#+++", ".#...", ".#..."]
 
+pub const flag_text = """
+  flag.pgm: 5x3
+    solid 1x3 at 1,0
+    blend 3x1 at 2,0
+    saves 9 of 15 pixels (60.0%), draws 3 solid and 3 blended
+
+  """
+
 // A PGM that lacks its last pixel.
 pub const cut_pgm = "P5 2 2 255\nabc"
