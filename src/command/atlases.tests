@@ -95,6 +95,29 @@ test "an unreadable description or picture is named, and the others go on" with 
   })
 }
 
+test "a description is checked before its picture is opened" with scenarios {
+  on_machine(() => {
+    twins = in_list([("helmet", frame_field(0, 0, 1, 1)), ("helmet", frame_field(1, 0, 1, 1))])
+    write_file("twins.json", description_of("gone.pgm", twins))
+    stderr = "sprite-trim: twins.json: frame \"helmet\": another frame has the same name\n"
+    expect run_command("--atlas twins.json") == CommandResult { exit_code: 1, stderr }
+  })
+}
+
+test "a picture may be above its description, and a draw position past 31 bits" with scenarios {
+  on_machine(() => {
+    write_sketch("ui.pgm", [".+"])
+    far = frame_field(0, 0, 2, 1) + `, "spriteSourceSize": {"x": 2147483647, "y": 0}`
+    write_file("art/far.json", description_of("../ui.pgm", by_name([("far", far)])))
+    stdout = `{"file":"art/far.json","frame":"far","x":0,"y":0,"width":2,"height":1,"rectangles":[`
+      + `{"x":1,"y":0,"width":1,"height":1,"solid":false,`
+      + `"draw":{"x":2147483648,"y":0,"width":1,"height":1}}],`
+      + `"pixels":{"solid":0,"blended":1,"saved":1}}`
+      + "\n"
+    expect run_command("--atlas -f json art/far.json") == CommandResult { stdout }
+  })
+}
+
 const ui_frames = by_name([("ok", frame_field(0, 0, 4, 2))])
 
 const ui_text = """

@@ -18,6 +18,36 @@ test "a picture that can't be read doesn't stop the others" with scenarios {
   })
 }
 
+test "the total leaves out the pictures that were refused" with scenarios {
+  on_machine(() => {
+    write_sketch("ring.pgm", ["++++", "+..+", "+..+", "++++"])
+    write_file("cut.pgm", cut_pgm)
+    write_file("photo.png", "GIF89a")
+    write_sketch("dot.pgm", [".+"])
+    expect run_command("-b 4 ring.pgm cut.pgm photo.png dot.pgm") == CommandResult {
+      exit_code: 1,
+      stdout: """
+        ring.pgm: 4x4
+          blend 4x1 at 0,0
+          blend 1x2 at 0,1
+          blend 1x2 at 3,1
+          blend 4x1 at 0,3
+          saves 4 of 16 pixels (25.0%), draws 0 solid and 12 blended
+        dot.pgm: 2x1
+          blend 1x1 at 1,0
+          saves 1 of 2 pixels (50.0%), draws 0 solid and 1 blended
+        2 pictures: saves 5 of 18 pixels (27.7%), draws 0 solid and 13 blended
+
+        """,
+      stderr: """
+        sprite-trim: cut.pgm: the PGM ends before its last pixel
+        sprite-trim: photo.png: not a PNG or a binary PGM
+
+        """,
+    }
+  })
+}
+
 test "pictures are printed in the order given, over several batches" with scenarios {
   on_machine(() => {
     names = List.filled_by(131, i => "{i}.pgm")

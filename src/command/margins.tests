@@ -98,17 +98,22 @@ test "each frame of a grid gets a margin" with scenarios {
 test "a margin doesn't reach into the next frame, or count as left over" with scenarios {
   on_machine(() => {
     write_sketch("walk.pgm", ["......", "..+...", "......"])
-    expect run_command("--grid 3x2 --margin 1 walk.pgm") == CommandResult {
-      stdout: """
-        walk.pgm#0: 3x2 at 0,0
-          blend 2x2 at 1,0
-          saves 2 of 6 pixels (33.3%), draws 0 solid and 4 blended
-        walk.pgm#1: 3x2 at 3,0
-          saves 6 of 6 pixels (100.0%), draws 0 solid and 0 blended
-        2 frames: saves 8 of 12 pixels (66.6%), draws 0 solid and 4 blended
+    stdout = """
+      walk.pgm#0: 3x2 at 0,0
+        blend 2x2 at 1,0
+        saves 2 of 6 pixels (33.3%), draws 0 solid and 4 blended
+      walk.pgm#1: 3x2 at 3,0
+        saves 6 of 6 pixels (100.0%), draws 0 solid and 0 blended
+      2 frames: saves 8 of 12 pixels (66.6%), draws 0 solid and 4 blended
 
-        """,
-    }
+      """
+    expect run_command("--grid 3x2 --margin 1 walk.pgm") == CommandResult { stdout }
+
+    // Nor does it make up a whole frame.
+    write_sketch("tiny.pgm", ["++"])
+    stderr = "sprite-trim: tiny.pgm: the picture is too small for a whole frame\n"
+    expect run_command("--grid 3x2 --margin 1 tiny.pgm walk.pgm")
+      == CommandResult { exit_code: 1, stdout, stderr }
   })
 }
 

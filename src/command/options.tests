@@ -17,3 +17,11 @@ test "a wrong command line exits with 2" with scenarios {
     expect result.exit_code == 2 and result.stdout == ""
   })
 }
+
+test "standard input can't be named twice" with scenarios {
+  on_machine(() => {
+    result = run_command("- -", input: "P5 1 1 255\nx")
+    expect result.exit_code == 2 and result.stdout == ""
+    expect result.stderr.contains("standard input can only be read once")
+  })
+}

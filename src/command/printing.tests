@@ -34,6 +34,38 @@ test "prints a line of JSON for each picture" with scenarios {
   })
 }
 
+test "the budget is 8 unless one is given, and the narrowest gap is drawn" with scenarios {
+  on_machine(() => {
+    write_sketch("sparks.pgm", ["+.+..+...+....+.....+......+.......+........+"])
+    stdout = """
+      sparks.pgm: 45x1
+        blend 3x1 at 0,0
+        blend 1x1 at 5,0
+        blend 1x1 at 9,0
+        blend 1x1 at 14,0
+        blend 1x1 at 20,0
+        blend 1x1 at 27,0
+        blend 1x1 at 35,0
+        blend 1x1 at 44,0
+        saves 35 of 45 pixels (77.7%), draws 0 solid and 10 blended
+
+      """
+    expect run_command("sparks.pgm") == CommandResult { stdout }
+  })
+}
+
+test "of cuts that save the same, the middle one is made" with scenarios {
+  on_machine(() => {
+    write_sketch("fence.pgm", ["+.+.+.+"])
+    stdout = `{"file":"fence.pgm","width":7,"height":1,"rectangles":[`
+      + `{"x":0,"y":0,"width":3,"height":1,"solid":false},`
+      + `{"x":4,"y":0,"width":3,"height":1,"solid":false}],`
+      + `"pixels":{"solid":0,"blended":6,"saved":1}}`
+      + "\n"
+    expect run_command("-b 2 -f json fence.pgm") == CommandResult { stdout }
+  })
+}
+
 test "lists the runs of each row" with scenarios {
   on_machine(() => {
     write_sketch("flag.pgm", flag)

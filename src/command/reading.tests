@@ -30,6 +30,14 @@ test "a file's format is known by its contents" with scenarios {
   })
 }
 
+test "a PGM is read under any name, with a comment and pixels that look blank" with scenarios {
+  on_machine(() => {
+    write_file("mask.png", concat(["P5 # made by hand\n4\t1\n255\n\n ", [0, 1]]))
+    expect run_command("-f runs mask.png")
+      == CommandResult { stdout: "mask.png: 4x1\n  row 0: 2 translucent, 1 clear, 1 translucent\n" }
+  })
+}
+
 test "a file of several pieces is read to its end, and so is standard input" with scenarios {
   on_machine(() => {
     file = "P5 500 300 255\n" + "\0".repeat(500 * 300 - 1) + "a"
