@@ -2,27 +2,20 @@
 """Runs the built program, whose scan is real vector code, and checks its output against the pixels."""
 import functools
 import itertools
-import json
 import math
 import operator
 import os
 import pathlib
 import random
-import struct
-import subprocess
 import zlib
 
+from support.files import pgm, png, write
+from support.program import run
+from support.runner import run_tests
+
+PROJECT = pathlib.Path(__file__).resolve().parent.parent
 OPACITIES = ["clear"] + ["translucent"] * 254 + ["solid"]
 EDGE_BYTES = [0, 0, 1, 127, 128, 254, 255, 255]
-
-
-def run(*arguments, stdin=b""):
-    command = [os.environ["PROGRAM"], *arguments]
-    return subprocess.run(command, input=stdin, stdout=subprocess.PIPE, check=True).stdout.decode()
-
-
-def pgm(rows):
-    return b"P5 %d %d 255\n" % (len(rows[0]), len(rows)) + b"".join(rows)
 
 
 def predict(kind, left, above, corner):
@@ -30,10 +23,7 @@ def predict(kind, left, above, corner):
     return [0, left, above, (left + above) // 2, nearest][kind]
 
 
-def png(rows, filtered=False):
-    def chunk(name, body):
-        return struct.pack(">I", len(body)) + name + body + struct.pack(">I", zlib.crc32(name + body))
-
+def rgba_png(rows, filtered=False):
     stored = bytearray()
     for above, row in zip([bytes(len(rows[0])), *rows], rows):
         line = bytearray(1 + 4 * len(row))
@@ -41,9 +31,7 @@ def png(rows, filtered=False):
         neighbors = zip(b"\0" + row, above, b"\0" + above)
         line[4::4] = [(a - predict(kind, *near)) % 256 for a, near in zip(row, neighbors)] if kind else row
         stored += line
-    header = struct.pack(">IIBBBBB", len(rows[0]), len(rows), 8, 6, 0, 0, 0)
-    chunks = [chunk(b"IHDR", header), chunk(b"IDAT", zlib.compress(stored, 1)), chunk(b"IEND", b"")]
-    return b"\x89PNG\r\n\x1a\n" + b"".join(chunks)
+    return png(len(rows[0]), len(rows), 8, 6, zlib.compress(stored, 1))
 
 
 def disc(side):
@@ -104,13 +92,13 @@ def check_runs(rows, encode=pgm):
     for y, row in enumerate(rows):
         groups = itertools.groupby(OPACITIES[alpha] for alpha in row)
         expected.append(f"  row {y}: " + ", ".join(f"{len(list(run))} {name}" for name, run in groups))
-    assert run("--format", "runs", "-", stdin=encode(rows)).splitlines() == expected
+    assert run("--format", "runs", "-", stdin=encode(rows)).lines() == expected
 
 
 def check_cover(rows, budget, encode, margin=0):
     """Returns how many pixels are solid, blended and saved."""
     options = ["--budget", str(budget), *(["--margin", str(margin)] if margin else [])]
-    answer = json.loads(run("--format", "json", *options, "-", stdin=encode(rows)))
+    [answer] = run("--format", "json", *options, "-", stdin=encode(rows)).json_lines()
     rows = with_margin(rows, margin) if margin else rows
     assert len(answer["rectangles"]) <= budget
     undrawn = [bytearray(row) for row in rows]
@@ -130,57 +118,73 @@ def check_cover(rows, budget, encode, margin=0):
     return pixels
 
 
+def test_runs_in_rows_of_every_width():
+    for width in [*range(1, 132), 1000]:
+        check_runs(noise(width, 5))
+    check_runs(disc(300))
+
+
+def test_runs_with_every_row_filter():
+    # The last picture is decompressed in pieces, and the others at once.
+    for rows in [*(noise(width, 12) for width in (1, 7, 8, 9, 63, 64, 65, 129)), disc(300), disc(600)]:
+        check_runs(rows, lambda rows: rgba_png(rows, filtered=True))
+
+
+def test_sample_sprites_get_their_recorded_rectangles():
+    for line in (PROJECT / "test/sprites.expected").read_text().splitlines(keepends=True):
+        name, budget, expected = line.split(" ")
+        sprite = (PROJECT / "src/sprites" / name).read_bytes()
+        for margin in ([], ["--margin", "0"]):
+            done = run("--format", "json", "--budget", budget, *margin, "-", stdin=sprite)
+            assert (done.answer.code, done.output.decode()) == (0, expected), name
+
+
+def test_the_largest_texture_that_phones_take():
+    pixels = check_cover(disc(16384), 16, pgm)
+    assert pixels["saved"] > 0.15 * 16384**2 and pixels["solid"] > 0.5 * 16384**2
+
+
+def test_large_pictures_and_the_worst_kinds_for_runs():
+    check_cover(saw(8192), 8, pgm)
+    check_cover(disc(4096), 8, rgba_png)
+    check_cover(noise(1024, 1024), 64, rgba_png)
+    check_cover(noise(1 << 18, 1), 8, pgm)
+    check_cover(noise(1, 1 << 18), 8, pgm)
+    check_cover([b"\x00\xff" * 128, b"\xff\x00" * 128] * 128, 1 << 62, pgm)
+
+
+def test_just_the_margin_is_drawn_with_budget_to_spare():
+    for margin in range(1, 65):
+        rows = [bytearray(3 * margin + 100) for _ in range(2 * margin + 9)]
+        for x in (0, -1, *random.choices(range(len(rows[0])), k=2)):
+            random.choice(rows)[x] = random.choice([1, 255])
+        saved = sum(row.count(0) for row in with_margin(rows, margin))
+        assert check_cover(rows, 1000, pgm, margin)["saved"] == saved
+
+
+def test_margins_on_large_pictures():
+    check_cover(disc(16384), 16, pgm, margin=64)
+    check_cover(noise(1024, 1024), 64, rgba_png, margin=1)
+    check_cover(noise(1 << 18, 1), 8, pgm, margin=1)
+    check_cover(noise(1, 1 << 18), 8, pgm, margin=1)
+
+
+def test_characters_that_save_72_percent_still_save_70_with_a_margin_of_1():
+    characters = [character() for _ in range(8)]
+    for margin, least in ((0, 0.72), (1, 0.70)):
+        share = sum(check_cover(rows, 8, rgba_png, margin)["saved"] for rows in characters) / (8 * 256**2)
+        assert share >= least, (margin, share)
+
+
+def test_the_sprites_of_a_whole_game_on_all_cores():
+    names = [f"{index}.png" for index in range(2000)]
+    sprites = [rgba_png(disc(side)) for side in (32, 64, 128, 256)]
+    for index, name in enumerate(names):
+        write(name, sprites[index % 4])
+    answers = run("--format", "json", *names).json_lines()
+    assert [answer.pop("file") for answer in answers] == names
+    assert answers == answers[:4] * 500 and [answer["width"] for answer in answers[:4]] == [32, 64, 128, 256]
+
+
 random.seed(1)
-for width in [*range(1, 132), 1000]:
-    check_runs(noise(width, 5))
-check_runs(disc(300))
-
-# Every row filter, in a picture that's decompressed at once and in one that's decompressed in pieces.
-for rows in [*(noise(width, 12) for width in (1, 7, 8, 9, 63, 64, 65, 129)), disc(300), disc(600)]:
-    check_runs(rows, lambda rows: png(rows, filtered=True))
-
-# The rectangles that the program chose before it was tuned.
-project = pathlib.Path(__file__).resolve().parent.parent
-for line in (project / "test/sprites.expected").read_text().splitlines():
-    name, budget, expected = line.split(" ")
-    sprite = (project / "src/sprites" / name).read_bytes()
-    assert run("--format", "json", "--budget", budget, "-", stdin=sprite) == expected + "\n", name
-    assert run("--format", "json", "--budget", budget, "--margin", "0", "-", stdin=sprite) == expected + "\n", name
-
-# The largest texture that phones take, and then the worst kinds of picture for runs.
-pixels = check_cover(disc(16384), 16, pgm)
-assert pixels["saved"] > 0.15 * 16384**2 and pixels["solid"] > 0.5 * 16384**2
-check_cover(saw(8192), 8, pgm)
-check_cover(disc(4096), 8, png)
-check_cover(noise(1024, 1024), 64, png)
-check_cover(noise(1 << 18, 1), 8, pgm)
-check_cover(noise(1, 1 << 18), 8, pgm)
-check_cover([b"\x00\xff" * 128, b"\xff\x00" * 128] * 128, 1 << 62, pgm)
-
-# With budget to spare, just the margin is drawn.
-for margin in range(1, 65):
-    rows = [bytearray(3 * margin + 100) for _ in range(2 * margin + 9)]
-    for x in (0, -1, *random.choices(range(len(rows[0])), k=2)):
-        random.choice(rows)[x] = random.choice([1, 255])
-    saved = sum(row.count(0) for row in with_margin(rows, margin))
-    assert check_cover(rows, 1000, pgm, margin)["saved"] == saved
-
-check_cover(disc(16384), 16, pgm, margin=64)
-check_cover(noise(1024, 1024), 64, png, margin=1)
-check_cover(noise(1 << 18, 1), 8, pgm, margin=1)
-check_cover(noise(1, 1 << 18), 8, pgm, margin=1)
-
-# Characters that save 72% of their area still save 70% with a margin of 1.
-characters = [character() for _ in range(8)]
-shares = [sum(check_cover(rows, 8, png, margin)["saved"] for rows in characters) / (8 * 256**2) for margin in (0, 1)]
-assert shares[0] >= 0.72 and shares[1] >= 0.70, shares
-
-# A whole game's sprites, on all cores.
-names = [f"{index}.png" for index in range(2000)]
-sprites = [png(disc(side)) for side in (32, 64, 128, 256)]
-for index, name in enumerate(names):
-    with open(name, "wb") as file:
-        file.write(sprites[index % 4])
-answers = [json.loads(line) for line in run("--format", "json", *names).splitlines()]
-assert [answer.pop("file") for answer in answers] == names
-assert answers == answers[:4] * 500 and [answer["width"] for answer in answers[:4]] == [32, 64, 128, 256]
+run_tests(globals())

@@ -1,26 +1,11 @@
 #!/usr/bin/env python3
 """Runs the built program on sheets, and compares each frame with the same pixels in a file of their own."""
-import json
 import os
 import random
-import subprocess
-import tempfile
 
-
-def run(*arguments):
-    command = [os.environ["PROGRAM"], "--format", "json", *arguments]
-    output = subprocess.run(command, stdout=subprocess.PIPE, check=True, timeout=120).stdout
-    return [json.loads(line) for line in output.splitlines()]
-
-
-def write_pgm(name, rows):
-    with open(name, "wb") as file:
-        file.write(b"P5 %d %d 255\n" % (len(rows[0]), len(rows)) + b"".join(rows))
-
-
-def write_atlas(name, image, frames):
-    with open(name, "w") as file:
-        json.dump({"frames": frames, "meta": {"image": image}}, file)
+from support.files import frame, pipe_from, write_atlas, write_pgm
+from support.program import run
+from support.runner import run_tests
 
 
 def patchwork(width, height):
@@ -50,7 +35,7 @@ def check_like_pictures(rows, answers, options):
     names = [f"{index}.pgm" for index in range(len(answers))]
     for name, answer in zip(names, answers):
         write_pgm(name, cut(rows, answer))
-    for answer, alone in zip(answers, run(*options, *names), strict=True):
+    for answer, alone in zip(answers, run("--format", "json", *options, *names).json_lines(), strict=True):
         moved = [{**box, "x": box["x"] + answer["x"], "y": box["y"] + answer["y"]} for box in alone["rectangles"]]
         assert [{key: box[key] for key in box if key != "draw"} for box in answer["rectangles"]] == moved
         assert answer["pixels"] == alone["pixels"]
@@ -68,7 +53,7 @@ def check_rebuilt(rows, answer, is_rotated, offset):
 
 def check_grid(rows, width, height, options):
     write_pgm("sheet.pgm", rows)
-    answers = run("--grid", f"{width}x{height}", *options, "sheet.pgm")
+    answers = run("--format", "json", "--grid", f"{width}x{height}", *options, "sheet.pgm").json_lines()
     places = [(x, y, width, height) for y in range(0, len(rows), height) for x in range(0, len(rows[0]), width)]
     assert [(each["x"], each["y"], each["width"], each["height"]) for each in answers] == places
     assert [each["frame"] for each in answers] == [str(index) for index in range(len(places))]
@@ -84,10 +69,10 @@ def check_atlas(rows, options):
         w, h = (height, width) if is_rotated else (width, height)
         offset = {axis: random.choice([0, 7, 2**31 - 1]) for axis in "xy"}
         places.append((x, y, width, height))
-        frames[f"é{-index}"] = {"frame": dict(x=x, y=y, w=w, h=h), "rotated": is_rotated, "spriteSourceSize": offset}
+        frames[f"é{-index}"] = frame(x, y, w, h, rotated=is_rotated, spriteSourceSize=offset)
     write_pgm("sheet.pgm", rows)
     write_atlas("sheet.json", "sheet.pgm", frames)
-    answers = run("--atlas", *options, "sheet.json")
+    answers = run("--format", "json", "--atlas", *options, "sheet.json").json_lines()
     assert [(each["x"], each["y"], each["width"], each["height"]) for each in answers] == places
     assert [each["frame"] for each in answers] == list(frames)
     check_like_pictures(rows, answers, options)
@@ -95,9 +80,7 @@ def check_atlas(rows, options):
         check_rebuilt(rows, answer, entry["rotated"], entry["spriteSourceSize"])
 
 
-random.seed(1)
-with tempfile.TemporaryDirectory(dir=".") as folder:
-    os.chdir(folder)
+def test_frames_are_like_pictures_and_rebuild_their_sprites():
     for options in (["-b1"], ["-b8"], ["-b100"], ["-b8", "--margin=1"], ["-b100", "--margin=5"], ["--margin=64"]):
         check_atlas(patchwork(300, 100), options)
         for width in (1, 63, 64, 65, 130):
@@ -105,19 +88,24 @@ with tempfile.TemporaryDirectory(dir=".") as folder:
             for answer in check_grid(rows, width, 20, options):
                 check_rebuilt(rows, answer, False, {"x": 0, "y": 0})
 
-    # The largest texture that phones take.
+
+def test_a_grid_on_the_largest_texture_that_phones_take():
     rows = [bytes(row * 32) for row in patchwork(512, 512)] * 32
     for options in (["-b8"], ["--margin=2"]):
         check_grid(rows, 256, 256, options)
 
-    # A picture can be outside its description's folder. One in a pipe can only be read once.
+
+def test_a_description_can_name_a_pipe_or_a_picture_outside_its_folder():
     os.mkdir("art")
     write_pgm("dots.pgm", [b"\xff" * 100_000])
     os.symlink("../dots.pgm", "art/link")
-    os.mkfifo("art/pipe")
-    dots = [{"filename": str(x), "frame": dict(x=x, y=0, w=1, h=1)} for x in range(100_000)]
-    with subprocess.Popen(["timeout", "120", "cp", "dots.pgm", "art/pipe"]):
+    dots = [frame(x, 0, 1, 1, filename=str(x)) for x in range(100_000)]
+    with pipe_from("dots.pgm", "art/pipe"):
         for image in ("pipe", "link", "../dots.pgm", os.path.abspath("dots.pgm")):
             write_atlas("art/dots.json", image, dots)
-            assert [each["pixels"]["solid"] for each in run("--atlas", "art/dots.json")] == [1] * len(dots)
-    os.chdir("..")
+            answers = run("--format", "json", "--atlas", "art/dots.json").json_lines()
+            assert [each["pixels"]["solid"] for each in answers] == [1] * len(dots)
+
+
+random.seed(1)
+run_tests(globals())
