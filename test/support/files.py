@@ -6,6 +6,17 @@ import subprocess
 import zlib
 
 
+def repeated(pattern, width, height):
+    return [pattern * (width // len(pattern))] * height
+
+
+def discs(width, height):
+    """A sheet of 16 by 16 frames, each a solid disc with a translucent rim."""
+    distances = [[abs(complex(x - 7.5, y - 7.5)) for x in range(16)] for y in range(16)]
+    tile = [bytes(255 if distance < 5.6 else 128 if distance < 7.2 else 0 for distance in row) for row in distances]
+    return [row * (width // 16) for row in tile] * (height // 16)
+
+
 def write(name, contents, zeros=0):
     """The zeros at the end take no room on the disk."""
     with open(name, "wb") as file:
@@ -29,6 +40,18 @@ def pgm(rows):
 
 def write_pgm(name, rows):
     write(name, pgm(rows))
+
+
+def write_clear_pgm(name, side):
+    """Writes a square picture, which may be far larger than the disk."""
+    write(name, pgm_header(side, side), zeros=side * side)
+
+
+def write_forty_sheets():
+    """Returns a list that names two large sheets forty times in all."""
+    write_pgm("big.pgm", discs(4096, 4096))
+    write_pgm("small.pgm", discs(4096, 3072))
+    return ["big.pgm", *["small.pgm"] * 3] * 10
 
 
 def chunk(name, body):
