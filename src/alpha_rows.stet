@@ -4,7 +4,7 @@ must not panic
 import masks
 import ./filters { alpha_at, are_rows, has_rows, filter_of, last_filter, predicted }
 import ./picture { Edge, Side }
-import ./runs { Scan, strip_width }
+import ./scans { Scan, strip_width }
 
 part proofs/alpha_rows
 

@@ -4,7 +4,7 @@ must not panic
 import json { Node }
 import ./frame { Frame }
 import ./picture { Edge, Side, max_side }
-import ./runs { Scan }
+import ./scans { Scan }
 
 // `image` is the picture's path, as it's written, and `size` is its stated width and height.
 pub data Atlas { image: Text, size: (Edge, Edge)? = none, frames: List<Frame> }

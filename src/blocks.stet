@@ -4,7 +4,7 @@ must only panic explicitly
 
 import masks
 import ./area { Area, nowhere }
-import ./runs { Scan }
+import ./scans { Scan }
 import ./towers { Block, Towers }
 
 const lanes = 32

@@ -6,7 +6,7 @@ import ./area { Area }
 import ./cost { Offer, blended_pixel_cost, pixel_cost }
 import ./cover { Corners, Split }
 import ./picture { max_side }
-import ./runs { Scan, has_few_pixels, max_pixels }
+import ./scans { Scan, has_few_pixels, max_pixels }
 
 // The core's edges cut the area into nine cells, which are numbered in reading order. Each has the
 // box around its visible pixels, and that box's size if it's all solid. The others stay clear.

@@ -2,7 +2,7 @@
 must not panic
 
 import ./cover { Split }
-import ./runs { max_pixels }
+import ./scans { max_pixels }
 
 // Blending reads the screen as well as writing it.
 const solid_pixel_cost = 1

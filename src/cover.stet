@@ -3,7 +3,7 @@
 must not panic
 
 import ./area { Area, nowhere }
-import ./runs { Scan, is_opaque, is_trimmed, keeps_visible }
+import ./scans { Scan, is_opaque, is_trimmed, keeps_visible }
 
 pub type Budget = Int where it >= 1
 

@@ -7,7 +7,7 @@ import ./area { Area }
 import ./cost { Offer, better, blended_pixel_cost, pixel_cost }
 import ./cover { Corners, Split }
 import ./picture { Edge, max_side }
-import ./runs {
+import ./scans {
   Scan, band_height, columns_mask, has_few_pixels, is_trimmed, max_pixels, strip_width,
 }
 

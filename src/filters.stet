@@ -1,6 +1,6 @@
 // What a PNG's filters mean, as its standard says. Only claims use this.
 import ./picture { opacity_of }
-import ./runs { Scan }
+import ./scans { Scan }
 
 // The opacity of a pixel, given all the stored rows of an 8-bit RGBA picture. A row is a byte that
 // names its filter, and then what each sample has more than that filter predicts.

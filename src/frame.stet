@@ -3,7 +3,7 @@ must not panic
 
 import ./area { Area }
 import ./picture { Edge, Side }
-import ./runs { Scan }
+import ./scans { Scan }
 
 const group_pixels = 64 * 64
 

@@ -3,7 +3,7 @@ must not panic
 
 import ./area { Area }
 import ./frame { Frame }
-import ./runs { Scan }
+import ./scans { Scan }
 
 type Length = Int where it >= 1
 

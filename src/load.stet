@@ -11,7 +11,7 @@ import ./picture { Picture }
 import ./png
 import ./png_chunks { pixel_data }
 import ./png_stream { PngStream, is_file_of }
-import ./runs { Scan }
+import ./scans { Scan }
 import ./source { Source }
 
 // Large enough to make system calls cheap, and small enough to stay in a core's cache.

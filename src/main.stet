@@ -18,7 +18,7 @@ import ./plan { plan }
 import ./png_chunks { PngError }
 import ./report { Tally }
 import ./rounds { Round, Sharing }
-import ./runs { Scan }
+import ./scans { Scan }
 import ./towers { out_of_ids }
 
 // The most pictures that a core takes at once. They share its buffers, and are printed together.

@@ -4,7 +4,7 @@
 must not panic
 
 import ./cover { Rectangle, times_drawn }
-import ./runs { Scan, is_opaque }
+import ./scans { Scan, is_opaque }
 
 part proofs/margin
 

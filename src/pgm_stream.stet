@@ -3,7 +3,7 @@ must not panic
 
 import ./pgm
 import ./picture { opacity_of }
-import ./runs { Scan, strip_width }
+import ./scans { Scan, strip_width }
 import ./source { Source }
 
 // Whether the file is a whole PGM, and each pixel of the scan has its own byte's opacity.

@@ -9,7 +9,7 @@ import ./cost { Offer, better }
 import ./cover { Budget, Cover, Rectangle, draws_once }
 import ./cuts { Cutter }
 import ./picture { max_side }
-import ./runs { Scan }
+import ./scans { Scan }
 import ./towers { out_of_ids }
 
 // A rectangle's largest solid block, and its largest clear one.

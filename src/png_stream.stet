@@ -6,7 +6,7 @@ import ./alpha_rows { AlphaRows, slack, stored_size }
 import ./filters { is_scan_of }
 import ./png_chunks { Header, has_header, header_size, joined, pixel_data, read_first_chunk }
 import ./png_window { Unusual, Window }
-import ./runs { Scan, strip_width }
+import ./scans { Scan, strip_width }
 import ./source { Source }
 
 // Deflate can't make data smaller than this part of it.

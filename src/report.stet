@@ -6,7 +6,7 @@ import ./cover { Rectangle, draws_once, times_drawn }
 import ./frame { Frame, Place }
 import ./output { Output }
 import ./picture { max_side }
-import ./runs { Scan }
+import ./scans { Scan }
 
 part proofs/report
 

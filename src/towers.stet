@@ -8,7 +8,7 @@ must only panic explicitly
 import masks
 import ./area { Area, nowhere }
 import ./picture { Edge }
-import ./runs { Scan, band_height, columns_mask, strip_width }
+import ./scans { Scan, band_height, columns_mask, strip_width }
 
 part proofs/towers
 

@@ -1,7 +1,7 @@
 // The plain scan, written from the spec's words. It shares no code with the real one.
 import ../area { Area }
 import ../picture { Edge, Opacity, Picture }
-import ../runs { Run }
+import ../scans { Run }
 
 pub data Scan { rows: List<List<Run>> }
 

@@ -5,7 +5,7 @@ import masks
 import ./area { Area, nowhere }
 import ./picture { Edge, Opacity, Picture, Side, max_side, opacity_of }
 
-part proofs/runs
+part proofs/scans
 
 // A picture is cut into upright strips, and a mask has a bit for each pixel in one row of a strip.
 pub const strip_width = 64

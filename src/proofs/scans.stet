@@ -1,5 +1,5 @@
 // The terms and lemmas that the proofs about masks need.
-part of runs
+part of scans
 
 // Whether these are the masks of `width` pixels from `alpha[at]`.
 spec fn are_masks(visible: u64, solid: u64, alpha: [u8], at: Int, width: Int) -> Bool {
