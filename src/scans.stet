@@ -5,7 +5,7 @@ import masks
 import ./area { Area, nowhere }
 import ./picture { Edge, Opacity, Picture, Side, max_side, opacity_of }
 
-part proofs/scans
+part scans/crop, scans/spread, proofs/scans
 
 // A picture is cut into upright strips, and a mask has a bit for each pixel in one row of a strip.
 pub const strip_width = 64
@@ -160,92 +160,6 @@ fn last_masks(alpha: [u8], at: Size, width: Int) -> (u64, u64) {
 
 pub fn Scan.whole(self) -> Area { Area { left: 0, top: 0, right: @width, bottom: @height } }
 
-// Returns the scan that the pixels of `area` would have as a picture of their own.
-pub simd fn Scan.crop(self, area: Area) -> Scan {
-  require area.is_within(@whole()), not area.is_empty()
-  claim result.is_crop_of(self, area)
-
-  Scan {
-    width: area.width(),
-    height: area.height(),
-    visible: crop_masks(@visible, @height, area),
-    solid: crop_masks(@solid, @height, area),
-  }
-}
-
-// So nothing that's worked out from a crop can tell it from a separate picture of the same pixels.
-pub proof fn crop_is_like_a_picture(sheet: Scan, area: Area, separate: Scan) {
-  require area.is_within(sheet.whole()), not area.is_empty(), separate.is_crop_of(sheet, area)
-  claim sheet.crop(area) == separate
-
-  same_pixels_have_same_masks(sheet.crop(area), separate)
-}
-
-pub spec fn Scan.is_crop_of(self, sheet: Scan, area: Area) -> Bool {
-  @width == area.right - area.left and @height == area.bottom - area.top and every x in 0..@width {
-    every y in 0..@height {
-      @opacity_at(x, y) == sheet.opacity_at(area.left + x, area.top + y)
-    }
-  }
-}
-
-// `plane` has `height` masks for each strip. Nothing from outside `area` is kept, even in the bits
-// beyond its right edge.
-inline fn crop_masks(plane: [u64], height: Side, area: Area) -> List<u64> {
-  require not area.is_empty(), area.bottom <= height
-  require (area.right - 1) / strip_width * height + height <= plane.size
-  claim result.size == mask_count(area.width(), area.height())
-  claim every i in 0..result.size {
-    every j in 0..strip_width {
-      has_bit(result[i], j) == is_in_crop(plane, height, area, i, j)
-    }
-  }
-
-  claim has_columns(result, plane, height, area, area.width())
-
-  var cropped = List.filled(mask_count(area.width(), area.height()), u64(0))
-  for strip in 0..(area.width() + strip_width - 1) / strip_width {
-    invariant every i in 0..cropped.size {
-      every j in 0..strip_width {
-        has_bit(cropped[i], j)
-          == (i < strip * area.height() and is_in_crop(plane, height, area, i, j))
-      }
-    }
-
-    (left, start) = (area.left + strip * strip_width, strip * area.height())
-    columns = min(area.right - left, strip_width)
-    crop_strip(plane, height, left, area.top, columns, edit cropped[start..start + area.height()])
-  }
-
-  cropped
-}
-
-// Fills in one strip's masks, for `columns` pixels from column `left` of each row from `top` on.
-inline fn crop_strip(
-  plane: [u64],
-  height: Side,
-  left: Edge,
-  top: Edge,
-  columns: Int,
-  edit into: [u64],
-) {
-  require 0 < columns <= strip_width, top + into.size <= height
-  require (left + columns - 1) / strip_width * height + height <= plane.size
-  claim every y in 0..into.size {
-    every j in 0..strip_width {
-      has_bit(into[y], j) == (j < columns and is_set(plane, height, left + j, top + y))
-    }
-  }
-
-  // The columns come from two neighboring strips, or else these are the same one.
-  first = left / strip_width * height + top
-  last = (left + columns - 1) / strip_width * height + top
-  inside = columns_mask(0, columns)
-  for y in 0..into.size {
-    into[y] = joined(plane[first + y], plane[last + y], left % strip_width) & inside
-  }
-}
-
 // Returns the bits of `low` from `shift` up, followed by the lowest of `high`.
 inline fn joined(low: u64, high: u64, shift: Int) -> u64 {
   require 0 <= shift < strip_width
@@ -259,81 +173,6 @@ inline fn joined(low: u64, high: u64, shift: Int) -> u64 {
   }
 
   (low >> shift) | ((high <<% 1) <<% (strip_width - 1 - shift))
-}
-
-// How far pixels are spread at once. It's less than a strip, so only the next strips can reach one.
-pub type Step = Int where 0 < it < strip_width
-
-// Makes a clear pixel translucent if there's a visible one just `step` away, in any of the eight
-// directions.
-pub simd fn Scan.spread(edit self, step: Step) {
-  claim @width == old @width and @height == old @height
-  claim every x in 0..@width {
-    every y in 0..@height {
-      @is_visible(x, y) == (old self).is_visible_around(x, y, step)
-        and (@opacity_at(x, y) == :solid) == ((old self).opacity_at(x, y) == :solid)
-    }
-  }
-
-  var spread = List.filled(@visible.size, u64(0)), across = List.filled(@height, u64(0))
-  for strip in 0..(@width + strip_width - 1) / strip_width {
-    invariant every i in 0..spread.size {
-      every j in 0..strip_width {
-        has_bit(spread[i], j) == (i < strip * @height and @is_in_spread(step, i, j))
-      }
-    }
-
-    @spread_across(strip, step, edit across)
-    spread_down(across, step, edit spread[strip * @height..strip * @height + @height])
-  }
-
-  prove is_tidy(spread, @solid, @width, @height)
-
-  @visible = spread
-}
-
-// Whether this pixel is visible, or one of the eight that are `step` away.
-pub spec fn Scan.is_visible_around(self, x: Int, y: Int, step: Int) -> Bool {
-  @is_visible_across(x, y - step, step)
-    or @is_visible_across(x, y, step)
-    or @is_visible_across(x, y + step, step)
-}
-
-spec fn Scan.is_visible_across(self, x: Int, y: Int, step: Int) -> Bool {
-  @is_visible(x - step, y) or @is_visible(x, y) or @is_visible(x + step, y)
-}
-
-// Fills in one strip's masks, with what's visible spread `step` to the left and to the right.
-inline fn Scan.spread_across(self, strip: Int, step: Step, edit into: [u64]) {
-  require 0 <= strip, strip * strip_width < @width, into.size == @height
-  claim every y in 0..@height {
-    every j in 0..strip_width {
-      has_bit(into[y], j)
-        == (strip * strip_width + j < @width
-          and @is_visible_across(strip * strip_width + j, y, step))
-    }
-  }
-
-  (start, columns) = (strip * @height, @width - strip * strip_width)
-  inside = columns_mask(0, columns)
-  for y in 0..@height {
-    mask = @visible[start + y]
-    left = if strip > 0 { @visible[start - @height + y] } else { 0 }
-    right = if columns > strip_width { @visible[start + @height + y] } else { 0 }
-    into[y] = (joined(left, mask, strip_width - step) | mask | joined(mask, right, step)) & inside
-  }
-}
-
-// Fills in one strip's masks, with `rows` spread `step` up and down.
-inline fn spread_down(rows: [u64], step: Step, edit into: [u64]) {
-  require into.size == rows.size
-  claim every y in 0..rows.size {
-    into[y] == (rows[y] | (rows.get(y - step) else 0) | (rows.get(y + step) else 0))
-  }
-
-  for y in 0..rows.size { into[y] = rows[y] }
-  for y in step..rows.size { into[y] |= rows[y - step] }
-  for y in 0..rows.size - step { into[y] |= rows[y + step] }
 }
 
 pub fn Scan.row(self, y: Int) -> List<Run> {

@@ -1,7 +1,7 @@
 import random
 import ./plain/plan { trim }
 import ./plain/runs as plain
-import ./samples { Shade, any_area, cut_out, painting, sketch }
+import ./samples { Shade, any_area, painting, sketch }
 
 fn expect_plain_runs(picture: Picture) {
   scan = Scan(picture)
@@ -52,41 +52,5 @@ test "any area has the plain scan's bounds, and is solid only if that says so" (
     (bounds, expected) = (scan.visible_bounds(area), trim(plain_scan, area))
     expect bounds == (expected?.area else nowhere)
     if expected is some(rectangle) { expect scan.is_solid(bounds) == rectangle.is_solid }
-  }
-}
-
-test "a crop has the very masks that its pixels have as a picture" (seed: u32) {
-  picture = painting(seed)
-  var rng = random.new(seed)
-  for _ in 0..10 {
-    area = any_area(picture, edit rng)
-    expect Scan(picture).crop(area) == Scan(cut_out(picture, area))
-  }
-}
-
-test "a crop can start at any column, and end on either side of a strip's edge" {
-  var rng = random.new(1)
-  alpha = List.filled_by(194 * 3, _ => [u8(0), 128, 255][rng.below(3)])
-  (picture, width) = (Picture { width: 194, height: 3, alpha }, each(1, 63, 64, 65, 128, 129))
-  for left in 0..=picture.width - width {
-    area = Area { left, top: 1, right: left + width, bottom: 3 }
-    expect Scan(picture).crop(area) == Scan(cut_out(picture, area))
-  }
-}
-
-test "a spread goes in eight directions, stops at the edges, and makes nothing solid" {
-  var scan = Scan(sketch([".....", "...#.", ".....", "....."]))
-  scan.spread(2)
-  expect scan == Scan(sketch([".....", ".+.#.", ".....", ".+.+."]))
-}
-
-test "a spread crosses a strip's edge in both directions, and leaves no stray bit" {
-  (width, step) = (each(63, 64, 65, 128, 130), each(1, 2, 32, 63))
-  for lone in 0..width {
-    marks = List.filled_by(width, x => if x == lone { "#" } else { "." })
-    spread = List.filled_by(width, x => if (x - lone).abs() == step { "+" } else { marks[x] })
-    var scan = Scan(sketch([marks.join("")]))
-    scan.spread(step)
-    expect scan == Scan(sketch([spread.join("")]))
   }
 }
