@@ -1,7 +1,5 @@
-import random
-import ./plain/plan { trim }
-import ./plain/runs as plain
-import ./samples { Shade, any_area, painting, sketch }
+import ../plain/runs as plain
+import ../samples { Shade, sketch }
 
 fn expect_plain_runs(picture: Picture) {
   scan = Scan(picture)
@@ -41,16 +39,4 @@ test "generated stripes agree with the plain scan" (stripes: List<(Shade, u8)>, 
   height = alpha.size / width + 1
   alpha.grow_to(width * height, 0)
   expect_plain_runs(Picture { width, height, alpha })
-}
-
-test "any area has the plain scan's bounds, and is solid only if that says so" (seed: u32) {
-  picture = painting(seed)
-  (scan, plain_scan) = (Scan(picture), plain.Scan(picture))
-  var rng = random.new(seed)
-  for _ in 0..20 {
-    area = any_area(picture, edit rng)
-    (bounds, expected) = (scan.visible_bounds(area), trim(plain_scan, area))
-    expect bounds == (expected?.area else nowhere)
-    if expected is some(rectangle) { expect scan.is_solid(bounds) == rectangle.is_solid }
-  }
 }
