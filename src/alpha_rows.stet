@@ -17,6 +17,13 @@ const batch_size = 8 * 1024
 // A row's opacities are stored after this many zeros, which stand for the pixel left of the first.
 const lead = strip_width
 
+// The filters, by the numbers that the PNG standard gives them.
+const no_filter = 0
+const sub_filter = 1
+const up_filter = 2
+const average_filter = 3
+const paeth_filter = 4
+
 // The size of a stored row, with the byte that names its filter.
 pub fn stored_size(width: Side) -> Int { 1 + 4 * width }
 
@@ -171,18 +178,18 @@ inline fn unfilter(filter: u8, pixels: [u8], width: Side, above: [u8], edit row:
   claim if result { follow_up_to(lead + width, filter, pixels, above, row) }
 
   match filter {
-    0 | 2 => {
-      kept: u8 = if filter == 2 { 255 } else { 0 }
+    alpha_rows.no_filter | alpha_rows.up_filter => {
+      kept: u8 = if filter == up_filter { 255 } else { 0 }
       for strip in 1..row.size / strip_width {
         at = strip * strip_width
         added = alphas_of(pixels, at - lead)
         for k in 0..strip_width { row[at + k] = added[k] +% (above[at + k] & kept) }
         prove every i in at..at + strip_width {
-          row[i] == pixels[4 * (i - lead) + 3] +% if filter == 2 { above[i] } else { 0 }
+          row[i] == pixels[4 * (i - lead) + 3] +% if filter == up_filter { above[i] } else { 0 }
         }
       }
     }
-    1 => {
+    alpha_rows.sub_filter => {
       var sums = [u8(0); strip_width]
       for strip in 1..row.size / strip_width {
         invariant row[lead - 1] == 0 and sums[strip_width - 1] == row[strip * strip_width - 1]
@@ -193,8 +200,8 @@ inline fn unfilter(filter: u8, pixels: [u8], width: Side, above: [u8], edit row:
         for k in 0..strip_width { row[at + k] = sums[k] }
       }
     }
-    3 => unfilter_edges(true, pixels, width, above, edit row)
-    4 => unfilter_edges(false, pixels, width, above, edit row)
+    alpha_rows.average_filter => unfilter_edges(average_filter, pixels, width, above, edit row)
+    alpha_rows.paeth_filter => unfilter_edges(paeth_filter, pixels, width, above, edit row)
     else => return false
   }
 
@@ -235,16 +242,24 @@ inline fn add_shifted(values: Strip, by_lanes: Size) -> Strip {
 
 const group_size = 8
 
+type EdgeFilter = Int where average_filter <= it <= paeth_filter
+
 // With the average and Paeth filters, each pixel waits for the one to its left. But most of a
 // sprite is the same as the row above, and stays so until the filter has something to add, or, for
 // an average, until the row above changes. So only the groups of pixels near an edge are worked
 // out.
-inline fn unfilter_edges(is_average: Bool, pixels: [u8], width: Side, above: [u8], edit row: [u8]) {
+inline fn unfilter_edges(
+  filter: EdgeFilter,
+  pixels: [u8],
+  width: Side,
+  above: [u8],
+  edit row: [u8],
+) {
   require above.size == row.size
   proved require is_ready(row, width), 4 * width + slack <= pixels.size
-  claim row[lead - 1] == 0 and follow_up_to(lead + width, 4 - Int(is_average), pixels, above, row)
+  claim row[lead - 1] == 0 and follow_up_to(lead + width, filter, pixels, above, row)
 
-  spec filter = 4 - Int(is_average)
+  is_average = filter == average_filter
   var left: u8 = 0
   for strip in 1..row.size / strip_width {
     invariant strip * strip_width >= lead + width or left == row[strip * strip_width - 1]
@@ -284,7 +299,7 @@ inline fn unfilter_edges(is_average: Bool, pixels: [u8], width: Side, above: [u8
       }
 
       if x >= end { break }
-      left = unfilter_group(is_average, pixels, above, edit row, at + x, left)
+      left = unfilter_group(filter, pixels, above, edit row, at + x, left)
       edges &= ~(u64((1 << group_size) - 1) <<% x)
       x += group_size
       if x >= end { break }
@@ -294,7 +309,7 @@ inline fn unfilter_edges(is_average: Bool, pixels: [u8], width: Side, above: [u8
 
 // Works out the group of pixels from `row[at]`, and returns the last of them.
 inline fn unfilter_group(
-  is_average: Bool,
+  filter: EdgeFilter,
   pixels: [u8],
   above: [u8],
   edit row: [u8],
@@ -308,7 +323,7 @@ inline fn unfilter_group(
   claim result == row[at + group_size - 1]
   claim every i in 0..row.size { at <= i < at + group_size or row[i] == (old row)[i] }
   claim if first_left == (old row)[at - 1] {
-    every i in at..at + group_size { follows(4 - Int(is_average), pixels, above, row, i) }
+    every i in at..at + group_size { follows(filter, pixels, above, row, i) }
   }
 
   group = pixels[4 * (at - lead)..4 * (at - lead + group_size)]
@@ -318,7 +333,7 @@ inline fn unfilter_group(
   for k in 0..group_size {
     invariant left == if k == 0 { first_left } else { out[k - 1] }
 
-    left = if is_average {
+    left = if filter == average_filter {
       add_average(group[4 * k + 3], left, upper[k + 1])
     } else {
       group[4 * k + 3] +% paeth(left, upper[k + 1], upper[k])
@@ -332,14 +347,14 @@ inline fn unfilter_group(
 
 // `left` comes in last, since it's what each pixel waits for.
 inline fn add_average(added: u8, left: u8, above: u8) -> u8 {
-  claim result == (added + predicted(3, left, above, 0)) % 256
+  claim result == (added + predicted(average_filter, left, above, 0)) % 256
 
   u8.wrap((2 * Int(added) + above + left) >> 1)
 }
 
 // The same as the standard's predictor, in fewer steps.
 inline fn paeth(left: u8, above: u8, corner: u8) -> u8 {
-  claim result == predicted(4, left, above, corner)
+  claim result == predicted(paeth_filter, left, above, corner)
 
   turn = 3 * Int(corner) - above - left
   (low, high) = (min(left, above), max(left, above))

@@ -11,7 +11,7 @@ const lanes = 32
 
 type Position = i16 where it >= 0
 
-// Boxes in the form that vectors want. Lanes that aren't used hold empty boxes.
+// Boxes in the form that vectors want. Spare lanes hold empty boxes, or repeat the last.
 data Bundle {
   lefts: [Position; lanes] = [0; lanes],
   tops: [Position; lanes] = [0; lanes],
@@ -66,7 +66,8 @@ pub fn Blocks.new(scan: Scan, bounds: Area, is_solid: Bool) -> Blocks {
   Blocks { is_solid, bounds, towers, listing }
 }
 
-// Each call starts a new bundle.
+// Each call starts a new bundle. The blocks have to be in order of their bottom edge, as
+// `Towers.find_more` gives them.
 simd fn Listing.add(edit self, blocks: [Block]) {
   proved require @is_sound(), @count + blocks.size <= 1 << 32
   proved require every block in blocks {
@@ -81,6 +82,7 @@ simd fn Listing.add(edit self, blocks: [Block]) {
     if group.size == lanes {
       for k in 0..lanes { bundle.set(k, group[k]) }
     } else {
+      // Repeating the last block, unlike an empty box, leaves the box around them all as it is.
       for k in 0..lanes { bundle.set(k, group[min(k, group.size - 1)]) }
     }
 
@@ -89,10 +91,12 @@ simd fn Listing.add(edit self, blocks: [Block]) {
     lane = page.bundles.size
     if lane == 0 { page.bundles.reserve_exact(lanes) }
     page.bundles.push(bundle)
-    var left = i16.max_value(), top = i16.max_value(), right = i16(0), bottom = i16(0)
+    var left = i16.max_value(), top = i16.max_value(), right = i16(0)
     for k in 0..lanes { left = min(left, bundle.lefts[k]) }
     for k in 0..lanes { top = min(top, bundle.tops[k]) }
     for k in 0..lanes { right = max(right, bundle.rights[k]) }
+
+    // The blocks are in order, so none ends lower than the last.
     bottom = bundle.bottoms[lanes - 1]
     (page.hulls.lefts[lane], page.hulls.tops[lane]) = (left, top)
     (page.hulls.rights[lane], page.hulls.bottoms[lane]) = (right, bottom)

@@ -143,9 +143,13 @@ inline fn cells_around(scan: Scan, area: Area, core: Area) -> Cells {
   xs = [area.left, core.left, core.right, area.right]
   ys = [area.top, core.top, core.bottom, area.bottom]
 
-  // The core often touches the area's edges, and then there are few cells to look at.
-  columns = 2 + Int(area.left < core.left) + 4 * Int(core.right < area.right)
-  rows = 8 + Int(area.top < core.top) + 64 * Int(core.bottom < area.bottom)
+  // The core often touches the area's edges, and then there are few cells to look at. `wanted` has
+  // a bit for each, in rows of three. `columns` is one such row, and `rows` has the first bit of
+  // each row that isn't empty, so their product repeats `columns` in those rows, with no branch.
+  columns = 0b010 + 0b001 * Int(area.left < core.left) + 0b100 * Int(core.right < area.right)
+  rows = 0b000_001_000
+    + 0b000_000_001 * Int(area.top < core.top)
+    + 0b001_000_000 * Int(core.bottom < area.bottom)
   var cells = Cells {}, wanted = u64(columns * rows - (1 << core_cell))
   while wanted != 0 {
     invariant wanted < 1 << 9 and cells.are_within(area)

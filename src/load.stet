@@ -11,7 +11,7 @@ import ./picture { Picture }
 import ./png
 import ./png_chunks { pixel_data }
 import ./png_stream { PngStream, is_file_of }
-import ./scans { Scan }
+import ./scans { Scan, strip_width }
 import ./source { Source }
 
 // Large enough to make system calls cheap, and small enough to stay in a core's cache.
@@ -98,9 +98,10 @@ fn Loader.stream(edit self, source: Source, size: Size) -> Scan? {
 
   claim if fails and source is :bytes(file) { not pgm.is_whole(file) }
 
+  // The spare bytes let the last strip of a PGM's row be loaded whole.
   loaded = min(size, piece_size)
-  if @buffer.is_empty() { @buffer.reserve_exact(piece_size + 64) }
-  @buffer.grow_to(loaded + 64, 0)
+  if @buffer.is_empty() { @buffer.reserve_exact(piece_size + strip_width) }
+  @buffer.grow_to(loaded + strip_width, 0)
   if not source.fill(0, edit @buffer[..loaded]) { return none }
   if png.is_png(@buffer[..loaded]) { return @pngs.scan(source, size, edit @buffer, loaded) }
 

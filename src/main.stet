@@ -24,6 +24,9 @@ import ./towers { out_of_ids }
 // The most pictures that a core takes at once. They share its buffers, and are printed together.
 const largest_batch = 64
 
+// Batches stay small enough to make this many, so that the cores finish at about the same time.
+const fewest_batches = 64
+
 // Output is gathered until there's this much, or until its batch ends.
 const write_size = 64 * 1024
 
@@ -50,7 +53,8 @@ fn Options.has_sheets(self) -> Bool { @grid is not none or @atlas }
 // A short list is dealt out a picture at a time, so that every core gets some. So are runs and
 // sheets, since a batch of those could fill the memory while it waits to be printed.
 fn Options.batch_size(self) -> Size {
-  if @format is :runs or @has_sheets() { 1 } else { (@files.size / 64).clamp(1, largest_batch) }
+  if @format is :runs or @has_sheets() { return 1 }
+  (@files.size / fewest_batches).clamp(1, largest_batch)
 }
 
 // Whether `shown` and `drawn` are for these pixels, with the margin and budget that were asked for.

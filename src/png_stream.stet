@@ -15,6 +15,10 @@ const best_compression = 1032
 // The largest texture that phones take, whose masks are 64 MB.
 const most_pixels = 16_384 * 16_384
 
+// A wide picture's rows are unfiltered in two bytes for each column, which is what the masks of
+// this many rows take. So a shorter picture counts as this tall, or its rows could ask for more.
+const least_counted_rows = 8
+
 // Decompressing in one call is a quarter quicker, while the result fits in a core's cache.
 const largest_whole = 1200 * 1024
 
@@ -71,7 +75,8 @@ pub fn PngStream.scan(
   // header is only believed here if the file is long enough, and it doesn't ask for much.
   row_size = stored_size(header.width)
   if i128(row_size) * header.height > i128(size) * best_compression { return none }
-  if header.width.round_up(strip_width) > most_pixels / max(header.height, 8) { return none }
+  counted_rows = max(header.height, least_counted_rows)
+  if header.width.round_up(strip_width) > most_pixels / counted_rows { return none }
   var rows = AlphaRows(Scan.blank(header.width, header.height))
   var window = Window(source, size, loaded, header_size)
   if row_size * header.height <= @whole_limit {
