@@ -1,4 +1,4 @@
-// Writes the load that the program is tuned on: numbered sprites, each as an RGBA PNG and as a PGM.
+// Writes the load that README.md's timings are for: numbered sprites, each as an RGBA PNG and as a PGM.
 //
 //     cc -O2 bench/make_sprites.c -o tmp/make_sprites -lpng -lm && tmp/make_sprites FOLDER 0 20000
 //

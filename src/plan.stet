@@ -13,13 +13,14 @@ import ./scans { Scan }
 import ./towers { out_of_ids }
 
 // A rectangle's largest solid block, and its largest clear one.
-type Cores = [Area; 2]
+type LargestBlocks = [Area; 2]
 
 // No rectangle contains these, so the first has to look for its own.
-const unknown_cores: Cores = [Area { left: 0, top: 0, right: max_side, bottom: max_side }; 2]
+const unknown_blocks: LargestBlocks =
+  [Area { left: 0, top: 0, right: max_side, bottom: max_side }; 2]
 
 // The best offer for the rectangle at `index`. Each rectangle has at most one in the queue.
-data Candidate { index: Int, offer: Offer, cores: Cores }
+data Candidate { index: Int, offer: Offer, largest: LargestBlocks }
 
 // `blocks` has the solid ones and then the clear, which are found in the first rectangle.
 type Planner { queue: Heap<Candidate> = Heap(), cutter: Cutter, blocks: List<Blocks> = [] }
@@ -45,7 +46,7 @@ pub fn plan(scan: Scan, budget: Budget) -> List<Rectangle> {
   claim every rectangle in result { rectangle.suits(scan) }
 
   var cover = Cover(scan, budget), planner = Planner { cutter: Cutter() }
-  if not cover.rectangles.is_empty() { planner.consider(cover, 0, unknown_cores) }
+  if not cover.rectangles.is_empty() { planner.consider(cover, 0, unknown_blocks) }
   while cover.spare() > 0 and planner.queue.pop(comes_first) is some(candidate) {
     invariant planner.suits(cover) and cover.scan == scan and cover.budget == budget
 
@@ -57,12 +58,12 @@ pub fn plan(scan: Scan, budget: Budget) -> List<Rectangle> {
 
     // An offer may no longer fit the budget. Its rectangle then stays, and gets a smaller offer.
     _ = cover.split(candidate.index, candidate.offer.split)
-    planner.consider(cover, candidate.index, candidate.cores)
+    planner.consider(cover, candidate.index, candidate.largest)
     for index in size_before..cover.rectangles.size {
       invariant planner.suits(cover)
         and every later in index..cover.rectangles.size { planner.offers_for(later) == 0 }
 
-      planner.consider(cover, index, candidate.cores)
+      planner.consider(cover, index, candidate.largest)
     }
   }
 
@@ -70,7 +71,7 @@ pub fn plan(scan: Scan, budget: Budget) -> List<Rectangle> {
 }
 
 // `outer` has the largest blocks of the rectangle that this one was split from.
-fn Planner.consider(edit self, cover: Cover, index: Int, outer: Cores) {
+fn Planner.consider(edit self, cover: Cover, index: Int, outer: LargestBlocks) {
   proved require 0 <= index < cover.rectangles.size, @suits(cover), @offers_for(index) == 0
   claim @suits(cover)
   claim every other: Int {
@@ -80,7 +81,7 @@ fn Planner.consider(edit self, cover: Cover, index: Int, outer: Cores) {
   (scan, rectangle) = (cover.scan, cover.rectangles[index])
   if rectangle.is_solid or cover.spare() == 0 { return }
   area = rectangle.area
-  var best = @cutter.best_cut(scan, area), cores = outer
+  var best = @cutter.best_cut(scan, area), largest = outer
 
   // Any two rectangles can be parted by a straight cut, so carving only helps with room for more.
   if cover.spare() > 1 {
@@ -93,12 +94,14 @@ fn Planner.consider(edit self, cover: Cover, index: Int, outer: Cores) {
       invariant if best is some(offer) { offer.split.fits(area) }
 
       // A block that the split left whole is still the largest.
-      if not cores[kind].is_within(area) { cores[kind] = blocks.largest(scan, area) }
-      best = better(best, best_carve(scan, area, cores[kind], blocks.is_solid, cover.spare()))
+      if not largest[kind].is_within(area) { largest[kind] = blocks.largest(scan, area) }
+      best = better(best, best_carve(scan, area, largest[kind], blocks.is_solid, cover.spare()))
     }
   }
 
-  if best is some(offer) { @queue.push(Candidate { index, offer, cores }, comes_first) }
+  if best is some(offer) {
+    @queue.push(Candidate { index, offer, largest }, comes_first)
+  }
 }
 
 fn comes_first(a: Candidate, b: Candidate) -> Bool { a.offer.beats(b.offer) }

@@ -11,7 +11,8 @@ pub data Unusual {}
 // A part of the buffer.
 pub data Piece { start: Size, end: Size }
 
-type Place = between_chunks | in_data | in_skipped | in_last
+// Which kind of chunk the reader is in, if any.
+type ChunkState = between_chunks | in_data | in_skipped | in_last
 
 // The buffer holds the file's bytes from `start` up to `end`, and `at` is the next to be used.
 // Within a chunk, `checksum` covers what's before `at`, and `remaining` bytes of its body are left.
@@ -21,7 +22,7 @@ pub type Window {
   start: Size = 0,
   end: Size,
   at: Size,
-  place: Place = :between_chunks,
+  chunk_state: ChunkState = :between_chunks,
   stage: Stage = :after_header,
   remaining: u32 = 0,
   checksum: u32 = 0,
@@ -45,14 +46,14 @@ pub spec fn Window.shows(self, buffer: [u8], file: [u8]) -> Bool {
 
 // The compressed pixels that are still to come, or none if the rest of the file is damaged.
 pub spec fn Window.data_left(self, file: [u8]) -> [u8]? {
-  if @place is :between_chunks { return data_from(file, @at, @stage) }
+  if @chunk_state is :between_chunks { return data_from(file, @at, @stage) }
   end = @at + @remaining
   if end + 4 > file.size or number_at(file, end) != crc.crc32_of(@checksum, file[@at..end]) {
     return none
   }
 
-  if @place is :in_last { return some([]) }
-  if @place is :in_data {
+  if @chunk_state is :in_last { return some([]) }
+  if @chunk_state is :in_data {
     joined(file[@at..end], data_from(file, end + 4, @stage))
   } else {
     data_from(file, end + 4, @stage)
@@ -81,23 +82,23 @@ pub fn Window.next_data(edit self, edit buffer: [u8]) -> Piece? {
       }
     }
 
-    if @place is :between_chunks {
+    if @chunk_state is :between_chunks {
       @open_chunk(edit buffer)
     } else if @remaining > 0 {
       piece = @pass_piece(edit buffer)
-      if @place is :in_data { return piece }
+      if @chunk_state is :in_data { return piece }
     } else {
       tail = @advance(4, edit buffer)
       if buffer.load_be32(tail) != @checksum { fail Unusual {} }
       proof crc.crc32_of_concatenation(@checksum, [], [])
-      if @place is :in_last { return none }
-      @place = :between_chunks
+      if @chunk_state is :in_last { return none }
+      @chunk_state = :between_chunks
     }
   }
 }
 
 fn Window.open_chunk(edit self, edit buffer: [u8]) {
-  proved require @fits(buffer), @place is :between_chunks
+  proved require @fits(buffer), @chunk_state is :between_chunks
   claim if succeeds { @fits(buffer) and identical(@source, old @source) }
   claim every file: List<u8> {
     if succeeds and @source.holds(file) and (old self).shows(old buffer, file) {
@@ -107,7 +108,7 @@ fn Window.open_chunk(edit self, edit buffer: [u8]) {
 
   head = @advance(8, edit buffer)
   name = buffer[head + 4..head + 8]
-  @place = if name == "IDAT" {
+  @chunk_state = if name == "IDAT" {
     :in_data
   } else if name == "IEND" {
     :in_last
@@ -123,9 +124,9 @@ fn Window.open_chunk(edit self, edit buffer: [u8]) {
 
 // Moves past some of a chunk's body, and returns where that is in the buffer.
 fn Window.pass_piece(edit self, edit buffer: [u8]) -> Piece {
-  proved require @fits(buffer), @remaining > 0, @place is not :between_chunks
+  proved require @fits(buffer), @remaining > 0, @chunk_state is not :between_chunks
   claim if succeeds {
-    @fits(buffer) and identical(@source, old @source) and @place == old @place
+    @fits(buffer) and identical(@source, old @source) and @chunk_state == old @chunk_state
   }
 
   claim if succeeds { result.start <= result.end <= buffer.size }
@@ -133,7 +134,7 @@ fn Window.pass_piece(edit self, edit buffer: [u8]) -> Piece {
     if succeeds and @source.holds(file) and (old self).shows(old buffer, file) {
       @shows(buffer, file)
         and (old self).data_left(file)
-          == if @place is :in_data {
+          == if @chunk_state is :in_data {
             joined(buffer[result.start..result.end], @data_left(file))
           } else {
             @data_left(file)

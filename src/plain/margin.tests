@@ -1,4 +1,4 @@
-// The margin as the ticket words it, painted around one visible pixel at a time.
+// A plain model of the margin, which paints a square around one visible pixel at a time.
 import ../picture { Picture }
 
 pub fn plain_margin(picture: Picture, margin: Int) -> Picture {

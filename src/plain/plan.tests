@@ -1,5 +1,5 @@
-// The planner as it was before it was tuned, which walks each area's runs again for every question.
-// The tuned one has to choose the same rectangles, even where two choices save the same.
+// A plain model of the planner, which walks each area's runs again for every question.
+// The real one has to choose the same rectangles, even where two choices save the same.
 import ../area { Area }
 import ../cover { Rectangle, Split }
 import ../picture { Opacity, Picture }
