@@ -16,9 +16,10 @@ import ./output { Output }
 import ./pgm { PgmError }
 import ./plan { plan }
 import ./png_chunks { PngError }
-import ./report { Tally }
+import ./report
 import ./rounds { Round, Sharing }
 import ./scans { Scan }
+import ./tallies { Tally }
 import ./towers { out_of_ids }
 
 // The most pictures that a core takes at once. They share its buffers, and are printed together.

@@ -1,6 +1,6 @@
 // What the work on files produces, while it waits to be printed.
 import ./output { Output }
-import ./report { Tally }
+import ./tallies { Tally }
 
 // What's kept takes memory from the file that's being tried again.
 const most_kept_bytes = 1024 * 1024

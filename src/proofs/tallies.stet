@@ -1,5 +1,5 @@
 // Why adding up the rectangles' sizes counts their pixels.
-part of report
+part of tallies
 
 // How many times the first `columns` pixels of row `y` are drawn in one way.
 spec fn draws_in_row(rectangles: [Rectangle], is_solid: Bool, columns: Int, y: Int) -> Int {
