@@ -1,4 +1,3 @@
-// sprite-trim [--budget N] [--margin N] [--format text|json|runs] [--grid WxH | --atlas] FILE...
 import cli
 import cores
 import io
@@ -6,11 +5,12 @@ import json
 import system
 import tasks
 import ./atlas { Atlas, AtlasError }
-import ./cover { Budget, Rectangle }
+import ./command_line { Options, read_options }
+import ./cover { Rectangle }
 import ./frame { Frame, in_groups }
 import ./grid { Grid }
 import ./load { Loader, UnknownFormat }
-import ./margin { Margin, draws_margin, has_margin, with_margin }
+import ./margin { draws_margin, has_margin, with_margin }
 import ./outcome { Finished, Kept, LateWork, Outcome }
 import ./output { Output }
 import ./pgm { PgmError }
@@ -31,43 +31,21 @@ const fewest_batches = 64
 // Output is gathered until there's this much, or until its batch ends.
 const write_size = 64 * 1024
 
-// Covers each sprite with a few rectangles, and reports the drawing area saved.
-data Options {
-  files: Files,            // PNG or binary PGM pictures, or - for standard input
-  budget: Budget = 8,      // the most rectangles for one picture or frame
-  margin: Margin = 0,      // also draw the pixels within N of a visible one, for texture filtering
-  format: Format = :text,  // json prints a line for each picture, and runs lists each row's runs
-  grid: Grid?,             // cut each picture into frames of this size
-  atlas: Bool,             // each FILE is a JSON description of a picture's frames
-} where grid is none or not atlas, "--grid and --atlas can't be used together"
-
-Options is cli.Cli {
-  files as "FILE",
-  budget as "-b --budget N",
-  margin as "--margin N",
-  format as "-f --format",
-  grid as "--grid WxH"
-}
-
-fn Options.has_sheets(self) -> Bool { @grid is not none or @atlas }
-
 // A short list is dealt out a picture at a time, so that every core gets some. So are runs and
 // sheets, since a batch of those could fill the memory while it waits to be printed.
-fn Options.batch_size(self) -> Size {
-  if @format is :runs or @has_sheets() { return 1 }
-  (@files.size / fewest_batches).clamp(1, largest_batch)
+fn batch_size(options: Options) -> Size {
+  if options.format is :runs or options.has_sheets() { return 1 }
+  (options.files.size / fewest_batches).clamp(1, largest_batch)
 }
 
 // Whether `shown` and `drawn` are for these pixels, with the margin and budget that were asked for.
-spec fn Options.are_met(self, pixels: Scan, shown: Scan, drawn: [Rectangle]) -> Bool {
-  has_margin(shown, pixels, @margin)
-    and (@margin > 0 or shown == pixels)
-    and draws_margin(drawn, pixels, @margin)
-    and drawn.size <= @budget
+spec fn meets(options: Options, pixels: Scan, shown: Scan, drawn: [Rectangle]) -> Bool {
+  has_margin(shown, pixels, options.margin)
+    and (options.margin > 0 or shown == pixels)
+    and draws_margin(drawn, pixels, options.margin)
+    and drawn.size <= options.budget
 }
 
-type Files = List<cli.FileOrDash> where it.size > 0
-type Format = text | json | runs
 type Refusal { message: Text }
 
 // The work has to be done again, when nothing else is under way.
@@ -78,11 +56,11 @@ fn process(edit loader: Loader, file: cli.FileOrDash, options: Options) -> Outco
 
   // What's printed is the picture that was just loaded. Its runs are listed with no margin.
   claim before report.as_text(_, shown, drawn, at) {
-    last load returned loaded and at is none and options.are_met(loaded, shown, drawn)
+    last load returned loaded and at is none and meets(options, loaded, shown, drawn)
   }
 
   claim before report.as_json(_, shown, drawn, at) {
-    last load returned loaded and at is none and options.are_met(loaded, shown, drawn)
+    last load returned loaded and at is none and meets(options, loaded, shown, drawn)
   }
 
   claim before report.add_runs(_, _, shown, at) {
@@ -215,14 +193,14 @@ fn trim_frame(
     last Frame.cut_from returned cut
       and frame.is_shown_by(cut, sheet)
       and at == frame
-      and options.are_met(cut, shown, drawn)
+      and meets(options, cut, shown, drawn)
   }
 
   claim before report.as_json(_, shown, drawn, at) {
     last Frame.cut_from returned cut
       and frame.is_shown_by(cut, sheet)
       and at == frame
-      and options.are_met(cut, shown, drawn)
+      and meets(options, cut, shown, drawn)
   }
 
   claim before report.add_runs(_, _, shown, at) { at == frame and frame.is_shown_by(shown, sheet) }
@@ -367,7 +345,7 @@ fn finish(start: Size, end: Size, options: Options, sharing: Sharing) -> Finishe
 // Prints the rest of a round. If a file is postponed, the output that's waiting behind it is
 // dropped, since that holds memory.
 fn print_round(take progress: Progress, round: Round, options: Options) -> Progress {
-  (first, size) = (progress.files, if round.sharing is :files { options.batch_size() } else { 1 })
+  (first, size) = (progress.files, if round.sharing is :files { batch_size(options) } else { 1 })
   cores.fold(
     List.filled_by((round.end - first).ceil_div(size), i => first + i * size),
     :in_order,
@@ -383,7 +361,7 @@ fn print_files(options: Options) -> Progress {
 
   // A postponed file starts a stretch of files that share nothing. Each stretch is twice as long as
   // the last, so that little work is dropped even if no two files fit together.
-  var progress = Progress {}, stretch = cores.count() * options.batch_size(), stretch_end = 0
+  var progress = Progress {}, stretch = cores.count() * batch_size(options), stretch_end = 0
   for round in rounds.divide(sizes, options.has_sheets(), 2 * cores.count()) {
     while progress.files < round.end {
       if LateWork.remove(progress.files) is some(finished) {
@@ -416,10 +394,6 @@ fn run(options: Options) -> u8 {
 }
 
 pub fn main() -> u8 {
-  options = cli.read<Options>("sprite-trim") catch e { return cli.report(e) }
-  if options.files.count(file => file.path() is none) > 1 {
-    return cli.report(cli.invalid("sprite-trim", "standard input can only be read once"))
-  }
-
+  options = read_options() catch e { return cli.report(e) }
   run(options) catch e { io.report(3, "sprite-trim: the output is incomplete: {e}") }
 }
