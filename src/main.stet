@@ -11,8 +11,8 @@ import ./frame { Frame, in_groups }
 import ./grid { Grid }
 import ./load { Loader, UnknownFormat }
 import ./margin { draws_margin, has_margin, with_margin }
-import ./outcome { Finished, Kept, LateWork, Outcome }
-import ./output { Output }
+import ./outcome { Finished, Kept, LateWork }
+import ./output { Outcome, Output, Totals, print_outcomes, print_total }
 import ./pgm { PgmError }
 import ./plan { plan }
 import ./png_chunks { PngError }
@@ -27,9 +27,6 @@ const largest_batch = 64
 
 // Batches stay small enough to make this many, so that the cores finish at about the same time.
 const fewest_batches = 64
-
-// Output is gathered until there's this much, or until its batch ends.
-const write_size = 64 * 1024
 
 // A short list is dealt out a picture at a time, so that every core gets some. So are runs and
 // sheets, since a batch of those could fill the memory while it waits to be printed.
@@ -67,10 +64,10 @@ fn process(edit loader: Loader, file: cli.FileOrDash, options: Options) -> Outco
     last load returned loaded and shown == loaded and at is none
   }
 
-  scan = load(edit loader, file.text(), file.path()) catch e { return :failed(e.message) }
+  scan = load(edit loader, file.text(), file.path()) catch e { return :refused(e.message) }
   var output = Output()
   tally = trim(edit output, file.text(), scan, options)
-  :done(output, tally, 1)
+  :trimmed(output, tally, 1)
 }
 
 fn process_grid(
@@ -174,7 +171,7 @@ fn trim_group(name: Str, sheet: Scan, frames: [Frame], options: Options) -> Outc
 
   // A sheet can have so many groups that even their short pages mustn't be copied.
   output.end_page()
-  :done(output, tally, frames.size)
+  :trimmed(output, tally, frames.size)
 }
 
 fn trim_frame(
@@ -243,41 +240,15 @@ fn load(edit loader: Loader, name: Str, path: Path?) -> Scan {
   }
 }
 
-// What has been printed so far. The exit code is 1 if any picture couldn't be read.
-type Progress { files: Size = 0, total: Tally = Tally {}, sprites: Int = 0, exit_code: u8 = 0 }
+// What has been printed so far.
+type Progress { files: Size = 0, totals: Totals = Totals {} }
 
 // A round got only this far, because its next file was postponed.
 type CutShort { progress: Progress }
 
 fn Progress.print(edit self, finished: Finished) {
   @files += finished.files
-  var unwritten = ""
-  for outcome in finished.outcomes {
-    match outcome {
-      :done(output, tally, sprites) => {
-        for page in output.pages { gather(edit unwritten, page) }
-        gather(edit unwritten, output.rest)
-        @total.add(tally)
-        @sprites += sprites
-      }
-      :failed(message) => {
-        write(edit unwritten)
-        @exit_code = io.report(1, "sprite-trim: {system.unquoted_line(message)}")
-      }
-    }
-  }
-
-  write(edit unwritten)
-}
-
-fn gather(edit unwritten: Text, text: Str) {
-  unwritten.add(text)
-  if unwritten.size >= write_size { write(edit unwritten) }
-}
-
-fn write(edit text: Text) {
-  if not text.is_empty() { io.write_stdout(text) }
-  text.clear()
+  @totals.add(print_outcomes(finished.outcomes))
 }
 
 fn process_batch(files: [cli.FileOrDash], options: Options, sharing: Sharing) -> List<Outcome> {
@@ -287,7 +258,7 @@ fn process_batch(files: [cli.FileOrDash], options: Options, sharing: Sharing) ->
   claim if sharing is :pipes | :nothing { succeeds }
 
   if files is [file] {
-    return process_file(file, options, sharing) catch Refusal(e) { [:failed(e.message)] }
+    return process_file(file, options, sharing) catch Refusal(e) { [:refused(e.message)] }
   }
 
   tasks.isolated(() => process_together(files, options)) catch _ { fail Postponed {} }
@@ -385,12 +356,11 @@ fn print_files(options: Options) -> Progress {
 // Returns the exit code.
 fn run(options: Options) -> u8 {
   progress = with LateWork = Kept() { print_files(options) }
-  if options.format is :text and progress.sprites > 1 {
-    noun = if options.has_sheets() { "frames" } else { "pictures" }
-    io.write_stdout("{progress.sprites} {noun}: {progress.total.summary()}\n")
+  if options.format is :text {
+    print_total(progress.totals, if options.has_sheets() { "frames" } else { "pictures" })
   }
 
-  progress.exit_code
+  if progress.totals.refusals > 0 { 1 } else { 0 }
 }
 
 pub fn main() -> u8 {

@@ -1,7 +1,10 @@
+import ./output { Output }
+import ./tallies { Tally }
+
 fn of_size(bytes: Size) -> Finished {
   var output = Output()
   output.add("x".repeat(bytes))
-  Finished { files: 1, outcomes: [:done(output, Tally {}, 1)] }
+  Finished { files: 1, outcomes: [:trimmed(output, Tally {}, 1)] }
 }
 
 test "late work is kept up to a megabyte in all" {
@@ -17,7 +20,7 @@ test "late work is kept up to a megabyte in all" {
 
 test "late work that failed is done again" {
   var kept = Kept(), finished = of_size(1)
-  finished.outcomes.push(:failed("canceled"))
+  finished.outcomes.push(:refused("canceled"))
   kept.offer(0, finished)
   expect kept.is_empty()
 }

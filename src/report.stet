@@ -8,8 +8,6 @@ import ./output { Output }
 import ./scans { Scan }
 import ./tallies { Tally }
 
-const piece_size = 4096
-
 // Only rectangles that keep the rules can be printed.
 spec fn is_cover(rectangles: [Rectangle], scan: Scan) -> Bool {
   draws_once(rectangles, scan) and every rectangle in rectangles { rectangle.suits(scan) }
@@ -94,25 +92,23 @@ fn place_in_file(area: Area, frame: Frame?) -> Place {
   Place { x: left + area.left, y: top + area.top, width: area.width(), height: area.height() }
 }
 
-// The runs can take far more memory than the picture, so they're added a piece at a time.
+// The runs can take far more memory than the picture, so they go straight into the output's pages.
 pub fn add_runs(edit out: Output, name: Str, scan: Scan, frame: Frame? = none) {
   proved require is_sized_for(scan, frame)
 
-  var text = heading(name, scan, frame)
+  out.add(heading(name, scan, frame))
   for y in 0..scan.height {
-    text.add("  row {(frame?.top else 0) + y}:")
+    out.add("  row ")
+    out.add_number((frame?.top else 0) + y)
     for run in scan.row(y) {
-      text.add("{if run.left == 0 { " " } else { ", " }}{run.right - run.left} {run.opacity.name}")
-      if text.size >= piece_size {
-        out.add(text)
-        text.clear()
-      }
+      out.add(if run.left == 0 { ": " } else { ", " })
+      out.add_number(run.right - run.left)
+      out.add(" ")
+      out.add(run.opacity.name)
     }
 
-    text.push('\n')
+    out.add("\n")
   }
-
-  out.add(text)
 }
 
 fn heading(name: Str, scan: Scan, frame: Frame?) -> Text {
