@@ -17,23 +17,10 @@ import ./pgm { PgmError }
 import ./plan { plan }
 import ./png_chunks { PngError }
 import ./report
-import ./rounds { Round, Sharing }
+import ./rounds { Input, Round, Schedule, Sharing }
 import ./scans { Scan }
 import ./tallies { Tally }
 import ./towers { out_of_ids }
-
-// The most pictures that a core takes at once. They share its buffers, and are printed together.
-const largest_batch = 64
-
-// Batches stay small enough to make this many, so that the cores finish at about the same time.
-const fewest_batches = 64
-
-// A short list is dealt out a picture at a time, so that every core gets some. So are runs and
-// sheets, since a batch of those could fill the memory while it waits to be printed.
-fn batch_size(options: Options) -> Size {
-  if options.format is :runs or options.has_sheets() { return 1 }
-  (options.files.size / fewest_batches).clamp(1, largest_batch)
-}
 
 // Whether `shown` and `drawn` are for these pixels, with the margin and budget that were asked for.
 spec fn meets(options: Options, pixels: Scan, shown: Scan, drawn: [Rectangle]) -> Bool {
@@ -93,7 +80,7 @@ fn process_atlas(file: cli.FileOrDash, options: Options, sharing: Sharing) -> Li
 
   // Packers write paths that leave the description's folder, such as ../textures/items.png.
   path = system.any_path(image)
-  is_pipe = file_size(path) is none
+  is_pipe = Input.at(path) is :pipe
 
   // Another file may cut this round short, and what had been read from the pipe would be lost.
   if is_pipe and sharing is :files { fail Postponed {} }
@@ -295,13 +282,6 @@ fn isolate<T: Copy + Owned>(
   }
 }
 
-// Returns none for a pipe, or anything else that can be read only once. A file that can't be found
-// is reported in its turn.
-fn file_size(path: Path?) -> Size? {
-  stat = (io.stat(try path) catch _ { return 0 }) else return 0
-  if stat.kind is :file | :folder { stat.size } else { none }
-}
-
 // Returns none if the batch is postponed, or an earlier one was.
 fn finish(start: Size, end: Size, options: Options, sharing: Sharing) -> Finished? {
   outcomes = process_batch(options.files[start..end], options, sharing) catch _ { return none }
@@ -315,8 +295,13 @@ fn finish(start: Size, end: Size, options: Options, sharing: Sharing) -> Finishe
 
 // Prints the rest of a round. If a file is postponed, the output that's waiting behind it is
 // dropped, since that holds memory.
-fn print_round(take progress: Progress, round: Round, options: Options) -> Progress {
-  (first, size) = (progress.files, if round.sharing is :files { batch_size(options) } else { 1 })
+fn print_round(
+  take progress: Progress,
+  round: Round,
+  batch_size: Size,
+  options: Options,
+) -> Progress {
+  (first, size) = (progress.files, if round.sharing is :files { batch_size } else { 1 })
   cores.fold(
     List.filled_by((round.end - first).ceil_div(size), i => first + i * size),
     :in_order,
@@ -327,13 +312,12 @@ fn print_round(take progress: Progress, round: Round, options: Options) -> Progr
 }
 
 fn print_files(options: Options) -> Progress {
-  batches = options.files.chunks(largest_batch).list()
-  sizes = cores.map(batches, batch => batch.map(file => file_size(file.path()))).flatten()
+  schedule = Schedule(options)
 
   // A postponed file starts a stretch of files that share nothing. Each stretch is twice as long as
   // the last, so that little work is dropped even if no two files fit together.
-  var progress = Progress {}, stretch = cores.count() * batch_size(options), stretch_end = 0
-  for round in rounds.divide(sizes, options.has_sheets(), 2 * cores.count()) {
+  var progress = Progress {}, stretch = cores.count() * schedule.batch_size, stretch_end = 0
+  for round in schedule.rounds {
     while progress.files < round.end {
       if LateWork.remove(progress.files) is some(finished) {
         progress.print(finished)
@@ -342,7 +326,7 @@ fn print_files(options: Options) -> Progress {
 
       alone = Round { end: progress.files + 1, sharing: :nothing }
       next = if progress.files < stretch_end or not LateWork.is_empty() { alone } else { round }
-      progress = print_round(progress, next, options) catch CutShort(e) {
+      progress = print_round(progress, next, schedule.batch_size, options) catch CutShort(e) {
         stretch_end = e.progress.files + stretch
         stretch *= 2
         e.progress

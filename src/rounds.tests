@@ -16,7 +16,7 @@ test "every file is in a round, and no round is empty" (file_sizes: List<Size>, 
 
 test "a sheet by itself shares the cores among its frames, and pipes in a row share a round" {
   are_sheets = each(false, true)
-  expect divide([5, 5, none, none, 5], are_sheets, 2) == [
+  expect divide([:file(5), :file(5), :pipe, :pipe, :file(5)], are_sheets, 2) == [
     Round { end: 2, sharing: :files },
     Round { end: 4, sharing: :pipes },
     Round { end: 5, sharing: if are_sheets { :frames } else { :nothing } },
@@ -24,15 +24,15 @@ test "a sheet by itself shares the cores among its frames, and pipes in a row sh
 }
 
 test "a pipe is never tried again, and any other file that has company can be" (
-  file_sizes: List<Size?>,
+  inputs: List<Input>,
   are_sheets: Bool,
   reach: u8,
 ) {
   var start = 0
-  for round in divide(file_sizes, are_sheets, reach) {
+  for round in divide(inputs, are_sheets, reach) {
     expect round.end > start
-    for size in file_sizes[start..round.end] {
-      if size is none {
+    for input in inputs[start..round.end] {
+      if input is :pipe {
         expect not round.sharing.can_postpone
       } else {
         expect round.sharing.can_postpone or round.end == start + 1
@@ -42,5 +42,5 @@ test "a pipe is never tried again, and any other file that has company can be" (
     start = round.end
   }
 
-  expect start == file_sizes.size
+  expect start == inputs.size
 }
