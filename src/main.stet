@@ -3,7 +3,6 @@ import cores
 import io
 import json
 import system
-import tasks
 import ./atlas { Atlas, AtlasError }
 import ./command_line { Options, read_options }
 import ./cover { Rectangle }
@@ -11,13 +10,13 @@ import ./frame { Frame, in_groups }
 import ./grid { Grid }
 import ./load { Loader, UnknownFormat }
 import ./margin { draws_margin, has_margin, with_margin }
-import ./outcome { Finished, Kept, LateWork }
-import ./output { Outcome, Output, Totals, print_outcomes, print_total }
+import ./output { Outcome, Output, Refusal, print_total }
 import ./pgm { PgmError }
 import ./plan { plan }
 import ./png_chunks { PngError }
 import ./report
-import ./rounds { Input, Round, Schedule, Sharing }
+import ./retry
+import ./rounds { Schedule, Sharing }
 import ./scans { Scan }
 import ./tallies { Tally }
 import ./towers { out_of_ids }
@@ -29,11 +28,6 @@ spec fn meets(options: Options, pixels: Scan, shown: Scan, drawn: [Rectangle]) -
     and draws_margin(drawn, pixels, options.margin)
     and drawn.size <= options.budget
 }
-
-type Refusal { message: Text }
-
-// The work has to be done again, when nothing else is under way.
-type Postponed {}
 
 fn process(edit loader: Loader, file: cli.FileOrDash, options: Options) -> Outcome {
   claim never panics except [out_of_ids, "deep recursion"]
@@ -51,7 +45,7 @@ fn process(edit loader: Loader, file: cli.FileOrDash, options: Options) -> Outco
     last load returned loaded and shown == loaded and at is none
   }
 
-  scan = load(edit loader, file.text(), file.path()) catch e { return :refused(e.message) }
+  scan = load(edit loader, file.text(), file.path())
   var output = Output()
   tally = trim(edit output, file.text(), scan, options)
   :trimmed(output, tally, 1)
@@ -75,17 +69,12 @@ fn process_grid(
 // The description and its picture are isolated separately, since either may be a pipe.
 fn process_atlas(file: cli.FileOrDash, options: Options, sharing: Sharing) -> List<Outcome> {
   name = file.text()
-  described = isolate(name, "description", sharing.can_postpone, () => read_atlas(file))
+  described = retry.isolate(name, "description", sharing, () => read_atlas(file))
   image = described.image_from(name)
 
   // Packers write paths that leave the description's folder, such as ../textures/items.png.
   path = system.any_path(image)
-  is_pipe = Input.at(path) is :pipe
-
-  // Another file may cut this round short, and what had been read from the pipe would be lost.
-  if is_pipe and sharing is :files { fail Postponed {} }
-
-  isolate(image, "picture", sharing.can_postpone and not is_pipe, () => {
+  retry.isolate_picture_at(image, path, sharing, () => {
     trim_atlas(name, described, path, options, sharing)
   }) catch Refusal(e) {
     fail Refusal { message: "{name}: {e.message}" }
@@ -144,8 +133,7 @@ fn trim_frames(
   }
 
   groups.map(group => {
-    // If an earlier file has cut the round short, this fails as a read would, and isn't reported.
-    if not tasks.yield_now() { fail Refusal { message: "{name}: canceled" } }
+    retry.give_way(sharing)
     trim_group(name, sheet, group, options)
   })
 }
@@ -227,17 +215,6 @@ fn load(edit loader: Loader, name: Str, path: Path?) -> Scan {
   }
 }
 
-// What has been printed so far.
-type Progress { files: Size = 0, totals: Totals = Totals {} }
-
-// A round got only this far, because its next file was postponed.
-type CutShort { progress: Progress }
-
-fn Progress.print(edit self, finished: Finished) {
-  @files += finished.files
-  @totals.add(print_outcomes(finished.outcomes))
-}
-
 fn process_batch(files: [cli.FileOrDash], options: Options, sharing: Sharing) -> List<Outcome> {
   require files.size == 1 or sharing is :files
 
@@ -245,106 +222,38 @@ fn process_batch(files: [cli.FileOrDash], options: Options, sharing: Sharing) ->
   claim if sharing is :pipes | :nothing { succeeds }
 
   if files is [file] {
-    return process_file(file, options, sharing) catch Refusal(e) { [:refused(e.message)] }
+    return process_file(file, options, sharing) catch Refusal(e) { [retry.confirm(e, sharing)] }
   }
 
-  tasks.isolated(() => process_together(files, options)) catch _ { fail Postponed {} }
-}
-
-fn process_together(files: [cli.FileOrDash], options: Options) -> List<Outcome> {
-  var loader = Loader(), outcomes = List<Outcome>()
-  for file in files { outcomes.push(process(edit loader, file, options)) }
-
-  outcomes
+  retry.isolate_batch(() => {
+    var loader = Loader()
+    files.map(file => process(edit loader, file, options) catch e { retry.confirm(e, sharing) })
+  })
 }
 
 // All of a sheet's frames are finished before any is printed, so a refusal leaves them all out.
 fn process_file(file: cli.FileOrDash, options: Options, sharing: Sharing) -> List<Outcome> {
   if options.atlas { return process_atlas(file, options, sharing) }
-  isolate(file.text(), "picture", sharing.can_postpone, () => match options.grid {
+  retry.isolate(file.text(), "picture", sharing, () => match options.grid {
     some(grid) => process_grid(file, grid, options, sharing)
-    none => process_together([file], options)
-  })
-}
-
-// Running out of memory or stack stops just this work on a file, and not the whole command.
-fn isolate<T: Copy + Owned>(
-  name: Str,
-  noun: Str,
-  can_postpone: Bool,
-  work: concurrent fn() -> T fails Refusal,
-) -> T {
-  tasks.isolated(() => work()) catch tasks.StopReport(stop) {
-    // The report doesn't say whether the work would have fitted by itself.
-    if can_postpone { fail Postponed {} }
-    if stop.reason is not :memory { fail Refusal { message: "{name}: {stop}" } }
-    fail Refusal { message: "{name}: there isn't enough memory for this {noun}" }
-  }
-}
-
-// Returns none if the batch is postponed, or an earlier one was.
-fn finish(start: Size, end: Size, options: Options, sharing: Sharing) -> Finished? {
-  outcomes = process_batch(options.files[start..end], options, sharing) catch _ { return none }
-  finished = Finished { files: end - start, outcomes }
-  if tasks.yield_now() { return finished }
-
-  // Reading and planning can't be interrupted, so this work may have taken long.
-  LateWork.offer(start, finished)
-  none
-}
-
-// Prints the rest of a round. If a file is postponed, the output that's waiting behind it is
-// dropped, since that holds memory.
-fn print_round(
-  take progress: Progress,
-  round: Round,
-  batch_size: Size,
-  options: Options,
-) -> Progress {
-  (first, size) = (progress.files, if round.sharing is :files { batch_size } else { 1 })
-  cores.fold(
-    List.filled_by((round.end - first).ceil_div(size), i => first + i * size),
-    :in_order,
-    progress,
-    start => finish(start, min(start + size, round.end), options, round.sharing),
-    (edit so_far, take finished) => so_far.print(finished else fail CutShort { progress: so_far }),
-  )
-}
-
-fn print_files(options: Options) -> Progress {
-  schedule = Schedule(options)
-
-  // A postponed file starts a stretch of files that share nothing. Each stretch is twice as long as
-  // the last, so that little work is dropped even if no two files fit together.
-  var progress = Progress {}, stretch = cores.count() * schedule.batch_size, stretch_end = 0
-  for round in schedule.rounds {
-    while progress.files < round.end {
-      if LateWork.remove(progress.files) is some(finished) {
-        progress.print(finished)
-        continue
-      }
-
-      alone = Round { end: progress.files + 1, sharing: :nothing }
-      next = if progress.files < stretch_end or not LateWork.is_empty() { alone } else { round }
-      progress = print_round(progress, next, schedule.batch_size, options) catch CutShort(e) {
-        stretch_end = e.progress.files + stretch
-        stretch *= 2
-        e.progress
-      }
+    none => {
+      var loader = Loader()
+      [process(edit loader, file, options)].list()
     }
-  }
-
-  progress
+  })
 }
 
 // Returns the exit code.
 fn run(options: Options) -> u8 {
-  progress = with LateWork = Kept() { print_files(options) }
+  totals = retry.print_all(Schedule(options), (start, end, sharing) => {
+    process_batch(options.files[start..end], options, sharing)
+  })
+
   if options.format is :text {
-    print_total(progress.totals, if options.has_sheets() { "frames" } else { "pictures" })
+    print_total(totals, if options.has_sheets() { "frames" } else { "pictures" })
   }
 
-  if progress.totals.refusals > 0 { 1 } else { 0 }
+  if totals.refusals > 0 { 1 } else { 0 }
 }
 
 pub fn main() -> u8 {

@@ -40,6 +40,9 @@ pub fn Output.end_page(edit self) { @pages.push(Frozen.of(replace(edit @rest, ""
 
 pub fn Output.size(self) -> Int { @pages.sum(page => page.size) + @rest.size }
 
+// Why a file gets no rectangles. The message starts with the file's name.
+pub data Refusal { message: Text }
+
 // What there is to print for a picture, for some of a sheet's frames, or for a refused file.
 pub type Outcome = trimmed(output: Output, tally: Tally, sprites: Size) | refused(message: Text)
 

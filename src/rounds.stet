@@ -9,14 +9,8 @@ const largest_batch = 64
 // Batches stay small enough to make this many, so that the cores finish at about the same time.
 const fewest_batches = 64
 
-// What the cores and the memory are shared among. Work that runs out of memory is postponed until
-// it shares nothing, unless it's on a pipe, which can be read only once.
-pub table Sharing | can_postpone: Bool {
-  files           | true
-  frames          | true
-  pipes           | false
-  nothing         | false
-}
+// What the cores and the memory are shared among.
+pub type Sharing = files | frames | pipes | nothing
 
 // A round starts where the one before it ends.
 pub data Round { end: Size, sharing: Sharing }

@@ -1,3 +1,5 @@
+import ./retry { can_postpone }
+
 test "files of about one size share a round" {
   expect round_sizes([10, 12, 9, 11, 10], 2) == [5]
   expect round_sizes([0, 0], 2) == [2]
@@ -33,9 +35,9 @@ test "a pipe is never tried again, and any other file that has company can be" (
     expect round.end > start
     for input in inputs[start..round.end] {
       if input is :pipe {
-        expect not round.sharing.can_postpone
+        expect not can_postpone(round.sharing)
       } else {
-        expect round.sharing.can_postpone or round.end == start + 1
+        expect can_postpone(round.sharing) or round.end == start + 1
       }
     }
 
