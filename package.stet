@@ -4,4 +4,4 @@ stet 55 sha384:26ddffcae810c9e652173bd82c143449b901fbec22662ef3d37be99e9c436ea6b
 limits src/main.stet
   // An atlas's description can name a picture anywhere.
   may read anything
-  only src/main may use system.any_path
+  only src/trimming may use system.any_path
