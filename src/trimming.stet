@@ -95,6 +95,7 @@ fn trim_grid(
   options: Options,
   sharing: Sharing,
 ) -> List<Outcome> {
+  claim if sharing is not :files { succeeds or fails Refusal(_) }
   claim before trim_frames(_, shown, _, _, _) { last load returned loaded and shown == loaded }
 
   name = file.text()
@@ -126,6 +127,7 @@ fn trim_atlas_picture(
   options: Options,
   sharing: Sharing,
 ) -> List<Outcome> {
+  claim if sharing is not :files { succeeds or fails Refusal(_) }
   claim before trim_frames(_, shown, frames, _, _) {
     last load returned loaded and shown == loaded and frames == described.frames
   }
@@ -164,6 +166,9 @@ fn trim_frames(
   sharing: Sharing,
 ) -> List<Outcome> {
   proved require every frame in frames { frame.fits(sheet) }
+
+  // A sheet only gives way to other files. The claim of `trim_batch` rests on this.
+  claim if sharing is not :files { succeeds }
 
   groups = in_groups(frames)
   if sharing is :frames | :pipes {
