@@ -75,6 +75,7 @@ pub fn Towers.start(edit self, scan: Scan, area: Area, is_solid: Bool) {
   @edges.grow_to(area.width() + 4, 0)
   @columns.clear()
   for strip in area.left / strip_width..(area.right - 1) / strip_width + 1 {
+    // Each strip so far has its mask.
     invariant @columns.size == strip - area.left / strip_width and are_first_columns(@columns, area)
 
     @columns.push(columns_mask(area.left - strip * strip_width, area.right - strip * strip_width))
