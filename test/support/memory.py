@@ -9,7 +9,7 @@ LEEWAY = 4
 
 def check_within_limit(arguments, megabytes, cores):
     """Returns the run. A container would kill the whole command for going over its limit."""
-    done = run(*arguments, megabytes=megabytes, cores=cores, keep_output=False)
+    done = run(*arguments, megabytes=megabytes, cores=cores, keep_output=False, most_seconds=150)
     assert done.peak_megabytes <= megabytes + LEEWAY, (arguments[:50], megabytes, cores, done)
     return done
 

@@ -13,7 +13,7 @@ from dataclasses import dataclass, field
 # A process's peak memory starts from its parent's, so the program gets a small parent of its own.
 MEASURE = """
 import os, sys
-_, status, usage = os.wait4(os.posix_spawnp("timeout", ["timeout", "120", *sys.argv[1:]], os.environ), 0)
+_, status, usage = os.wait4(os.posix_spawnp("timeout", ["timeout", *sys.argv[1:]], os.environ), 0)
 print(usage.ru_maxrss // 1024, usage.ru_utime, file=sys.stderr)
 sys.exit(os.waitstatus_to_exitcode(status))
 """
@@ -48,14 +48,14 @@ def feed(pipe, contents):
         pipe.write(contents)
 
 
-def run(*arguments, stdin=b"", megabytes=None, cores=None, keep_output=True):
+def run(*arguments, stdin=b"", megabytes=None, cores=None, keep_output=True, most_seconds=120):
     """`stdin` is an open file, or bytes to send through a pipe. Don't keep output that may be gigabytes."""
     settings = dict(os.environ)
     if megabytes:
         settings["STET_MEMORY"] = f"{megabytes}M"
     if cores:
         settings["STET_CORES"] = str(cores)
-    command = [sys.executable, "-S", "-c", MEASURE, os.environ["PROGRAM"], *arguments]
+    command = [sys.executable, "-S", "-c", MEASURE, str(most_seconds), os.environ["PROGRAM"], *arguments]
     source = subprocess.PIPE if isinstance(stdin, bytes) else stdin
 
     checksum, pieces, start = 0, [], time.monotonic()
